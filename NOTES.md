@@ -1,0 +1,20 @@
+# Notes
+
+## Open questions
+- **What does a disabled setting do to the settings that it controls?** SPEC.md doesn't say. Here it
+  counts as 0. So disabling "blend" also disables the factors that "blend = 0" switches off, while
+  disabling "logic op" brings back the blending that "logic op = 1" switched off. The alternative,
+  disabling everything below it, would give one number to configurations that blend differently.
+- **Can settings switch each other off in a circle?** Not here, since a circle can have two answers
+  or none. A setting's conditions can name only the settings that were added before it.
+- **Can it take two settings together to switch a third off?** Not here. A condition is about one
+  setting, and any one of a setting's conditions switches it off.
+
+## Rules that must always hold
+1. Configurations whose effective settings differ never share a number, even if their hashes collide.
+2. Configurations whose effective settings agree get the same number, however they were reached.
+3. A number keeps its meaning for good, and is reported as new exactly once.
+4. Changing a disabled setting never creates a new configuration.
+5. A setting that's enabled again has the last value that it was given.
+6. The running hash always equals one computed from scratch.
+7. A remembered transition gives the same number that the table would.
