@@ -1,0 +1,73 @@
+// A caller's description of a device: its settings, and which ones switch others off.
+
+// Refers to one setting. Nothing ties it to one device, so use it only with the device that
+// returned it, and with that device's interners.
+pub type Setting { internal index: Size }
+
+pub Setting is Equal
+
+// A test of one setting's effective value.
+pub type Condition {
+  internal controller: Size,
+  internal values: List<u64>,
+  internal is_negated: Bool,
+}
+
+pub fn Setting.equals(self, value: u64) -> Condition { @is_one_of([value]) }
+
+pub fn Setting.is_one_of(self, values: [u64]) -> Condition {
+  Condition { controller: @index, values, is_negated: false }
+}
+
+pub fn Setting.is_none_of(self, values: [u64]) -> Condition {
+  Condition { controller: @index, values, is_negated: true }
+}
+
+internal fn Condition.holds_for(self, value: u64) -> Bool { @values.has(value) != @is_negated }
+
+// A value is larger than the named setting can hold.
+pub data OutOfRange { name: Text, value: u64, max: u64 }
+
+pub OutOfRange is Shown {
+  fn text(self) -> Text { "{@name} goes from 0 to {@max}, so it can't be {@value}" }
+}
+
+internal data Declaration { name: Text, max: u64, initial: u64, off_when: List<Condition> }
+
+internal fn Declaration.out_of_range(self, value: u64) -> OutOfRange {
+  OutOfRange { name: @name, value, max: @max }
+}
+
+pub type Device { internal settings: List<Declaration> }
+
+pub fn Device.new() -> Device { Device { settings: [] } }
+
+// Adds a setting whose values go from 0 to max. It's disabled while any condition in off_when
+// holds. A condition can only be made from a setting that's already there, so no circle can be
+// described.
+pub fn Device.add(
+  edit self,
+  name: Str,
+  max: u64,
+  initial: u64 = 0,
+  off_when: [Condition] = [],
+) -> Setting fails OutOfRange {
+  require off_when.all(condition => condition.controller < @settings.size)
+
+  claim if fails { identical(self, old self) }
+
+  declaration = Declaration { name, max, initial, off_when }
+  if initial > max { fail declaration.out_of_range(initial) }
+
+  // A value that the controller can never have is a slip that would leave a setting on or off for
+  // good.
+  for condition in off_when {
+    controller = @settings[condition.controller]
+    for value in condition.values {
+      if value > controller.max { fail controller.out_of_range(value) }
+    }
+  }
+
+  @settings.push(declaration)
+  Setting { index: @settings.size - 1 }
+}
