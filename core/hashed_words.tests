@@ -1,0 +1,28 @@
+type Position = Int where 0 <= it < 4
+
+test "the running hash equals one from scratch" (start: [u64; 4], changes: List<(Position, u64)>) {
+  var hashed = HashedWords.new(start[..]), plain = start
+  for (at, word) in changes {
+    hashed.put(at, word)
+    plain[at] = word
+    expect hashed.words == plain[..] and hashed.hash == hash_of(plain)
+  }
+}
+
+test "words that are equal or swapped don't cancel out" {
+  expect hash_of([5, 5]) != hash_of([6, 6])
+  expect hash_of([5, 6]) != hash_of([6, 5])
+}
+
+// Tables are indexed by a hash's top bits. Random hashes would fill about 2,590 of these buckets.
+test "small fields spread over the top bits, wherever they are in their words" {
+  shift = each(0, 13, 29, 58)
+  var buckets = Set<u64>()
+  for first in 0..64 {
+    for second in 0..64 {
+      buckets.add(hash_of([u64(first) << shift, u64(second) << shift]) >> 52)
+    }
+  }
+
+  expect buckets.size > 2500
+}
