@@ -1,0 +1,44 @@
+test "a disabled setting counts as 0, and its last value returns when it's enabled" {
+  var device = Device.new()
+  blend = device.add("blend", max: 1)
+  factor = device.add("factor", max: 9, initial: 4, off_when: [blend.equals(0)]).index
+  var state = State.new(device)
+  hash = state.effective.hash
+  expect not state.is_enabled(factor) and state.stored_value(factor) == 4
+
+  expect state.set(factor, 7)
+  expect state.effective_value(factor) == 0 and state.effective.hash == hash
+
+  expect state.set(blend.index, 1)
+  expect state.is_enabled(factor) and state.effective_value(factor) == 7
+}
+
+test "a change runs down a chain of a thousand settings" {
+  var device = Device.new()
+  var last = device.add("first", max: 1, initial: 1)
+  for _ in 0..1000 {
+    last = device.add("link", max: 1, initial: 1, off_when: [last.equals(0)])
+  }
+
+  var state = State.new(device)
+  all_on = state.effective.words
+  expect state.set(0, 0) and state.effective.words.all(word => word == 0)
+  expect state.set(0, 1) and state.effective.words == all_on and state.is_enabled(last.index)
+}
+
+test "a setting stays off until its last condition lets go" {
+  var device = Device.new()
+  left = device.add("left", max: 1)
+  right = device.add("right", max: 1)
+  both = device.add("both", max: 1, off_when: [left.equals(0), right.equals(0), left.equals(0)])
+  var state = State.new(device)
+  expect state.set(left.index, 1) and not state.is_enabled(both.index)
+  expect state.set(right.index, 1) and state.is_enabled(both.index)
+}
+
+test "a value that fits a field's bits is still refused if it's over the limit" {
+  var device = Device.new()
+  cull = device.add("cull", max: 2, initial: 1).index
+  var state = State.new(device)
+  expect not state.set(cull, 3) and state.stored_value(cull) == 1
+}
