@@ -1,0 +1,82 @@
+import ./core/hashed_words { salt }
+
+fn fresh(number: u32) -> Interned { Interned { number, is_new: true } }
+fn known(number: u32) -> Interned { Interned { number, is_new: false } }
+
+test "a configuration is new once, and keeps its number and its values" {
+  var gpu = Device.new()
+  cull = gpu.add("cull", max: 2, initial: 1)
+  var interner = Interner.new(gpu)
+  expect interner.size() == 0
+  expect interner.intern() == fresh(0)
+  expect interner.intern() == known(0)
+  interner.set(cull, 2)
+  expect interner.intern() == fresh(1)
+  interner.set(cull, 0)  // Nothing is drawn with this, so it gets no number.
+  interner.set(cull, 1)
+  expect interner.intern() == known(0)
+  expect interner.size() == 2
+  expect interner.effective_in(0, cull) == 1 and interner.effective_in(1, cull) == 2
+}
+
+test "a disabled setting makes no new configuration until it's enabled" {
+  var gpu = Device.new()
+  blend = gpu.add("blend", max: 1, initial: 1)
+  factor = gpu.add("factor", max: 9, initial: 4, off_when: [blend.equals(0)])
+  var interner = Interner.new(gpu)
+  expect interner.intern() == fresh(0)
+  interner.set(blend, 0)
+  expect interner.intern() == fresh(1)
+  interner.set(factor, 7)
+  expect interner.intern() == known(1)
+  expect interner.get(factor) == 7 and interner.effective(factor) == 0
+  interner.set(blend, 1)
+  expect interner.intern() == fresh(2) and interner.effective(factor) == 7
+  interner.set(factor, 4)
+  expect interner.intern() == known(0)
+}
+
+test "a setting comes back when the one that switched it off is itself disabled" {
+  var gpu = Device.new()
+  is_float = gpu.add("float target", max: 1)
+  logic_op = gpu.add("logic op", max: 1, initial: 1, off_when: [is_float.equals(1)])
+  blend = gpu.add("blend", max: 1, initial: 1, off_when: [logic_op.equals(1)])
+  var interner = Interner.new(gpu)
+  expect not interner.is_enabled(blend)
+  interner.set(is_float, 1)
+  expect not interner.is_enabled(logic_op) and interner.effective(blend) == 1
+}
+
+test "a value that's out of range is refused and changes nothing, even in a disabled setting" {
+  var gpu = Device.new()
+  blend = gpu.add("blend", max: 1, initial: each(0, 1))
+  factor = gpu.add("factor", max: 9, initial: 4, off_when: [blend.equals(0)])
+  var interner = Interner.new(gpu)
+  expect interner.intern() == fresh(0)
+  expect interner.set(factor, 10) fails OutOfRange { name: "factor", value: 10, max: 9 }
+  expect interner.get(factor) == 4 and interner.intern() == known(0)
+}
+
+expect "{OutOfRange { name: "cull", value: 3, max: 2 }}"
+  == "cull goes from 0 to 2, so it can't be 3"
+
+test "a device with no settings has one configuration" {
+  var interner = Interner.new(Device.new())
+  expect interner.intern() == fresh(0)
+  expect interner.intern() == known(0)
+}
+
+test "configurations whose hashes collide get different numbers" {
+  var gpu = Device.new()
+  first = gpu.add("first", max: u64.max_value())
+  second = gpu.add("second", max: u64.max_value())
+  var interner = Interner.new(gpu)
+  numbers: List<u32> = [0, 1, 0, 2, 0, 1, 0, 2, 1, 2, 3, 0, 3, 0, 1]
+  for at, number in numbers {
+    // Undoing the salts makes the two words' terms cancel out.
+    interner.set(first, salt(0) ^ u64(number))
+    interner.set(second, salt(1) ^ u64(number))
+    expect interner.hash() == 0
+    expect interner.intern() == Interned { number, is_new: not numbers[..at].has(number) }
+  }
+}
