@@ -1,0 +1,139 @@
+// Compares the package with a plain model of SPEC.md, on generated devices. The model packs, hashes
+// and caches nothing, and shares no code with the package.
+
+import gfxstate { Device, Interned, Interner, Setting }
+import random { Rng }
+
+data Rule { controller: Int, values: List<u64>, is_off_inside: Bool }
+data Plan { max: u64, rules: List<Rule> }
+data Model { plans: List<Plan>, values: List<u64>, seen: List<List<u64?>> = [] }
+
+// Each setting's value, or none if it's disabled.
+fn Model.effective(self) -> List<u64?> {
+  var effective = List<u64?>()
+  for index, plan in @plans {
+    is_off = plan.rules.any(
+      rule => rule.values.has(effective[rule.controller] else 0) == rule.is_off_inside
+    )
+    effective.push(if is_off { none } else { @values[index] })
+  }
+
+  effective
+}
+
+fn Model.intern(edit self) -> Interned {
+  effective = @effective()
+  if @seen.find(effective) is some(at) { return Interned { number: u32(at), is_new: false } }
+  @seen.push(effective)
+  Interned { number: u32(@seen.size - 1), is_new: true }
+}
+
+// The real thing beside its model.
+data Rig { model: Model, interner: Interner, settings: List<Setting> }
+
+// The model's current values become the device's initial ones.
+fn Rig.new(take model: Model) -> Rig {
+  var device = Device.new(), settings = List<Setting>()
+  for index, plan in model.plans {
+    off_when = plan.rules.map(rule => {
+      controller = settings[rule.controller]
+      if rule.is_off_inside {
+        controller.is_one_of(rule.values)
+      } else {
+        controller.is_none_of(rule.values)
+      }
+    })
+
+    settings.push(device.add("setting {index}", plan.max, model.values[index], off_when))
+  }
+
+  Rig { model, interner: Interner.new(device), settings }
+}
+
+fn Rig.set(edit self, index: Int, value: u64) {
+  @model.values[index] = value
+  @interner.set(@settings[index], value)
+}
+
+fn Rig.draw(edit self) { expect @interner.intern() == @model.intern() }
+
+fn Rig.compare_settings(self) {
+  for index, effective in @model.effective() {
+    expect @interner.get(@settings[index]) == @model.values[index]
+    expect @interner.is_enabled(@settings[index]) == (effective is not none)
+    expect @interner.effective(@settings[index]) == (effective else 0)
+  }
+
+  // An interner with no conditions and no history hashes the effective values from scratch.
+  plans = @model.plans.map(plan => Plan { max: plan.max, rules: [] })
+  scratch = Rig.new(Model { plans, values: @model.effective().map(value => value else 0) })
+  expect @interner.hash() == scratch.interner.hash()
+}
+
+fn Rig.compare_history(self) {
+  expect @interner.size() == @model.seen.size
+  for number, configuration in @model.seen {
+    for index, value in configuration {
+      expect @interner.effective_in(u32(number), @settings[index]) == (value else 0)
+    }
+  }
+}
+
+// There are only a few choices, so that conditions often hold and configurations recur.
+fn any_value(edit rng: Rng, max: u64) -> u64 { [0, min(1, max), max / 2, max][rng.below(4)] }
+
+const maxes: List<u64> = [0, 1, 1, 1, 2, 5, 255, 0xffff_ffff, (1 << 63) - 1, u64.max_value()]
+
+fn any_model(edit rng: Rng, size: Int) -> Model {
+  var model = Model { plans: [], values: [] }
+  for index in 0..size {
+    var rules = List<Rule>()
+    for _ in 0..min(index, [0, 0, 1, 1, 1, 2, 3][rng.below(7)]) {
+      controller = rng.below(index)
+      var values = List<u64>()
+      for _ in 0..rng.below(4) {
+        values.push(any_value(edit rng, model.plans[controller].max))
+      }
+
+      rules.push(Rule { controller, values, is_off_inside: rng.chance(0.7) })
+    }
+
+    // Neighbors often share their conditions, as they do on a real device.
+    if index > 0 and rng.chance(0.3) { rules = model.plans[index - 1].rules }
+    max = maxes[rng.below(maxes.size)]
+    model.plans.push(Plan { max, rules })
+    model.values.push(any_value(edit rng, max))
+  }
+
+  model
+}
+
+// Makes up to four changes before each draw.
+fn walk(seed: u32, size: Int, draws: Int) {
+  var rng = random.new(seed)
+  var rig = Rig.new(any_model(edit rng, size))
+  rig.compare_settings()
+  for _ in 0..draws {
+    for _ in 0..rng.below(5) {
+      index = rng.below(size)
+      rig.set(index, any_value(edit rng, rig.model.plans[index].max))
+    }
+
+    rig.compare_settings()
+    rig.draw()
+  }
+
+  rig.compare_history()
+}
+
+type SmallSize = Int where 1 <= it <= 10
+
+test "a small device agrees with the model" (seed: u32, size: SmallSize) {
+  walk(seed, size, draws: 100)
+}
+
+test "a device of a hundred settings agrees with the model" {
+  walk(u32(each(0..10)), size: 100, draws: 100)
+}
+
+test "a device of a thousand settings agrees with the model" { walk(1, size: 1000, draws: 40) }
