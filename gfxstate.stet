@@ -13,6 +13,7 @@ pub type Condition = device.Condition
 
 pub type Interner = interner.Interner
 pub type Interned = interner.Interned
+pub type Hits = interner.Hits
 
 pub type OutOfRange = device.OutOfRange
 pub type Full = flat_table.Full

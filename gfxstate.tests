@@ -70,7 +70,7 @@ test "configurations whose hashes collide get different numbers" {
   var gpu = Device.new()
   first = gpu.add("first", max: u64.max_value())
   second = gpu.add("second", max: u64.max_value())
-  var interner = Interner.new(gpu)
+  var interner = Interner.new(gpu, transition_slots: each(0, 1, 64))
   numbers: List<u32> = [0, 1, 0, 2, 0, 1, 0, 2, 1, 2, 3, 0, 3, 0, 1]
   for at, number in numbers {
     // Undoing the salts makes the two words' terms cancel out.
@@ -79,4 +79,43 @@ test "configurations whose hashes collide get different numbers" {
     expect interner.hash() == 0
     expect interner.intern() == Interned { number, is_new: not numbers[..at].has(number) }
   }
+}
+
+test "a repeated transition is remembered, in whichever order its settings change" {
+  var gpu = Device.new()
+  vertex = gpu.add("vertex shader", max: u64.max_value())
+  fragment = gpu.add("fragment shader", max: u64.max_value())
+  var interner = Interner.new(gpu)
+  expect interner.intern() == fresh(0)
+  for draw in 1..=10 {
+    order = if draw <= 5 { [vertex, fragment] } else { [fragment, vertex] }
+    for shader in order { interner.set(shader, u64(draw % 2)) }
+    expect interner.intern().number == draw % 2
+  }
+
+  expect interner.hits == Hits { by_transition: 8, by_probe: 1 }
+}
+
+test "a remembered transition isn't followed if something else has changed too" {
+  var gpu = Device.new(), shaders = List<Setting>()
+  for _ in 0..3 { shaders.push(gpu.add("shader", max: u64.max_value())) }
+  var interner = Interner.new(gpu, transition_slots: 1)
+  for changed in 1..=3 {
+    for shader in shaders { interner.set(shader, 0) }
+    expect interner.intern().number == 0
+    for shader in shaders[..changed] { interner.set(shader, 1) }
+    expect interner.intern() == fresh(u32(changed))
+  }
+}
+
+test "no lookup is needed after setting a disabled setting, or a value that's already there" {
+  var gpu = Device.new()
+  blend = gpu.add("blend", max: 1)
+  factor = gpu.add("factor", max: 9, off_when: [blend.equals(0)])
+  var interner = Interner.new(gpu)
+  expect interner.intern() == fresh(0)
+  interner.set(blend, 0)
+  interner.set(factor, 5)
+  expect interner.intern() == known(0)
+  expect interner.hits == Hits { unchanged: 1 }
 }

@@ -3,19 +3,37 @@
 import ./device { Device, OutOfRange, Setting }
 import ./flat_table { FlatTable, Full }
 import ./state { State }
+import ./transitions { Transition, Transitions }
 
 // Numbers count up from 0 in the order that configurations are first interned, so they can index a
 // list of whatever the driver prepares.
 pub data Interned { number: u32, is_new: Bool }
 
+// How many calls of intern found a known configuration in each way: because no effective value had
+// changed, by a remembered transition, or by probing the table.
+pub data Hits { unchanged: Int = 0, by_transition: Int = 0, by_probe: Int = 0 }
+
 // A device's current settings, and every configuration of them that has been interned.
-pub type Interner { device: Device, state: State, configurations: FlatTable }
+pub type Interner {
+  device: Device,
+  state: State,
+  configurations: FlatTable,
+  transitions: Transitions,
+  last: u32 = 0,  // The number at the state's mark. It isn't read until there has been one.
+  pub readonly hits: Hits = Hits {},
+}
 
 // Starts with each setting at its initial value, and nothing interned. Settings that are added to
-// the device later aren't part of this interner.
-pub fn Interner.new(take device: Device) -> Interner {
+// the device later aren't part of this interner. At most transition_slots transitions are
+// remembered, which affects only speed and memory.
+pub fn Interner.new(take device: Device, transition_slots: Size = 4096) -> Interner {
   state = State.new(device)
-  Interner { device, configurations: FlatTable.new(state.layout.word_count), state }
+  Interner {
+    device,
+    configurations: FlatTable.new(state.layout.word_count),
+    transitions: Transitions.new(transition_slots),
+    state,
+  }
 }
 
 // Changes one setting. If it's disabled, the value is kept for when it's enabled.
@@ -27,7 +45,38 @@ pub fn Interner.set(edit self, setting: Setting, value: u64) fails OutOfRange {
 
 // Returns the number of the current effective settings, giving them the next one if they're new.
 pub fn Interner.intern(edit self) -> Interned fails Full {
+  interned = match @state.changes {
+    :nothing => {
+      @hits.unchanged += 1
+      Interned { number: @last, is_new: false }
+    }
+    :one(word) => @follow(word, word)
+    :two(first, second) => @follow(first, second)
+    :many => @probe()
+  }
+
+  @last = interned.number
+  @state.mark()
+  interned
+}
+
+// Interns a configuration that differs from the last in just these words.
+fn Interner.follow(edit self, first: u32, second: u32) -> Interned fails Full {
+  words = [@state.effective.words[first], @state.effective.words[second]]
+  transition = Transition { from: @last, positions: [first, second], words }
+  if @transitions.follow(transition, @hash()) is some(number) {
+    @hits.by_transition += 1
+    return Interned { number, is_new: false }
+  }
+
+  interned = @probe()
+  @transitions.offer(transition, @hash(), interned.number)
+  interned
+}
+
+fn Interner.probe(edit self) -> Interned fails Full {
   if @configurations.find(@state.effective.words, @hash()) is some(number) {
+    @hits.by_probe += 1
     return Interned { number, is_new: false }
   }
 

@@ -4,6 +4,18 @@ import ./device { Device }
 import ./hashed_words { HashedWords }
 import ./layout { Layout, Span }
 
+// Which effective words have changed since a mark, including any that have since changed back.
+pub type Changes = nothing | one(u32) | two(u32, u32) | many
+
+fn Changes.including(self, word: u32) -> Changes {
+  match self {
+    :nothing => :one(word)
+    :one(first) => if word == first { self } else { :two(min(first, word), max(first, word)) }
+    :two(first, second) => if word == first or word == second { self } else { :many }
+    :many => :many
+  }
+}
+
 pub type State {
   pub readonly layout: Layout,
   stored: List<u64>,  // What the caller last set, even in the settings that are disabled.
@@ -11,6 +23,7 @@ pub type State {
   pub readonly effective: HashedWords,  // The stored bits that aren't disabled.
   is_holding: List<Bool>,  // For each switch, whether its condition holds.
   blockers: List<Int>,  // For each group, how many switches are holding it off.
+  pub readonly changes: Changes = :many,
 }
 
 pub fn State.new(device: Device) -> State {
@@ -91,4 +104,12 @@ fn State.count_blocker(edit self, index: Size, change: Int) {
   @refresh(group.word)
 }
 
-fn State.refresh(edit self, word: Size) { @effective.put(word, @stored[word] & ~@disabled[word]) }
+fn State.refresh(edit self, word: Size) {
+  bits = @stored[word] & ~@disabled[word]
+  if bits == @effective.words[word] { return }
+  @effective.put(word, bits)
+  @changes = @changes.including(u32(word))
+}
+
+// Starts counting changes from here.
+pub fn State.mark(edit self) { @changes = :nothing }

@@ -32,7 +32,7 @@ fn Model.intern(edit self) -> Interned {
 data Rig { model: Model, interner: Interner, settings: List<Setting> }
 
 // The model's current values become the device's initial ones.
-fn Rig.new(take model: Model) -> Rig {
+fn Rig.new(take model: Model, transition_slots: Size = 0) -> Rig {
   var device = Device.new(), settings = List<Setting>()
   for index, plan in model.plans {
     off_when = plan.rules.map(rule => {
@@ -47,7 +47,7 @@ fn Rig.new(take model: Model) -> Rig {
     settings.push(device.add("setting {index}", plan.max, model.values[index], off_when))
   }
 
-  Rig { model, interner: Interner.new(device), settings }
+  Rig { model, interner: Interner.new(device, transition_slots), settings }
 }
 
 fn Rig.set(edit self, index: Int, value: u64) {
@@ -108,14 +108,17 @@ fn any_model(edit rng: Rng, size: Int) -> Model {
   model
 }
 
-// Makes up to four changes before each draw.
+// Makes up to four changes before each draw. One run spreads them evenly, and another gives most of
+// them to a few busy settings, so that transitions recur.
 fn walk(seed: u32, size: Int, draws: Int) {
   var rng = random.new(seed)
-  var rig = Rig.new(any_model(edit rng, size))
+  var rig = Rig.new(any_model(edit rng, size), transition_slots: [256, 3, 1, 0][seed % 4])
+  focus = each(0.0, 0.95)
+  busy = [rng.below(size), rng.below(size), rng.below(size)]
   rig.compare_settings()
   for _ in 0..draws {
     for _ in 0..rng.below(5) {
-      index = rng.below(size)
+      index = if rng.chance(focus) { busy[rng.below(3)] } else { rng.below(size) }
       rig.set(index, any_value(edit rng, rig.model.plans[index].max))
     }
 
