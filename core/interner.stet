@@ -2,6 +2,7 @@
 
 import ./device { Device, OutOfRange, Setting }
 import ./flat_table { FlatTable, Full }
+import ./hashed_words
 import ./state { State }
 import ./transitions { Transition, Transitions }
 
@@ -103,4 +104,8 @@ pub fn Interner.effective_in(self, number: u32, setting: Setting) -> u64 {
 pub fn Interner.size(self) -> Size { @configurations.size }
 
 // The running hash of the effective values. Different configurations can share one.
-pub fn Interner.hash(self) -> u64 { @state.effective.hash }
+pub fn Interner.hash(self) -> u64 {
+  claim result == hashed_words.hash_of(@state.effective.words)
+
+  @state.effective.hash
+}
