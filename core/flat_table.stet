@@ -9,6 +9,7 @@ const empty: u64 = 0
 // than half full. Each has the top half of a row's hash, so that a probe seldom reads a wrong row,
 // and growing reads none.
 pub type FlatTable { width: Size, pub readonly size: Size, rows: List<u64>, slots: List<u64> }
+  claim @rows.size == @size * @width
 
 // Every number has been given out.
 pub data Full {}
@@ -30,6 +31,10 @@ pub fn FlatTable.row(self, number: u32) -> [u64] {
 
 // Returns the row's number, if it has been added with this hash.
 pub fn FlatTable.find(self, row: [u64], hash: u64) -> u32? {
+  // Whatever the hashes are, one row is never mistaken for another.
+  claim if result is some(number) { number < @size and @row(number) == row }
+  claim never allocates
+
   var at = home(hash, @slots.size)
   while @slots[at] != empty {
     slot = @slots[at]
@@ -47,6 +52,15 @@ pub fn FlatTable.find(self, row: [u64], hash: u64) -> u32? {
 // Gives the next number to a row that find didn't find.
 pub fn FlatTable.add(edit self, row: [u64], hash: u64) -> u32 fails Full {
   require row.size == @width
+
+  claim fails == (old @size >= max_rows)
+  claim if fails { identical(self, old self) }
+  claim if succeeds {
+    result == old @size and @size == old @size + 1 and @row(result) == row
+  }
+
+  // The earlier rows stay where they are.
+  claim @width == old @width and @rows[..old @rows.size] == old @rows
 
   if @size >= max_rows { fail Full {} }
   if @size * 2 >= @slots.size { @grow() }

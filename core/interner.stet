@@ -39,6 +39,8 @@ pub fn Interner.new(take device: Device, transition_slots: Size = 4096) -> Inter
 
 // Changes one setting. If it's disabled, the value is kept for when it's enabled.
 pub fn Interner.set(edit self, setting: Setting, value: u64) fails OutOfRange {
+  claim if fails { identical(self, old self) }
+
   if not @state.set(setting.index, value) {
     fail @device.settings[setting.index].out_of_range(value)
   }
@@ -46,6 +48,12 @@ pub fn Interner.set(edit self, setting: Setting, value: u64) fails OutOfRange {
 
 // Returns the number of the current effective settings, giving them the next one if they're new.
 pub fn Interner.intern(edit self) -> Interned fails Full {
+  claim if succeeds and result.is_new {
+    result.number == old @size() and @size() == old @size() + 1
+  } else {
+    @size() == old @size()
+  }
+
   interned = match @state.changes {
     :nothing => {
       @hits.unchanged += 1

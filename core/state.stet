@@ -64,6 +64,18 @@ pub fn State.is_enabled(self, setting: Size) -> Bool {
 
 // Returns false, and changes nothing, if the value is too large for the setting.
 pub fn State.set(edit self, setting: Size, value: u64) -> Bool {
+  claim result == (value <= @layout.placements[setting].max)
+  claim result or identical(self, old self)
+  claim never allocates
+
+  // However many settings go on or off, only this one's stored bits are written.
+  spec field = (old @layout).placements[setting].field
+  claim if result {
+    @stored.size == old @stored.size and every at, before in old @stored {
+      @stored[at] == if at == field.word { field.insert(before, value) } else { before }
+    }
+  }
+
   placement = @layout.placements[setting]
   if value > placement.max { return false }
 

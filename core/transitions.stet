@@ -28,6 +28,12 @@ pub fn Transitions.new(slots: Size) -> Transitions {
 
 // Returns the number that a transition led to. The hash is that of the configuration at its end.
 pub fn Transitions.follow(edit self, transition: Transition, hash: u64) -> u32? {
+  claim if result is some(to) {
+    any entry in old @entries { entry.transition == transition and entry.to == to }
+  }
+
+  claim never allocates
+
   if @entries.is_empty() { return none }
   edit entry = @entries[slot(transition, hash, @entries.size)]
   if entry.transition != transition { return none }
