@@ -8,8 +8,13 @@ const empty: u64 = 0
 // The rows are stored end to end. The slots are an index of them, probed linearly and never more
 // than half full. Each has the top half of a row's hash, so that a probe seldom reads a wrong row,
 // and growing reads none.
-pub type FlatTable { width: Size, pub readonly size: Size, rows: List<u64>, slots: List<u64> }
-  claim @rows.size == @size * @width
+pub type FlatTable {
+  pub readonly width: Size,
+  pub readonly size: Size,
+  rows: List<u64>,
+  slots: List<u64>,
+}
+  claim @rows.size == @size * @width and @size <= max_rows
 
 // Every number has been given out.
 pub data Full {}
@@ -25,6 +30,8 @@ pub fn FlatTable.new(width: Size) -> FlatTable {
 pub fn FlatTable.row(self, number: u32) -> [u64] {
   require number < @size
 
+  claim @has_row(number, result)
+
   start = Int(number) * @width
   @rows[start..start + @width]
 }
@@ -32,7 +39,7 @@ pub fn FlatTable.row(self, number: u32) -> [u64] {
 // Returns the row's number, if it has been added with this hash.
 pub fn FlatTable.find(self, row: [u64], hash: u64) -> u32? {
   // Whatever the hashes are, one row is never mistaken for another.
-  claim if result is some(number) { number < @size and @row(number) == row }
+  claim if result is some(number) { @has_row(number, row) }
   claim never allocates
 
   var at = home(hash, @slots.size)
@@ -56,11 +63,14 @@ pub fn FlatTable.add(edit self, row: [u64], hash: u64) -> u32 fails Full {
   claim fails == (old @size >= max_rows)
   claim if fails { identical(self, old self) }
   claim if succeeds {
-    result == old @size and @size == old @size + 1 and @row(result) == row
+    result == old @size and @size == old @size + 1 and @has_row(result, row)
   }
 
   // The earlier rows stay where they are.
-  claim @width == old @width and @rows[..old @rows.size] == old @rows
+  claim @width == old @width
+  claim every number in 0..old @size {
+    every at in 0..@width { @word(number, at) == (old self).word(number, at) }
+  }
 
   if @size >= max_rows { fail Full {} }
   if @size * 2 >= @slots.size { @grow() }
@@ -93,3 +103,14 @@ fn home(bits: u64, slot_count: Size) -> Int { Int(tag(bits).mul_high(u64(slot_co
 
 // The number of slots is a power of two.
 fn next(at: Int, slot_count: Size) -> Int { (at + 1) & (slot_count - 1) }
+
+// One word of a stored row.
+pub spec fn FlatTable.word(self, number: Int, at: Int) -> u64 {
+  @rows.get(number * @width + at) else 0
+}
+
+pub spec fn FlatTable.has_row(self, number: Int, row: [u64]) -> Bool {
+  0 <= number < @size
+    and row.size == @width
+    and every at in 0..@width { @word(number, at) == row[at] }
+}

@@ -23,6 +23,30 @@ pub type Interner {
   last: u32 = 0,  // The number at the state's mark. It isn't read until there has been one.
   pub readonly hits: Hits = Hits {},
 }
+  claim @configurations.width == @state.effective.words.size
+
+  // The effective values differ from the last configuration only in the words that were noted.
+  claim @state.changes is :many or @last < @configurations.size
+  claim every at, word in @state.effective.words {
+    @state.changes.covers(at) or word == @configurations.word(@last, at)
+  }
+
+  // A number keeps its meaning for good.
+  claim every pub method {
+    @configurations.size >= old @configurations.size
+      and @configurations.width == old @configurations.width
+      and every number in 0..old @configurations.size {
+        every at in 0..@configurations.width {
+          @configurations.word(number, at) == (old @configurations).word(number, at)
+        }
+      }
+  }
+
+  // Every remembered transition is true.
+  claim every entry in @transitions.entries {
+    entry.transition.from == u32.max_value()
+      or leads_to(@configurations, entry.transition, entry.to)
+  }
 
 // Starts with each setting at its initial value, and nothing interned. Settings that are added to
 // the device later aren't part of this interner. At most transition_slots transitions are
@@ -48,6 +72,13 @@ pub fn Interner.set(edit self, setting: Setting, value: u64) fails OutOfRange {
 
 // Returns the number of the current effective settings, giving them the next one if they're new.
 pub fn Interner.intern(edit self) -> Interned fails Full {
+  claim identical(@state.effective, old @state.effective)
+
+  // However the number was found, it stands for exactly the current effective values.
+  claim if succeeds {
+    @configurations.has_row(result.number, @state.effective.words)
+  }
+
   claim if succeeds and result.is_new {
     result.number == old @size() and @size() == old @size() + 1
   } else {
@@ -71,6 +102,9 @@ pub fn Interner.intern(edit self) -> Interned fails Full {
 
 // Interns a configuration that differs from the last in just these words.
 fn Interner.follow(edit self, first: u32, second: u32) -> Interned fails Full {
+  proved require @state.changes == :two(first, second)
+    or (@state.changes == :one(first) and second == first)
+
   words = [@state.effective.words[first], @state.effective.words[second]]
   transition = Transition { from: @last, positions: [first, second], words }
   if @transitions.follow(transition, @hash()) is some(number) {
@@ -116,4 +150,19 @@ pub fn Interner.hash(self) -> u64 {
   claim result == hashed_words.hash_of(@state.effective.words)
 
   @state.effective.hash
+}
+
+spec fn leads_to(configurations: FlatTable, transition: Transition, to: u32) -> Bool {
+  transition.from < configurations.size
+    and to < configurations.size
+    and every at in 0..configurations.width {
+      configurations.word(to, at)
+        == if at == transition.positions[0] {
+          transition.words[0]
+        } else if at == transition.positions[1] {
+          transition.words[1]
+        } else {
+          configurations.word(transition.from, at)
+        }
+    }
 }

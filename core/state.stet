@@ -66,6 +66,7 @@ pub fn State.is_enabled(self, setting: Size) -> Bool {
 pub fn State.set(edit self, setting: Size, value: u64) -> Bool {
   claim result == (value <= @layout.placements[setting].max)
   claim result or identical(self, old self)
+  claim @tracks_changes_from(old self)
   claim never allocates
 
   // However many settings go on or off, only this one's stored bits are written.
@@ -89,13 +90,19 @@ pub fn State.set(edit self, setting: Size, value: u64) -> Bool {
 // Tests some switches again, along with those that they affect in turn. A switch can only affect
 // later ones, so a single pass is enough.
 fn State.settle(edit self, switches: Span) {
+  claim @tracks_changes_from(old self)
+
   var at = switches.start, end = switches.end
   while at < end {
+    invariant @tracks_changes_from(old self)
+
     field = @layout.switches[at].field
     holds = @layout.switches[at].condition.holds_for(field.extract(@effective.words[field.word]))
     if holds != @is_holding[at] {
       @is_holding[at] = holds
       for member in 0..@layout.switches[at].groups.size {
+        invariant @tracks_changes_from(old self)
+
         @count_blocker(@layout.switches[at].groups[member], if holds { 1 } else { -1 })
       }
 
@@ -107,6 +114,8 @@ fn State.settle(edit self, switches: Span) {
 }
 
 fn State.count_blocker(edit self, index: Size, change: Int) {
+  claim @tracks_changes_from(old self)
+
   was_off = @blockers[index] > 0
   @blockers[index] += change
   if was_off == (@blockers[index] > 0) { return }
@@ -117,6 +126,8 @@ fn State.count_blocker(edit self, index: Size, change: Int) {
 }
 
 fn State.refresh(edit self, word: Size) {
+  claim @tracks_changes_from(old self)
+
   bits = @stored[word] & ~@disabled[word]
   if bits == @effective.words[word] { return }
   @effective.put(word, bits)
@@ -125,3 +136,21 @@ fn State.refresh(edit self, word: Size) {
 
 // Starts counting changes from here.
 pub fn State.mark(edit self) { @changes = :nothing }
+
+pub spec fn Changes.covers(self, word: Int) -> Bool {
+  match self {
+    :nothing => false
+    :one(first) => word == first
+    :two(first, second) => word == first or word == second
+    :many => true
+  }
+}
+
+// No earlier change has been forgotten, and no new one has been missed.
+pub spec fn State.tracks_changes_from(self, before: State) -> Bool {
+  @effective.words.size == before.effective.words.size
+    and (before.changes is not :many or @changes is :many)
+    and every at, word in @effective.words {
+      @changes.covers(at) or (not before.changes.covers(at) and word == before.effective.words[at])
+    }
+}

@@ -11,7 +11,7 @@ pub data Transition { from: u32, positions: [u32; 2], words: [u64; 2] }
 // transition isn't pushed out by a few rare ones, but does give way once it falls out of use.
 const full_credit = 3
 
-data Entry { transition: Transition, to: u32, credit: u8 }
+pub data Entry { transition: Transition, to: u32, credit: u8 }
 
 // No configuration has the largest u32 as its number, so this matches nothing.
 const vacant = Entry {
@@ -20,7 +20,7 @@ const vacant = Entry {
   credit: 0,
 }
 
-pub type Transitions { entries: List<Entry> }
+pub type Transitions { pub readonly entries: List<Entry> }
 
 pub fn Transitions.new(slots: Size) -> Transitions {
   Transitions { entries: List.filled(slots, vacant) }
@@ -30,6 +30,10 @@ pub fn Transitions.new(slots: Size) -> Transitions {
 pub fn Transitions.follow(edit self, transition: Transition, hash: u64) -> u32? {
   claim if result is some(to) {
     any entry in old @entries { entry.transition == transition and entry.to == to }
+  }
+
+  claim @entries.size == old @entries.size and every at, entry in @entries {
+    entry.transition == (old @entries)[at].transition and entry.to == (old @entries)[at].to
   }
 
   claim never allocates
@@ -43,6 +47,11 @@ pub fn Transitions.follow(edit self, transition: Transition, hash: u64) -> u32? 
 
 // Remembers a transition, unless its slot has one that's still in credit.
 pub fn Transitions.offer(edit self, transition: Transition, hash: u64, to: u32) {
+  claim @entries.size == old @entries.size and every at, entry in @entries {
+    (entry.transition == transition and entry.to == to)
+      or (entry.transition == (old @entries)[at].transition and entry.to == (old @entries)[at].to)
+  }
+
   if @entries.is_empty() { return }
   edit entry = @entries[slot(transition, hash, @entries.size)]
 
