@@ -27,11 +27,7 @@ pub fn hash_of(words: [u64]) -> u64 {
   claim result == xor_of_terms(words, words.size)
 
   var hash: u64 = 0
-  for at, word in words {
-    invariant hash == xor_of_terms(words, at)
-
-    hash ^= term(at, word)
-  }
+  for at, word in words { hash ^= term(at, word) }
 
   hash
 }

@@ -94,15 +94,11 @@ fn State.settle(edit self, switches: Span) {
 
   var at = switches.start, end = switches.end
   while at < end {
-    invariant @tracks_changes_from(old self)
-
     field = @layout.switches[at].field
     holds = @layout.switches[at].condition.holds_for(field.extract(@effective.words[field.word]))
     if holds != @is_holding[at] {
       @is_holding[at] = holds
       for member in 0..@layout.switches[at].groups.size {
-        invariant @tracks_changes_from(old self)
-
         @count_blocker(@layout.switches[at].groups[member], if holds { 1 } else { -1 })
       }
 
