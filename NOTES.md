@@ -18,3 +18,10 @@
 5. A setting that's enabled again has the last value that it was given.
 6. The running hash always equals one computed from scratch.
 7. A remembered transition gives the same number that the table would.
+
+## Other rules
+- A configuration gets a number only when it's interned, so the steps between two draws use none.
+- A condition that names a value over its setting's `max` is refused when it's given to `add`.
+- Names appear only in failures, and needn't be unique.
+- An interner has the settings that its device had when the interner was made.
+- Numbers belong to one interner, since they depend on the order in which it met configurations.
