@@ -88,13 +88,14 @@ These are proved, for every call that returns:
   configurations never share a number.
 - A number is reported as new exactly when it has just been added, and it's then the next in order.
 - The running hash equals one computed from scratch from the packed effective values.
-- Changing a setting writes no stored bits outside its own field, whatever it switches on or off.
+- Switching settings on or off, as the result of a change, alters no stored value.
 - A refused `add` or `set` changes nothing.
 
 These are only tested:
-- That settings are packed without overlapping and read back as they were set, and that the right
-  ones are masked out. So it's only tested that a disabled setting never makes a new configuration,
-  and that its value returns.
+- That writing a setting leaves its neighbors' bits alone, that it reads back as it was set, and
+  that the right ones are masked out. So it's only tested that a disabled setting never makes a new
+  configuration, and that its value returns.
+- That just the values over a setting's `max` are refused.
 - That the table always finds a configuration that it has, so equal ones never get two numbers.
 - That common transitions stay in the cache.
 
