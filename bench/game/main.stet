@@ -1,0 +1,47 @@
+// Times a driver that replays a game's frames through one interner. Recording them isn't timed.
+import gfxstate { Interner, Setting }
+import ./gpu { Gpu }
+import ./scene { Frame, Game }
+
+// Returns a checksum of the frame's answers.
+fn replay(edit state: Interner, settings: [Setting], frame: Frame) -> u64 {
+  var checksum: u64 = 0, next = 0
+  for count in frame.draws {
+    for change in frame.changes[next..next + count] {
+      state.set(settings[change.setting], change.value)
+    }
+
+    next += count
+    interned = state.intern()
+    checksum = checksum *% 31 +% u64(interned.number) +% u64(Int(interned.is_new))
+  }
+
+  checksum
+}
+
+fn main() {
+  frames = if Env.args() is [count] { count.to_int() else panic("a count of frames") } else { 5000 }
+  gpu = Gpu.new()
+  var game = Game.new(gpu.maxes, seed: 1), frame = Frame { changes: [], draws: [] }
+  var state = Interner.new(gpu.device), checksum: u64 = 0, nanos = 0, draws = 0
+  for at in 0..frames {
+    if at % scene.frames_in_scene == 0 {
+      game.start_scene(scene.full_scene)
+    } else {
+      game.advance()
+    }
+
+    game.record(edit frame)
+    start = FineClock.nanos()
+    answers = replay(edit state, gpu.settings, frame)
+    nanos += FineClock.nanos() - start
+    checksum = checksum.rotate_left(7) ^ answers ^ state.hash()
+    draws += frame.draws.size
+  }
+
+  Console.print("{draws} draws, {state.size()} configurations, checksum {checksum.hex(16)}")
+
+  // This varies from build to build, so it's kept out of the output that `stet profile` compares.
+  tenths = nanos * 10 / draws
+  Log.line("{tenths / 10}.{tenths % 10} ns a draw, {state.hits}")
+}
