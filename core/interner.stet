@@ -55,7 +55,7 @@ pub fn Interner.new(take device: Device, transition_slots: Size = 4096) -> Inter
   state = State.new(device)
   Interner {
     device,
-    configurations: FlatTable.new(state.layout.word_count),
+    configurations: FlatTable.new(state.effective.words.size),
     transitions: Transitions.new(transition_slots),
     state,
   }
@@ -138,7 +138,7 @@ pub fn Interner.effective(self, setting: Setting) -> u64 { @state.effective_valu
 pub fn Interner.effective_in(self, number: u32, setting: Setting) -> u64 {
   require number < @size()
 
-  field = @state.layout.placements[setting.index].field
+  field = @state.slots[setting.index].field
   field.extract(@configurations.row(number)[field.word])
 }
 

@@ -2,12 +2,14 @@
 
 import ./device { Condition, Device }
 import ./field { Field }
+import ./mask_tables { Control, MaskTables, Table }
 
 // A range of Layout.switches.
 pub data Span { start: Size, end: Size }
 
-// One setting's place and limit, and the switches that test its value.
-pub data Placement { field: Field, max: u64, switches: Span }
+// What has to follow a change to one setting: lookups in the tables that it controls, and then
+// tests of the switches that it may have affected.
+pub data Reaction { control: Control?, switches: Span }
 
 // The settings in one word that have the same conditions, and so go on and off together.
 pub data Group { word: Size, mask: u64 }
@@ -16,25 +18,36 @@ pub data Group { word: Size, mask: u64 }
 // setting in those groups come before followers_end.
 pub data Switch { condition: Condition, field: Field, groups: List<Size>, followers_end: Size }
 
-// The switches are in the order of their controllers, so one can only affect those after it.
+// Tables cover most settings of a small device, and switches cover the rest. No table depends on a
+// switch. The switches are in the order of their controllers, so one can only affect those after
+// it.
 pub type Layout {
-  pub readonly word_count: Size,
-  pub readonly placements: List<Placement>,
+  pub readonly reactions: List<Reaction>,
+  pub readonly tables: List<Table>,
+  pub readonly masks: List<u64>,
   pub readonly switches: List<Switch>,
   pub readonly groups: List<Group>,
 }
 
-pub fn Layout.new(device: Device) -> Layout {
-  fields = field.pack(device.settings.map(setting => setting.max))
+// Without tables, every condition becomes a switch.
+pub fn Layout.new(device: Device, fields: [Field], has_tables: Bool) -> Layout {
+  var tabled = if has_tables {
+    MaskTables.new(device, fields, conditions_by_controller(device, _ => true))
+  } else {
+    MaskTables {}
+  }
+
   var layout = Layout {
-    word_count: field.word_count(fields),
-    placements: [],
+    reactions: [],
+    tables: take tabled.tables,
+    masks: take tabled.masks,
     switches: [],
     groups: [],
   }
 
+  ancestors = take tabled.ancestors
   var switch_of = Map<Condition, Size>()
-  for index, conditions in conditions_by_controller(device) {
+  for index, conditions in conditions_by_controller(device, at => not has_table(ancestors, at)) {
     start = layout.switches.size
     for condition in conditions {
       switch_of[condition] = layout.switches.size
@@ -42,44 +55,63 @@ pub fn Layout.new(device: Device) -> Layout {
     }
 
     switches = Span { start, end: layout.switches.size }
-    layout.placements.push(Placement {
-      field: fields[index],
-      max: device.settings[index].max,
-      switches,
-    })
+    layout.reactions.push(Reaction { control: tabled.controls.swap_remove(index), switches })
+
+    // A table can change this setting's effective value when one of its ancestors is set.
+    if start < switches.end and ancestors.get(index) is some(some(above)) {
+      for ancestor in above {
+        edit span = layout.reactions[ancestor].switches
+        span = Span {
+          start: if span.start < span.end { span.start } else { start },
+          end: switches.end,
+        }
+      }
+    }
   }
 
-  layout.add_groups(device, switch_of)
+  layout.add_groups(device, fields, ancestors, switch_of)
   layout
 }
 
-fn conditions_by_controller(device: Device) -> List<Set<Condition>> {
+fn has_table(ancestors: [List<Size>?], setting: Size) -> Bool {
+  setting < ancestors.size and ancestors[setting] is not none
+}
+
+fn conditions_by_controller(device: Device, is_included: fn(Size) -> Bool) -> List<Set<Condition>> {
   var conditions = List.filled(device.settings.size, Set<Condition>())
-  for setting in device.settings {
+  for index, setting in device.settings {
+    if not is_included(index) { continue }
     for condition in setting.off_when { conditions[condition.controller].add(condition) }
   }
 
   conditions
 }
 
-// Puts each setting that has conditions in a group, and connects that to its switches.
-fn Layout.add_groups(edit self, device: Device, switch_of: Map<Condition, Size>) {
+// Puts each setting that has conditions and no table in a group, and connects that to its switches.
+fn Layout.add_groups(
+  edit self,
+  device: Device,
+  fields: [Field],
+  ancestors: [List<Size>?],
+  switch_of: Map<Condition, Size>,
+) {
   var group_of = Map<(Size, List<Size>), Size>()
   for index, setting in device.settings {
-    if setting.off_when.is_empty() { continue }
-    placement = @placements[index]
+    if setting.off_when.is_empty() or has_table(ancestors, index) { continue }
+    field = fields[index]
+    followers = @reactions[index].switches
     switches = setting.off_when.map(
       condition => switch_of.get(condition) else panic("every condition has a switch")
     )
-    group = group_of.get_or_insert((placement.field.word, switches.sorted()), @groups.size)
+    group = group_of.get_or_insert((field.word, switches.sorted()), @groups.size)
     if group == @groups.size {
-      @groups.push(Group { word: placement.field.word, mask: 0 })
+      @groups.push(Group { word: field.word, mask: 0 })
       for at in switches { @switches[at].groups.push(group) }
     }
 
-    @groups[group].mask |= placement.field.mask
-    if placement.switches.start < placement.switches.end {
-      for at in switches { @switches[at].followers_end = placement.switches.end }
+    @groups[group].mask |= field.mask
+    if followers.start < followers.end {
+      for at in switches { @switches[at].followers_end = followers.end }
     }
   }
 }

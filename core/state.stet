@@ -1,6 +1,7 @@
 // A device's current settings, packed, with the running hash of their effective values.
 
 import ./device { Device }
+import ./field { Field }
 import ./hashed_words { HashedWords }
 import ./layout { Layout, Span }
 
@@ -16,8 +17,17 @@ fn Changes.including(self, word: u32) -> Changes {
   }
 }
 
+// All that `set` usually reads about one setting. Bit n of `quiet` is set only if nothing goes on
+// or off when the setting is given a value that leaves n on division by 64.
+pub data Slot { field: Field, max: u64, quiet: u64, kind: u8 }
+
+// A larger device's tables would take long to build, and wouldn't stay in the processor's cache.
+const max_small_words = 32
+
 pub type State {
-  pub readonly layout: Layout,
+  layout: Layout,
+  pub readonly slots: List<Slot>,
+  cursors: List<Int>,  // For each table, the position of its current entry in the layout's masks.
   stored: List<u64>,  // What the caller last set, even in the settings that are disabled.
   disabled: List<u64>,  // The bits of the settings that are disabled.
   pub readonly effective: HashedWords,  // The stored bits that aren't disabled.
@@ -27,17 +37,36 @@ pub type State {
 }
 
 pub fn State.new(device: Device) -> State {
-  layout = Layout.new(device)
-  var stored = List.filled(layout.word_count, u64(0))
+  fields = field.pack(device.settings.map(setting => setting.max))
+  word_count = field.word_count(fields)
+  layout = Layout.new(device, fields, has_tables: word_count <= max_small_words)
+  var stored = List.filled(word_count, u64(0)), slots = List<Slot>()
+  var cursors: List<Int> = layout.tables.map(table => table.start)
   for index, setting in device.settings {
-    field = layout.placements[index].field
-    stored[field.word] = field.insert(stored[field.word], setting.initial)
+    place = fields[index]
+    stored[place.word] = place.insert(stored[place.word], setting.initial)
+    reaction = layout.reactions[index]
+    var slot = Slot { field: place, max: setting.max, quiet: 0, kind: 0 }
+    if reaction.control is some(control) {
+      kind = control.kind_of(setting.initial, setting.max)
+      (slot.quiet, slot.kind) = (kind.quiet, kind.number)
+      for link in control.links { cursors[link.table] += Int(kind.number) * link.stride }
+    } else if reaction.switches.start == reaction.switches.end {
+      slot.quiet = u64.max_value()
+    }
+
+    slots.push(slot)
   }
 
+  var disabled = List.filled(word_count, u64(0))
+  for at, table in layout.tables { disabled[table.word] |= layout.masks[cursors[at]] }
+
   var state = State {
-    effective: HashedWords.new(stored),
+    slots,
+    cursors,
+    effective: HashedWords.new(List.filled_by(word_count, at => stored[at] & ~disabled[at])),
     stored,
-    disabled: List.filled(layout.word_count, u64(0)),
+    disabled,
     is_holding: List.filled(layout.switches.size, false),
     blockers: List.filled(layout.groups.size, 0),
     layout,
@@ -48,49 +77,71 @@ pub fn State.new(device: Device) -> State {
 }
 
 pub fn State.stored_value(self, setting: Size) -> u64 {
-  field = @layout.placements[setting].field
+  field = @slots[setting].field
   field.extract(@stored[field.word])
 }
 
 pub fn State.effective_value(self, setting: Size) -> u64 {
-  field = @layout.placements[setting].field
+  field = @slots[setting].field
   field.extract(@effective.words[field.word])
 }
 
 pub fn State.is_enabled(self, setting: Size) -> Bool {
-  field = @layout.placements[setting].field
+  field = @slots[setting].field
   (@disabled[field.word] & field.mask) == 0
 }
 
 // Returns false, and changes nothing, if the value is too large for the setting.
 pub fn State.set(edit self, setting: Size, value: u64) -> Bool {
-  claim result == (value <= @layout.placements[setting].max)
-  claim result or identical(self, old self)
-  claim @tracks_changes_from(old self)
+  tested claim result == (value <= @slots[setting].max)
+  tested claim result or identical(self, old self)
+  tested claim @tracks_changes_from(old self)
   claim never allocates
 
   // However many settings go on or off, only this one's stored bits are written.
-  spec field = (old @layout).placements[setting].field
-  claim if result {
+  spec field = (old @slots)[setting].field
+  tested claim if result {
     @stored.size == old @stored.size and every at, before in old @stored {
       @stored[at] == if at == field.word { field.insert(before, value) } else { before }
     }
   }
 
-  placement = @layout.placements[setting]
-  if value > placement.max { return false }
+  slot = @slots[setting]
+  if value > slot.max { return false }
 
-  word = placement.field.word
-  @stored[word] = placement.field.insert(@stored[word], value)
+  word = slot.field.word
+  @stored[word] = slot.field.insert(@stored[word], value)
   @refresh(word)
-  if placement.switches.start < placement.switches.end { @settle(placement.switches) }
+  if (slot.quiet >> Int(value % 64)) & 1 == 0 { @react(setting, value) }
   true
+}
+
+// Switches others on and off, for a setting that has just been given this value.
+fn State.react(edit self, setting: Size, value: u64) {
+  tested claim @tracks_changes_from(old self)
+
+  if @layout.reactions[setting].control is some(control) {
+    edit slot = @slots[setting]
+    kind = control.kind_of(value, slot.max)
+    step = Int(kind.number) - slot.kind
+    (slot.quiet, slot.kind) = (kind.quiet, kind.number)
+    for link in control.links {
+      edit cursor = @cursors[link.table]
+      before = @layout.masks[cursor]
+      cursor += step * link.stride
+      @disabled[link.word] ^= before ^ @layout.masks[cursor]
+      put(edit @effective, edit @changes, link.word, @stored[link.word] & ~@disabled[link.word])
+    }
+  }
+
+  switches = @layout.reactions[setting].switches
+  if switches.start < switches.end { @settle(switches) }
 }
 
 // Tests some switches again, along with those that they affect in turn. A switch can only affect
 // later ones, so a single pass is enough.
 fn State.settle(edit self, switches: Span) {
-  claim @tracks_changes_from(old self)
+  tested claim @tracks_changes_from(old self)
 
   var at = switches.start, end = switches.end
   while at < end {
@@ -110,7 +161,7 @@ fn State.settle(edit self, switches: Span) {
 }
 
 fn State.count_blocker(edit self, index: Size, change: Int) {
-  claim @tracks_changes_from(old self)
+  tested claim @tracks_changes_from(old self)
 
   was_off = @blockers[index] > 0
   @blockers[index] += change
@@ -122,12 +173,15 @@ fn State.count_blocker(edit self, index: Size, change: Int) {
 }
 
 fn State.refresh(edit self, word: Size) {
-  claim @tracks_changes_from(old self)
+  tested claim @tracks_changes_from(old self)
 
-  bits = @stored[word] & ~@disabled[word]
-  if bits == @effective.words[word] { return }
-  @effective.put(word, bits)
-  @changes = @changes.including(u32(word))
+  put(edit @effective, edit @changes, word, @stored[word] & ~@disabled[word])
+}
+
+fn put(edit effective: HashedWords, edit changes: Changes, word: Size, bits: u64) {
+  if bits == effective.words[word] { return }
+  effective.put(word, bits)
+  changes = changes.including(u32(word))
 }
 
 // Starts counting changes from here.

@@ -42,3 +42,15 @@ test "a value that fits a field's bits is still refused if it's over the limit" 
   var state = State.new(device)
   expect not state.set(cull, 3) and state.stored_value(cull) == 1
 }
+
+test "a condition can name any number of values" {
+  var device = Device.new()
+  count = each(63, 64, 65, 500)
+  shader = device.add("shader", max: 0xffff)
+  named = List.filled_by(count, value => u64(value))
+  option = device.add("option", max: 1, off_when: [shader.is_one_of(named)]).index
+  var state = State.new(device)
+  for value in [0, count, count - 1, count + 63, 1, 0xffff] {
+    expect state.set(shader.index, u64(value)) and state.is_enabled(option) == (value >= count)
+  }
+}

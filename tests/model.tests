@@ -79,12 +79,18 @@ fn Rig.compare_history(self) {
   }
 }
 
-// There are only a few choices, so that conditions often hold and configurations recur.
-fn any_value(edit rng: Rng, max: u64) -> u64 { [0, min(1, max), max / 2, max][rng.below(4)] }
+// There are only a few choices, so that conditions often hold and configurations recur. Some are
+// the same in their low bits.
+fn any_value(edit rng: Rng, max: u64) -> u64 {
+  [0, min(1, max), max / 2, max, min(64, max)][rng.below(5)]
+}
 
-const maxes: List<u64> = [0, 1, 1, 1, 2, 5, 255, 0xffff_ffff, (1 << 63) - 1, u64.max_value()]
+const any_maxes: List<u64> = [0, 1, 1, 1, 2, 5, 255, 0xffff_ffff, (1 << 63) - 1, u64.max_value()]
 
-fn any_model(edit rng: Rng, size: Int) -> Model {
+// With these, many settings share a word.
+const small_maxes: List<u64> = [1, 1, 1, 1, 1, 2, 3, 7, 63, 64]
+
+fn any_model(edit rng: Rng, size: Int, maxes: [u64]) -> Model {
   var model = Model { plans: [], values: [] }
   for index in 0..size {
     var rules = List<Rule>()
@@ -110,9 +116,9 @@ fn any_model(edit rng: Rng, size: Int) -> Model {
 
 // Makes up to four changes before each draw. One run spreads them evenly, and another gives most of
 // them to a few busy settings, so that transitions recur.
-fn walk(seed: u32, size: Int, draws: Int) {
+fn walk(seed: u32, size: Int, draws: Int, maxes: [u64] = any_maxes) {
   var rng = random.new(seed)
-  var rig = Rig.new(any_model(edit rng, size), transition_slots: [256, 3, 1, 0][seed % 4])
+  var rig = Rig.new(any_model(edit rng, size, maxes), transition_slots: [256, 3, 1, 0][seed % 4])
   focus = each(0.0, 0.95)
   busy = [rng.below(size), rng.below(size), rng.below(size)]
   rig.compare_settings()
@@ -133,6 +139,13 @@ type SmallSize = Int where 1 <= it <= 10
 
 test "a small device agrees with the model" (seed: u32, size: SmallSize) {
   walk(seed, size, draws: 100)
+}
+
+type MediumSize = Int where 11 <= it <= 50
+
+// Some of these settings are too deep for a table, and depend on others that aren't.
+test "a deep device agrees with the model" (seed: u32, size: MediumSize, is_dense: Bool) {
+  walk(seed, size, draws: 50, maxes: if is_dense { small_maxes } else { any_maxes })
 }
 
 test "a device of a hundred settings agrees with the model" {

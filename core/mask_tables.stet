@@ -1,0 +1,201 @@
+// Works out in advance which bits of a word are disabled, for every way that the settings above
+// them can be set. A switch then costs one lookup for each word that it reaches, however deep that
+// is.
+
+import ./device { Condition, Device }
+import ./field { Field }
+
+// These only decide what's worth a table. State tests the other conditions as it goes.
+const max_entries = 1024
+const max_named_values = 64
+
+// Values that a controller's conditions can't tell apart are of one kind. Bit n of `quiet` is set
+// only if every value that leaves n when it's divided by 64 is of this kind.
+pub data Kind { number: u8, quiet: u64 }
+
+// A table's index has one digit for each controller above it, which is the kind of its stored
+// value.
+pub data Link { table: u32, word: u32, stride: u16 }
+
+// What a setting does to the tables. The samples are all of its values if it has at most 64.
+// Otherwise they're those that its conditions name, and last one that stands for the rest.
+pub data Control { samples: List<u64>, kinds: List<Kind>, links: List<Link> = [] }
+
+pub inline fn Control.kind_of(self, value: u64, max: u64) -> Kind {
+  @kinds[if max < 64 { Int(value) } else { @samples.find(value) else @samples.size - 1 }]
+}
+
+fn Control.new(max: u64, conditions: Set<Condition>) -> Control? {
+  named = conditions.keys().flat_map(condition => condition.values)
+  if named.size > max_named_values { return none }
+
+  var samples = List.filled_by(Int(min(max, 64)) + 1, value => u64(value))
+  if max >= 64 {
+    samples = named + [samples.first_where(value => not named.has(value)) else panic("65 samples")]
+  }
+
+  var number_of = Map<List<Bool>, u8>()
+  numbers = samples.map(sample => {
+    answers = conditions.map(condition => condition.holds_for(sample))
+    number_of.get_or_insert(answers, u8(number_of.size))
+  })
+
+  var quiet = List.filled(number_of.size, u64(0))
+  if max < 64 {
+    for value, number in numbers { quiet[number] |= u64(1) << value }
+  } else {
+    edit rest = quiet[numbers[named.size]]
+    rest = u64.max_value()
+    for value in named { rest &= ~(u64(1) << Int(value % 64)) }
+  }
+
+  Control { samples, kinds: numbers.map(number => Kind { number, quiet: quiet[number] }) }
+}
+
+// One value of each kind. Kinds are numbered in the order that they first appear.
+fn Control.examples(self) -> List<u64> {
+  var examples = List<u64>()
+  for at, kind in @kinds {
+    if kind.number == examples.size { examples.push(@samples[at]) }
+  }
+
+  examples
+}
+
+// A table's word, and where its entries begin in MaskTables.masks.
+pub data Table { word: Size, start: Size }
+
+pub data MaskTables {
+  // For each setting, the controllers above it, in order. It's none if no table covers the setting.
+  ancestors: List<List<Size>?> = [],
+  controls: Map<Size, Control> = Map(),
+  tables: List<Table> = [],
+  masks: List<u64> = [],
+}
+
+// Some settings in one word that will share a table, and all the controllers above them.
+data Block { word: Size, members: List<Size>, inputs: List<Size> }
+
+pub fn MaskTables.new(device: Device, fields: [Field], conditions: [Set<Condition>]) -> MaskTables {
+  var made = MaskTables {}, blocks = List<Block>(), examples = Map<Size, List<u64>>()
+  for index, setting in device.settings {
+    ancestors = made.ancestors_through(setting.off_when)
+    if ancestors is some(inputs) and fits(inputs, examples) {
+      made.ancestors.push(inputs)
+      if not inputs.is_empty() {
+        join(edit blocks, fields[index].word, index, inputs, examples)
+      }
+
+      if conditions[index].is_empty() { continue }
+      control = Control.new(setting.max, conditions[index]) else continue
+      examples[index] = control.examples()
+      made.controls[index] = control
+    } else {
+      made.ancestors.push(none)
+    }
+  }
+
+  for block in blocks { made.add_table(block, device, fields, examples) }
+
+  made
+}
+
+fn MaskTables.ancestors_through(self, off_when: [Condition]) -> List<Size>? {
+  var ancestors = List<Size>()
+  for condition in off_when {
+    if not @controls.has(condition.controller) { return none }
+    ancestors = union(ancestors, try @ancestors[condition.controller])
+    ancestors = union(ancestors, [condition.controller])
+  }
+
+  ancestors
+}
+
+fn union(left: [Size], right: [Size]) -> List<Size> {
+  var both = copy left
+  both.extend(right)
+  both.sort()
+  both.dedup()
+  both
+}
+
+fn examples_of(input: Size, examples: Map<Size, List<u64>>) -> [u64] {
+  examples.get(input) else panic("every input has a control")
+}
+
+// A controller with one kind counts as two, so that a table has only a few inputs.
+fn fits(inputs: [Size], examples: Map<Size, List<u64>>) -> Bool {
+  var entries = 1
+  for input in inputs {
+    entries *= max(examples_of(input, examples).size, 2)
+    if entries > max_entries { return false }
+  }
+
+  true
+}
+
+// Puts a setting in one of its word's blocks, or in a new one if none has room for its inputs.
+fn join(
+  edit blocks: List<Block>,
+  word: Size,
+  setting: Size,
+  inputs: [Size],
+  examples: Map<Size, List<u64>>,
+) {
+  for at in reverse 0..blocks.size {
+    edit block = blocks[at]
+    if block.word != word { break }
+    joined = union(block.inputs, inputs)
+    if fits(joined, examples) {
+      block.members.push(setting)
+      block.inputs = joined
+      return
+    }
+  }
+
+  blocks.push(Block { word, members: [setting], inputs })
+}
+
+fn MaskTables.add_table(
+  edit self,
+  block: Block,
+  device: Device,
+  fields: [Field],
+  examples: Map<Size, List<u64>>,
+) {
+  digits = block.inputs.map(input => copy examples_of(input, examples))
+  var entries = 1
+  for at, input in block.inputs {
+    edit control = @controls.get(input) else panic("every input has a control")
+    control.links.push(Link {
+      table: u32(@tables.size),
+      word: u32(block.word),
+      stride: u16(entries),
+    })
+
+    entries *= digits[at].size
+  }
+
+  @tables.push(Table { word: block.word, start: @masks.size })
+  var effective = List.filled(device.settings.size, u64(0))
+  for entry in 0..entries {
+    var rest = u32(entry), mask: u64 = 0
+    for at, input in block.inputs {
+      kinds = u32(digits[at].size)
+      effective[input] = if is_off(device, input, effective) { 0 } else { digits[at][rest % kinds] }
+      rest /= kinds
+    }
+
+    for member in block.members {
+      if is_off(device, member, effective) { mask |= fields[member].mask }
+    }
+
+    @masks.push(mask)
+  }
+}
+
+fn is_off(device: Device, setting: Size, effective: [u64]) -> Bool {
+  device.settings[setting].off_when.any(
+    condition => condition.holds_for(effective[condition.controller])
+  )
+}

@@ -1,0 +1,56 @@
+import ./device { Setting }
+import ./field { pack }
+
+fn tables_of(device: Device) -> MaskTables {
+  var conditions = List.filled(device.settings.size, Set<Condition>())
+  for setting in device.settings {
+    for condition in setting.off_when { conditions[condition.controller].add(condition) }
+  }
+
+  MaskTables.new(device, pack(device.settings.map(setting => setting.max)), conditions)
+}
+
+test "a table has a mask for each way that its controllers can be set" {
+  var device = Device.new()
+  format = device.add("format", max: 3)
+  blend = device.add("blend", max: 1, off_when: [format.is_one_of([0, 3])])
+  _ = device.add("factor", max: 3, off_when: [blend.equals(0)])
+  expect tables_of(device).masks == [0b11_1_00, 0b11_0_00, 0b11_1_00, 0]
+}
+
+test "a value is quiet only for the kind that it belongs to" {
+  max = each(u64(5), u64(63), u64(64), u64(200))
+  setting = Setting { index: 0 }
+  conditions = [setting.is_one_of([1, max]), setting.is_none_of([0, 1, max / 2])]
+  control = Control.new(max, Set.of(conditions)) else panic("few values are named")
+  for before in 0..=Int(max) {
+    kind = control.kind_of(u64(before), max)
+    for after in 0..=Int(max) {
+      is_alike = conditions.all(test => test.holds_for(u64(before)) == test.holds_for(u64(after)))
+      expect (control.kind_of(u64(after), max).number == kind.number) == is_alike
+      expect is_alike or (kind.quiet >> (after % 64)) & 1 == 0
+    }
+  }
+}
+
+test "a word takes a second table when one would be too large" {
+  var device = Device.new()
+  for _ in 0..12 {
+    flag = device.add("flag", max: 1)
+    _ = device.add("option", max: 1, off_when: [flag.equals(0)])
+  }
+
+  made = tables_of(device)
+  expect made.tables == [Table { word: 0, start: 0 }, Table { word: 0, start: 1024 }]
+}
+
+test "no table covers a setting with too many ancestors, or any below it" {
+  var device = Device.new()
+  var last = device.add("first", max: 1)
+  for _ in 0..12 {
+    last = device.add("link", max: 1, off_when: [last.equals(0)])
+  }
+
+  expect tables_of(device).ancestors.find_where(above => above is none) == 11
+  expect tables_of(device).ancestors[12] is none
+}
