@@ -3,6 +3,17 @@ import ./core/hashed_words { salt }
 fn fresh(number: u32) -> Interned { Interned { number, is_new: true } }
 fn known(number: u32) -> Interned { Interned { number, is_new: false } }
 
+// Small and large devices remember transitions in different ways. After two words, the padding adds
+// nothing to the hash.
+fn small_or_large(take gpu: Device) -> Device {
+  var padded = gpu
+  for word in 2..each(2, 40) {
+    _ = padded.add("padding", u64.max_value(), initial: salt(word))
+  }
+
+  padded
+}
+
 test "a configuration is new once, and keeps its number and its values" {
   var gpu = Device.new()
   cull = gpu.add("cull", max: 2, initial: 1)
@@ -70,7 +81,7 @@ test "configurations whose hashes collide get different numbers" {
   var gpu = Device.new()
   first = gpu.add("first", max: u64.max_value())
   second = gpu.add("second", max: u64.max_value())
-  var interner = Interner.new(gpu, transition_slots: each(0, 1, 64))
+  var interner = Interner.new(small_or_large(gpu), transition_slots: each(0, 1, 2, 64))
   numbers: List<u32> = [0, 1, 0, 2, 0, 1, 0, 2, 1, 2, 3, 0, 3, 0, 1]
   for at, number in numbers {
     // Undoing the salts makes the two words' terms cancel out.
@@ -85,7 +96,7 @@ test "a repeated transition is remembered, in whichever order its settings chang
   var gpu = Device.new()
   vertex = gpu.add("vertex shader", max: u64.max_value())
   fragment = gpu.add("fragment shader", max: u64.max_value())
-  var interner = Interner.new(gpu)
+  var interner = Interner.new(small_or_large(gpu))
   expect interner.intern() == fresh(0)
   for draw in 1..=10 {
     order = if draw <= 5 { [vertex, fragment] } else { [fragment, vertex] }
@@ -99,7 +110,7 @@ test "a repeated transition is remembered, in whichever order its settings chang
 test "a remembered transition isn't followed if something else has changed too" {
   var gpu = Device.new(), shaders = List<Setting>()
   for _ in 0..3 { shaders.push(gpu.add("shader", max: u64.max_value())) }
-  var interner = Interner.new(gpu, transition_slots: 1)
+  var interner = Interner.new(small_or_large(gpu), transition_slots: each(1, 2))
   for changed in 1..=3 {
     for shader in shaders { interner.set(shader, 0) }
     expect interner.intern().number == 0
@@ -112,7 +123,7 @@ test "no lookup is needed after setting a disabled setting, or a value that's al
   var gpu = Device.new()
   blend = gpu.add("blend", max: 1)
   factor = gpu.add("factor", max: 9, off_when: [blend.equals(0)])
-  var interner = Interner.new(gpu)
+  var interner = Interner.new(small_or_large(gpu))
   expect interner.intern() == fresh(0)
   interner.set(blend, 0)
   interner.set(factor, 5)

@@ -4,7 +4,7 @@ import ./workload { Change, Plan }
 
 pub data Fast { interner: Interner, settings: List<Setting> }
 
-pub fn Fast.new(plans: [Plan], transition_slots: Size = 4096) -> Fast {
+pub fn Fast.new(plans: [Plan], transition_slots: Size = 32_768) -> Fast {
   (device, settings) = workload.describe(plans)
   Fast { interner: Interner.new(device, transition_slots), settings }
 }

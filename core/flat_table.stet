@@ -36,6 +36,18 @@ pub fn FlatTable.row(self, number: u32) -> [u64] {
   @rows[start..start + @width]
 }
 
+// Takes any number, and compares every word before it decides, since it usually finds them equal.
+pub inline fn FlatTable.matches(self, number: u32, row: [u64]) -> Bool {
+  tested claim result == @has_row(number, row)
+
+  if number >= @size or row.size != @width { return false }
+  kept = @row(number)
+  var difference: u64 = 0
+  for at, word in row { difference |= word ^ kept[at] }
+
+  difference == 0
+}
+
 // Returns the row's number, if it has been added with this hash.
 pub fn FlatTable.find(self, row: [u64], hash: u64) -> u32? {
   // Whatever the hashes are, one row is never mistaken for another.

@@ -1,7 +1,9 @@
 // The calls that a driver makes as it changes settings and draws.
 
+import hint
 import ./device { Device, OutOfRange, Setting }
 import ./flat_table { FlatTable, Full }
+import ./guesses { Guesses }
 import ./hashed_words
 import ./state { State }
 import ./transitions { Transition, Transitions }
@@ -15,12 +17,18 @@ pub data Interned { number: u32, is_new: Bool }
 pub data Hits { unchanged: Int = 0, by_transition: Int = 0, by_probe: Int = 0 }
 
 // A device's current settings, and every configuration of them that has been interned.
+//
+// A small device guesses where a transition leads, and compares that whole row. Its state is never
+// marked, so it spends nothing on noting changes. A large one's rows take too long to compare, so
+// it notes its changes and remembers exact transitions.
 pub type Interner {
   device: Device,
   state: State,
   configurations: FlatTable,
+  guesses: Guesses,
   transitions: Transitions,
-  last: u32 = 0,  // The number at the state's mark. It isn't read until there has been one.
+  last: u32 = 0,  // The number that intern last returned, and so the one at any mark.
+  last_hash: u64 = 0,
   pub readonly hits: Hits = Hits {},
 }
   claim @configurations.width == @state.effective.words.size
@@ -51,19 +59,21 @@ pub type Interner {
 // Starts with each setting at its initial value, and nothing interned. Settings that are added to
 // the device later aren't part of this interner. At most transition_slots transitions are
 // remembered, which affects only speed and memory.
-pub fn Interner.new(take device: Device, transition_slots: Size = 4096) -> Interner {
+pub fn Interner.new(take device: Device, transition_slots: Size = 32_768) -> Interner {
   state = State.new(device)
   Interner {
     device,
     configurations: FlatTable.new(state.effective.words.size),
-    transitions: Transitions.new(transition_slots),
+    guesses: Guesses.new(if state.is_small() { transition_slots } else { 0 }),
+    // An exact transition is ten times the size of a guess.
+    transitions: Transitions.new(if state.is_small() { 0 } else { transition_slots.ceil_div(8) }),
     state,
   }
 }
 
 // Changes one setting. If it's disabled, the value is kept for when it's enabled.
 pub fn Interner.set(edit self, setting: Setting, value: u64) fails OutOfRange {
-  claim if fails { identical(self, old self) }
+  tested claim if fails { identical(self, old self) }
 
   if not @state.set(setting.index, value) {
     fail @device.settings[setting.index].out_of_range(value)
@@ -72,19 +82,44 @@ pub fn Interner.set(edit self, setting: Setting, value: u64) fails OutOfRange {
 
 // Returns the number of the current effective settings, giving them the next one if they're new.
 pub fn Interner.intern(edit self) -> Interned fails Full {
-  claim identical(@state.effective, old @state.effective)
+  tested claim identical(@state.effective, old @state.effective)
 
   // However the number was found, it stands for exactly the current effective values.
-  claim if succeeds {
+  tested claim if succeeds {
     @configurations.has_row(result.number, @state.effective.words)
   }
 
-  claim if succeeds and result.is_new {
+  tested claim if succeeds and result.is_new {
     result.number == old @size() and @size() == old @size() + 1
   } else {
     @size() == old @size()
   }
 
+  if not @state.is_small() { return @intern_large() }
+
+  // Whether anything has changed is hard to predict, so this doesn't branch on it.
+  hash = @hash()
+  is_unchanged = hash == @last_hash
+  guess = @guesses.guess(@last_hash, hash)
+  number = if is_unchanged { @last } else { guess }
+  if not @configurations.matches(number, @state.effective.words) { return @correct_guess() }
+
+  @hits.unchanged += Int(is_unchanged)
+  @hits.by_transition += Int(not is_unchanged)
+  (@last, @last_hash) = (number, hash)
+  Interned { number, is_new: false }
+}
+
+fn Interner.correct_guess(edit self) -> Interned fails Full {
+  hint.no_inline()
+  interned = @probe()
+  @guesses.remember(@last_hash, @hash(), interned.number)
+  (@last, @last_hash) = (interned.number, @hash())
+  interned
+}
+
+fn Interner.intern_large(edit self) -> Interned fails Full {
+  hint.no_inline()
   interned = match @state.changes {
     :nothing => {
       @hits.unchanged += 1
@@ -147,7 +182,7 @@ pub fn Interner.size(self) -> Size { @configurations.size }
 
 // The running hash of the effective values. Different configurations can share one.
 pub fn Interner.hash(self) -> u64 {
-  claim result == hashed_words.hash_of(@state.effective.words)
+  tested claim result == hashed_words.hash_of(@state.effective.words)
 
   @state.effective.hash
 }

@@ -76,6 +76,8 @@ pub fn State.new(device: Device) -> State {
   state
 }
 
+pub fn State.is_small(self) -> Bool { @effective.words.size <= max_small_words }
+
 pub fn State.stored_value(self, setting: Size) -> u64 {
   field = @slots[setting].field
   field.extract(@stored[field.word])
