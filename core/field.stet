@@ -1,13 +1,18 @@
 // Packs settings into 64-bit words.
 
-pub type Shift = Int where 0 <= it < 64
+// Where one setting is kept. The unit is its lowest bit, and `others` has the word's other bits.
+pub data Field { word: Size, unit: u64, others: u64 } where unit != 0
 
-// Where one setting is kept. The mask is already shifted into place.
-pub data Field { word: Size, shift: Shift, mask: u64 }
+pub fn Field.mask(self) -> u64 { ~@others }
 
-pub fn Field.extract(self, word: u64) -> u64 { (word & @mask) >> @shift }
+pub fn Field.extract(self, word: u64) -> u64 { (word & @mask()) >> @unit.trailing_zeros() }
 
-pub fn Field.insert(self, word: u64, value: u64) -> u64 { (word & ~@mask) | (value << @shift) }
+// Multiplying takes fewer instructions than shifting by a variable does.
+pub inline fn Field.insert(self, word: u64, value: u64) -> u64 {
+  require value <= u64.max_value() / @unit
+
+  (word & @others) | (value * @unit)
+}
 
 // Gives each setting just enough bits for its largest value. No field crosses a word, and they stay
 // in order, since settings that are declared together tend to change together.
@@ -20,7 +25,8 @@ pub fn pack(maxes: [u64]) -> List<Field> {
       used = 0
     }
 
-    fields.push(Field { word, shift: used, mask: (u64.max_value() >> (64 - width)) << used })
+    mask = (u64.max_value() >> (64 - width)) << used
+    fields.push(Field { word, unit: u64(1) << used, others: ~mask })
     used += width
   }
 

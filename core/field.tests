@@ -1,6 +1,6 @@
 test "a field starts a new word only if it doesn't fit" {
   fields = pack([1, (1 << 63) - 1, 4, u64.max_value(), 0])
-  expect fields.map(field => (field.word, field.shift)) == [(0, 0), (0, 1), (1, 0), (2, 0), (3, 0)]
+  expect fields.map(field => (field.word, field.unit)) == [(0, 1), (0, 2), (1, 1), (2, 1), (3, 1)]
   expect word_count(fields) == 4
 }
 

@@ -13,8 +13,7 @@ pub type FlatTable {
   pub readonly size: Size,
   rows: List<u64>,
   slots: List<u64>,
-}
-  claim @rows.size == @size * @width and @size <= max_rows
+} where rows.size == size * width and size <= max_rows
 
 // Every number has been given out.
 pub data Full {}
@@ -42,8 +41,25 @@ pub inline fn FlatTable.matches(self, number: u32, row: [u64]) -> Bool {
 
   if number >= @size or row.size != @width { return false }
   kept = @row(number)
+  match row.size {
+    1 => same_words(kept, row, 1)
+    2 => same_words(kept, row, 2)
+    3 => same_words(kept, row, 3)
+    4 => same_words(kept, row, 4)
+    5 => same_words(kept, row, 5)
+    6 => same_words(kept, row, 6)
+    7 => same_words(kept, row, 7)
+    8 => same_words(kept, row, 8)
+    else => kept == row
+  }
+}
+
+// A literal count unrolls the loop.
+inline fn same_words(left: [u64], right: [u64], count: Size) -> Bool {
+  require left.size == count, right.size == count
+
   var difference: u64 = 0
-  for at, word in row { difference |= word ^ kept[at] }
+  for at in 0..count { difference |= left[at] ^ right[at] }
 
   difference == 0
 }

@@ -1,60 +1,97 @@
-// A fixed number of words, with a hash that's kept up to date in constant time for each change.
+// A fixed number of words, some of whose bits are masked out, with a hash of the rest that's kept
+// up to date in constant time for each change.
 
-pub type HashedWords { pub readonly words: List<u64>, pub readonly hash: u64 }
-  claim @hash == xor_of_terms(@words, @words.size)
+// What an effective word is made from, and its part of the hash.
+pub data Cell { stored: u64, enabled: u64, salt: u64, term: u64 }
 
+pub type HashedWords {
+  pub readonly cells: List<Cell>,
+  pub readonly words: List<u64>,  // The stored bits that are enabled.
+  terms: u64,
+} where cells.size == words.size
+  claim @terms == xor_of_terms(@words, @words.size)
+  claim every at, cell in @cells {
+    cell.salt == salt(at) and cell.term == term(cell.salt, @words[at])
+  }
+
+// Starts with every bit enabled.
 pub fn HashedWords.new(take words: List<u64>) -> HashedWords {
-  claim result.words == old words
+  tested claim result.words == old words
 
-  hash = hash_of(words)
-  HashedWords { words, hash }
+  cells = List.filled_by(words.size, at => Cell {
+    stored: words[at],
+    enabled: u64.max_value(),
+    salt: salt(at),
+    term: term(salt(at), words[at]),
+  })
+
+  terms = terms_of(words)
+  HashedWords { cells, words, terms }
 }
 
-pub fn HashedWords.put(edit self, at: Size, word: u64) {
-  require at < @words.size
+pub fn HashedWords.hash(self) -> u64 { finish(@terms) }
 
-  claim @words.size == old @words.size and @words[at] == word
-  claim every other in 0..@words.size { other == at or @words[other] == (old @words)[other] }
+// Doesn't test whether the word has changed, since that's harder to predict than to hash it again.
+pub inline fn HashedWords.put(edit self, at: Size, stored: u64, enabled: u64) {
+  require at < @cells.size
+
+  tested claim @words.size == old @words.size and @words[at] == stored & enabled
+  tested claim every other in 0..@words.size { other == at or @words[other] == (old @words)[other] }
 
   spec before = @words
-  @hash ^= term(at, @words[at]) ^ term(at, word)
+  edit cell = @cells[at]
+  word = stored & enabled
+  latest = term(cell.salt, word)
+  @terms ^= cell.term ^ latest
+  (cell.stored, cell.enabled, cell.term) = (stored, enabled, latest)
   @words[at] = word
   proof one_term_changes(before, @words, at, @words.size)
 }
 
+// Enables those of these bits that were disabled, and disables the others.
+pub inline fn HashedWords.toggle(edit self, at: Size, bits: u64) {
+  cell = @cells[at]
+  @put(at, cell.stored, cell.enabled ^ bits)
+}
+
 // The hash from scratch: the XOR of one term for each word.
-pub fn hash_of(words: [u64]) -> u64 {
+pub fn hash_of(words: [u64]) -> u64 { finish(terms_of(words)) }
+
+fn terms_of(words: [u64]) -> u64 {
   claim result == xor_of_terms(words, words.size)
 
-  var hash: u64 = 0
-  for at, word in words { hash ^= term(at, word) }
+  var terms: u64 = 0
+  for at, word in words { terms ^= term(salt(at), word) }
 
-  hash
+  terms
 }
 
 // Salts a word with its position, so that equal words don't cancel out, and mixes it with
 // SplitMix64's finalizer. The mix can be undone, so changing one word always changes the hash.
-fn term(at: Size, word: u64) -> u64 {
-  var bits = word ^ salt(at)
+fn term(salted_by: u64, word: u64) -> u64 {
+  var bits = word ^ salted_by
   bits = (bits ^ (bits >> 30)) *% 0xbf58_476d_1ce4_e5b9
-  bits = (bits ^ (bits >> 27)) *% 0x94d0_49bb_1331_11eb
-  bits ^ (bits >> 31)
+  (bits ^ (bits >> 27)) *% 0x94d0_49bb_1331_11eb
 }
+
+// The finalizer's last step. Taking it once for the XOR of the terms is the same as taking it for
+// each.
+fn finish(terms: u64) -> u64 { terms ^ (terms >> 31) }
 
 // Spreads a small number over 64 bits.
 pub fn salt(number: Size) -> u64 { (u64(number) + 1) *% 0x9e37_79b9_7f4a_7c15 }
 
-// The hash of the first count words.
+// The terms of the first count words.
 spec fn xor_of_terms(words: [u64], count: Int) -> u64 {
   if count <= 0 or count > words.size { return 0 }
-  xor_of_terms(words, count - 1) ^ term(count - 1, words[count - 1])
+  xor_of_terms(words, count - 1) ^ term(salt(count - 1), words[count - 1])
 }
 
 proof fn one_term_changes(before: [u64], after: [u64], at: Size, count: Size) {
   require before.size == after.size, at < after.size, count <= after.size
   require every other in 0..after.size { other == at or after[other] == before[other] }
 
-  spec difference = term(at, before[at]) ^ term(at, after[at])
+  spec difference = term(salt(at), before[at]) ^ term(salt(at), after[at])
 
   claim if count <= at { xor_of_terms(after, count) == xor_of_terms(before, count) }
   claim if count > at {
@@ -65,9 +102,9 @@ proof fn one_term_changes(before: [u64], after: [u64], at: Size, count: Size) {
   last = count - 1
   one_term_changes(before, after, at, last)
   if last == at {
-    xor_regroups(xor_of_terms(before, last), term(at, before[at]), term(at, after[at]))
+    xor_regroups(xor_of_terms(before, last), term(salt(at), before[at]), term(salt(at), after[at]))
   } else {
-    xor_regroups(xor_of_terms(before, last), difference, term(last, before[last]))
+    xor_regroups(xor_of_terms(before, last), difference, term(salt(last), before[last]))
   }
 }
 

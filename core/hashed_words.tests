@@ -1,13 +1,21 @@
 type Position = Int where 0 <= it < 4
 
-test "the running hash equals one from scratch" (start: [u64; 4], changes: List<(Position, u64)>) {
+test "the running hash equals one from scratch" (
+  start: [u64; 4],
+  changes: List<(Position, u64, u64)>,
+) {
   var hashed = HashedWords.new(start[..]), plain = start
-  for (at, word) in changes {
-    hashed.put(at, word)
-    plain[at] = word
-    expect hashed.words == plain[..] and hashed.hash == hash_of(plain)
+  for (at, word, enabled) in changes {
+    hashed.put(at, word, enabled)
+    plain[at] = word & enabled
+    expect hashed.words == plain[..] and hashed.hash() == hash_of(plain)
   }
 }
+
+// Callers may have saved hashes, so these come from the package's first version.
+expect hash_of([]) == 0
+expect hash_of([0]) == 0xe220_a839_7b1d_cdaf
+expect hash_of([0, 0]) == 0xe220_a839_7b1d_cdaf ^ 0x6e78_9e6a_a1b9_65f4
 
 test "words that are equal or swapped don't cancel out" {
   expect hash_of([5, 5]) != hash_of([6, 6])

@@ -30,9 +30,7 @@ pub type Interner {
   last: u32 = 0,  // The number that intern last returned, and so the one at any mark.
   last_hash: u64 = 0,
   pub readonly hits: Hits = Hits {},
-}
-  claim @configurations.width == @state.effective.words.size
-
+} where configurations.width == state.effective.words.size
   // The effective values differ from the last configuration only in the words that were noted.
   claim @state.changes is :many or @last < @configurations.size
   claim every at, word in @state.effective.words {
@@ -72,7 +70,7 @@ pub fn Interner.new(take device: Device, transition_slots: Size = 32_768) -> Int
 }
 
 // Changes one setting. If it's disabled, the value is kept for when it's enabled.
-pub fn Interner.set(edit self, setting: Setting, value: u64) fails OutOfRange {
+pub inline fn Interner.set(edit self, setting: Setting, value: u64) fails OutOfRange {
   tested claim if fails { identical(self, old self) }
 
   if not @state.set(setting.index, value) {
@@ -81,7 +79,7 @@ pub fn Interner.set(edit self, setting: Setting, value: u64) fails OutOfRange {
 }
 
 // Returns the number of the current effective settings, giving them the next one if they're new.
-pub fn Interner.intern(edit self) -> Interned fails Full {
+pub inline fn Interner.intern(edit self) -> Interned fails Full {
   tested claim identical(@state.effective, old @state.effective)
 
   // However the number was found, it stands for exactly the current effective values.
@@ -184,7 +182,7 @@ pub fn Interner.size(self) -> Size { @configurations.size }
 pub fn Interner.hash(self) -> u64 {
   tested claim result == hashed_words.hash_of(@state.effective.words)
 
-  @state.effective.hash
+  @state.effective.hash()
 }
 
 spec fn leads_to(configurations: FlatTable, transition: Transition, to: u32) -> Bool {

@@ -7,6 +7,8 @@ import ./mask_tables { Control, MaskTables, Table }
 // A range of Layout.switches.
 pub data Span { start: Size, end: Size }
 
+pub fn Span.is_empty(self) -> Bool { @start >= @end }
+
 // What has to follow a change to one setting: lookups in the tables that it controls, and then
 // tests of the switches that it may have affected.
 pub data Reaction { control: Control?, switches: Span }
@@ -58,13 +60,10 @@ pub fn Layout.new(device: Device, fields: [Field], has_tables: Bool) -> Layout {
     layout.reactions.push(Reaction { control: tabled.controls.swap_remove(index), switches })
 
     // A table can change this setting's effective value when one of its ancestors is set.
-    if start < switches.end and ancestors.get(index) is some(some(above)) {
+    if not switches.is_empty() and ancestors.get(index) is some(some(above)) {
       for ancestor in above {
         edit span = layout.reactions[ancestor].switches
-        span = Span {
-          start: if span.start < span.end { span.start } else { start },
-          end: switches.end,
-        }
+        span = Span { start: if span.is_empty() { start } else { span.start }, end: switches.end }
       }
     }
   }
@@ -109,8 +108,8 @@ fn Layout.add_groups(
       for at in switches { @switches[at].groups.push(group) }
     }
 
-    @groups[group].mask |= field.mask
-    if followers.start < followers.end {
+    @groups[group].mask |= field.mask()
+    if not followers.is_empty() {
       for at in switches { @switches[at].followers_end = followers.end }
     }
   }

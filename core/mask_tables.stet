@@ -19,7 +19,12 @@ pub data Link { table: u32, word: u32, stride: u16 }
 
 // What a setting does to the tables. The samples are all of its values if it has at most 64.
 // Otherwise they're those that its conditions name, and last one that stands for the rest.
-pub data Control { samples: List<u64>, kinds: List<Kind>, links: List<Link> = [] }
+pub data Control {
+  samples: List<u64>,
+  kinds: List<Kind>,
+  own: Link? = none,       // One for the setting's own word, which is being hashed anyway.
+  links: List<Link> = [],  // The rest.
+}
 
 pub inline fn Control.kind_of(self, value: u64, max: u64) -> Kind {
   @kinds[if max < 64 { Int(value) } else { @samples.find(value) else @samples.size - 1 }]
@@ -167,11 +172,12 @@ fn MaskTables.add_table(
   var entries = 1
   for at, input in block.inputs {
     edit control = @controls.get(input) else panic("every input has a control")
-    control.links.push(Link {
-      table: u32(@tables.size),
-      word: u32(block.word),
-      stride: u16(entries),
-    })
+    link = Link { table: u32(@tables.size), word: u32(block.word), stride: u16(entries) }
+    if control.own is none and block.word == fields[input].word {
+      control.own = link
+    } else {
+      control.links.push(link)
+    }
 
     entries *= digits[at].size
   }
@@ -187,7 +193,7 @@ fn MaskTables.add_table(
     }
 
     for member in block.members {
-      if is_off(device, member, effective) { mask |= fields[member].mask }
+      if is_off(device, member, effective) { mask |= fields[member].mask() }
     }
 
     @masks.push(mask)

@@ -1,9 +1,11 @@
 // A device's current settings, packed, with the running hash of their effective values.
 
+import hint
 import ./device { Device }
 import ./field { Field }
 import ./hashed_words { HashedWords }
 import ./layout { Layout, Span }
+import ./mask_tables { Link }
 
 // Which effective words have changed since a mark, including any that have since changed back.
 pub type Changes = nothing | one(u32) | two(u32, u32) | many
@@ -20,6 +22,18 @@ fn Changes.including(self, word: u32) -> Changes {
 // All that `set` usually reads about one setting. Bit n of `quiet` is set only if nothing goes on
 // or off when the setting is given a value that leaves n on division by 64.
 pub data Slot { field: Field, max: u64, quiet: u64, kind: u8 }
+  where max <= u64.max_value() / field.unit
+
+// A table's current entry, and its position in the layout's masks.
+type Cursor { at: Int, mask: u64 }
+
+// Moves one digit of the index, and returns the bits that go on or off.
+inline fn Cursor.turn(edit self, link: Link, step: Int, masks: [u64]) -> u64 {
+  before = @mask
+  @at += step * link.stride
+  @mask = masks[@at]
+  before ^ @mask
+}
 
 // A larger device's tables would take long to build, and wouldn't stay in the processor's cache.
 const max_small_words = 32
@@ -27,49 +41,46 @@ const max_small_words = 32
 pub type State {
   layout: Layout,
   pub readonly slots: List<Slot>,
-  cursors: List<Int>,  // For each table, the position of its current entry in the layout's masks.
-  stored: List<u64>,  // What the caller last set, even in the settings that are disabled.
-  disabled: List<u64>,  // The bits of the settings that are disabled.
-  pub readonly effective: HashedWords,  // The stored bits that aren't disabled.
+  cursors: List<Cursor>,  // One for each table.
+  pub readonly effective: HashedWords,
   is_holding: List<Bool>,  // For each switch, whether its condition holds.
-  blockers: List<Int>,  // For each group, how many switches are holding it off.
+  blockers: List<Int>,     // For each group, how many switches are holding it off.
   pub readonly changes: Changes = :many,
-}
+} where every slot in slots { slot.field.word < effective.cells.size }
 
 pub fn State.new(device: Device) -> State {
   fields = field.pack(device.settings.map(setting => setting.max))
   word_count = field.word_count(fields)
-  layout = Layout.new(device, fields, has_tables: word_count <= max_small_words)
+  is_small = word_count <= max_small_words
+  layout = Layout.new(device, fields, has_tables: is_small)
   var stored = List.filled(word_count, u64(0)), slots = List<Slot>()
-  var cursors: List<Int> = layout.tables.map(table => table.start)
   for index, setting in device.settings {
     place = fields[index]
     stored[place.word] = place.insert(stored[place.word], setting.initial)
     reaction = layout.reactions[index]
-    var slot = Slot { field: place, max: setting.max, quiet: 0, kind: 0 }
-    if reaction.control is some(control) {
-      kind = control.kind_of(setting.initial, setting.max)
-      (slot.quiet, slot.kind) = (kind.quiet, kind.number)
-      for link in control.links { cursors[link.table] += Int(kind.number) * link.stride }
-    } else if reaction.switches.start == reaction.switches.end {
-      slot.quiet = u64.max_value()
-    }
-
-    slots.push(slot)
+    is_inert = is_small and reaction.control is none and reaction.switches.is_empty()
+    quiet = if is_inert { u64.max_value() } else { 0 }
+    slots.push(Slot { field: place, max: setting.max, quiet, kind: 0 })
   }
 
-  var disabled = List.filled(word_count, u64(0))
-  for at, table in layout.tables { disabled[table.word] |= layout.masks[cursors[at]] }
+  // Each table starts with its controllers at their first kinds.
+  var effective = HashedWords.new(stored), cursors = List<Cursor>()
+  for table in layout.tables {
+    cursors.push(Cursor { at: table.start, mask: layout.masks[table.start] })
+    effective.toggle(table.word, layout.masks[table.start])
+  }
 
   var state = State {
     slots,
     cursors,
-    effective: HashedWords.new(List.filled_by(word_count, at => stored[at] & ~disabled[at])),
-    stored,
-    disabled,
+    effective,
     is_holding: List.filled(layout.switches.size, false),
     blockers: List.filled(layout.groups.size, 0),
     layout,
+  }
+
+  for index, setting in device.settings {
+    if state.layout.reactions[index].control is not none { state.react(index, setting.initial) }
   }
 
   state.settle(Span { start: 0, end: state.layout.switches.size })
@@ -80,7 +91,7 @@ pub fn State.is_small(self) -> Bool { @effective.words.size <= max_small_words }
 
 pub fn State.stored_value(self, setting: Size) -> u64 {
   field = @slots[setting].field
-  field.extract(@stored[field.word])
+  field.extract(@effective.cells[field.word].stored)
 }
 
 pub fn State.effective_value(self, setting: Size) -> u64 {
@@ -90,11 +101,11 @@ pub fn State.effective_value(self, setting: Size) -> u64 {
 
 pub fn State.is_enabled(self, setting: Size) -> Bool {
   field = @slots[setting].field
-  (@disabled[field.word] & field.mask) == 0
+  (@effective.cells[field.word].enabled & field.mask()) != 0
 }
 
 // Returns false, and changes nothing, if the value is too large for the setting.
-pub fn State.set(edit self, setting: Size, value: u64) -> Bool {
+pub inline fn State.set(edit self, setting: Size, value: u64) -> Bool {
   tested claim result == (value <= @slots[setting].max)
   tested claim result or identical(self, old self)
   tested claim @tracks_changes_from(old self)
@@ -103,41 +114,58 @@ pub fn State.set(edit self, setting: Size, value: u64) -> Bool {
   // However many settings go on or off, only this one's stored bits are written.
   spec field = (old @slots)[setting].field
   tested claim if result {
-    @stored.size == old @stored.size and every at, before in old @stored {
-      @stored[at] == if at == field.word { field.insert(before, value) } else { before }
-    }
+    @effective.cells.size == old @effective.cells.size
+      and every at, before in old @effective.cells {
+        @effective.cells[at].stored
+          == if at == field.word { field.insert(before.stored, value) } else { before.stored }
+      }
   }
 
   slot = @slots[setting]
   if value > slot.max { return false }
 
-  word = slot.field.word
-  @stored[word] = slot.field.insert(@stored[word], value)
-  @refresh(word)
-  if (slot.quiet >> Int(value % 64)) & 1 == 0 { @react(setting, value) }
+  if (slot.quiet >> Int(value % 64)) & 1 == 0 {
+    @react(setting, value)
+  } else {
+    cell = @effective.cells[slot.field.word]
+    @effective.put(slot.field.word, slot.field.insert(cell.stored, value), cell.enabled)
+  }
+
   true
 }
 
-// Switches others on and off, for a setting that has just been given this value.
+// Sets a value that may switch others on or off, or whose change has to be noted.
 fn State.react(edit self, setting: Size, value: u64) {
+  require setting < @slots.size and value <= @slots[setting].max
+
   tested claim @tracks_changes_from(old self)
 
+  // Inlining this would push the common case's values out of their registers.
+  hint.no_inline()
+  field = @slots[setting].field
+  cell = @effective.cells[field.word]
+  stored = field.insert(cell.stored, value)
   if @layout.reactions[setting].control is some(control) {
     edit slot = @slots[setting]
     kind = control.kind_of(value, slot.max)
     step = Int(kind.number) - slot.kind
     (slot.quiet, slot.kind) = (kind.quiet, kind.number)
-    for link in control.links {
-      edit cursor = @cursors[link.table]
-      before = @layout.masks[cursor]
-      cursor += step * link.stride
-      @disabled[link.word] ^= before ^ @layout.masks[cursor]
-      put(edit @effective, edit @changes, link.word, @stored[link.word] & ~@disabled[link.word])
+
+    var enabled = cell.enabled
+    if control.own is some(own) {
+      enabled ^= @cursors[own.table].turn(own, step, @layout.masks)
     }
+
+    @effective.put(field.word, stored, enabled)
+    for link in control.links {
+      @effective.toggle(link.word, @cursors[link.table].turn(link, step, @layout.masks))
+    }
+  } else {
+    @put_and_note(field.word, stored, cell.enabled)
   }
 
   switches = @layout.reactions[setting].switches
-  if switches.start < switches.end { @settle(switches) }
+  if not switches.is_empty() { @settle(switches) }
 }
 
 // Tests some switches again, along with those that they affect in turn. A switch can only affect
@@ -170,23 +198,18 @@ fn State.count_blocker(edit self, index: Size, change: Int) {
   if was_off == (@blockers[index] > 0) { return }
 
   group = @layout.groups[index]
-  @disabled[group.word] ^= group.mask
-  @refresh(group.word)
+  cell = @effective.cells[group.word]
+  @put_and_note(group.word, cell.stored, cell.enabled ^ group.mask)
 }
 
-fn State.refresh(edit self, word: Size) {
+fn State.put_and_note(edit self, word: Size, stored: u64, enabled: u64) {
   tested claim @tracks_changes_from(old self)
 
-  put(edit @effective, edit @changes, word, @stored[word] & ~@disabled[word])
+  if stored & enabled != @effective.words[word] { @changes = @changes.including(u32(word)) }
+  @effective.put(word, stored, enabled)
 }
 
-fn put(edit effective: HashedWords, edit changes: Changes, word: Size, bits: u64) {
-  if bits == effective.words[word] { return }
-  effective.put(word, bits)
-  changes = changes.including(u32(word))
-}
-
-// Starts counting changes from here.
+// Starts noting changes from here.
 pub fn State.mark(edit self) { @changes = :nothing }
 
 pub spec fn Changes.covers(self, word: Int) -> Bool {

@@ -3,11 +3,11 @@ test "a disabled setting counts as 0, and its last value returns when it's enabl
   blend = device.add("blend", max: 1)
   factor = device.add("factor", max: 9, initial: 4, off_when: [blend.equals(0)]).index
   var state = State.new(device)
-  hash = state.effective.hash
+  hash = state.effective.hash()
   expect not state.is_enabled(factor) and state.stored_value(factor) == 4
 
   expect state.set(factor, 7)
-  expect state.effective_value(factor) == 0 and state.effective.hash == hash
+  expect state.effective_value(factor) == 0 and state.effective.hash() == hash
 
   expect state.set(blend.index, 1)
   expect state.is_enabled(factor) and state.effective_value(factor) == 7
