@@ -2,17 +2,18 @@
 
 // A slot has 32 bits for its row's number plus one.
 const max_rows = 0xffff_ffff
-const number_bits: u64 = 0xffff_ffff
-const empty: u64 = 0
+const empty: u32 = 0
 
 // The rows are stored end to end. The slots are an index of them, probed linearly and never more
-// than half full. Each has the top half of a row's hash, so that a probe seldom reads a wrong row,
-// and growing reads none.
+// than seven eighths full. The bits of a slot that no number needs yet are its tag. They come from
+// the row's hash, so that a probe seldom reads a wrong row.
 pub type FlatTable {
   pub readonly width: Size,
   pub readonly size: Size,
   rows: List<u64>,
-  slots: List<u64>,
+  slots: List<u32>,
+  tag_bits: u32,
+  room: Size,  // The size at which the slots next grow.
 } where rows.size == size * width and size <= max_rows
 
 // Every number has been given out.
@@ -23,7 +24,7 @@ pub Full is Shown {
 }
 
 pub fn FlatTable.new(width: Size) -> FlatTable {
-  FlatTable { width, size: 0, rows: [], slots: List.filled(16, empty) }
+  FlatTable { width, size: 0, rows: [], slots: [empty], tag_bits: 0, room: 0 }
 }
 
 pub fn FlatTable.row(self, number: u32) -> [u64] {
@@ -73,9 +74,9 @@ pub fn FlatTable.find(self, row: [u64], hash: u64) -> u32? {
   var at = home(hash, @slots.size)
   while @slots[at] != empty {
     slot = @slots[at]
-    if tag(slot) == tag(hash) {
-      number = u32((slot & number_bits) - 1)
-      if @row(number) == row { return number }
+    if slot & @tag_bits == @tag(hash) {
+      number = (slot & ~@tag_bits) - 1
+      if @matches(number, row) { return number }
     }
 
     at = next(at, @slots.size)
@@ -84,8 +85,10 @@ pub fn FlatTable.find(self, row: [u64], hash: u64) -> u32? {
   none
 }
 
-// Gives the next number to a row that find didn't find.
-pub fn FlatTable.add(edit self, row: [u64], hash: u64) -> u32 fails Full {
+// Gives the next number to a row that find didn't find. The slots don't keep whole hashes, so
+// growing asks for each row's again.
+pub fn FlatTable.add(edit self, row: [u64], hash: u64, hash_of: pure fn([u64]) -> u64) -> u32
+    fails Full {
   require row.size == @width
 
   claim fails == (old @size >= max_rows)
@@ -101,33 +104,36 @@ pub fn FlatTable.add(edit self, row: [u64], hash: u64) -> u32 fails Full {
   }
 
   if @size >= max_rows { fail Full {} }
-  if @size * 2 >= @slots.size { @grow() }
+  if @size >= @room { @grow(hash_of) }
 
   number = u32(@size)
-  place(edit @slots, tag(hash) | (u64(number) + 1))
+  @place(number, hash)
   @rows.extend(row)
   @size += 1
   number
 }
 
-fn FlatTable.grow(edit self) {
-  var slots = List.filled(@slots.size * 2, empty)
-  for slot in @slots {
-    if slot != empty { place(edit slots, slot) }
-  }
-
-  @slots = slots
+fn FlatTable.grow(edit self, hash_of: pure fn([u64]) -> u64) {
+  count = max(@slots.size * 2, 16)
+  @slots = []  // This frees the old ones first.
+  @slots = List.filled(count, empty)
+  @tag_bits = u32.wrap(~(count - 1))
+  @room = count / 8 * 7
+  for number in 0..@size { @place(u32(number), hash_of(@row(u32(number)))) }
 }
 
-fn place(edit slots: [u64], slot: u64) {
-  var at = home(slot, slots.size)
-  while slots[at] != empty { at = next(at, slots.size) }
-  slots[at] = slot
+// The newest row is the likeliest to be looked for, so it takes its home slot, and whatever was
+// there moves to the end of the run.
+fn FlatTable.place(edit self, number: u32, hash: u64) {
+  first = home(hash, @slots.size)
+  var at = first
+  while @slots[at] != empty { at = next(at, @slots.size) }
+  @slots[at] = @slots[first]
+  @slots[first] = @tag(hash) | (number + 1)
 }
 
-// These take either a hash or a slot, which have the same top half.
-fn tag(bits: u64) -> u64 { bits & ~number_bits }
-fn home(bits: u64, slot_count: Size) -> Int { Int(tag(bits).mul_high(u64(slot_count))) }
+fn FlatTable.tag(self, hash: u64) -> u32 { u32.wrap(hash) & @tag_bits }
+fn home(hash: u64, slot_count: Size) -> Int { Int(hash.mul_high(u64(slot_count))) }
 
 // The number of slots is a power of two.
 fn next(at: Int, slot_count: Size) -> Int { (at + 1) & (slot_count - 1) }

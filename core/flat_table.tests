@@ -10,7 +10,7 @@ test "it agrees with a list that's searched from the start" (
     found = flat.find([first, second], hashes[Int(first)])
     expect found.map(number => Int(number)) == seen.find((first, second))
     if found is none {
-      expect flat.add([first, second], hashes[Int(first)]) == seen.size
+      expect flat.add([first, second], hashes[Int(first)], row => hashes[Int(row[0])]) == seen.size
       seen.push((first, second))
     }
   }
@@ -21,7 +21,7 @@ test "rows with one hash keep their numbers as the table grows, and as probes wr
   var flat = FlatTable.new(1)
   for number in 0..300 {
     expect flat.find([u64(number)], hash) is none
-    expect flat.add([u64(number)], hash) == number
+    expect flat.add([u64(number)], hash, _ => hash) == number
   }
 
   for number in 0..300 {
@@ -29,10 +29,29 @@ test "rows with one hash keep their numbers as the table grows, and as probes wr
   }
 }
 
+test "a row of any width matches only itself, and only at its own number" {
+  row = List.filled_by(each(0..12), at => u64(at))
+  var flat = FlatTable.new(row.size)
+  expect not flat.matches(0, row)
+  expect flat.add(row, 0, _ => 0) == 0
+  expect flat.matches(0, row) and not flat.matches(1, row)
+  for at in 0..row.size {
+    var other = copy row
+    other[at] ^= 1 << 63
+    expect not flat.matches(0, other)
+  }
+}
+
 // Rows of no words take no memory, so this can start just short of the limit.
 test "the last number can be used, and then the table is full" {
-  var flat = FlatTable { ..FlatTable.new(0), size: max_rows - 1 }
-  expect flat.add([], 0) == 0xffff_fffe and flat.find([], 0) == 0xffff_fffe
-  expect flat.add([], 0) fails Full {}
+  var flat = FlatTable {
+    ..FlatTable.new(0),
+    size: max_rows - 1,
+    slots: List.filled(16, empty),
+    room: max_rows,
+  }
+
+  expect flat.add([], 0, _ => 0) == 0xffff_fffe and flat.find([], 0) == 0xffff_fffe
+  expect flat.add([], 0, _ => 0) fails Full {}
   expect flat.size == max_rows
 }

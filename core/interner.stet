@@ -156,7 +156,10 @@ fn Interner.probe(edit self) -> Interned fails Full {
     return Interned { number, is_new: false }
   }
 
-  Interned { number: @configurations.add(@state.effective.words, @hash()), is_new: true }
+  Interned {
+    number: @configurations.add(@state.effective.words, @hash(), hashed_words.hash_of),
+    is_new: true,
+  }
 }
 
 // The last value that a setting was given, even if it's disabled.
