@@ -31,20 +31,29 @@ pub fn HashedWords.new(take words: List<u64>) -> HashedWords {
 
 pub fn HashedWords.hash(self) -> u64 { finish(@terms) }
 
-// Doesn't test whether the word has changed, since that's harder to predict than to hash it again.
 pub inline fn HashedWords.put(edit self, at: Size, stored: u64, enabled: u64) {
   require at < @cells.size
 
-  tested claim @words.size == old @words.size and @words[at] == stored & enabled
+  @cells[at].enabled = enabled
+  @store(at, stored)
+}
+
+// Doesn't test whether the word has changed, since that's harder to predict than to hash it again.
+pub inline fn HashedWords.store(edit self, at: Size, stored: u64) {
+  require at < @cells.size
+
+  tested claim @words.size == old @words.size and @words[at] == stored & @cells[at].enabled
   tested claim every other in 0..@words.size { other == at or @words[other] == (old @words)[other] }
 
   spec before = @words
   edit cell = @cells[at]
-  word = stored & enabled
-  latest = term(cell.salt, word)
-  @terms ^= cell.term ^ latest
-  (cell.stored, cell.enabled, cell.term) = (stored, enabled, latest)
+  cell.stored = stored
+  word = stored & cell.enabled
   @words[at] = word
+  latest = term(cell.salt, word)
+  @terms ^= cell.term
+  @terms ^= latest
+  cell.term = latest
   proof one_term_changes(before, @words, at, @words.size)
 }
 

@@ -93,14 +93,20 @@ pub inline fn Interner.intern(edit self) -> Interned fails Full {
     @size() == old @size()
   }
 
-  if not @state.is_small() { return @intern_large() }
+  if not @state.is_small() {
+    hint.cold_path()
+    return @intern_large()
+  }
 
   // Whether anything has changed is hard to predict, so this doesn't branch on it.
   hash = @hash()
   is_unchanged = hash == @last_hash
   guess = @guesses.guess(@last_hash, hash)
   number = if is_unchanged { @last } else { guess }
-  if not @configurations.matches(number, @state.effective.words) { return @correct_guess() }
+  if not @configurations.matches(number, @state.effective.words) {
+    hint.cold_path()
+    return @correct_guess()
+  }
 
   @hits.unchanged += Int(is_unchanged)
   @hits.by_transition += Int(not is_unchanged)

@@ -125,10 +125,11 @@ pub inline fn State.set(edit self, setting: Size, value: u64) -> Bool {
   if value > slot.max { return false }
 
   if (slot.quiet >> Int(value % 64)) & 1 == 0 {
+    hint.cold_path()
     @react(setting, value)
   } else {
-    cell = @effective.cells[slot.field.word]
-    @effective.put(slot.field.word, slot.field.insert(cell.stored, value), cell.enabled)
+    word = slot.field.word
+    @effective.store(word, slot.field.insert(@effective.cells[word].stored, value))
   }
 
   true
