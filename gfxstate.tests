@@ -7,7 +7,7 @@ fn known(number: u32) -> Interned { Interned { number, is_new: false } }
 // nothing to the hash.
 fn small_or_large(take gpu: Device) -> Device {
   var padded = gpu
-  for word in 2..each(2, 40) {
+  for word in 2..each(2, 70) {
     _ = padded.add("padding", u64.max_value(), initial: salt(word))
   }
 

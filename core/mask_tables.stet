@@ -161,6 +161,13 @@ fn join(
   blocks.push(Block { word, members: [setting], inputs })
 }
 
+// One digit of a table's index, with the members whose state is known once it has been chosen.
+data Digit { input: Size, examples: List<u64>, decided: List<Size> }
+
+fn last_controller(device: Device, setting: Size) -> Size? {
+  device.settings[setting].off_when.map(condition => condition.controller).max()
+}
+
 fn MaskTables.add_table(
   edit self,
   block: Block,
@@ -168,9 +175,15 @@ fn MaskTables.add_table(
   fields: [Field],
   examples: Map<Size, List<u64>>,
 ) {
-  digits = block.inputs.map(input => copy examples_of(input, examples))
+  digits = block.inputs.map(input => Digit {
+    input,
+    examples: examples_of(input, examples),
+    decided: block.members.filter(member => last_controller(device, member) == input),
+  })
+
   var entries = 1
-  for at, input in block.inputs {
+  for digit in reverse digits {
+    input = digit.input
     edit control = @controls.get(input) else panic("every input has a control")
     link = Link { table: u32(@tables.size), word: u32(block.word), stride: u16(entries) }
     if control.own is none and block.word == fields[input].word {
@@ -179,24 +192,37 @@ fn MaskTables.add_table(
       control.links.push(link)
     }
 
-    entries *= digits[at].size
+    entries *= digit.examples.size
   }
 
   @tables.push(Table { word: block.word, start: @masks.size })
   var effective = List.filled(device.settings.size, u64(0))
-  for entry in 0..entries {
-    var rest = u32(entry), mask: u64 = 0
-    for at, input in block.inputs {
-      kinds = u32(digits[at].size)
-      effective[input] = if is_off(device, input, effective) { 0 } else { digits[at][rest % kinds] }
-      rest /= kinds
-    }
+  @add_masks(digits, 0, edit effective, device, fields)
+}
 
-    for member in block.members {
+// Adds a mask for each choice of the remaining digits, given the bits that are off already.
+fn MaskTables.add_masks(
+  edit self,
+  digits: [Digit],
+  off: u64,
+  edit effective: [u64],
+  device: Device,
+  fields: [Field],
+) {
+  [digit, ..] = digits else {
+    @masks.push(off)
+    return
+  }
+
+  is_disabled = is_off(device, digit.input, effective)
+  for example in digit.examples {
+    effective[digit.input] = if is_disabled { 0 } else { example }
+    var mask = off
+    for member in digit.decided {
       if is_off(device, member, effective) { mask |= fields[member].mask() }
     }
 
-    @masks.push(mask)
+    @add_masks(digits[1..], mask, edit effective, device, fields)
   }
 }
 

@@ -15,7 +15,7 @@ test "a table has a mask for each way that its controllers can be set" {
   format = device.add("format", max: 3)
   blend = device.add("blend", max: 1, off_when: [format.is_one_of([0, 3])])
   _ = device.add("factor", max: 3, off_when: [blend.equals(0)])
-  expect tables_of(device).masks == [0b11_1_00, 0b11_0_00, 0b11_1_00, 0]
+  expect tables_of(device).masks == [0b11_1_00, 0b11_1_00, 0b11_0_00, 0]
 }
 
 test "a value is quiet only for the kind that it belongs to" {

@@ -36,7 +36,7 @@ inline fn Cursor.turn(edit self, link: Link, step: Int, masks: [u64]) -> u64 {
 }
 
 // A larger device's tables would take long to build, and wouldn't stay in the processor's cache.
-const max_small_words = 32
+const max_small_words = 64
 
 pub type State {
   layout: Layout,

@@ -152,4 +152,9 @@ test "a device of a hundred settings agrees with the model" {
   walk(u32(each(0..10)), size: 100, draws: 100)
 }
 
+// This is too large for tables and guesses.
+test "a device of two hundred settings agrees with the model" {
+  walk(u32(each(0..8)), size: 200, draws: 100)
+}
+
 test "a device of a thousand settings agrees with the model" { walk(1, size: 1000, draws: 40) }
