@@ -1,10 +1,11 @@
-// Compares the package with a plain model of SPEC.md, on generated devices. The model packs, hashes
-// and caches nothing, and shares no code with the package.
+// Compares the package with a plain model of SPEC.md, on generated devices and on a game. The model
+// packs, hashes and caches nothing, and shares no code with the package.
 
 import gfxstate { Device, Interned, Interner, Setting }
 import random { Rng }
+import /bench/game/gpu { Gpu, Rule }
+import /bench/game/scene { Frame, Game }
 
-data Rule { controller: Int, values: List<u64>, is_off_inside: Bool }
 data Plan { max: u64, rules: List<Rule> }
 data Model { plans: List<Plan>, values: List<u64>, seen: List<List<u64?>> = [] }
 
@@ -158,3 +159,26 @@ test "a device of two hundred settings agrees with the model" {
 }
 
 test "a device of a thousand settings agrees with the model" { walk(1, size: 1000, draws: 40) }
+
+test "a game's frames agree with the model" {
+  gpu = Gpu.new()
+  plans = gpu.plans.map(plan => Plan { max: plan.max, rules: plan.rules })
+  var rig = Rig.new(Model { plans, values: plans.map(_ => u64(0)) }, transition_slots: 32_768)
+  var game = Game.new(gpu.maxes(), seed: 1), frame = Frame { changes: [], draws: [] }
+  for at in 0..8 {
+    if at % 4 == 0 { game.start_scene(batches: 40) } else { game.advance() }
+    game.record(edit frame)
+    var next = 0
+    for count in frame.draws {
+      for change in frame.changes[next..next + count] { rig.set(change.setting, change.value) }
+
+      next += count
+      rig.draw()
+    }
+
+    rig.compare_settings()
+  }
+
+  rig.compare_history()
+  expect rig.interner.hits.by_transition > rig.interner.hits.by_probe
+}

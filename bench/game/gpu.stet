@@ -1,21 +1,13 @@
 // An invented device with a hundred settings. About two thirds of them can be switched off.
-import gfxstate { Condition, Device, Setting }
+import gfxstate { Device, Setting }
 
-pub data Gpu { device: Device, settings: List<Setting>, maxes: List<u64> }
-
-fn Gpu.add(edit self, name: Str, max: u64, off_when: [Condition] = []) -> Setting {
-  setting = @device.add(name, max, off_when: off_when)
-  @settings.push(setting)
-  @maxes.push(max)
-  setting
-}
-
-fn Gpu.add_all(edit self, name: Str, maxes: [u64], off_when: [Condition] = []) {
-  for max in maxes { _ = @add(name, max, off_when) }
-}
+// The device is kept as plain data, so that the tests' model can read it too.
+pub data Rule { controller: Int, values: List<u64>, is_off_inside: Bool }
+pub data Plan { name: Text, max: u64, rules: List<Rule> }
+pub data Gpu { plans: List<Plan> }
 
 pub fn Gpu.new() -> Gpu {
-  var gpu = Gpu { device: Device.new(), settings: [], maxes: [] }
+  var gpu = Gpu { plans: [] }
   gpu.add_geometry()
   gpu.add_rasterizer()
   gpu.add_depth_and_stencil()
@@ -23,56 +15,95 @@ pub fn Gpu.new() -> Gpu {
   gpu
 }
 
+pub fn Gpu.maxes(self) -> List<u64> { @plans.map(plan => plan.max) }
+
+pub fn Gpu.describe(self) -> (Device, List<Setting>) {
+  var device = Device.new(), settings = List<Setting>()
+  for plan in @plans {
+    off_when = plan.rules.map(rule => {
+      controller = settings[rule.controller]
+      if rule.is_off_inside {
+        controller.is_one_of(rule.values)
+      } else {
+        controller.is_none_of(rule.values)
+      }
+    })
+
+    settings.push(device.add(plan.name, plan.max, off_when: off_when))
+  }
+
+  (device, settings)
+}
+
+fn one_of(controller: Int, values: [u64]) -> Rule {
+  Rule { controller, values, is_off_inside: true }
+}
+
+fn none_of(controller: Int, values: [u64]) -> Rule {
+  Rule { controller, values, is_off_inside: false }
+}
+
+fn zero(controller: Int) -> Rule { one_of(controller, [0]) }
+
+fn Gpu.add(edit self, name: Str, max: u64, off_when: [Rule] = []) -> Int {
+  @plans.push(Plan { name, max, rules: off_when })
+  @plans.size - 1
+}
+
+fn Gpu.add_all(edit self, name: Str, maxes: [u64], off_when: [Rule] = []) {
+  for max in maxes { _ = @add(name, max, off_when) }
+}
+
 fn Gpu.add_geometry(edit self) {
   @add_all("vertex program", [0xffff_ffff, 0xffff])
   topology = @add("topology", 7)
-  @add_all("primitive restart", [1], [topology.is_none_of([2, 4, 5])])
-  @add_all("line mode", [3, 1, 1], [topology.is_none_of([1, 2])])
+  @add_all("primitive restart", [1], [none_of(topology, [2, 4, 5])])
+  @add_all("line mode", [3, 1, 1], [none_of(topology, [1, 2])])
   tessellation = @add("tessellation", 1)
-  @add_all("patch", [0xffff, 31, 2], [tessellation.equals(0)])
+  @add_all("patch", [0xffff, 31, 2], [zero(tessellation)])
   skinning = @add("skinning", 1)
-  @add_all("bones", [3, 1], [skinning.equals(0)])
+  @add_all("bones", [3, 1], [zero(skinning)])
   @add_all("vertex option", [1, 1, 1, 1, 3, 1, 1, 7])
 }
 
 fn Gpu.add_rasterizer(edit self) {
   @add_all("raster mode", [2, 1, 2, 1, 1])
   samples = @add("samples", 4)
-  @add_all("coverage", [1, 1, 0xffff], [samples.equals(0)])
-  sample_shading = @add("sample shading", 1, [samples.equals(0)])
-  @add_all("shading rate", [3], [sample_shading.equals(0)])
+  @add_all("coverage", [1, 1, 0xffff], [zero(samples)])
+  sample_shading = @add("sample shading", 1, [zero(samples)])
+  @add_all("shading rate", [3], [zero(sample_shading)])
 }
 
 fn Gpu.add_depth_and_stencil(edit self) {
   format = @add("depth format", 4)
-  depth = @add("depth test", 1, [format.equals(0)])
-  @add_all("depth mode", [1, 7, 1], [depth.equals(0)])
-  bias = @add("depth bias", 1, [depth.equals(0)])
-  @add_all("bias mode", [3, 1], [bias.equals(0)])
-  stencil = @add("stencil test", 1, [format.is_none_of([3, 4])])
-  @add_all("front stencil", [7, 7, 7, 7], [stencil.equals(0)])
-  two_sided = @add("two-sided stencil", 1, [stencil.equals(0)])
-  @add_all("back stencil", [7, 7, 7, 7], [two_sided.equals(0)])
+  depth = @add("depth test", 1, [zero(format)])
+  @add_all("depth mode", [1, 7, 1], [zero(depth)])
+  bias = @add("depth bias", 1, [zero(depth)])
+  @add_all("bias mode", [3, 1], [zero(bias)])
+  stencil = @add("stencil test", 1, [none_of(format, [3, 4])])
+  @add_all("front stencil", [7, 7, 7, 7], [zero(stencil)])
+  two_sided = @add("two-sided stencil", 1, [zero(stencil)])
+  @add_all("back stencil", [7, 7, 7, 7], [zero(two_sided)])
 }
 
 fn Gpu.add_shading(edit self) {
   @add_all("fragment program", [0xffff_ffff, 0xffff])
   @add_all("fragment option", [1, 1, 1, 3, 1, 1, 1])
   alpha = @add("alpha test", 1)
-  @add_all("alpha function", [7], [alpha.equals(0)])
+  @add_all("alpha function", [7], [zero(alpha)])
   fog = @add("fog", 3)
-  @add_all("fog option", [1, 1], [fog.equals(0)])
+  @add_all("fog option", [1, 1], [zero(fog)])
   shadows = @add("shadows", 1)
-  @add_all("shadow option", [3, 1, 1], [shadows.equals(0)])
+  @add_all("shadow option", [3, 1, 1], [zero(shadows)])
   @add_all("output option", [1, 2])
   logic = @add("logic op", 1)
-  @add_all("logic function", [15], [logic.equals(0)])
+  @add_all("logic function", [15], [zero(logic)])
   for _ in 0..3 {
     format = @add("target format", 15)
-    @add_all("write mask", [15, 1], [format.equals(0)])
-    blend = @add("blend", 1, [format.is_one_of([0, 13, 14, 15]), logic.equals(1)])
-    operation = @add("blend operation", 4, [blend.equals(0)])
-    @add_all("color factor", [14, 14], [blend.equals(0), operation.is_one_of([3, 4])])
-    @add_all("alpha factor", [14, 14], [blend.equals(0)])
+    @add_all("write mask", [15, 1], [zero(format)])
+    blend = @add("blend", 1, [one_of(format, [0, 13, 14, 15]), one_of(logic, [1])])
+    operation = @add("blend operation", 4, [zero(blend)])
+    @add_all("color factor", [14, 14], [zero(blend), one_of(operation, [3, 4])])
+    @add_all("alpha factor", [14, 14], [zero(blend)])
   }
 }

@@ -24,8 +24,9 @@ fn replay(edit state: Interner, settings: [Setting], frame: Frame) -> u64 {
 fn main() {
   frames = if Env.args() is [count] { count.to_int() else panic("a count of frames") } else { 5000 }
   gpu = Gpu.new()
-  var game = Game.new(gpu.maxes, seed: 1), frame = Frame { changes: [], draws: [] }
-  var state = Interner.new(gpu.device), checksum: u64 = 0, nanos = 0, draws = 0
+  (device, settings) = gpu.describe()
+  var game = Game.new(gpu.maxes(), seed: 1), frame = Frame { changes: [], draws: [] }
+  var state = Interner.new(device), checksum: u64 = 0, nanos = 0, draws = 0
   for at in 0..frames {
     if at % scene.frames_in_scene == 0 {
       game.start_scene(scene.full_scene)
@@ -35,7 +36,7 @@ fn main() {
 
     game.record(edit frame)
     start = FineClock.nanos()
-    answers = replay(edit state, gpu.settings, frame)
+    answers = replay(edit state, settings, frame)
     nanos += FineClock.nanos() - start
     checksum = checksum.rotate_left(7) ^ answers ^ state.hash()
     draws += frame.draws.size

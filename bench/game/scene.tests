@@ -2,8 +2,8 @@ import ./gpu { Gpu }
 
 test "a frame has the mix of draws that it's meant to" {
   gpu = Gpu.new()
-  expect gpu.settings.size == 100
-  var game = Game.new(gpu.maxes, seed: 1), frame = Frame { changes: [], draws: [] }
+  expect gpu.plans.size == 100
+  var game = Game.new(gpu.maxes(), seed: 1), frame = Frame { changes: [], draws: [] }
   game.start_scene(200)
   game.record(edit frame)
   game.advance()
@@ -12,5 +12,5 @@ test "a frame has the mix of draws that it's meant to" {
   expect 150 <= frame.draws.count(changes => changes == 0) <= 250
   expect 1550 <= frame.draws.count(changes => 1 <= changes <= 2) <= 1650
   expect frame.draws.count(changes => 10 <= changes <= 30) == 200
-  expect frame.changes.all(change => change.value <= gpu.maxes[change.setting])
+  expect frame.changes.all(change => change.value <= gpu.plans[change.setting].max)
 }
