@@ -38,7 +38,7 @@ pub fn FlatTable.row(self, number: u32) -> [u64] {
 
 // Takes any number, and compares every word before it decides, since it usually finds them equal.
 pub inline fn FlatTable.matches(self, number: u32, row: [u64]) -> Bool {
-  tested claim result == @has_row(number, row)
+  claim result == @has_row(number, row)
 
   if number >= @size or row.size != @width { return false }
   kept = @row(number)

@@ -16,7 +16,7 @@ pub type HashedWords {
 
 // Starts with every bit enabled.
 pub fn HashedWords.new(take words: List<u64>) -> HashedWords {
-  tested claim result.words == old words
+  claim result.words == old words
 
   cells = List.filled_by(words.size, at => Cell {
     stored: words[at],
@@ -42,8 +42,8 @@ pub inline fn HashedWords.put(edit self, at: Size, stored: u64, enabled: u64) {
 pub inline fn HashedWords.store(edit self, at: Size, stored: u64) {
   require at < @cells.size
 
-  tested claim @words.size == old @words.size and @words[at] == stored & @cells[at].enabled
-  tested claim every other in 0..@words.size { other == at or @words[other] == (old @words)[other] }
+  claim @words.size == old @words.size and @words[at] == stored & @cells[at].enabled
+  claim every other in 0..@words.size { other == at or @words[other] == (old @words)[other] }
 
   spec before = @words
   edit cell = @cells[at]

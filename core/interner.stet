@@ -71,7 +71,7 @@ pub fn Interner.new(take device: Device, transition_slots: Size = 32_768) -> Int
 
 // Changes one setting. If it's disabled, the value is kept for when it's enabled.
 pub inline fn Interner.set(edit self, setting: Setting, value: u64) fails OutOfRange {
-  tested claim if fails { identical(self, old self) }
+  claim if fails { identical(self, old self) }
 
   if not @state.set(setting.index, value) {
     fail @device.settings[setting.index].out_of_range(value)
@@ -80,14 +80,14 @@ pub inline fn Interner.set(edit self, setting: Setting, value: u64) fails OutOfR
 
 // Returns the number of the current effective settings, giving them the next one if they're new.
 pub inline fn Interner.intern(edit self) -> Interned fails Full {
-  tested claim identical(@state.effective, old @state.effective)
+  claim identical(@state.effective, old @state.effective)
 
   // However the number was found, it stands for exactly the current effective values.
-  tested claim if succeeds {
+  claim if succeeds {
     @configurations.has_row(result.number, @state.effective.words)
   }
 
-  tested claim if succeeds and result.is_new {
+  claim if succeeds and result.is_new {
     result.number == old @size() and @size() == old @size() + 1
   } else {
     @size() == old @size()
@@ -123,6 +123,8 @@ fn Interner.correct_guess(edit self) -> Interned fails Full {
 }
 
 fn Interner.intern_large(edit self) -> Interned fails Full {
+  proved require not @state.is_small()
+
   hint.no_inline()
   interned = match @state.changes {
     :nothing => {
@@ -189,7 +191,7 @@ pub fn Interner.size(self) -> Size { @configurations.size }
 
 // The running hash of the effective values. Different configurations can share one.
 pub fn Interner.hash(self) -> u64 {
-  tested claim result == hashed_words.hash_of(@state.effective.words)
+  claim result == hashed_words.hash_of(@state.effective.words)
 
   @state.effective.hash()
 }

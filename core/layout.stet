@@ -33,6 +33,8 @@ pub type Layout {
 
 // Without tables, every condition becomes a switch.
 pub fn Layout.new(device: Device, fields: [Field], has_tables: Bool) -> Layout {
+  claim has_tables or result.has_no_controls()
+
   var tabled = if has_tables {
     MaskTables.new(device, fields, conditions_by_controller(device, _ => true))
   } else {
@@ -113,4 +115,8 @@ fn Layout.add_groups(
       for at in switches { @switches[at].followers_end = followers.end }
     }
   }
+}
+
+pub spec fn Layout.has_no_controls(self) -> Bool {
+  every reaction in @reactions { reaction.control is none }
 }

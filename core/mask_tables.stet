@@ -209,6 +209,8 @@ fn MaskTables.add_masks(
   device: Device,
   fields: [Field],
 ) {
+  decreases digits.size
+
   [digit, ..] = digits else {
     @masks.push(off)
     return

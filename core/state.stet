@@ -47,6 +47,11 @@ pub type State {
   blockers: List<Int>,     // For each group, how many switches are holding it off.
   pub readonly changes: Changes = :many,
 } where every slot in slots { slot.field.word < effective.cells.size }
+  // A small state is never marked, and a large one makes no change without noting it.
+  claim if @is_small() { @changes is :many }
+  claim if not @is_small() {
+    @layout.has_no_controls() and every slot in @slots { slot.quiet == 0 }
+  }
 
 pub fn State.new(device: Device) -> State {
   fields = field.pack(device.settings.map(setting => setting.max))
@@ -106,20 +111,14 @@ pub fn State.is_enabled(self, setting: Size) -> Bool {
 
 // Returns false, and changes nothing, if the value is too large for the setting.
 pub inline fn State.set(edit self, setting: Size, value: u64) -> Bool {
-  tested claim result == (value <= @slots[setting].max)
-  tested claim result or identical(self, old self)
-  tested claim @tracks_changes_from(old self)
+  claim result == (value <= @slots[setting].max)
+  claim result or identical(self, old self)
+  claim @tracks_changes_from(old self)
   claim never allocates
 
   // However many settings go on or off, only this one's stored bits are written.
   spec field = (old @slots)[setting].field
-  tested claim if result {
-    @effective.cells.size == old @effective.cells.size
-      and every at, before in old @effective.cells {
-        @effective.cells[at].stored
-          == if at == field.word { field.insert(before.stored, value) } else { before.stored }
-      }
-  }
+  claim if result { @stores_only(field, value, old self) }
 
   slot = @slots[setting]
   if value > slot.max { return false }
@@ -139,7 +138,8 @@ pub inline fn State.set(edit self, setting: Size, value: u64) -> Bool {
 fn State.react(edit self, setting: Size, value: u64) {
   require setting < @slots.size and value <= @slots[setting].max
 
-  tested claim @tracks_changes_from(old self)
+  claim @tracks_changes_from(old self)
+  claim @stores_only((old @slots)[setting].field, value, old self)
 
   // Inlining this would push the common case's values out of their registers.
   hint.no_inline()
@@ -172,7 +172,7 @@ fn State.react(edit self, setting: Size, value: u64) {
 // Tests some switches again, along with those that they affect in turn. A switch can only affect
 // later ones, so a single pass is enough.
 fn State.settle(edit self, switches: Span) {
-  tested claim @tracks_changes_from(old self)
+  claim @tracks_changes_from(old self) and @stores_same_as(old self)
 
   var at = switches.start, end = switches.end
   while at < end {
@@ -192,7 +192,7 @@ fn State.settle(edit self, switches: Span) {
 }
 
 fn State.count_blocker(edit self, index: Size, change: Int) {
-  tested claim @tracks_changes_from(old self)
+  claim @tracks_changes_from(old self) and @stores_same_as(old self)
 
   was_off = @blockers[index] > 0
   @blockers[index] += change
@@ -204,14 +204,16 @@ fn State.count_blocker(edit self, index: Size, change: Int) {
 }
 
 fn State.put_and_note(edit self, word: Size, stored: u64, enabled: u64) {
-  tested claim @tracks_changes_from(old self)
-
   if stored & enabled != @effective.words[word] { @changes = @changes.including(u32(word)) }
   @effective.put(word, stored, enabled)
 }
 
 // Starts noting changes from here.
-pub fn State.mark(edit self) { @changes = :nothing }
+pub fn State.mark(edit self) {
+  proved require not @is_small()
+
+  @changes = :nothing
+}
 
 pub spec fn Changes.covers(self, word: Int) -> Bool {
   match self {
@@ -220,6 +222,19 @@ pub spec fn Changes.covers(self, word: Int) -> Bool {
     :two(first, second) => word == first or word == second
     :many => true
   }
+}
+
+spec fn State.stores_same_as(self, before: State) -> Bool {
+  @effective.cells.size == before.effective.cells.size
+    and every at, cell in before.effective.cells { @effective.cells[at].stored == cell.stored }
+}
+
+pub spec fn State.stores_only(self, field: Field, value: u64, before: State) -> Bool {
+  @effective.cells.size == before.effective.cells.size
+    and every at, cell in before.effective.cells {
+      @effective.cells[at].stored
+        == if at == field.word { field.insert(cell.stored, value) } else { cell.stored }
+    }
 }
 
 // No earlier change has been forgotten, and no new one has been missed.
