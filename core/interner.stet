@@ -1,6 +1,5 @@
 // The calls that a driver makes as it changes settings and draws.
 
-import hint
 import ./device { Device, OutOfRange, Setting }
 import ./flat_table { FlatTable, Full }
 import ./guesses { Guesses }
@@ -93,20 +92,14 @@ pub inline fn Interner.intern(edit self) -> Interned fails Full {
     @size() == old @size()
   }
 
-  if not @state.is_small() {
-    hint.cold_path()
-    return @intern_large()
-  }
+  if not @state.is_small() { return @intern_large() }
 
   // Whether anything has changed is hard to predict, so this doesn't branch on it.
   hash = @hash()
   is_unchanged = hash == @last_hash
   guess = @guesses.guess(@last_hash, hash)
   number = if is_unchanged { @last } else { guess }
-  if not @configurations.matches(number, @state.effective.words) {
-    hint.cold_path()
-    return @correct_guess()
-  }
+  if not @configurations.matches(number, @state.effective.words) { return @correct_guess() }
 
   @hits.unchanged += Int(is_unchanged)
   @hits.by_transition += Int(not is_unchanged)
@@ -115,7 +108,6 @@ pub inline fn Interner.intern(edit self) -> Interned fails Full {
 }
 
 fn Interner.correct_guess(edit self) -> Interned fails Full {
-  hint.no_inline()
   interned = @probe()
   @guesses.remember(@last_hash, @hash(), interned.number)
   (@last, @last_hash) = (interned.number, @hash())
@@ -125,7 +117,6 @@ fn Interner.correct_guess(edit self) -> Interned fails Full {
 fn Interner.intern_large(edit self) -> Interned fails Full {
   proved require not @state.is_small()
 
-  hint.no_inline()
   interned = match @state.changes {
     :nothing => {
       @hits.unchanged += 1

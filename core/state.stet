@@ -1,6 +1,5 @@
 // A device's current settings, packed, with the running hash of their effective values.
 
-import hint
 import ./device { Device }
 import ./field { Field }
 import ./hashed_words { HashedWords }
@@ -124,7 +123,6 @@ pub inline fn State.set(edit self, setting: Size, value: u64) -> Bool {
   if value > slot.max { return false }
 
   if (slot.quiet >> Int(value % 64)) & 1 == 0 {
-    hint.cold_path()
     @react(setting, value)
   } else {
     word = slot.field.word
@@ -134,15 +132,14 @@ pub inline fn State.set(edit self, setting: Size, value: u64) -> Bool {
   true
 }
 
-// Sets a value that may switch others on or off, or whose change has to be noted.
+// Sets a value that may switch others on or off, or whose change has to be noted. This isn't
+// inline, since it would push the usual case's values out of their registers.
 fn State.react(edit self, setting: Size, value: u64) {
   require setting < @slots.size and value <= @slots[setting].max
 
   claim @tracks_changes_from(old self)
   claim @stores_only((old @slots)[setting].field, value, old self)
 
-  // Inlining this would push the common case's values out of their registers.
-  hint.no_inline()
   field = @slots[setting].field
   cell = @effective.cells[field.word]
   stored = field.insert(cell.stored, value)

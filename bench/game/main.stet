@@ -1,12 +1,10 @@
 // Times a driver that replays a game's frames through one interner. Recording them isn't timed.
 import gfxstate { Interner, Setting }
-import hint
 import ./gpu { Gpu }
 import ./scene { Frame, Game }
 
 // Returns a checksum of the frame's answers.
 fn replay(edit state: Interner, settings: [Setting], frame: Frame) -> u64 {
-  hint.no_inline()  // This gives it its own line in a profile.
   var checksum: u64 = 0, next = 0
   for count in frame.draws {
     for change in frame.changes[next..next + count] {
