@@ -25,3 +25,7 @@
 - Names appear only in failures, and needn't be unique.
 - An interner has the settings that its device had when the interner was made.
 - Numbers belong to one interner, since they depend on the order in which it met configurations.
+- `hits` depends on the cache, so its three counts can shift between versions, though their sum can't.
+  On a device of up to 64 words, a value that's changed and changed back counts as unchanged.
+- `hash()` depends only on the settings' sizes, order and effective values, and is the same from one
+  version to the next, in case a caller has saved it.

@@ -38,7 +38,7 @@ demo/main.stet is a toy driver to start from: `stet build demo/main.stet -o tmp/
 |-|-|
 | `device.add(name, max, initial, off_when)` | Adds a setting that goes from 0 to `max`, which is any u64. It starts at `initial` (0 by default), and is disabled while any condition in `off_when` holds. |
 | `setting.equals(value)`, `.is_one_of(values)`, `.is_none_of(values)` | Make a condition on that setting's effective value. |
-| `Interner.new(device, transition_slots)` | Makes an empty table, with room to remember that many transitions (4,096 by default, and 0 for none). |
+| `Interner.new(device, transition_slots)` | Makes an empty table, with room to remember at most that many transitions (32,768 by default, and 0 for none). |
 | `set(setting, value)` | Changes a setting, whether or not it's enabled. |
 | `intern()` | Returns the current configuration's `number`, and whether it `is_new`. Numbers count up from 0. |
 | `get(setting)`, `is_enabled(setting)` | Return the last value that was set, and whether it counts. |
@@ -57,28 +57,51 @@ demo/main.stet is a toy driver to start from: `stet build demo/main.stet -o tmp/
 
 ## How it works
 
-Settings are packed into 64-bit words, with the disabled ones masked out. The hash is the XOR of one
-term for each word, so a change swaps one term, and a switch turns a whole group of bits off at once.
+Settings are packed into 64-bit words in the order that they're added, with the disabled ones masked
+out. The hash is the XOR of one term for each word, so a change swaps one term. A switch costs one
+more for each other word that it reaches, so add the settings that it controls right after it.
 
-If no effective value has changed, `intern` returns the last number. If one or two words have
-changed, it tries a cache of transitions, which favors those that are used often. Otherwise it probes
-a flat table and compares the packed words. Settings are packed in the order that they're added, so
-add those that change together next to each other.
+`intern` first tries a cache of transitions, and otherwise probes a flat table and compares the
+packed words. The rest depends on the device's size.
 
-`stet build bench/main.stet -o tmp/bench && tmp/bench` replays frames on a device of 100 settings,
-with one or two random changes before each draw. These are the best times seen for a draw and its
-changes, on one core of a shared Xeon, where other runs took up to twice as long. About four draws in
-ten change only disabled settings.
+- **Up to 64 words,** or about a thousand small settings. `Interner.new` works out in tables which
+  bits each way of setting the switches disables. The cache only guesses a number, which is checked
+  against its row, so the usual `set` and `intern` have no branch that's hard to predict. A setting
+  with more than about ten controllers above it has no table, and is handled as in a larger device.
+- **Larger.** A switch tests its conditions and those below it. If no effective value has changed,
+  `intern` returns the last number. The cache holds whole changes of one or two words, so that a hit
+  reads no row. It has an entry for every eight slots, and favors those that are used often.
+
+A transition slot takes 4 or 5 bytes. A configuration takes its packed words and 5 to 9 bytes of
+index, and is never removed.
+
+## Speed
+
+Build a benchmark with `stet build FILE -o tmp/bench`. These are the best times seen for a draw and
+its changes, on one core of a shared Xeon, where other runs took up to twice as long.
+
+bench/game/main.stet replays 5,000 frames of 20,000 draws on a device of 100 settings, with about
+three calls of `set` for each draw. A scene uses about 5,000 configurations, and there are 199,477 in
+the end. A draw takes **32 ns**, of which about 8 ns is the driver's own loop. The program peaks at
+13.4 MB, of which the packed configurations are 9.6 MB.
+
+bench/main.stet makes one or two random changes before each draw, and repeats its frame exactly.
 
 | Configurations | Interner | With no transition slots | Rehashing every setting for a Map |
 |-:|-:|-:|-:|
-| 1,099 | 15 ns | 17 ns | 173 ns |
-| 11,924 | 42 ns | 37 ns | 187 ns |
-| 576,781 | 69 ns | 64 ns | 216 ns |
+| 1,099 | 13 ns | 13 ns | 150 ns |
+| 11,924 | 20 ns | 27 ns | 164 ns |
+| 576,781 | 46 ns | 43 ns | 212 ns |
 
-A first frame, which fills the table, takes 100 to 160 ns a draw. Remembered transitions gain a little
-when a frame's transitions fit in the slots, and cost a little when they don't. A slot takes 40 bytes.
-A configuration takes its packed words and 16 to 32 bytes of index, and is never removed.
+bench/unusual.stet makes one change before each draw, on other kinds of device.
+
+| Settings | A draw | `Interner.new` |
+|-|-:|-:|
+| 3 | 7 ns | 0.002 ms |
+| 100, deep or in no order | 11 ns | 0.1 ms |
+| 1,000 | 24 ns | 1.3 ms |
+| 2,000 | 29 ns | 0.3 ms |
+| 100,000 | 312 ns | 31 ms |
 
 ## What's proved, and what's tested
 
@@ -97,8 +120,8 @@ These are only tested:
   configuration, and that its value returns.
 - That just the values over a setting's `max` are refused.
 - That the table always finds a configuration that it has, so equal ones never get two numbers.
-- That common transitions stay in the cache.
+- That a repeated transition is found in the cache.
 
-The tests compare the package with a plain model on generated devices of up to 1,000 settings
-(tests/model.tests), force hashes to collide, and run a million configurations and a device of 100,000
-settings (test/scale.stet). Indexes and sums that aren't proved safe are checked at run time.
+The tests compare the package with a plain model on a game's frames and on generated devices of up to
+1,000 settings (tests/model.tests), force hashes to collide, and run a million configurations and a
+device of 100,000 settings (test/scale.stet). Indexes and sums that aren't proved safe are checked at run time.
