@@ -82,7 +82,7 @@ its changes, on one core of a shared Xeon, where other runs took up to twice as 
 
 bench/game/main.stet replays 5,000 frames of 20,000 draws on a device of 100 settings, with about
 three calls of `set` for each draw. A scene uses about 5,000 configurations, and there are 199,477 in
-the end. A draw takes **32 ns**, of which about 8 ns is the driver's own loop. The program peaks at
+the end. A draw takes **33 ns**, of which about 8 ns is the driver's own loop. The program peaks at
 13.4 MB, of which the packed configurations are 9.6 MB.
 
 bench/main.stet makes one or two random changes before each draw, and repeats its frame exactly.

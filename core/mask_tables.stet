@@ -209,6 +209,7 @@ fn MaskTables.add_masks(
   device: Device,
   fields: [Field],
 ) {
+  require digits.size < max_entries.bit_width()  // `fits` counts each as at least two entries.
   decreases digits.size
 
   [digit, ..] = digits else {
