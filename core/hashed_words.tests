@@ -16,6 +16,8 @@ test "the running hash equals one from scratch" (
 expect hash_of([]) == 0
 expect hash_of([0]) == 0xe220_a839_7b1d_cdaf
 expect hash_of([0, 0]) == 0xe220_a839_7b1d_cdaf ^ 0x6e78_9e6a_a1b9_65f4
+expect hash_of([1]) == 0xe4d9_7177_1b65_2c20
+expect hash_of([u64.max_value(), 0x0123_4567_89ab_cdef, 1 << 63]) == 0x1c97_74b8_5de9_db37
 
 test "words that are equal or swapped don't cancel out" {
   expect hash_of([5, 5]) != hash_of([6, 6])
