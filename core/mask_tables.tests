@@ -54,3 +54,26 @@ test "no table covers a setting with too many ancestors, or any below it" {
   expect tables_of(device).ancestors.find_where(above => above is none) == 11
   expect tables_of(device).ancestors[12] is none
 }
+
+// tests/limits.tests aims at this limit, and the next.
+test "no table covers the settings below a controller with more than 64 named values" {
+  count = each(64, 65)
+  var device = Device.new()
+  shader = device.add("shader", max: 0xffff)
+  _ = device.add("option", max: 1, off_when: [
+    shader.is_one_of(List.filled_by(count, at => u64(at))),
+  ])
+  expect (tables_of(device).ancestors[1] is none) == (count == 65)
+}
+
+test "a table can have 1,024 entries, but not 1,025" {
+  kinds = each([32, 32], [25, 41])
+  var device = Device.new(), off_when = List<Condition>()
+  for count in kinds {
+    selector = device.add("selector", max: 63)
+    for value in 1..count { off_when.push(selector.equals(u64(value))) }
+  }
+
+  _ = device.add("option", max: 1, off_when: off_when)
+  expect tables_of(device).masks.size == if kinds == [32, 32] { 1024 } else { 0 }
+}

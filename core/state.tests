@@ -54,3 +54,12 @@ test "a condition can name any number of values" {
     expect state.set(shader.index, u64(value)) and state.is_enabled(option) == (value >= count)
   }
 }
+
+// tests/limits.tests aims at this limit.
+test "a device is small up to 64 words" {
+  words = each(64, 65)
+  var device = Device.new()
+  for _ in 0..words { _ = device.add("wide", max: u64.max_value()) }
+
+  expect State.new(device).is_small() == (words == 64)
+}

@@ -6,8 +6,8 @@ import random { Rng }
 import /bench/game/gpu { Gpu, Rule }
 import /bench/game/scene { Frame, Game }
 
-data Plan { max: u64, rules: List<Rule> }
-data Model { plans: List<Plan>, values: List<u64>, seen: List<List<u64?>> = [] }
+pub data Plan { max: u64, rules: List<Rule> }
+pub data Model { plans: List<Plan>, values: List<u64>, seen: List<List<u64?>> = [] }
 
 // Each setting's value, or none if it's disabled.
 fn Model.effective(self) -> List<u64?> {
@@ -30,10 +30,10 @@ fn Model.intern(edit self) -> Interned {
 }
 
 // The real thing beside its model.
-data Rig { model: Model, interner: Interner, settings: List<Setting> }
+pub data Rig { model: Model, interner: Interner, settings: List<Setting> }
 
 // The model's current values become the device's initial ones.
-fn Rig.new(take model: Model, transition_slots: Size = 0) -> Rig {
+pub fn Rig.new(take model: Model, transition_slots: Size = 0) -> Rig {
   var device = Device.new(), settings = List<Setting>()
   for index, plan in model.plans {
     off_when = plan.rules.map(rule => {
@@ -51,19 +51,23 @@ fn Rig.new(take model: Model, transition_slots: Size = 0) -> Rig {
   Rig { model, interner: Interner.new(device, transition_slots), settings }
 }
 
-fn Rig.set(edit self, index: Int, value: u64) {
+pub fn Rig.set(edit self, index: Int, value: u64) {
   @model.values[index] = value
   @interner.set(@settings[index], value)
 }
 
-fn Rig.draw(edit self) { expect @interner.intern() == @model.intern() }
+pub fn Rig.draw(edit self) { expect @interner.intern() == @model.intern() }
 
-fn Rig.compare_settings(self) {
+pub fn Rig.compare_values(self) {
   for index, effective in @model.effective() {
     expect @interner.get(@settings[index]) == @model.values[index]
     expect @interner.is_enabled(@settings[index]) == (effective is not none)
     expect @interner.effective(@settings[index]) == (effective else 0)
   }
+}
+
+pub fn Rig.compare_settings(self) {
+  @compare_values()
 
   // An interner with no conditions and no history hashes the effective values from scratch.
   plans = @model.plans.map(plan => Plan { max: plan.max, rules: [] })
@@ -71,7 +75,7 @@ fn Rig.compare_settings(self) {
   expect @interner.hash() == scratch.interner.hash()
 }
 
-fn Rig.compare_history(self) {
+pub fn Rig.compare_history(self) {
   expect @interner.size() == @model.seen.size
   for number, configuration in @model.seen {
     for index, value in configuration {
