@@ -10,11 +10,12 @@ const empty: u32 = 0
 pub type FlatTable {
   pub readonly width: Size,
   pub readonly size: Size,
+  pub readonly max_size: Size,
   rows: List<u64>,
   slots: List<u32>,
   tag_bits: u32,
   room: Size,  // The size at which the slots next grow.
-} where rows.size == size * width and size <= max_rows
+} where rows.size == size * width and size <= max_size <= max_rows
 
 // Every number has been given out.
 pub data Full {}
@@ -23,8 +24,9 @@ pub Full is Shown {
   fn text(self) -> Text { "all {max_rows} configuration numbers are in use" }
 }
 
-pub fn FlatTable.new(width: Size) -> FlatTable {
-  FlatTable { width, size: 0, rows: [], slots: [empty], tag_bits: 0, room: 0 }
+// A smaller max_size lets a test fill the table.
+pub fn FlatTable.new(width: Size, max_size: Size = max_rows) -> FlatTable {
+  FlatTable { width, size: 0, max_size, rows: [], slots: [empty], tag_bits: 0, room: 0 }
 }
 
 pub fn FlatTable.row(self, number: u32) -> [u64] {
@@ -91,7 +93,7 @@ pub fn FlatTable.add(edit self, row: [u64], hash: u64, hash_of: pure fn([u64]) -
     fails Full {
   require row.size == @width
 
-  claim fails == (old @size >= max_rows)
+  claim fails == (old @size >= @max_size)
   claim if fails { identical(self, old self) }
   claim if succeeds {
     result == old @size and @size == old @size + 1 and @has_row(result, row)
@@ -103,7 +105,7 @@ pub fn FlatTable.add(edit self, row: [u64], hash: u64, hash_of: pure fn([u64]) -
     every at in 0..@width { @word(number, at) == (old self).word(number, at) }
   }
 
-  if @size >= max_rows { fail Full {} }
+  if @size >= @max_size { fail Full {} }
   if @size >= @room { @grow(hash_of) }
 
   number = u32(@size)
