@@ -9,6 +9,7 @@ pub type HashedWords {
   pub readonly words: List<u64>,  // The stored bits that are enabled.
   terms: u64,
 } where cells.size == words.size
+  claim every at, cell in @cells { @words[at] == cell.stored & cell.enabled }
   claim @terms == xor_of_terms(@words, @words.size)
   claim every at, cell in @cells {
     cell.salt == salt(at) and cell.term == term(cell.salt, @words[at])
@@ -17,6 +18,9 @@ pub type HashedWords {
 // Starts with every bit enabled.
 pub fn HashedWords.new(take words: List<u64>) -> HashedWords {
   claim result.words == old words
+  claim every at, cell in result.cells {
+    cell.stored == (old words)[at] and cell.enabled == u64.max_value()
+  }
 
   cells = List.filled_by(words.size, at => Cell {
     stored: words[at],
@@ -34,19 +38,28 @@ pub fn HashedWords.hash(self) -> u64 { finish(@terms) }
 pub inline fn HashedWords.put(edit self, at: Size, stored: u64, enabled: u64) {
   require at < @cells.size
 
-  @cells[at].enabled = enabled
-  @store(at, stored)
+  claim @is_edit_of(old self, at, stored, enabled)
+
+  @write(at, stored, enabled)
 }
 
-// Doesn't test whether the word has changed, since that's harder to predict than to hash it again.
 pub inline fn HashedWords.store(edit self, at: Size, stored: u64) {
   require at < @cells.size
 
-  claim @words.size == old @words.size and @words[at] == stored & @cells[at].enabled
-  claim every other in 0..@words.size { other == at or @words[other] == (old @words)[other] }
+  claim @is_edit_of(old self, at, stored, (old @cells)[at].enabled)
+
+  @write(at, stored, none)
+}
+
+// Doesn't test whether the word has changed, since that's harder to predict than to hash it again.
+inline fn HashedWords.write(edit self, at: Size, stored: u64, enabled: u64?) {
+  require at < @cells.size
+
+  claim @is_edit_of(old self, at, stored, enabled else (old @cells)[at].enabled)
 
   spec before = @words
   edit cell = @cells[at]
+  if enabled is some(bits) { cell.enabled = bits }
   cell.stored = stored
   word = stored & cell.enabled
   @words[at] = word
@@ -59,6 +72,9 @@ pub inline fn HashedWords.store(edit self, at: Size, stored: u64) {
 
 // Enables those of these bits that were disabled, and disables the others.
 pub inline fn HashedWords.toggle(edit self, at: Size, bits: u64) {
+  claim at < @cells.size
+  claim @is_edit_of(old self, at, (old @cells)[at].stored, (old @cells)[at].enabled ^ bits)
+
   cell = @cells[at]
   @put(at, cell.stored, cell.enabled ^ bits)
 }
@@ -89,6 +105,24 @@ fn finish(terms: u64) -> u64 { terms ^ (terms >> 31) }
 
 // Spreads a small number over 64 bits.
 pub fn salt(number: Size) -> u64 { (u64(number) + 1) *% 0x9e37_79b9_7f4a_7c15 }
+
+// One word has been given these bits, and the others are as they were.
+pub spec fn HashedWords.is_edit_of(
+  self,
+  before: HashedWords,
+  at: Int,
+  stored: u64,
+  enabled: u64,
+) -> Bool {
+  @cells.size == before.cells.size
+    and 0 <= at < @cells.size
+    and @cells[at].stored == stored
+    and @cells[at].enabled == enabled
+    and @words[at] == stored & enabled
+    and every other in 0..@cells.size {
+      other == at or (@cells[other] == before.cells[other] and @words[other] == before.words[other])
+    }
+}
 
 // The terms of the first count words.
 spec fn xor_of_terms(words: [u64], count: Int) -> u64 {
