@@ -4,18 +4,50 @@
 const max_rows = 0xffff_ffff
 const empty: u32 = 0
 
-// The rows are stored end to end. The slots are an index of them, probed linearly and never more
-// than seven eighths full. The bits of a slot that no number needs yet are its tag. They come from
-// the row's hash, so that a probe seldom reads a wrong row.
+// The rows are stored end to end.
 pub type FlatTable {
   pub readonly width: Size,
   pub readonly size: Size,
   pub readonly max_size: Size,
   rows: List<u64>,
+  index: Index,
+  pub readonly known: ProofOnly<List<List<u64>>> = proof_only([]),  // The rows, one by one.
+} where rows.size == size * width and size <= max_size <= max_rows
+  claim @known.size == @size and @index.hashes.size == @size
+  claim every number, row in @known { @has_row(number, row) }
+
+  // No row has two numbers.
+  claim every later in 0..@size {
+    every earlier in 0..later { @known[earlier] != @known[later] }
+  }
+
+// The slots are probed linearly, and are never more than seven eighths full. The bits of a slot
+// that no number needs yet are its tag. They come from the row's hash, so that a probe seldom reads
+// a wrong row.
+type Index {
   slots: List<u32>,
   tag_bits: u32,
-  room: Size,  // The size at which the slots next grow.
-} where rows.size == size * width and size <= max_size <= max_rows
+  room: Size,  // How many numbers it may hold.
+
+  // For each number, the hash that it was placed by, and its slot.
+  hashes: ProofOnly<List<u64>> = proof_only([]),
+  places: ProofOnly<List<Int>> = proof_only([]),
+}
+  claim is_slot_count(@slots.size) and @tag_bits == u32.wrap(~(@slots.size - 1))
+  claim @places.size == @hashes.size and @hashes.size <= @room and @room < @slots.size
+  claim every number, place in @places {
+    0 <= place < @slots.size
+      and @slots[place] != empty
+      and @slots[place] & @tag_bits == u32.wrap(@hashes[number]) & @tag_bits
+      and @slots[place] & ~@tag_bits == number + 1
+  }
+
+  // A probe meets no empty slot on its way to a number.
+  claim every number, place in @places {
+    every at in 0..@slots.size {
+      if is_between(home(@hashes[number], @slots.size), at, place) { @slots[at] != empty }
+    }
+  }
 
 // Every number has been given out.
 pub data Full {}
@@ -26,13 +58,13 @@ pub Full is Shown {
 
 // A smaller max_size lets a test fill the table.
 pub fn FlatTable.new(width: Size, max_size: Size = max_rows) -> FlatTable {
-  FlatTable { width, size: 0, max_size, rows: [], slots: [empty], tag_bits: 0, room: 0 }
+  FlatTable { width, size: 0, max_size, rows: [], index: Index.new(1) }
 }
 
 pub fn FlatTable.row(self, number: u32) -> [u64] {
   require number < @size
 
-  claim @has_row(number, result)
+  claim @has_row(number, result) and result == @known[number]
 
   start = Int(number) * @width
   @rows[start..start + @width]
@@ -41,6 +73,7 @@ pub fn FlatTable.row(self, number: u32) -> [u64] {
 // Takes any number, and compares every word before it decides, since it usually finds them equal.
 pub inline fn FlatTable.matches(self, number: u32, row: [u64]) -> Bool {
   claim result == @has_row(number, row)
+  claim result == (number < @size and @known[number] == row)
 
   if number >= @size or row.size != @width { return false }
   kept = @row(number)
@@ -71,17 +104,30 @@ inline fn same_words(left: [u64], right: [u64], count: Size) -> Bool {
 pub fn FlatTable.find(self, row: [u64], hash: u64) -> u32? {
   // Whatever the hashes are, one row is never mistaken for another.
   claim if result is some(number) { @has_row(number, row) }
+  claim if result is some(number) { @known[number] == row }
+  claim if result is none {
+    every number, known in @known { known != row or @index.hashes[number] != hash }
+  }
+
   claim never allocates
 
-  var at = home(hash, @slots.size)
-  while @slots[at] != empty {
-    slot = @slots[at]
-    if slot & @tag_bits == @tag(hash) {
-      number = (slot & ~@tag_bits) - 1
+  spec first = home(hash, @index.slots.size)
+  var at = home(hash, @index.slots.size)
+  while @index.slots[at] != empty {
+    invariant 0 <= at < @index.slots.size
+    invariant every number, place in @index.places {
+      if @known[number] == row and @index.hashes[number] == hash {
+        at == place or is_between(first, at, place)
+      }
+    }
+
+    slot = @index.slots[at]
+    if slot & @index.tag_bits == @index.tag(hash) {
+      number = (slot & ~@index.tag_bits) - 1
       if @matches(number, row) { return number }
     }
 
-    at = next(at, @slots.size)
+    at = next(at, @index.slots.size)
   }
 
   none
@@ -92,7 +138,13 @@ pub fn FlatTable.find(self, row: [u64], hash: u64) -> u32? {
 pub fn FlatTable.add(edit self, row: [u64], hash: u64, hash_of: pure fn([u64]) -> u64) -> u32
     fails Full {
   require row.size == @width
+  proved require not @known.has(row)
 
+  // Growing mustn't move a row away from where its hash will look for it.
+  proved require @is_hashed_by(hash_of) and hash == hash_of(row)
+
+  claim @is_hashed_by(hash_of)
+  claim @known == if succeeds { old @known + [row] } else { old @known }
   claim fails == (old @size >= @max_size)
   claim if fails { identical(self, old self) }
   claim if succeeds {
@@ -106,39 +158,106 @@ pub fn FlatTable.add(edit self, row: [u64], hash: u64, hash_of: pure fn([u64]) -
   }
 
   if @size >= @max_size { fail Full {} }
-  if @size >= @room { @grow(hash_of) }
+  if @size >= @index.room { @grow(hash_of) }
 
   number = u32(@size)
-  @place(number, hash)
+  @index.place(number, hash)
   @rows.extend(row)
   @size += 1
+  @known = proof_only(@known + [row])
   number
 }
 
 fn FlatTable.grow(edit self, hash_of: pure fn([u64]) -> u64) {
-  count = max(@slots.size * 2, 16)
-  @slots = []  // This frees the old ones first.
-  @slots = List.filled(count, empty)
-  @tag_bits = u32.wrap(~(count - 1))
-  @room = count / 8 * 7
-  for number in 0..@size { @place(u32(number), hash_of(@row(u32(number)))) }
+  claim identical(self, FlatTable { ..old self, index: @index })
+  claim @is_hashed_by(hash_of) and @size < @index.room
+
+  count = max(@index.slots.size * 2, 16)
+  @index = Index.new(1)  // This frees the old slots first.
+  @index = Index.new(count)
+  for number in 0..@size {
+    invariant @index.hashes.size == number and @size < @index.room
+    invariant every at, hash in @index.hashes { hash == hash_of(@known[at]) }
+
+    row = @rows[number * @width..(number + 1) * @width]
+    prove row == @known[number]
+    @index.place(u32(number), hash_of(row))
+  }
+}
+
+fn Index.new(count: Size) -> Index {
+  proved require is_slot_count(count)
+
+  claim result.hashes.is_empty() and result.room == count / 8 * 7
+
+  Index { slots: List.filled(count, empty), tag_bits: u32.wrap(~(count - 1)), room: count / 8 * 7 }
 }
 
 // The newest row is the likeliest to be looked for, so it takes its home slot, and whatever was
 // there moves to the end of the run.
-fn FlatTable.place(edit self, number: u32, hash: u64) {
+fn Index.place(edit self, number: u32, hash: u64) {
+  proved require number == @hashes.size and number < @room
+
+  claim @hashes == old @hashes + [hash] and @room == old @room
+
   first = home(hash, @slots.size)
   var at = first
-  while @slots[at] != empty { at = next(at, @slots.size) }
+  while @slots[at] != empty {
+    invariant 0 <= at < @slots.size
+    invariant every passed in 0..@slots.size {
+      if is_between(first, passed, at) { @slots[passed] != empty }
+    }
+
+    at = next(at, @slots.size)
+  }
+
+  entry = @tag(hash) | (number + 1)
+  proof tag_leaves_number(@slots.size, hash, number + 1)
   @slots[at] = @slots[first]
-  @slots[first] = @tag(hash) | (number + 1)
+  @slots[first] = entry
+  @places = proof_only(@places.map(place => if place == first { at } else { place }) + [first])
+  @hashes = proof_only(@hashes + [hash])
 }
 
-fn FlatTable.tag(self, hash: u64) -> u32 { u32.wrap(hash) & @tag_bits }
-fn home(hash: u64, slot_count: Size) -> Int { Int(hash.mul_high(u64(slot_count))) }
+fn Index.tag(self, hash: u64) -> u32 { u32.wrap(hash) & @tag_bits }
 
-// The number of slots is a power of two.
-fn next(at: Int, slot_count: Size) -> Int { (at + 1) & (slot_count - 1) }
+fn home(hash: u64, slot_count: Size) -> Int {
+  claim if slot_count > 0 { 0 <= result < slot_count }
+
+  Int(hash.mul_high(u64(slot_count)))
+}
+
+fn next(at: Int, slot_count: Size) -> Int {
+  proved require is_slot_count(slot_count) and 0 <= at < slot_count
+
+  claim result == if at + 1 == slot_count { 0 } else { at + 1 }
+
+  (at + 1) & (slot_count - 1)
+}
+
+// A power of two.
+spec fn is_slot_count(count: Size) -> Bool { count > 0 and count & (count - 1) == 0 }
+
+// Whether a probe that starts at one slot passes `at` before it comes to another.
+spec fn is_between(from: Int, at: Int, to: Int) -> Bool {
+  if from <= to { from <= at < to } else { from <= at or at < to }
+}
+
+proof fn tag_leaves_number(count: Size, hash: u64, low: u32) {
+  require is_slot_count(count), 0 < low < count
+
+  spec tag_bits = u32.wrap(~(count - 1))
+  spec tag = u32.wrap(hash) & tag_bits
+
+  claim tag | low != empty and (tag | low) & tag_bits == tag and (tag | low) & ~tag_bits == low
+}
+
+// Each row is indexed by the hash that this function gives it.
+pub spec fn FlatTable.is_hashed_by(self, hash_of: pure fn([u64]) -> u64) -> Bool {
+  every number, row in @known {
+    row.size <= Size.max_items() and @index.hashes[number] == hash_of(row)
+  }
+}
 
 // One word of a stored row.
 pub spec fn FlatTable.word(self, number: Int, at: Int) -> u64 {

@@ -47,8 +47,7 @@ test "the last number can be used, and then the table is full" {
   var flat = FlatTable {
     ..FlatTable.new(0),
     size: max_rows - 1,
-    slots: List.filled(16, empty),
-    room: max_rows,
+    index: Index { slots: List.filled(16, empty), tag_bits: 0, room: max_rows },
   }
 
   expect flat.add([], 0, _ => 0) == 0xffff_fffe and flat.find([], 0) == 0xffff_fffe

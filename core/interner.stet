@@ -36,6 +36,9 @@ pub type Interner {
     @state.changes.covers(at) or word == @configurations.word(@last, at)
   }
 
+  // Every configuration is indexed by the hash that the running one will be when it comes again.
+  claim @configurations.is_hashed_by(hashed_words.hash_of)
+
   // A number keeps its meaning for good.
   claim every pub method {
     @configurations.size >= old @configurations.size
@@ -85,6 +88,11 @@ pub inline fn Interner.intern(edit self) -> Interned fails Full {
   claim if succeeds {
     @configurations.has_row(result.number, @state.effective.words)
   }
+
+  // A configuration is new just when it's not in the table, so it can't get a second number.
+  spec is_known = (old @configurations).known.has(old @state.effective.words)
+  claim if succeeds { result.is_new == not is_known }
+  claim fails == (not is_known and old @size() == old @configurations.max_size)
 
   claim if succeeds and result.is_new {
     result.number == old @size() and @size() == old @size() + 1
