@@ -1,5 +1,7 @@
 // A caller's description of a device: its settings, and which ones switch others off.
 
+import ./field { Field }
+
 // Refers to one setting. Nothing ties it to one device, so use it only with the device that
 // returned it, and with that device's interners.
 pub type Setting { internal index: Size }
@@ -38,7 +40,13 @@ internal fn Declaration.out_of_range(self, value: u64) -> OutOfRange {
   OutOfRange { name: @name, value, max: @max }
 }
 
-pub type Device { internal settings: List<Declaration> }
+pub type Device { internal readonly settings: List<Declaration> }
+  claim every setting in @settings { setting.initial <= setting.max }
+
+  // No setting depends on itself, or on a later one.
+  claim every index, setting in @settings {
+    every condition in setting.off_when { condition.controller < index }
+  }
 
 pub fn Device.new() -> Device { Device { settings: [] } }
 
@@ -54,7 +62,16 @@ pub fn Device.add(
 ) -> Setting fails OutOfRange {
   require off_when.all(condition => condition.controller < @settings.size)
 
+  claim succeeds
+    == (initial <= max and every condition in off_when {
+      every value in condition.values { value <= (old @settings)[condition.controller].max }
+    })
+
   claim if fails { identical(self, old self) }
+  claim if succeeds {
+    result.index == old @settings.size
+      and @settings == old @settings + [Declaration { name, max, initial, off_when }]
+  }
 
   declaration = Declaration { name, max, initial, off_when }
   if initial > max { fail declaration.out_of_range(initial) }
@@ -70,4 +87,11 @@ pub fn Device.add(
 
   @settings.push(declaration)
   Setting { index: @settings.size - 1 }
+}
+
+// Each setting has a field of its own, with room for all of its values.
+internal spec fn Device.is_packed_in(self, fields: [Field]) -> Bool {
+  fields.size == @settings.size
+    and field.is_packing(fields)
+    and every at, setting in @settings { setting.max <= fields[at].largest() }
 }

@@ -106,6 +106,8 @@ fn finish(terms: u64) -> u64 { terms ^ (terms >> 31) }
 // Spreads a small number over 64 bits.
 pub fn salt(number: Size) -> u64 { (u64(number) + 1) *% 0x9e37_79b9_7f4a_7c15 }
 
+pub spec fn HashedWords.stored(self) -> [u64] { @cells.map(cell => cell.stored) }
+
 // One word has been given these bits, and the others are as they were.
 pub spec fn HashedWords.is_edit_of(
   self,

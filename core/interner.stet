@@ -30,6 +30,8 @@ pub type Interner {
   last_hash: u64 = 0,
   pub readonly hits: Hits = Hits {},
 } where configurations.width == state.effective.words.size
+  claim identical(@state.layout.device, @device) and @state.is_sound()
+
   // The effective values differ from the last configuration only in the words that were noted.
   claim @state.changes is :many or @last < @configurations.size
   claim every at, word in @state.effective.words {
@@ -60,6 +62,9 @@ pub type Interner {
 // the device later aren't part of this interner. At most transition_slots transitions are
 // remembered, which affects only speed and memory.
 pub fn Interner.new(take device: Device, transition_slots: Size = 32_768) -> Interner {
+  claim identical(result.device, old device) and result.size() == 0
+  claim every index, setting in result.device.settings { result.values()[index] == setting.initial }
+
   state = State.new(device)
   Interner {
     device,
@@ -73,7 +78,13 @@ pub fn Interner.new(take device: Device, transition_slots: Size = 32_768) -> Int
 
 // Changes one setting. If it's disabled, the value is kept for when it's enabled.
 pub inline fn Interner.set(edit self, setting: Setting, value: u64) fails OutOfRange {
+  claim fails == (value > @device.settings[setting.index].max)
   claim if fails { identical(self, old self) }
+
+  // Whatever goes on or off, every setting has the last value that it was given.
+  claim if succeeds {
+    @values() == (old self).values().with_item_at(setting.index, value)
+  }
 
   if not @state.set(setting.index, value) {
     fail @device.settings[setting.index].out_of_range(value)
@@ -82,7 +93,7 @@ pub inline fn Interner.set(edit self, setting: Setting, value: u64) fails OutOfR
 
 // Returns the number of the current effective settings, giving them the next one if they're new.
 pub inline fn Interner.intern(edit self) -> Interned fails Full {
-  claim identical(@state.effective, old @state.effective)
+  claim identical(@state.effective, old @state.effective) and @values() == (old self).values()
 
   // However the number was found, it stands for exactly the current effective values.
   claim if succeeds {
@@ -170,7 +181,11 @@ fn Interner.probe(edit self) -> Interned fails Full {
 }
 
 // The last value that a setting was given, even if it's disabled.
-pub fn Interner.get(self, setting: Setting) -> u64 { @state.stored_value(setting.index) }
+pub fn Interner.get(self, setting: Setting) -> u64 {
+  claim result == @values()[setting.index]
+
+  @state.stored_value(setting.index)
+}
 
 pub fn Interner.is_enabled(self, setting: Setting) -> Bool { @state.is_enabled(setting.index) }
 
@@ -194,6 +209,9 @@ pub fn Interner.hash(self) -> u64 {
 
   @state.effective.hash()
 }
+
+// The last value that each setting was given.
+spec fn Interner.values(self) -> [u64] { @state.values() }
 
 spec fn leads_to(configurations: FlatTable, transition: Transition, to: u32) -> Bool {
   transition.from < configurations.size

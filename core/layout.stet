@@ -29,10 +29,18 @@ pub type Layout {
   pub readonly masks: List<u64>,
   pub readonly switches: List<Switch>,
   pub readonly groups: List<Group>,
+
+  // What it was made from.
+  pub readonly device: ProofOnly<Device>,
+  pub readonly fields: ProofOnly<List<Field>>,
 }
+  claim @device.is_packed_in(@fields)
 
 // Without tables, every condition becomes a switch.
 pub fn Layout.new(device: Device, fields: [Field], has_tables: Bool) -> Layout {
+  proved require device.is_packed_in(fields)
+
+  claim identical(result.device, device) and result.fields == fields
   claim has_tables or result.has_no_controls()
 
   var tabled = if has_tables {
@@ -47,6 +55,8 @@ pub fn Layout.new(device: Device, fields: [Field], has_tables: Bool) -> Layout {
     masks: take tabled.masks,
     switches: [],
     groups: [],
+    device: proof_only(device),
+    fields: proof_only(fields),
   }
 
   ancestors = take tabled.ancestors

@@ -1,5 +1,7 @@
 // A device's current settings, packed, with the running hash of their effective values.
 
+part proofs/state
+
 import ./device { Device }
 import ./field { Field }
 import ./hashed_words { HashedWords }
@@ -38,7 +40,7 @@ inline fn Cursor.turn(edit self, link: Link, step: Int, masks: [u64]) -> u64 {
 const max_small_words = 64
 
 pub type State {
-  layout: Layout,
+  pub readonly layout: Layout,
   pub readonly slots: List<Slot>,
   cursors: List<Cursor>,  // One for each table.
   pub readonly effective: HashedWords,
@@ -46,6 +48,15 @@ pub type State {
   blockers: List<Int>,     // For each group, how many switches are holding it off.
   pub readonly changes: Changes = :many,
 } where every slot in slots { slot.field.word < effective.cells.size }
+  claim @slots.size == @layout.fields.size
+  claim every setting, slot in @slots {
+    slot.field == @layout.fields[setting] and slot.max == @layout.device.settings[setting].max
+  }
+
+  claim every method {
+    identical(@layout, old @layout) and @effective.cells.size == old @effective.cells.size
+  }
+
   // A small state is never marked, and a large one makes no change without noting it.
   claim if @is_small() { @changes is :many }
   claim if not @is_small() {
@@ -53,27 +64,47 @@ pub type State {
   }
 
 pub fn State.new(device: Device) -> State {
+  claim identical(result.layout.device, device) and result.is_sound()
+  claim result.changes is :many
+  claim every index, setting in device.settings { result.stored_value(index) == setting.initial }
+
   fields = field.pack(device.settings.map(setting => setting.max))
   word_count = field.word_count(fields)
   is_small = word_count <= max_small_words
   layout = Layout.new(device, fields, has_tables: is_small)
   var stored = List.filled(word_count, u64(0)), slots = List<Slot>()
   for index, setting in device.settings {
+    invariant stored.size == word_count and slots.size == index
+    invariant every at, slot in slots {
+      slot.field == fields[at] and slot.max == device.settings[at].max
+    }
+
+    invariant is_small or every slot in slots { slot.quiet == 0 }
+    invariant every at in 0..index { fields[at].read(stored) == device.settings[at].initial }
+    invariant field.has_no_stray_bits(fields, stored)
+
     place = fields[index]
+    spec before = stored
     stored[place.word] = place.insert(stored[place.word], setting.initial)
+    proof field.writes_one(fields, before, index, setting.initial)
     reaction = layout.reactions[index]
     is_inert = is_small and reaction.control is none and reaction.switches.is_empty()
     quiet = if is_inert { u64.max_value() } else { 0 }
     slots.push(Slot { field: place, max: setting.max, quiet, kind: 0 })
   }
 
+  spec initial = stored
+
   // Each table starts with its controllers at their first kinds.
   var effective = HashedWords.new(stored), cursors = List<Cursor>()
   for table in layout.tables {
+    invariant effective.stored() == initial
+
     cursors.push(Cursor { at: table.start, mask: layout.masks[table.start] })
     effective.toggle(table.word, layout.masks[table.start])
   }
 
+  spec planned = layout
   var state = State {
     slots,
     cursors,
@@ -84,6 +115,11 @@ pub fn State.new(device: Device) -> State {
   }
 
   for index, setting in device.settings {
+    invariant identical(state.layout, planned) and state.effective.cells.size == word_count
+    invariant state.changes is :many
+    invariant field.has_no_stray_bits(fields, state.effective.stored())
+    invariant every at, each in device.settings { state.stored_value(at) == each.initial }
+
     if state.layout.reactions[index].control is not none { state.react(index, setting.initial) }
   }
 
@@ -118,6 +154,8 @@ pub inline fn State.set(edit self, setting: Size, value: u64) -> Bool {
   // However many settings go on or off, only this one's stored bits are written.
   spec field = (old @slots)[setting].field
   claim if result { @stores_only(field, value, old self) }
+  claim if result { @has_set(setting, value, old self) }
+  claim if (old self).is_sound() { @is_sound() }
 
   slot = @slots[setting]
   if value > slot.max { return false }
@@ -126,7 +164,9 @@ pub inline fn State.set(edit self, setting: Size, value: u64) -> Bool {
     @react(setting, value)
   } else {
     word = slot.field.word
+    spec before = self
     @effective.store(word, slot.field.insert(@effective.cells[word].stored, value))
+    proof sets_one(before, self, setting, value)
   }
 
   true
@@ -139,7 +179,9 @@ fn State.react(edit self, setting: Size, value: u64) {
 
   claim @tracks_changes_from(old self)
   claim @stores_only((old @slots)[setting].field, value, old self)
+  claim @has_set(setting, value, old self)
 
+  spec before = self
   field = @slots[setting].field
   cell = @effective.cells[field.word]
   stored = field.insert(cell.stored, value)
@@ -164,6 +206,7 @@ fn State.react(edit self, setting: Size, value: u64) {
 
   switches = @layout.reactions[setting].switches
   if not switches.is_empty() { @settle(switches) }
+  proof sets_one(before, self, setting, value)
 }
 
 // Tests some switches again, along with those that they affect in turn. A switch can only affect
@@ -232,6 +275,28 @@ pub spec fn State.stores_only(self, field: Field, value: u64, before: State) -> 
       @effective.cells[at].stored
         == if at == field.word { field.insert(cell.stored, value) } else { cell.stored }
     }
+}
+
+pub spec fn State.values(self) -> [u64] {
+  range_list(0, @slots.size).map(setting => @stored_value(setting))
+}
+
+// The setting reads back as it was set, and the others as they were.
+pub spec fn State.has_set(self, setting: Int, value: u64, before: State) -> Bool {
+  @slots.size == before.slots.size
+    and (every other in 0..@slots.size {
+      @stored_value(other) == if other == setting { value } else { before.stored_value(other) }
+    })
+    and (not before.is_packed() or @is_packed())
+}
+
+pub spec fn State.is_packed(self) -> Bool {
+  field.has_no_stray_bits(@layout.fields, @effective.stored())
+}
+
+// What's true between calls, though not while a change is being followed through.
+pub spec fn State.is_sound(self) -> Bool {
+  @is_packed() and every setting, slot in @slots { @stored_value(setting) <= slot.max }
 }
 
 // No earlier change has been forgotten, and no new one has been missed.

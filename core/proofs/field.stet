@@ -1,0 +1,107 @@
+// Facts about bits, for the proofs that use fields.
+
+part of field
+
+proof fn fits_its_width(value: u64) { claim value < 1 << max(value.bit_width(), 1) }
+
+spec fn is_at(field: Field, shift: Int, width: Int) -> Bool {
+  0 <= shift
+    and 1 <= width
+    and shift + width <= 64
+    and field.unit == u64(1) << shift
+    and field.mask() == (u64.max_value() >> (64 - width)) << shift
+}
+
+proof fn is_placed(field: Field, shift: Int, width: Int) {
+  require is_at(field, shift, width)
+
+  claim field.is_run() by { unfold field.is_run() }
+  claim field.largest() == (1 << width) - 1
+  claim field.mask() < 1 << (shift + width)
+  claim 1 << shift <= 1 << (shift + width)
+}
+
+proof fn is_above(field: Field, below: u64, shift: Int, width: Int) {
+  require is_at(field, shift, width), below < 1 << shift
+
+  claim below & field.mask() == 0
+}
+
+pub proof fn reads_back(field: Field, word: u64, value: u64) {
+  require field.is_run(), value <= field.largest(), value <= u64.max_value() / field.unit
+
+  claim field.extract(field.insert(word, value)) == value
+  claim field.insert(word, value) & field.others == word & field.others
+
+  shift = field.unit.trailing_zeros()
+  prove shift < 64 and field.unit == u64(1) << shift by { unfold field.is_run() }
+  moved = value <<% shift
+  prove moved & field.others == 0 and moved >> shift == value by { is_inside(field, value) }
+  prove value * field.unit == moved by { cases shift }
+  prove field.insert(word, value) == (word & field.others) | moved
+}
+
+proof fn is_inside(field: Field, value: u64) {
+  require field.is_run(), value <= field.largest(), field.unit.trailing_zeros() < 64
+
+  spec shift = field.unit.trailing_zeros()
+
+  claim (value <<% shift) & field.others == 0 and (value <<% shift) >> shift == value
+
+  unfold field.is_run()
+}
+
+pub proof fn bits_of_value(field: Field, left: u64, right: u64) {
+  require field.is_run()
+
+  claim (field.extract(left) == field.extract(right))
+    == (left & field.mask() == right & field.mask())
+  claim field.mask() != 0 and field.extract(0) == 0
+
+  unfold field.is_run()
+}
+
+proof fn is_in_use(fields: [Field], at: Int, count: Int) {
+  require 0 <= at < count <= fields.size
+
+  claim fields[at].mask() & ~bits_in_use(fields, fields[at].word, count) == 0
+
+  if at < count - 1 { is_in_use(fields, at, count - 1) }
+}
+
+// Writing a field changes its value, and nothing else.
+pub proof fn writes_one(fields: [Field], words: [u64], at: Int, value: u64) {
+  require is_packing(fields), 0 <= at < fields.size, fields[at].word < words.size
+  require value <= fields[at].largest(), value <= u64.max_value() / fields[at].unit
+
+  spec word = fields[at].word
+  spec after = words.with_item_at(word, fields[at].insert(words[word], value))
+
+  claim every other, field in fields {
+    field.read(after) == if other == at { value } else { field.read(words) }
+  }
+
+  claim if has_no_stray_bits(fields, words) { has_no_stray_bits(fields, after) }
+
+  reads_back(fields[at], words[word], value)
+  is_in_use(fields, at, fields.size)
+  prove every other, field in fields {
+    if other != at and field.word == word {
+      field.extract(after[word]) == field.extract(words[word])
+    }
+  } by {
+    keeps_neighbor(fields[at], field, words[word], after[word])
+  }
+
+  prove if words[word] & ~bits_in_use(fields, word, fields.size) == 0 {
+    after[word] & ~bits_in_use(fields, word, fields.size) == 0
+  }
+}
+
+proof fn keeps_neighbor(field: Field, neighbor: Field, before: u64, after: u64) {
+  require field.mask() & neighbor.mask() == 0, before & field.others == after & field.others
+
+  claim neighbor.extract(before) == neighbor.extract(after)
+
+  prove before & neighbor.mask() == after & neighbor.mask()
+}
