@@ -93,3 +93,7 @@ pub spec fn bits_in_use(fields: [Field], word: Int, count: Int) -> u64 {
   field = fields[count - 1]
   bits_in_use(fields, word, count - 1) | if field.word == word { field.mask() } else { 0 }
 }
+
+pub spec fn unpack(fields: [Field], words: [u64]) -> [u64] {
+  fields.map(field => field.read(words))
+}

@@ -1,6 +1,9 @@
 // The calls that a driver makes as it changes settings and draws.
 
+part proofs/interner
+
 import ./device { Device, OutOfRange, Setting }
+import ./field
 import ./flat_table { FlatTable, Full }
 import ./guesses { Guesses }
 import ./hashed_words
@@ -41,9 +44,16 @@ pub type Interner {
   // Every configuration is indexed by the hash that the running one will be when it comes again.
   claim @configurations.is_hashed_by(hashed_words.hash_of)
 
+  claim every row in @configurations.known { field.has_no_stray_bits(@state.layout.fields, row) }
+
   // A number keeps its meaning for good.
   claim every pub method {
+    identical(@device, old @device) and (old self).meanings().is_prefix_of(@meanings())
+  }
+
+  claim every pub method {
     @configurations.size >= old @configurations.size
+      and @configurations.max_size == old @configurations.max_size
       and @configurations.width == old @configurations.width
       and every number in 0..old @configurations.size {
         every at in 0..@configurations.width {
@@ -63,6 +73,7 @@ pub type Interner {
 // remembered, which affects only speed and memory.
 pub fn Interner.new(take device: Device, transition_slots: Size = 32_768) -> Interner {
   claim identical(result.device, old device) and result.size() == 0
+  claim result.configurations.max_size == (1 << 32) - 1
   claim every index, setting in result.device.settings { result.values()[index] == setting.initial }
 
   state = State.new(device)
@@ -100,8 +111,14 @@ pub inline fn Interner.intern(edit self) -> Interned fails Full {
     @configurations.has_row(result.number, @state.effective.words)
   }
 
-  // A configuration is new just when it's not in the table, so it can't get a second number.
-  spec is_known = (old @configurations).known.has(old @state.effective.words)
+  // Two configurations have the same number exactly when their effective settings agree.
+  claim if succeeds {
+    every number, meaning in @meanings() {
+      (number == result.number) == (meaning == @effective_values())
+    }
+  }
+
+  spec is_known = (old self).meanings().has((old self).effective_values())
   claim if succeeds { result.is_new == not is_known }
   claim fails == (not is_known and old @size() == old @configurations.max_size)
 
@@ -110,6 +127,15 @@ pub inline fn Interner.intern(edit self) -> Interned fails Full {
   } else {
     @size() == old @size()
   }
+
+  proof words_decide_meaning(self)
+  interned = @find_or_add()
+  proof words_decide_meaning(self)
+  interned
+}
+
+inline fn Interner.find_or_add(edit self) -> Interned fails Full {
+  claim if succeeds { @has_answered(result, old self) } else { @has_refused(old self) }
 
   if not @state.is_small() { return @intern_large() }
 
@@ -127,6 +153,8 @@ pub inline fn Interner.intern(edit self) -> Interned fails Full {
 }
 
 fn Interner.correct_guess(edit self) -> Interned fails Full {
+  claim if succeeds { @has_answered(result, old self) } else { @has_refused(old self) }
+
   interned = @probe()
   @guesses.remember(@last_hash, @hash(), interned.number)
   (@last, @last_hash) = (interned.number, @hash())
@@ -135,6 +163,8 @@ fn Interner.correct_guess(edit self) -> Interned fails Full {
 
 fn Interner.intern_large(edit self) -> Interned fails Full {
   proved require not @state.is_small()
+
+  claim if succeeds { @has_answered(result, old self) } else { @has_refused(old self) }
 
   interned = match @state.changes {
     :nothing => {
@@ -156,6 +186,8 @@ fn Interner.follow(edit self, first: u32, second: u32) -> Interned fails Full {
   proved require @state.changes == :two(first, second)
     or (@state.changes == :one(first) and second == first)
 
+  claim if succeeds { @has_answered(result, old self) } else { @has_refused(old self) }
+
   words = [@state.effective.words[first], @state.effective.words[second]]
   transition = Transition { from: @last, positions: [first, second], words }
   if @transitions.follow(transition, @hash()) is some(number) {
@@ -169,11 +201,15 @@ fn Interner.follow(edit self, first: u32, second: u32) -> Interned fails Full {
 }
 
 fn Interner.probe(edit self) -> Interned fails Full {
+  claim identical(self, Interner { ..old self, configurations: @configurations, hits: @hits })
+  claim if succeeds { @has_answered(result, old self) } else { @has_refused(old self) }
+
   if @configurations.find(@state.effective.words, @hash()) is some(number) {
     @hits.by_probe += 1
     return Interned { number, is_new: false }
   }
 
+  proof state.masking_adds_no_bits(@state)
   Interned {
     number: @configurations.add(@state.effective.words, @hash(), hashed_words.hash_of),
     is_new: true,
@@ -190,11 +226,17 @@ pub fn Interner.get(self, setting: Setting) -> u64 {
 pub fn Interner.is_enabled(self, setting: Setting) -> Bool { @state.is_enabled(setting.index) }
 
 // A setting's value if it's enabled, and 0 if it isn't.
-pub fn Interner.effective(self, setting: Setting) -> u64 { @state.effective_value(setting.index) }
+pub fn Interner.effective(self, setting: Setting) -> u64 {
+  claim result == @effective_values()[setting.index]
+
+  @state.effective_value(setting.index)
+}
 
 // A setting's effective value in a configuration that was interned earlier.
 pub fn Interner.effective_in(self, number: u32, setting: Setting) -> u64 {
   require number < @size()
+
+  claim result == @meanings()[number][setting.index]
 
   field = @state.slots[setting.index].field
   field.extract(@configurations.row(number)[field.word])
@@ -212,6 +254,41 @@ pub fn Interner.hash(self) -> u64 {
 
 // The last value that each setting was given.
 spec fn Interner.values(self) -> [u64] { @state.values() }
+
+spec fn Interner.effective_values(self) -> [u64] {
+  field.unpack(@state.layout.fields, @state.effective.words)
+}
+
+// The effective values that each number stands for.
+spec fn Interner.meanings(self) -> [[u64]] {
+  @configurations.known.map(row => field.unpack(@state.layout.fields, row))
+}
+
+// The answer is the row that has the current words, which was added if there was none.
+spec fn Interner.has_answered(self, answer: Interned, before: Interner) -> Bool {
+  words = before.state.effective.words
+  known = before.configurations.known
+  @has_same_settings(before)
+    and answer.is_new == not known.has(words)
+    and (not answer.is_new or known.size < before.configurations.max_size)
+    and @configurations.known == (if answer.is_new { known + [words] } else { known })
+    and answer.number < @configurations.known.size
+    and @configurations.known[answer.number] == words
+}
+
+spec fn Interner.has_refused(self, before: Interner) -> Bool {
+  @has_same_settings(before)
+    and @configurations.known == before.configurations.known
+    and not @configurations.known.has(@state.effective.words)
+    and @size() == @configurations.max_size
+}
+
+spec fn Interner.has_same_settings(self, before: Interner) -> Bool {
+  identical(@device, before.device)
+    and identical(@state.layout, before.state.layout)
+    and identical(@state.effective, before.state.effective)
+    and @configurations.max_size == before.configurations.max_size
+}
 
 spec fn leads_to(configurations: FlatTable, transition: Transition, to: u32) -> Bool {
   transition.from < configurations.size

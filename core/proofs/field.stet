@@ -105,3 +105,32 @@ proof fn keeps_neighbor(field: Field, neighbor: Field, before: u64, after: u64) 
 
   prove before & neighbor.mask() == after & neighbor.mask()
 }
+
+// Equal values are packed into equal words.
+pub proof fn packs_one_way(fields: [Field], left: [u64], right: [u64]) {
+  require is_packing(fields), left.size == right.size
+  require has_no_stray_bits(fields, left), has_no_stray_bits(fields, right)
+
+  claim (unpack(fields, left) == unpack(fields, right)) == (left == right)
+
+  if unpack(fields, left) == unpack(fields, right) {
+    prove every at, field in fields { field.read(left) == field.read(right) } by {
+      prove unpack(fields, left)[at] == unpack(fields, right)[at]
+    }
+
+    prove every at in 0..left.size { left[at] == right[at] } by {
+      same_bits_in_use(fields, left, right, at, fields.size)
+    }
+  }
+}
+
+proof fn same_bits_in_use(fields: [Field], left: [u64], right: [u64], word: Int, count: Int) {
+  require is_packing(fields), 0 <= word < left.size, word < right.size, 0 <= count <= fields.size
+  require every field in fields { field.read(left) == field.read(right) }
+
+  claim (left[word] ^ right[word]) & bits_in_use(fields, word, count) == 0
+
+  if count == 0 { return }
+  same_bits_in_use(fields, left, right, word, count - 1)
+  bits_of_value(fields[count - 1], left[word], right[word])
+}

@@ -15,3 +15,15 @@ proof fn sets_one(before: State, after: State, setting: Int, value: u64) {
   prove after.effective.stored()
     == stored.with_item_at(place.word, place.insert(stored[place.word], value))
 }
+
+pub proof fn masking_adds_no_bits(state: State) {
+  require state.is_packed()
+
+  claim field.has_no_stray_bits(state.layout.fields, state.effective.words)
+
+  prove every at, word in state.effective.words {
+    word & ~field.bits_in_use(state.layout.fields, at, state.layout.fields.size) == 0
+  } by {
+    prove word == state.effective.stored()[at] & state.effective.cells[at].enabled
+  }
+}
