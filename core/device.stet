@@ -95,3 +95,8 @@ internal spec fn Device.is_packed_in(self, fields: [Field]) -> Bool {
     and field.is_packing(fields)
     and every at, setting in @settings { setting.max <= fields[at].largest() }
 }
+
+// None of these conditions can tell the two values apart.
+internal spec fn are_alike(conditions: Set<Condition>, left: u64, right: u64) -> Bool {
+  every condition in conditions { condition.holds_for(left) == condition.holds_for(right) }
+}

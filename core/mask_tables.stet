@@ -2,7 +2,9 @@
 // them can be set. A switch then costs one lookup for each word that it reaches, however deep that
 // is.
 
-import ./device { Condition, Device }
+part proofs/kinds
+
+import ./device { Condition, Device, are_alike }
 import ./field { Field }
 
 // These only decide what's worth a table. State tests the other conditions as it goes.
@@ -27,44 +29,120 @@ pub data Control {
 }
 
 pub inline fn Control.kind_of(self, value: u64, max: u64) -> Kind {
+  claim @kinds.get(sample_for(@samples, value, max)) == result
+
   @kinds[if max < 64 { Int(value) } else { @samples.find(value) else @samples.size - 1 }]
 }
 
-fn Control.new(max: u64, conditions: Set<Condition>) -> Control? {
+// Also returns one value of each kind. Kinds are numbered in the order that they first appear.
+fn Control.new(max: u64, conditions: Set<Condition>) -> (Control, List<u64>)? {
+  claim if result is some((control, examples)) {
+    control.own is none
+      and control.links.is_empty()
+      and not examples.is_empty()
+      and sorts_values(control.samples, control.kinds, Sorting { max, conditions, examples })
+  }
+
   named = conditions.keys().flat_map(condition => condition.values)
   if named.size > max_named_values { return none }
+  prove names_all(named, conditions)
 
   var samples = List.filled_by(Int(min(max, 64)) + 1, value => u64(value))
   if max >= 64 {
     samples = named + [samples.first_where(value => not named.has(value)) else panic("65 samples")]
   }
 
-  var number_of = Map<List<Bool>, u8>()
-  numbers = samples.map(sample => {
-    answers = conditions.map(condition => condition.holds_for(sample))
-    number_of.get_or_insert(answers, u8(number_of.size))
-  })
-
-  var quiet = List.filled(number_of.size, u64(0))
-  if max < 64 {
-    for value, number in numbers { quiet[number] |= u64(1) << value }
+  (numbers, examples) = number_kinds(samples, conditions)
+  quiet = if max < 64 {
+    quiet_when_sampled(numbers, examples.size)
   } else {
-    edit rest = quiet[numbers[named.size]]
-    rest = u64.max_value()
-    for value in named { rest &= ~(u64(1) << Int(value % 64)) }
+    List.filled_by(examples.size, number => if number == numbers[named.size] {
+      unnamed_bits(named)
+    } else {
+      0
+    })
   }
 
-  Control { samples, kinds: numbers.map(number => Kind { number, quiet: quiet[number] }) }
+  kinds = numbers.map(number => Kind { number, quiet: quiet[number] })
+  spec sorting = Sorting { max, conditions, examples }
+  proof if max < 64 {
+    sorts_few_values(samples, kinds, sorting)
+  } else {
+    sorts_many_values(named, samples, kinds, sorting)
+  }
+
+  (Control { samples, kinds }, examples)
 }
 
-// One value of each kind. Kinds are numbered in the order that they first appear.
-fn Control.examples(self) -> List<u64> {
-  var examples = List<u64>()
-  for at, kind in @kinds {
-    if kind.number == examples.size { examples.push(@samples[at]) }
+// Returns each sample's kind, and one sample of each kind.
+fn number_kinds(samples: [u64], conditions: Set<Condition>) -> (List<u8>, List<u64>) {
+  claim result.0.size == samples.size
+  claim every at, number in result.0 {
+    number < result.1.size and are_alike(conditions, samples[at], result.1[number])
   }
 
-  examples
+  listed = conditions.keys()
+  var number_of = Map<List<Bool>, u8>(), numbers = List<u8>(), examples = List<u64>()
+  for done, sample in samples {
+    invariant numbers.size == done
+    invariant every answers, number in number_of {
+      number < examples.size
+        and answers == listed.map(condition => condition.holds_for(examples[number]))
+    }
+
+    invariant every at, number in numbers {
+      number < examples.size and are_alike(conditions, samples[at], examples[number])
+    }
+
+    answers = listed.map(condition => condition.holds_for(sample))
+    number = number_of.get_or_insert(answers, u8(examples.size))
+    if number == examples.size { examples.push(sample) }
+    proof same_answers(conditions, listed, sample, examples[number])
+    numbers.push(number)
+  }
+
+  (numbers, examples)
+}
+
+// For each kind, a bit for each of its values, given the kind of every value.
+fn quiet_when_sampled(numbers: [u8], kind_count: Size) -> List<u64> {
+  require numbers.size <= 64
+
+  claim result.size == kind_count
+  claim every number, bits in result {
+    every value in 0..numbers.size { not has_bit(bits, value) or numbers[value] == number }
+  }
+
+  var quiet = List.filled(kind_count, u64(0))
+  proof zero_has_no_bits()
+  for value, number in numbers {
+    invariant quiet.size == kind_count
+    invariant every kind, bits in quiet {
+      every other in 0..numbers.size { not has_bit(bits, other) or numbers[other] == kind }
+    }
+
+    spec before = quiet
+    quiet[number] |= u64(1) << value
+    proof set_bit_if(before[number], value, true)
+  }
+
+  quiet
+}
+
+// A bit for each remainder that no named value leaves when it's divided by 64.
+fn unnamed_bits(named: [u64]) -> u64 {
+  claim every value in named { not has_bit(result, Int(value % 64)) }
+
+  var bits: u64 = 0
+  for done, value in named {
+    invariant every earlier in named[..done] { has_bit(bits, Int(earlier % 64)) }
+
+    proof set_bit_if(bits, Int(value % 64), true)
+    bits |= u64(1) << Int(value % 64)
+  }
+
+  prove every at in 0..64 { has_bit(~bits, at) != has_bit(bits, at) }
+  ~bits
 }
 
 // A table's word, and where its entries begin in MaskTables.masks.
@@ -92,8 +170,8 @@ pub fn MaskTables.new(device: Device, fields: [Field], conditions: [Set<Conditio
       }
 
       if conditions[index].is_empty() { continue }
-      control = Control.new(setting.max, conditions[index]) else continue
-      examples[index] = control.examples()
+      (control, one_of_each) = Control.new(setting.max, conditions[index]) else continue
+      examples[index] = one_of_each
       made.controls[index] = control
     } else {
       made.ancestors.push(none)

@@ -22,7 +22,7 @@ test "a value is quiet only for the kind that it belongs to" {
   max = each(u64(5), u64(63), u64(64), u64(200))
   setting = Setting { index: 0 }
   conditions = [setting.is_one_of([1, max]), setting.is_none_of([0, 1, max / 2])]
-  control = Control.new(max, Set.of(conditions)) else panic("few values are named")
+  (control, _) = Control.new(max, Set.of(conditions)) else panic("few values are named")
   for before in 0..=Int(max) {
     kind = control.kind_of(u64(before), max)
     for after in 0..=Int(max) {

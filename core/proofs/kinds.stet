@@ -1,0 +1,98 @@
+// Why a value can be replaced by the example of its kind, and why `quiet` can be trusted.
+
+part of mask_tables
+
+// A controller's largest value, all the conditions on it, and one value of each kind.
+pub spec data Sorting { max: u64, conditions: Set<Condition>, examples: List<u64> }
+
+pub spec fn Sorting.is_of_kind(self, value: u64, number: Int) -> Bool {
+  0 <= number < @examples.size and are_alike(@conditions, value, @examples[number])
+}
+
+// Every value that has a bit in `quiet` is of this kind.
+pub spec fn Sorting.is_quiet_for(self, quiet: u64, number: Int) -> Bool {
+  every value: u64 {
+    if value <= @max and has_bit(quiet, Int(value % 64)) { @is_of_kind(value, number) }
+  }
+}
+
+spec fn sample_for(samples: [u64], value: u64, max: u64) -> Int {
+  if max < 64 { Int(value) } else { samples.find(value) else samples.size - 1 }
+}
+
+// Looking up any value gives its kind.
+pub spec fn sorts_values(samples: [u64], kinds: [Kind], sorting: Sorting) -> Bool {
+  opaque
+
+  (every kind in kinds { sorting.is_quiet_for(kind.quiet, kind.number) }) and every value: u64 {
+    if value <= sorting.max {
+      kinds.get(sample_for(samples, value, sorting.max)) is some(kind)
+        and sorting.is_of_kind(value, kind.number)
+    }
+  }
+}
+
+pub proof fn finds_kind(control: Control, sorting: Sorting, value: u64, kind: Kind) {
+  require sorts_values(control.samples, control.kinds, sorting), value <= sorting.max
+  require control.kinds.get(sample_for(control.samples, value, sorting.max)) == kind
+
+  claim sorting.is_of_kind(value, kind.number) and sorting.is_quiet_for(kind.quiet, kind.number)
+
+  unfold sorts_values(control.samples, control.kinds, sorting)
+}
+
+spec fn names_all(named: [u64], conditions: Set<Condition>) -> Bool {
+  every condition in conditions {
+    every value in condition.values { named.has(value) }
+  }
+}
+
+proof fn same_answers(conditions: Set<Condition>, listed: [Condition], left: u64, right: u64) {
+  require every condition in conditions { listed.has(condition) }
+  require listed.map(condition => condition.holds_for(left))
+    == listed.map(condition => condition.holds_for(right))
+
+  claim are_alike(conditions, left, right)
+
+  prove every at, each in listed { each.holds_for(left) == each.holds_for(right) } by {
+    prove listed.map(condition => condition.holds_for(left))[at]
+      == listed.map(condition => condition.holds_for(right))[at]
+  }
+}
+
+proof fn sorts_few_values(samples: [u64], kinds: [Kind], sorting: Sorting) {
+  require sorting.max < 64, kinds.size == sorting.max + 1
+  require every value, kind in kinds { sorting.is_of_kind(u64(value), kind.number) }
+  require every kind in kinds {
+    every value in 0..kinds.size {
+      not has_bit(kind.quiet, value) or kinds[value].number == kind.number
+    }
+  }
+
+  claim sorts_values(samples, kinds, sorting)
+
+  unfold sorts_values(samples, kinds, sorting)
+}
+
+// No condition can tell apart the values that none of them names.
+proof fn sorts_many_values(named: [u64], samples: [u64], kinds: [Kind], sorting: Sorting) {
+  require sorting.max >= 64, kinds.size == samples.size, samples.size == named.size + 1
+  require names_all(named, sorting.conditions), named.is_prefix_of(samples)
+  require not named.has(samples[named.size])
+  require every at, kind in kinds { sorting.is_of_kind(samples[at], kind.number) }
+  require every kind in kinds {
+    kind.quiet == 0
+      or (kind.number == kinds[named.size].number
+        and every value in named { not has_bit(kind.quiet, Int(value % 64)) })
+  }
+
+  claim sorts_values(samples, kinds, sorting)
+
+  zero_has_no_bits()
+  prove every value: u64 {
+    named.has(value) or sorting.is_of_kind(value, kinds[named.size].number)
+  }
+
+  prove every kind in kinds { sorting.is_quiet_for(kind.quiet, kind.number) }
+  unfold sorts_values(samples, kinds, sorting)
+}
