@@ -1,5 +1,7 @@
 // A caller's description of a device: its settings, and which ones switch others off.
 
+part proofs/device
+
 import ./field { Field }
 
 // Refers to one setting. Nothing ties it to one device, so use it only with the device that
@@ -99,4 +101,31 @@ internal spec fn Device.is_packed_in(self, fields: [Field]) -> Bool {
 // None of these conditions can tell the two values apart.
 internal spec fn are_alike(conditions: Set<Condition>, left: u64, right: u64) -> Bool {
   every condition in conditions { condition.holds_for(left) == condition.holds_for(right) }
+}
+
+// The rule for conditions: a setting is off if any of its own holds for the effective values.
+internal spec fn Device.is_off(self, setting: Int, effective: [u64]) -> Bool {
+  0 <= setting < @settings.size and any condition in @settings[setting].off_when {
+    condition.holds_for(effective.get(condition.controller) else 0)
+  }
+}
+
+// Each setting has its value, or 0 if it's off. Only one list of effective values fits.
+internal spec fn Device.gives(self, values: [u64], effective: [u64]) -> Bool {
+  effective.size == @settings.size and every setting, value in effective {
+    value == if @is_off(setting, effective) { 0 } else { values.get(setting) else 0 }
+  }
+}
+
+// That list, worked out from scratch.
+internal spec fn Device.effective(self, values: [u64]) -> [u64] {
+  opaque
+
+  @first_effective(values, @settings.size)
+}
+
+spec fn Device.first_effective(self, values: [u64], count: Int) -> [u64] {
+  if count <= 0 { return [] }
+  earlier = @first_effective(values, count - 1)
+  earlier + [if @is_off(count - 1, earlier) { 0 } else { values.get(count - 1) else 0 }]
 }
