@@ -46,7 +46,7 @@ pub fn Layout.new(device: Device, fields: [Field], has_tables: Bool) -> Layout {
   var tabled = if has_tables {
     MaskTables.new(device, fields, conditions_by_controller(device, _ => true))
   } else {
-    MaskTables {}
+    MaskTables.empty(device, fields)
   }
 
   var layout = Layout {
@@ -89,6 +89,13 @@ fn has_table(ancestors: [List<Size>?], setting: Size) -> Bool {
 }
 
 fn conditions_by_controller(device: Device, is_included: fn(Size) -> Bool) -> List<Set<Condition>> {
+  claim result.size == device.settings.size
+  claim every index, setting in device.settings {
+    every condition in setting.off_when {
+      not is_included(index) or result[condition.controller].has(condition)
+    }
+  }
+
   var conditions = List.filled(device.settings.size, Set<Condition>())
   for index, setting in device.settings {
     if not is_included(index) { continue }

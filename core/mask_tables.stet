@@ -2,7 +2,7 @@
 // them can be set. A switch then costs one lookup for each word that it reaches, however deep that
 // is.
 
-part proofs/kinds
+part proofs/kinds, proofs/blocks
 
 import ./device { Condition, Device, are_alike }
 import ./field { Field }
@@ -154,47 +154,115 @@ pub data MaskTables {
   controls: Map<Size, Control> = Map(),
   tables: List<Table> = [],
   masks: List<u64> = [],
+  guide: ProofOnly<Guide>,
 }
 
 // Some settings in one word that will share a table, and all the controllers above them.
 data Block { word: Size, members: List<Size>, inputs: List<Size> }
 
+// No table covers any setting.
+pub fn MaskTables.empty(device: Device, fields: [Field]) -> MaskTables {
+  claim result.is_for(device, fields) and result.controls.is_empty()
+
+  MaskTables { guide: proof_only(Guide { device, fields }) }
+}
+
 pub fn MaskTables.new(device: Device, fields: [Field], conditions: [Set<Condition>]) -> MaskTables {
-  var made = MaskTables {}, blocks = List<Block>(), examples = Map<Size, List<u64>>()
+  proved require device.is_packed_in(fields) and device.is_listed_in(conditions)
+
+  claim result.is_for(device, fields)
+
+  var ancestors = List<List<Size>?>(), controls = Map<Size, Control>(), blocks = List<Block>()
+  var examples = List.filled(device.settings.size, List<u64>())
+  spec var table_of = List<Int>()
   for index, setting in device.settings {
-    ancestors = made.ancestors_through(setting.off_when)
-    if ancestors is some(inputs) and fits(inputs, examples) {
-      made.ancestors.push(inputs)
-      if not inputs.is_empty() {
-        join(edit blocks, fields[index].word, index, inputs, examples)
+    invariant ancestors.size == index
+      and table_of.size == index
+      and examples.size == device.settings.size
+    invariant are_ancestors(device, ancestors) and are_covered(device, ancestors, table_of)
+    invariant are_blocks(device, fields, table_of, blocks)
+    invariant every at, each in examples { each.is_empty() != controls.has(at) }
+    invariant every at, control in controls {
+      at < index
+        and control.own is none
+        and control.links.is_empty()
+        and sorts_values(control.samples, control.kinds, Sorting {
+          max: device.settings[at].max,
+          conditions: conditions[at],
+          examples: examples[at],
+        })
+    }
+
+    found = ancestors_through(device, index, ancestors, controls)
+    if found is some(inputs) and fits(inputs, examples) {
+      ancestors.push(inputs)
+      if inputs.is_empty() {
+        proof leaves_blocks(device, fields, table_of, blocks)
+        spec table_of = table_of + [-1]
+      } else {
+        spec before = blocks
+        _block = join(edit blocks, fields[index].word, index, inputs, examples)
+        proof joins_block(device, fields, table_of, before, blocks, _block, inputs)
+        spec table_of = table_of + [_block]
       }
 
       if conditions[index].is_empty() { continue }
       (control, one_of_each) = Control.new(setting.max, conditions[index]) else continue
       examples[index] = one_of_each
-      made.controls[index] = control
+      controls[index] = control
     } else {
-      made.ancestors.push(none)
+      ancestors.push(none)
+      proof leaves_blocks(device, fields, table_of, blocks)
+      spec table_of = table_of + [-1]
     }
   }
 
+  guide: ProofOnly<Guide> =
+    proof_only(Guide { device, fields, conditions, examples, ancestors, table_of })
+  var made = MaskTables { ancestors, controls, guide }
   for block in blocks { made.add_table(block, device, fields, examples) }
 
   made
 }
 
-fn MaskTables.ancestors_through(self, off_when: [Condition]) -> List<Size>? {
+// The controllers above a setting, unless one of them is no use to a table.
+fn ancestors_through(
+  device: Device,
+  setting: Size,
+  known: [List<Size>?],
+  controls: Map<Size, Control>,
+) -> List<Size>? {
+  proved require setting < device.settings.size and are_ancestors(device, known)
+
+  claim if result is some(ancestors) {
+    are_inputs(device, ancestors)
+      and device.reads_only(setting, ancestors)
+      and ancestors.is_empty() == device.settings[setting].off_when.is_empty()
+  }
+
   var ancestors = List<Size>()
-  for condition in off_when {
-    if not @controls.has(condition.controller) { return none }
-    ancestors = union(ancestors, try @ancestors[condition.controller])
-    ancestors = union(ancestors, [condition.controller])
+  for done, condition in device.settings[setting].off_when {
+    invariant are_inputs(device, ancestors) and ancestors.is_empty() == (done == 0)
+    invariant every earlier in device.settings[setting].off_when[..done] {
+      ancestors.has(earlier.controller)
+    }
+
+    if not controls.has(condition.controller) { return none }
+    above = try known[condition.controller]
+    with_above = union(ancestors, above)
+    proof union_is_closed(device, with_above, ancestors, above)
+    prove device.reads_only(condition.controller, with_above)
+    ancestors = union(with_above, [condition.controller])
+    proof union_is_closed(device, ancestors, with_above, [condition.controller])
+    prove ancestors.has(condition.controller)
   }
 
   ancestors
 }
 
 fn union(left: [Size], right: [Size]) -> List<Size> {
+  claim is_union(result, left, right)
+
   var both = copy left
   both.extend(right)
   both.sort()
@@ -202,15 +270,11 @@ fn union(left: [Size], right: [Size]) -> List<Size> {
   both
 }
 
-fn examples_of(input: Size, examples: Map<Size, List<u64>>) -> [u64] {
-  examples.get(input) else panic("every input has a control")
-}
-
 // A controller with one kind counts as two, so that a table has only a few inputs.
-fn fits(inputs: [Size], examples: Map<Size, List<u64>>) -> Bool {
+fn fits(inputs: [Size], examples: [List<u64>]) -> Bool {
   var entries = 1
   for input in inputs {
-    entries *= max(examples_of(input, examples).size, 2)
+    entries *= max(examples[input].size, 2)
     if entries > max_entries { return false }
   }
 
@@ -218,13 +282,16 @@ fn fits(inputs: [Size], examples: Map<Size, List<u64>>) -> Bool {
 }
 
 // Puts a setting in one of its word's blocks, or in a new one if none has room for its inputs.
+// Returns which block that was.
 fn join(
   edit blocks: List<Block>,
   word: Size,
   setting: Size,
   inputs: [Size],
-  examples: Map<Size, List<u64>>,
-) {
+  examples: [List<u64>],
+) -> Size {
+  claim has_joined(blocks, old blocks, result, Block { word, members: [setting], inputs })
+
   for at in reverse 0..blocks.size {
     edit block = blocks[at]
     if block.word != word { break }
@@ -232,11 +299,12 @@ fn join(
     if fits(joined, examples) {
       block.members.push(setting)
       block.inputs = joined
-      return
+      return at
     }
   }
 
   blocks.push(Block { word, members: [setting], inputs })
+  blocks.size - 1
 }
 
 // One digit of a table's index, with the members whose state is known once it has been chosen.
@@ -251,11 +319,11 @@ fn MaskTables.add_table(
   block: Block,
   device: Device,
   fields: [Field],
-  examples: Map<Size, List<u64>>,
+  examples: [List<u64>],
 ) {
   digits = block.inputs.map(input => Digit {
     input,
-    examples: examples_of(input, examples),
+    examples: examples[input],
     decided: block.members.filter(member => last_controller(device, member) == input),
   })
 
