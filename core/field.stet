@@ -97,3 +97,8 @@ pub spec fn bits_in_use(fields: [Field], word: Int, count: Int) -> u64 {
 pub spec fn unpack(fields: [Field], words: [u64]) -> [u64] {
   fields.map(field => field.read(words))
 }
+
+// The word has all of the field's bits, or else none of them.
+pub spec fn Field.is_filled(self, bits: u64, is_set: Bool) -> Bool {
+  bits & @mask() == if is_set { @mask() } else { 0 }
+}

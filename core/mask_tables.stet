@@ -2,7 +2,7 @@
 // them can be set. A switch then costs one lookup for each word that it reaches, however deep that
 // is.
 
-part proofs/kinds, proofs/blocks
+part proofs/kinds, proofs/blocks, proofs/masks
 
 import ./device { Condition, Device, are_alike }
 import ./field { Field }
@@ -220,7 +220,14 @@ pub fn MaskTables.new(device: Device, fields: [Field], conditions: [Set<Conditio
   guide: ProofOnly<Guide> =
     proof_only(Guide { device, fields, conditions, examples, ancestors, table_of })
   var made = MaskTables { ancestors, controls, guide }
-  for block in blocks { made.add_table(block, device, fields, examples) }
+  for done, block in blocks {
+    invariant made.is_for(device, fields)
+      and identical(made.guide, guide)
+      and made.tables.size == done
+    invariant every at, _ in made.controls { not guide.examples_of(at).is_empty() }
+
+    made.add_table(block, device, fields, examples)
+  }
 
   made
 }
@@ -311,7 +318,22 @@ fn join(
 data Digit { input: Size, examples: List<u64>, decided: List<Size> }
 
 fn last_controller(device: Device, setting: Size) -> Size? {
+  claim every input: Size {
+    (result == input)
+      == (is_decided(device, setting, input + 1) and not is_decided(device, setting, input))
+  }
+
   device.settings[setting].off_when.map(condition => condition.controller).max()
+}
+
+fn digits_of(block: Block, device: Device, examples: [List<u64>]) -> List<Digit> {
+  claim are_digits(result, block, device, examples)
+
+  block.inputs.map(input => Digit {
+    input,
+    examples: examples[input],
+    decided: block.members.filter(member => last_controller(device, member) == input),
+  })
 }
 
 fn MaskTables.add_table(
@@ -321,14 +343,24 @@ fn MaskTables.add_table(
   fields: [Field],
   examples: [List<u64>],
 ) {
-  digits = block.inputs.map(input => Digit {
-    input,
-    examples: examples[input],
-    decided: block.members.filter(member => last_controller(device, member) == input),
-  })
+  proved require @is_for(device, fields)
+    and device.is_packed_in(fields)
+    and @guide.examples == examples
+  proved require is_block(device, fields, @guide.table_of, @tables.size, block)
+  proved require every at, _ in @controls { not @guide.examples_of(at).is_empty() }
 
+  claim every at: Size { @controls.has(at) == (old @controls).has(at) }
+
+  claim identical(@guide, old @guide) and @ancestors == old @ancestors
+  claim @tables.size == old @tables.size + 1
+
+  digits = digits_of(block, device, examples)
+  job: ProofOnly<Job> = proof_only(Job { guide: @guide, table: @tables.size, block, digits })
   var entries = 1
-  for digit in reverse digits {
+  for at, digit in reverse digits {
+    invariant every input: Size { @controls.has(input) == (old @controls).has(input) }
+    invariant every later in at..digits.size { not digits[later].examples.is_empty() }
+
     input = digit.input
     edit control = @controls.get(input) else panic("every input has a control")
     link = Link { table: u32(@tables.size), word: u32(block.word), stride: u16(entries) }
@@ -343,39 +375,114 @@ fn MaskTables.add_table(
 
   @tables.push(Table { word: block.word, start: @masks.size })
   var effective = List.filled(device.settings.size, u64(0))
-  @add_masks(digits, 0, edit effective, device, fields)
+  add_masks(edit @masks, digits, 0, 0, edit effective, device, fields, job)
 }
 
-// Adds a mask for each choice of the remaining digits, given the bits that are off already.
-fn MaskTables.add_masks(
-  edit self,
+// Adds a mask for each choice of the digits from `depth` on, given the bits that are off already.
+fn add_masks(
+  edit masks: List<u64>,
   digits: [Digit],
+  depth: Size,
   off: u64,
   edit effective: [u64],
   device: Device,
   fields: [Field],
+  job: ProofOnly<Job>,
 ) {
-  require digits.size < max_entries.bit_width()  // `fits` counts each as at least two entries.
-  decreases digits.size
+  // `fits` counts each digit as at least two entries.
+  require depth <= digits.size and digits.size < max_entries.bit_width()
+  proved require job.is_for(digits, device, fields) and effective.size == fields.size
+  decreases digits.size - depth
 
-  [digit, ..] = digits else {
-    @masks.push(off)
+  claim (old masks).is_prefix_of(masks)
+    and masks.size == old masks.size + entry_count(digits, depth)
+  claim effective.size == old effective.size
+  claim every at, value in effective { at >= job.bound(depth) or value == (old effective)[at] }
+  claim every kinds: List<u8> {
+    if job.leads_to(kinds, depth, off, old effective) {
+      job.has_entry(masks, old masks.size + offset(digits, depth, kinds), kinds)
+    }
+  }
+
+  if depth == digits.size {
+    masks.push(off)
+    prove every kinds: List<u8> {
+      if job.leads_to(kinds, depth, off, effective) { job.has_entry(masks, masks.size - 1, kinds) }
+    } by {
+      ends_entry(job, kinds, masks, effective)
+    }
+
     return
   }
 
+  digit = digits[depth]
   is_disabled = is_off(device, digit.input, effective)
-  for example in digit.examples {
-    effective[digit.input] = if is_disabled { 0 } else { example }
-    var mask = off
-    for member in digit.decided {
-      if is_off(device, member, effective) { mask |= fields[member].mask() }
+  spec start = masks
+  spec given = effective
+  proof has_digit(job, depth)
+  for kind, example in digit.examples {
+    invariant start.is_prefix_of(masks)
+      and masks.size == start.size + kind * entry_count(digits, depth + 1)
+    invariant effective.size == given.size
+    invariant every at, value in effective { at >= digit.input or value == given[at] }
+    invariant every kinds: List<u8> {
+      if job.leads_to(kinds, depth, off, given) and kinds[digit.input] < kind {
+        job.has_entry(masks, start.size + offset(digits, depth, kinds), kinds)
+      }
     }
 
-    @add_masks(digits[1..], mask, edit effective, device, fields)
+    effective[digit.input] = if is_disabled { 0 } else { example }
+    mask = with_disabled(off, digit.decided, effective, device, fields, proof_only(job.block.word))
+    spec chosen = effective
+    spec earlier = masks
+    add_masks(edit masks, digits, depth + 1, mask, edit effective, device, fields, job)
+    prove every kinds: List<u8> {
+      if job.leads_to(kinds, depth, off, given) and kinds[digit.input] <= kind {
+        job.has_entry(masks, start.size + offset(digits, depth, kinds), kinds)
+      }
+    } by {
+      if kinds[digit.input] == kind {
+        takes_digit(job, kinds, depth, off, given, mask, chosen)
+        prove start.size + offset(digits, depth, kinds)
+          == earlier.size + offset(digits, depth + 1, kinds)
+      } else {
+        keeps_entry(job, earlier, masks, start.size + offset(digits, depth, kinds), kinds)
+      }
+    }
   }
 }
 
+// Adds the bits of those members that are off. They're all in one word.
+fn with_disabled(
+  off: u64,
+  members: [Size],
+  effective: [u64],
+  device: Device,
+  fields: [Field],
+  word: ProofOnly<Int>,
+) -> u64 {
+  proved require device.is_packed_in(fields)
+  proved require every member in members { member < fields.size and fields[member].word == word }
+
+  claim adds_disabled(result, off, members, effective, device, fields, word)
+
+  var mask = off
+  for done, member in members {
+    invariant adds_disabled(mask, off, members[..done], effective, device, fields, word)
+
+    proof field.adds_field(fields, mask, member)
+    if is_off(device, member, effective) { mask |= fields[member].mask() }
+    prove every setting in 0..fields.size {
+      members[..done + 1].has(setting) == (members[..done].has(setting) or setting == member)
+    }
+  }
+
+  mask
+}
+
 fn is_off(device: Device, setting: Size, effective: [u64]) -> Bool {
+  claim result == device.is_off(setting, effective)
+
   device.settings[setting].off_when.any(
     condition => condition.holds_for(effective[condition.controller])
   )

@@ -134,3 +134,14 @@ proof fn same_bits_in_use(fields: [Field], left: [u64], right: [u64], word: Int,
   same_bits_in_use(fields, left, right, word, count - 1)
   bits_of_value(fields[count - 1], left[word], right[word])
 }
+
+pub proof fn adds_field(fields: [Field], bits: u64, at: Int) {
+  require is_packing(fields), 0 <= at < fields.size
+
+  claim every other, field in fields {
+    if field.word == fields[at].word {
+      (bits | fields[at].mask()) & field.mask()
+        == if other == at { field.mask() } else { bits & field.mask() }
+    }
+  }
+}
