@@ -2,7 +2,7 @@
 // them can be set. A switch then costs one lookup for each word that it reaches, however deep that
 // is.
 
-part proofs/kinds, proofs/blocks, proofs/masks
+part proofs/kinds, proofs/blocks, proofs/masks, proofs/links
 
 import ./device { Condition, Device, are_alike }
 import ./field { Field }
@@ -155,6 +155,9 @@ pub data MaskTables {
   tables: List<Table> = [],
   masks: List<u64> = [],
   guide: ProofOnly<Guide>,
+
+  // For each table, what a step in each setting's kind adds to its index.
+  strides: ProofOnly<List<List<u16>>> = proof_only([]),
 }
 
 // Some settings in one word that will share a table, and all the controllers above them.
@@ -162,7 +165,8 @@ data Block { word: Size, members: List<Size>, inputs: List<Size> }
 
 // No table covers any setting.
 pub fn MaskTables.empty(device: Device, fields: [Field]) -> MaskTables {
-  claim result.is_for(device, fields) and result.controls.is_empty()
+  claim result.is_for(device, fields) and result.guide.has_tables(result.tables)
+  claim result.controls.is_empty()
 
   MaskTables { guide: proof_only(Guide { device, fields }) }
 }
@@ -170,7 +174,7 @@ pub fn MaskTables.empty(device: Device, fields: [Field]) -> MaskTables {
 pub fn MaskTables.new(device: Device, fields: [Field], conditions: [Set<Condition>]) -> MaskTables {
   proved require device.is_packed_in(fields) and device.is_listed_in(conditions)
 
-  claim result.is_for(device, fields)
+  claim result.is_for(device, fields) and result.guide.has_tables(result.tables)
 
   var ancestors = List<List<Size>?>(), controls = Map<Size, Control>(), blocks = List<Block>()
   var examples = List.filled(device.settings.size, List<u64>())
@@ -224,7 +228,7 @@ pub fn MaskTables.new(device: Device, fields: [Field], conditions: [Set<Conditio
     invariant made.is_for(device, fields)
       and identical(made.guide, guide)
       and made.tables.size == done
-    invariant every at, _ in made.controls { not guide.examples_of(at).is_empty() }
+    invariant every at, table in made.tables { table.word == blocks[at].word }
 
     made.add_table(block, device, fields, examples)
   }
@@ -343,39 +347,128 @@ fn MaskTables.add_table(
   fields: [Field],
   examples: [List<u64>],
 ) {
-  proved require @is_for(device, fields)
-    and device.is_packed_in(fields)
-    and @guide.examples == examples
+  proved require @is_for(device, fields) and device.is_packed_in(fields)
+  proved require @guide.examples == examples
   proved require is_block(device, fields, @guide.table_of, @tables.size, block)
-  proved require every at, _ in @controls { not @guide.examples_of(at).is_empty() }
 
-  claim every at: Size { @controls.has(at) == (old @controls).has(at) }
+  claim @is_for(device, fields) and identical(@guide, old @guide)
+  claim (old @tables).is_prefix_of(@tables) and @tables.size == old @tables.size + 1
+  claim @tables[@tables.size - 1].word == block.word
 
-  claim identical(@guide, old @guide) and @ancestors == old @ancestors
-  claim @tables.size == old @tables.size + 1
-
+  spec before = self
   digits = digits_of(block, device, examples)
   job: ProofOnly<Job> = proof_only(Job { guide: @guide, table: @tables.size, block, digits })
+  strides = link_inputs(edit @controls, digits, @tables.size, block.word, fields)
+  @strides = proof_only(@strides + [strides])
+  @tables.push(Table { word: block.word, start: @masks.size })
+  var effective = List.filled(device.settings.size, u64(0))
+  spec blank = effective
+  prove every digit in digits { not digit.examples.is_empty() }
+  add_masks(edit @masks, digits, 0, 0, edit effective, device, fields, job)
+  prove every kinds: List<u8> {
+    if @guide.is_choice(kinds) {
+      job.has_entry(@masks, before.masks.size + dot(strides, kinds), kinds)
+    }
+  } by {
+    starts_entry(job, kinds, blank)
+  }
+
+  proof fills_table(job, @tables[job.table], strides, @masks)
+  prove every at, table in before.tables { @guide.is_table(at, table, @strides[at], @masks) } by {
+    keeps_table(@guide, at, table, @strides[at], before.masks, @masks)
+  }
+
+  prove every at, control in @controls { @guide.is_control(at, control, @tables, @strides) } by {
+    keeps_control(
+      @guide,
+      at,
+      before.controls[at],
+      control,
+      before.tables,
+      before.strides,
+      @tables[job.table],
+      strides,
+    )
+  }
+}
+
+// Tells each digit's controller how far a change of kind moves this table's index.
+fn link_inputs(
+  edit controls: Map<Size, Control>,
+  digits: [Digit],
+  table: Size,
+  word: Size,
+  fields: [Field],
+) -> ProofOnly<List<u16>> {
+  proved require is_rising(digits.map(digit => digit.input))
+
+  claim result.size == fields.size
+  claim every kinds: List<u8> {
+    kinds.size != fields.size or dot(result, kinds) == offset(digits, 0, kinds)
+  }
+
+  claim every digit in digits { controls.has(digit.input) }
+  claim every at: Size { controls.has(at) == (old controls).has(at) }
+  claim every at, control in controls {
+    if at < fields.size {
+      control.is_linked((old controls)[at], table, word, result[at], fields[at])
+    }
+  }
+
   var entries = 1
-  for at, digit in reverse digits {
-    invariant every input: Size { @controls.has(input) == (old @controls).has(input) }
-    invariant every later in at..digits.size { not digits[later].examples.is_empty() }
+  spec before = controls
+  spec var strides = List.filled(fields.size, u16(0))
+  prove every kinds: List<u8> { dot(strides, kinds) == 0 } by {
+    dot_of_zeros(strides, kinds, strides.size)
+  }
+
+  for done, digit in reverse digits {
+    invariant strides.size == fields.size and entries == entry_count(digits, done)
+    invariant every kinds: List<u8> {
+      kinds.size != fields.size or dot(strides, kinds) == offset(digits, done, kinds)
+    }
+
+    invariant every later in done..digits.size { before.has(digits[later].input) }
+    invariant every at: Size { controls.has(at) == before.has(at) }
+    invariant every at, stride in strides {
+      stride == 0 or (done < digits.size and digits[done].input <= at)
+    }
+
+    invariant every at, control in controls {
+      identical(control, before[at]) or (done < digits.size and digits[done].input <= at)
+    }
+
+    invariant every at, control in controls {
+      if at < fields.size {
+        control.is_linked(before[at], table, word, strides[at], fields[at])
+      }
+    }
 
     input = digit.input
-    edit control = @controls.get(input) else panic("every input has a control")
-    link = Link { table: u32(@tables.size), word: u32(block.word), stride: u16(entries) }
-    if control.own is none and block.word == fields[input].word {
-      control.own = link
-    } else {
-      control.links.push(link)
+    is_own_word = word == fields[input].word
+    prove done + 1 == digits.size or input < digits[done + 1].input by {
+      prove digits.map(each => each.input)[done] == input
+      prove done + 1 == digits.size
+        or digits.map(each => each.input)[done + 1] == digits[done + 1].input
+    }
+
+    edit control = controls.get(input) else panic("every input has a control")
+    link = Link { table: u32(table), word: u32(word), stride: u16(entries) }
+    if control.own is none and is_own_word { control.own = link } else { control.links.push(link) }
+
+    spec earlier = strides
+    spec strides = strides.with_item_at(input, link.stride)
+    prove every kinds: List<u8> {
+      kinds.size != fields.size
+        or dot(strides, kinds) == dot(earlier, kinds) + entries * kinds[input]
+    } by {
+      dot_changes(earlier, kinds, strides, kinds, input, strides.size)
     }
 
     entries *= digit.examples.size
   }
 
-  @tables.push(Table { word: block.word, start: @masks.size })
-  var effective = List.filled(device.settings.size, u64(0))
-  add_masks(edit @masks, digits, 0, 0, edit effective, device, fields, job)
+  proof_only(strides)
 }
 
 // Adds a mask for each choice of the digits from `depth` on, given the bits that are off already.

@@ -27,6 +27,9 @@ pub spec fn MaskTables.is_for(self, device: Device, fields: [Field]) -> Bool {
     and @guide.fields == fields
     and @guide.ancestors == @ancestors
     and @guide.is_sound()
+    and @guide.are_tables(@tables, @strides, @masks)
+    and (every at, control in @controls { @guide.is_control(at, control, @tables, @strides) })
+    and every at, examples in @guide.examples { examples.is_empty() or @controls.has(at) }
 }
 
 spec fn is_rising(inputs: [Size]) -> Bool {
