@@ -1,8 +1,10 @@
 // Compiles a device into the flat lists that are read each time that a setting changes.
 
+part proofs/layout
+
 import ./device { Condition, Device }
 import ./field { Field }
-import ./mask_tables { Control, MaskTables, Table }
+import ./mask_tables { Control, Guide, MaskTables, Table }
 
 // A range of Layout.switches.
 pub data Span { start: Size, end: Size }
@@ -33,8 +35,14 @@ pub type Layout {
   // What it was made from.
   pub readonly device: ProofOnly<Device>,
   pub readonly fields: ProofOnly<List<Field>>,
+  pub readonly guide: ProofOnly<Guide>,
+  pub readonly strides: ProofOnly<List<List<u16>>>,
+  pub readonly wiring: ProofOnly<Wiring>,
 }
-  claim @device.is_packed_in(@fields)
+  claim @device.is_packed_in(@fields) and @reactions.size == @fields.size
+  claim identical(@guide.device, @device) and @guide.fields == @fields
+  claim @has_right_tables()
+  claim @has_right_switches()
 
 // Without tables, every condition becomes a switch.
 pub fn Layout.new(device: Device, fields: [Field], has_tables: Bool) -> Layout {
@@ -49,39 +57,38 @@ pub fn Layout.new(device: Device, fields: [Field], has_tables: Bool) -> Layout {
     MaskTables.empty(device, fields)
   }
 
-  var layout = Layout {
-    reactions: [],
+  spec made = tabled
+  var switches = List<Switch>(), switch_of = Map<Condition, Size>()
+  spans = add_switches(edit switches, edit switch_of, device, fields, tabled.ancestors)
+  spec unwired = switches
+  (groups, wiring) = add_groups(edit switches, device, fields, tabled.ancestors, spans, switch_of)
+  proof stay_in_order(unwired, switches, device, fields, made.ancestors, spans)
+
+  var reactions = List<Reaction>(), controls = take tabled.controls
+  for index, span in spans {
+    invariant reactions.size == index
+    invariant every at, reaction in reactions {
+      reaction.switches == spans[at] and reaction.control == made.controls.get(at)
+    }
+
+    invariant every at in index..spans.size { controls.get(at) == made.controls.get(at) }
+
+    reactions.push(Reaction { control: controls.swap_remove(index), switches: span })
+  }
+
+  prove reactions.map(reaction => reaction.switches) == spans
+  Layout {
+    reactions,
     tables: take tabled.tables,
     masks: take tabled.masks,
-    switches: [],
-    groups: [],
+    switches,
+    groups,
     device: proof_only(device),
     fields: proof_only(fields),
+    guide: proof_only(made.guide),
+    strides: proof_only(made.strides),
+    wiring,
   }
-
-  ancestors = take tabled.ancestors
-  var switch_of = Map<Condition, Size>()
-  for index, conditions in conditions_by_controller(device, at => not has_table(ancestors, at)) {
-    start = layout.switches.size
-    for condition in conditions {
-      switch_of[condition] = layout.switches.size
-      layout.switches.push(Switch { condition, field: fields[index], groups: [], followers_end: 0 })
-    }
-
-    switches = Span { start, end: layout.switches.size }
-    layout.reactions.push(Reaction { control: tabled.controls.swap_remove(index), switches })
-
-    // A table can change this setting's effective value when one of its ancestors is set.
-    if not switches.is_empty() and ancestors.get(index) is some(some(above)) {
-      for ancestor in above {
-        edit span = layout.reactions[ancestor].switches
-        span = Span { start: if span.is_empty() { start } else { span.start }, end: switches.end }
-      }
-    }
-  }
-
-  layout.add_groups(device, fields, ancestors, switch_of)
-  layout
 }
 
 fn has_table(ancestors: [List<Size>?], setting: Size) -> Bool {
@@ -96,6 +103,12 @@ fn conditions_by_controller(device: Device, is_included: fn(Size) -> Bool) -> Li
     }
   }
 
+  claim every controller, listed in result {
+    every condition in listed {
+      condition.controller == controller and is_used(device, condition)
+    }
+  }
+
   var conditions = List.filled(device.settings.size, Set<Condition>())
   for index, setting in device.settings {
     if not is_included(index) { continue }
@@ -105,32 +118,184 @@ fn conditions_by_controller(device: Device, is_included: fn(Size) -> Bool) -> Li
   conditions
 }
 
-// Puts each setting that has conditions and no table in a group, and connects that to its switches.
-fn Layout.add_groups(
-  edit self,
+// Makes a switch for each condition of a setting that has no table. Returns, for each setting, the
+// switches that have to be tested when it changes.
+fn add_switches(
+  edit switches: List<Switch>,
+  edit switch_of: Map<Condition, Size>,
   device: Device,
   fields: [Field],
   ancestors: [List<Size>?],
-  switch_of: Map<Condition, Size>,
-) {
-  var group_of = Map<(Size, List<Size>), Size>()
-  for index, setting in device.settings {
-    if setting.off_when.is_empty() or has_table(ancestors, index) { continue }
-    field = fields[index]
-    followers = @reactions[index].switches
-    switches = setting.off_when.map(
-      condition => switch_of.get(condition) else panic("every condition has a switch")
-    )
-    group = group_of.get_or_insert((field.word, switches.sorted()), @groups.size)
-    if group == @groups.size {
-      @groups.push(Group { word: field.word, mask: 0 })
-      for at in switches { @switches[at].groups.push(group) }
+) -> List<Span> {
+  proved require switches.is_empty() and switch_of.is_empty()
+
+  claim result.size == device.settings.size
+  claim are_in_order(switches, device, fields) and are_spanned(switches, ancestors, result)
+  claim finds_switches(switch_of, switches)
+    and every switch in switches { switch.groups.is_empty() }
+
+  var spans = List<Span>()
+  for index, conditions in conditions_by_controller(device, at => not has_table(ancestors, at)) {
+    invariant spans.size == index and every span in spans { span.end <= switches.size }
+    invariant are_in_order(switches, device, fields) and are_spanned(switches, ancestors, spans)
+    invariant finds_switches(switch_of, switches)
+    invariant every switch in switches {
+      switch.groups.is_empty() and switch.condition.controller < index
     }
 
-    @groups[group].mask |= field.mask()
-    if not followers.is_empty() {
-      for at in switches { @switches[at].followers_end = followers.end }
+    start = switches.size
+    spec earlier = switches
+    for condition in conditions {
+      invariant earlier.is_prefix_of(switches) and finds_switches(switch_of, switches)
+      invariant every at in start..switches.size {
+        conditions.has(switches[at].condition)
+          and fields.get(index) == switches[at].field
+          and switches[at].groups.is_empty()
+      }
+
+      switch_of[condition] = switches.size
+      switches.push(Switch { condition, field: fields[index], groups: [], followers_end: 0 })
     }
+
+    own = Span { start, end: switches.size }
+    spans.push(own)
+
+    // A table can change this setting's effective value when one of its ancestors is set.
+    if not own.is_empty() and ancestors.get(index) is some(some(above)) {
+      widen(edit spans, above, own)
+    }
+  }
+
+  spans
+}
+
+// Makes these settings' spans take in a later one.
+fn widen(edit spans: [Span], settings: [Size], later: Span) {
+  proved require not later.is_empty()
+  proved require every span in spans {
+    span.end <= later.end and (span.is_empty() or span.start <= later.start)
+  }
+
+  claim spans.size == old spans.size
+  claim every at, span in spans { span.end <= later.end and span.takes_in((old spans)[at]) }
+  claim every setting in settings { setting < spans.size and spans[setting].takes_in(later) }
+
+  spec before = spans
+  for done, setting in settings {
+    invariant every at, span in spans {
+      span.end <= later.end
+        and (span.is_empty() or span.start <= later.start)
+        and span.takes_in(before[at])
+    }
+
+    invariant every earlier in settings[..done] {
+      earlier < spans.size and spans[earlier].takes_in(later)
+    }
+
+    edit span = spans[setting]
+    span = Span { start: if span.is_empty() { later.start } else { span.start }, end: later.end }
+  }
+}
+
+// Puts each setting that has conditions and no table in a group, and connects that to its switches.
+fn add_groups(
+  edit switches: [Switch],
+  device: Device,
+  fields: [Field],
+  ancestors: [List<Size>?],
+  spans: [Span],
+  switch_of: Map<Condition, Size>,
+) -> (List<Group>, ProofOnly<Wiring>) {
+  proved require device.is_packed_in(fields) and finds_switches(switch_of, switches)
+  proved require spans.size == fields.size and every switch in switches { switch.groups.is_empty() }
+
+  claim has_same_tests(switches, old switches) and result.1.group_of.size == fields.size
+  claim result.1.is_right(device, fields, ancestors, spans, switches, result.0)
+
+  var groups = List<Group>(), group_at = Map<(Size, List<Size>), Size>()
+  spec unwired = switches
+  spec var wiring = Wiring { group_of: [], holders: [] }
+  for index, setting in device.settings {
+    invariant has_same_tests(switches, unwired) and wiring.group_of.size == index
+    invariant wiring.is_right(device, fields, ancestors, spans, switches, groups)
+    invariant every key, group in group_at {
+      group < groups.size and groups[group].word == key.0 and wiring.holders[group] == key.1
+    }
+
+    if setting.off_when.is_empty() or has_table(ancestors, index) {
+      spec wiring = Wiring { ..wiring, group_of: wiring.group_of + [-1] }
+      continue
+    }
+
+    place = fields[index]
+    holders = switches_for(setting.off_when, switch_of, proof_only(switches))
+    group = group_at.get_or_insert((place.word, holders), groups.size)
+    if group == groups.size {
+      spec before = (wiring, switches, groups)
+      groups.push(Group { word: place.word, mask: 0 })
+      hold(edit switches, holders, group)
+      spec wiring = Wiring { ..wiring, holders: wiring.holders + [holders] }
+      proof adds_group(
+        before.0, device, fields, ancestors, spans, before.1, before.2, switches, holders,
+        place.word,
+      )
+    }
+
+    spec unjoined = (wiring, switches, groups)
+    groups[group].mask |= place.mask()
+    reach(edit switches, holders, spans[index])
+    spec wiring = Wiring { ..wiring, group_of: wiring.group_of + [group] }
+    proof joins_group(
+      unjoined.0, device, fields, ancestors, spans, unjoined.1, unjoined.2, switches, groups, group,
+    )
+  }
+
+  (groups, proof_only(wiring))
+}
+
+// The switches that test these conditions, in order.
+fn switches_for(
+  off_when: [Condition],
+  switch_of: Map<Condition, Size>,
+  switches: ProofOnly<List<Switch>>,
+) -> List<Size> {
+  proved require finds_switches(switch_of, switches)
+
+  claim test_just(result, switches, off_when)
+
+  found =
+    off_when.map(condition => switch_of.get(condition) else panic("every condition has a switch"))
+
+  prove every at, condition in off_when { switch_of.get(condition) == found[at] }
+  prove test_just(found, switches, off_when)
+  found.sorted()
+}
+
+// Has these switches hold a group off.
+fn hold(edit switches: [Switch], holders: [Size], group: Size) {
+  claim have_gained(switches, old switches, holders, group)
+
+  spec before = switches
+  for done, at in holders {
+    invariant have_gained(switches, before, holders[..done], group)
+
+    switches[at].groups.push(group)
+    prove every other in 0..switches.size {
+      holders[..done + 1].has(other) == (holders[..done].has(other) or other == at)
+    }
+  }
+}
+
+// Has these switches lead on to those that test a setting below them.
+fn reach(edit switches: [Switch], holders: [Size], followers: Span) {
+  claim have_reached(switches, old switches, holders, followers)
+
+  if followers.is_empty() { return }
+  spec before = switches
+  for done, at in holders {
+    invariant have_reached(switches, before, holders[..done], followers)
+
+    switches[at].followers_end = max(switches[at].followers_end, followers.end)
   }
 }
 

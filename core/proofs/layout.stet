@@ -1,0 +1,224 @@
+// What a layout promises about its tables and switches.
+
+part of layout
+
+pub spec fn Layout.has_right_tables(self) -> Bool {
+  @guide.is_sound()
+    and @guide.are_tables(@tables, @strides, @masks)
+    and @guide.has_tables(@tables)
+    and every setting, reaction in @reactions {
+      if reaction.control is some(control) {
+        @guide.is_control(setting, control, @tables, @strides)
+      } else {
+        @guide.examples_of(setting).is_empty()
+      }
+    }
+}
+
+pub spec fn Layout.has_right_switches(self) -> Bool {
+  spans = @reactions.map(reaction => reaction.switches)
+  are_in_order(@switches, @device, @fields)
+    and are_spanned(@switches, @guide.ancestors, spans)
+    and @wiring.group_of.size == @fields.size
+    and @wiring.is_right(@device, @fields, @guide.ancestors, spans, @switches, @groups)
+}
+
+pub spec fn Span.has(self, at: Int) -> Bool { @start <= at < @end }
+
+spec fn Span.takes_in(self, other: Span) -> Bool {
+  other.is_empty() or (@start <= other.start and other.end <= @end)
+}
+
+spec fn is_used(device: Device, condition: Condition) -> Bool {
+  any setting in device.settings { setting.off_when.has(condition) }
+}
+
+// Each switch reads its controller's field, and they're in the order of their controllers.
+spec fn are_in_order(switches: [Switch], device: Device, fields: [Field]) -> Bool {
+  every at, switch in switches {
+    is_used(device, switch.condition)
+      and fields.get(switch.condition.controller) == switch.field
+      and every earlier in 0..at {
+        switches[earlier].condition.controller <= switch.condition.controller
+      }
+  }
+}
+
+// A switch is in the span of its controller, and of every setting that a table puts above that.
+spec fn are_spanned(switches: [Switch], ancestors: [List<Size>?], spans: [Span]) -> Bool {
+  every at, switch in switches {
+    spans.get(switch.condition.controller) is some(span)
+      and span.has(at)
+      and every ancestor in ancestors_of(ancestors, switch.condition.controller) {
+        ancestor < spans.size and spans[ancestor].has(at)
+      }
+  }
+}
+
+pub spec fn ancestors_of(ancestors: [List<Size>?], setting: Int) -> [Size] {
+  if ancestors.get(setting) is some(some(above)) { above } else { [] }
+}
+
+spec fn finds_switches(switch_of: Map<Condition, Size>, switches: [Switch]) -> Bool {
+  every condition, at in switch_of { at < switches.size and switches[at].condition == condition }
+}
+
+// Each setting's group, or -1 if it has none, and the switches that hold each group off.
+pub spec data Wiring { group_of: List<Int>, holders: List<List<Size>> }
+
+pub spec fn Wiring.group(self, setting: Int) -> Int { @group_of.get(setting) else -1 }
+
+spec fn Wiring.is_right(
+  self,
+  device: Device,
+  fields: [Field],
+  ancestors: [List<Size>?],
+  spans: [Span],
+  switches: [Switch],
+  groups: [Group],
+) -> Bool {
+  @group_of.size <= fields.size
+    and fields.size == device.settings.size
+    and spans.size == fields.size
+    and @holders.size == groups.size
+    and @has_masks(fields, groups)
+    and @has_holders(switches)
+    and every setting, group in @group_of {
+      off_when = device.settings[setting].off_when
+      if off_when.is_empty() or ancestors.get(setting) is some(some(_)) {
+        group == -1
+      } else {
+        0 <= group < groups.size
+          and groups[group].word == fields[setting].word
+          and test_just(@holders[group], switches, off_when)
+          and lead_to(@holders[group], switches, spans[setting])
+      }
+    }
+}
+
+// Of its word's settings, a group's mask has just its own.
+pub spec fn Wiring.has_masks(self, fields: [Field], groups: [Group]) -> Bool {
+  every number, group in groups {
+    every setting, place in fields {
+      place.word != group.word or place.is_filled(group.mask, @group(setting) == number)
+    }
+  }
+}
+
+spec fn Wiring.has_holders(self, switches: [Switch]) -> Bool {
+  every at, switch in switches {
+    (every group in switch.groups { group < @holders.size })
+      and every group, holders in @holders { switch.groups.has(group) == holders.has(at) }
+  }
+}
+
+// These switches test all of these conditions, and no others.
+spec fn test_just(holders: [Size], switches: [Switch], off_when: [Condition]) -> Bool {
+  (every at in holders { at < switches.size and off_when.has(switches[at].condition) })
+    and every condition in off_when {
+      any at in holders { at < switches.size and switches[at].condition == condition }
+    }
+}
+
+spec fn lead_to(holders: [Size], switches: [Switch], followers: Span) -> Bool {
+  followers.is_empty() or every at in holders {
+    at < switches.size and followers.end <= switches[at].followers_end
+  }
+}
+
+spec fn has_same_tests(after: [Switch], before: [Switch]) -> Bool {
+  after.size == before.size and every at, switch in after {
+    switch.condition == before[at].condition and switch.field == before[at].field
+  }
+}
+
+spec fn have_gained(after: [Switch], before: [Switch], holders: [Size], added: Size) -> Bool {
+  has_same_tests(after, before) and every at, switch in after {
+    switch.followers_end == before[at].followers_end and every group: Size {
+      switch.groups.has(group)
+        == (before[at].groups.has(group) or (group == added and holders.has(at)))
+    }
+  }
+}
+
+spec fn have_reached(after: [Switch], before: [Switch], holders: [Size], followers: Span) -> Bool {
+  has_same_tests(after, before)
+    and lead_to(holders, after, followers)
+    and every at, switch in after {
+      switch.groups == before[at].groups and switch.followers_end >= before[at].followers_end
+    }
+}
+
+proof fn stay_in_order(
+  before: [Switch],
+  after: [Switch],
+  device: Device,
+  fields: [Field],
+  ancestors: [List<Size>?],
+  spans: [Span],
+) {
+  require has_same_tests(after, before)
+  require are_in_order(before, device, fields), are_spanned(before, ancestors, spans)
+
+  claim are_in_order(after, device, fields) and are_spanned(after, ancestors, spans)
+}
+
+proof fn adds_group(
+  wiring: Wiring,
+  device: Device,
+  fields: [Field],
+  ancestors: [List<Size>?],
+  spans: [Span],
+  switches: [Switch],
+  groups: List<Group>,
+  after: [Switch],
+  holders: [Size],
+  word: Size,
+) {
+  require wiring.is_right(device, fields, ancestors, spans, switches, groups)
+  require groups.size <= Size.max_items(), have_gained(after, switches, holders, groups.size)
+
+  spec wider = Wiring { ..wiring, holders: wiring.holders + [holders] }
+
+  claim wider.is_right(device, fields, ancestors, spans, after, groups + [Group { word, mask: 0 }])
+
+  prove wider.has_masks(fields, groups + [Group { word, mask: 0 }])
+  prove wider.has_holders(after)
+}
+
+proof fn joins_group(
+  wiring: Wiring,
+  device: Device,
+  fields: [Field],
+  ancestors: [List<Size>?],
+  spans: [Span],
+  switches: [Switch],
+  groups: [Group],
+  after: [Switch],
+  joined: [Group],
+  group: Int,
+) {
+  spec setting = wiring.group_of.size
+
+  require wiring.is_right(device, fields, ancestors, spans, switches, groups),
+    device.is_packed_in(fields)
+  require setting < fields.size,
+    0 <= group < groups.size,
+    groups[group].word == fields[setting].word
+  require not device.settings[setting].off_when.is_empty(),
+    ancestors.get(setting) is not some(some(_))
+  require test_just(wiring.holders[group], switches, device.settings[setting].off_when)
+  require have_reached(after, switches, wiring.holders[group], spans[setting])
+  require joined == groups.with_item_at(group, Group {
+    ..groups[group],
+    mask: groups[group].mask | fields[setting].mask(),
+  })
+
+  spec wider = Wiring { ..wiring, group_of: wiring.group_of + [group] }
+
+  claim wider.is_right(device, fields, ancestors, spans, after, joined)
+
+  field.adds_field(fields, groups[group].mask, setting)
+  prove wider.has_masks(fields, joined)
+  prove wider.has_holders(after)
+}
