@@ -184,7 +184,7 @@ pub fn MaskTables.new(device: Device, fields: [Field], conditions: [Set<Conditio
       and table_of.size == index
       and examples.size == device.settings.size
     invariant are_ancestors(device, ancestors) and are_covered(device, ancestors, table_of)
-    invariant are_blocks(device, fields, table_of, blocks)
+    invariant are_blocks(device, fields, table_of, blocks) and have_examples(ancestors, examples)
     invariant every at, each in examples { each.is_empty() != controls.has(at) }
     invariant every at, control in controls {
       at < index
@@ -251,9 +251,14 @@ fn ancestors_through(
       and ancestors.is_empty() == device.settings[setting].off_when.is_empty()
   }
 
+  claim if result is some(ancestors) {
+    every input in ancestors { is_listed(input, known, controls) }
+  }
+
   var ancestors = List<Size>()
   for done, condition in device.settings[setting].off_when {
     invariant are_inputs(device, ancestors) and ancestors.is_empty() == (done == 0)
+    invariant every input in ancestors { is_listed(input, known, controls) }
     invariant every earlier in device.settings[setting].off_when[..done] {
       ancestors.has(earlier.controller)
     }

@@ -18,6 +18,7 @@ pub spec fn Guide.is_sound(self) -> Bool {
   are_ancestors(@device, @ancestors)
     and are_covered(@device, @ancestors, @table_of)
     and @examples.size == @ancestors.size
+    and have_examples(@ancestors, @examples)
     and (@ancestors.is_empty()
       or (@ancestors.size == @device.settings.size and @device.is_listed_in(@conditions)))
 }
@@ -53,6 +54,19 @@ spec fn are_ancestors(device: Device, ancestors: [List<Size>?]) -> Bool {
   every setting, found in ancestors {
     if found is some(inputs) {
       are_inputs(device, inputs) and device.reads_only(setting, inputs)
+    }
+  }
+}
+
+// It has a control, or is already known to be above some setting.
+spec fn is_listed(input: Size, ancestors: [List<Size>?], controls: Map<Size, Control>) -> Bool {
+  controls.has(input) or any found in ancestors { found is some(inputs) and inputs.has(input) }
+}
+
+spec fn have_examples(ancestors: [List<Size>?], examples: [List<u64>]) -> Bool {
+  every found in ancestors {
+    if found is some(inputs) {
+      every input in inputs { input < examples.size and not examples[input].is_empty() }
     }
   }
 }

@@ -222,3 +222,131 @@ proof fn joins_group(
   prove wider.has_masks(fields, joined)
   prove wider.has_holders(after)
 }
+
+// What a layout's promises mean for a state that follows it.
+
+// Of its word's settings, the mask has only whole ones from this table.
+pub spec fn Layout.is_owned(self, mask: u64, table: Int) -> Bool {
+  0 <= table < @tables.size and every setting, place in @fields {
+    place.word != @tables[table].word
+      or place.is_filled(mask, @guide.table(setting) == table and mask & place.mask() != 0)
+  }
+}
+
+// A table's entry for these kinds.
+pub spec fn Layout.is_entry(self, table: Int, kinds: [u8], at: Int, mask: u64) -> Bool {
+  0 <= table < @tables.size
+    and table < @strides.size
+    and at == @tables[table].start + mask_tables.dot(@strides[table], kinds)
+    and @masks.get(at) == mask
+}
+
+pub proof fn reads_entry(layout: Layout, table: Int, kinds: List<u8>, at: Int, mask: u64) {
+  require layout.guide.is_choice(kinds), layout.is_entry(table, kinds, at, mask)
+
+  claim layout.is_owned(mask, table)
+  claim every setting, place in layout.fields {
+    layout.guide.table(setting) != table
+      or (mask & place.mask() != 0) == layout.guide.is_off(setting, kinds)
+  }
+
+  mask_tables.finds_entry(
+    layout.guide,
+    table,
+    layout.tables[table],
+    layout.strides[table],
+    layout.masks,
+    kinds,
+  )
+  prove every place in layout.fields { place.mask() != 0 } by { field.bits_of_value(place, 0, 0) }
+}
+
+// A setting's bits are in the charge of its table, or of its group, or are always enabled.
+pub proof fn has_owner(layout: Layout, setting: Int) {
+  require 0 <= setting < layout.fields.size
+
+  spec table = layout.guide.table(setting)
+  spec group = layout.wiring.group(setting)
+  spec word = layout.fields[setting].word
+
+  claim table < 0
+    or (group < 0 and table < layout.tables.size and layout.tables[table].word == word)
+  claim group < 0 or (group < layout.groups.size and layout.groups[group].word == word)
+  claim table >= 0 or group >= 0 or layout.device.settings[setting].off_when.is_empty()
+}
+
+// Whether a table has a setting off depends only on the kinds of the values above it.
+pub proof fn table_depends_on(layout: Layout, setting: Int, left: [u64], right: [u64]) {
+  require 0 <= setting < layout.fields.size, layout.guide.table(setting) >= 0
+  require every input in ancestors_of(layout.guide.ancestors, setting) {
+    layout.guide.examples_of(input).is_empty()
+      or device.are_alike(
+        layout.guide.sorting(input).conditions,
+        left.get(input) else 0,
+        right.get(input) else 0,
+      )
+  }
+
+  claim layout.device.is_off(setting, layout.device.effective(left))
+    == layout.device.is_off(setting, layout.device.effective(right))
+
+  above = ancestors_of(layout.guide.ancestors, setting)
+  device.depends_on_kinds(layout.device, layout.guide.conditions, above, left, right, setting)
+}
+
+pub proof fn tests_controller(layout: Layout, at: Int) {
+  require 0 <= at < layout.switches.size
+
+  spec condition = layout.switches[at].condition
+  spec controller = condition.controller
+
+  claim controller < layout.fields.size and layout.switches[at].field == layout.fields[controller]
+  claim layout.reactions[controller].switches.has(at)
+  claim every ancestor in ancestors_of(layout.guide.ancestors, controller) {
+    ancestor < layout.reactions.size and layout.reactions[ancestor].switches.has(at)
+  }
+
+  claim layout.reactions[controller].control is none
+    or layout.guide.sorting(controller).conditions.has(condition)
+  claim every group in layout.switches[at].groups { group < layout.groups.size }
+}
+
+// A switch that holds another's controller off comes before it, and leads on to it.
+pub proof fn leads_on(layout: Layout, at: Int, follower: Int) {
+  require 0 <= at < layout.switches.size, 0 <= follower < layout.switches.size
+
+  spec setting = layout.switches[follower].condition.controller
+  spec group = layout.wiring.group(setting)
+
+  claim if any held in layout.switches[at].groups { held == group } {
+    at < follower < layout.switches[at].followers_end
+  }
+
+  tests_controller(layout, follower)
+  if any held in layout.switches[at].groups { held == group } {
+    prove layout.wiring.holders[group].has(at)
+    prove layout.device.settings[setting].off_when.has(layout.switches[at].condition)
+    prove layout.switches[at].condition.controller < setting
+  }
+}
+
+// A group's switches test just the conditions of each of its settings.
+pub proof fn group_has_conditions(layout: Layout, setting: Int) {
+  require 0 <= setting < layout.fields.size, layout.wiring.group(setting) >= 0
+
+  spec group = layout.wiring.group(setting)
+  spec off_when = layout.device.settings[setting].off_when
+
+  claim every switch in layout.switches {
+    not switch.groups.has(group) or off_when.has(switch.condition)
+  }
+
+  claim every condition in off_when {
+    any switch in layout.switches { switch.groups.has(group) and switch.condition == condition }
+  }
+
+  prove test_just(layout.wiring.holders[group], layout.switches, off_when)
+  prove every at, switch in layout.switches {
+    switch.groups.has(group) == layout.wiring.holders[group].has(at)
+  }
+}
