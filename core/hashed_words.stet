@@ -108,6 +108,8 @@ pub fn salt(number: Size) -> u64 { (u64(number) + 1) *% 0x9e37_79b9_7f4a_7c15 }
 
 pub spec fn HashedWords.stored(self) -> [u64] { @cells.map(cell => cell.stored) }
 
+pub spec fn HashedWords.enabled(self) -> [u64] { @cells.map(cell => cell.enabled) }
+
 // One word has been given these bits, and the others are as they were.
 pub spec fn HashedWords.is_edit_of(
   self,

@@ -29,7 +29,7 @@ pub data Control {
 }
 
 pub inline fn Control.kind_of(self, value: u64, max: u64) -> Kind {
-  claim @kinds.get(sample_for(@samples, value, max)) == result
+  claim @has_kind(value, max, result)
 
   @kinds[if max < 64 { Int(value) } else { @samples.find(value) else @samples.size - 1 }]
 }

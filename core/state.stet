@@ -1,12 +1,12 @@
 // A device's current settings, packed, with the running hash of their effective values.
 
-part proofs/state
+part proofs/state, proofs/gates
 
 import ./device { Device }
 import ./field { Field }
 import ./hashed_words { HashedWords }
 import ./layout { Layout, Span }
-import ./mask_tables { Link }
+import ./mask_tables { Control, Kind, Link }
 
 // Which effective words have changed since a mark, including any that have since changed back.
 pub type Changes = nothing | one(u32) | two(u32, u32) | many
@@ -79,6 +79,7 @@ pub fn State.new(device: Device) -> State {
       slot.field == fields[at] and slot.max == device.settings[at].max
     }
 
+    invariant every at, slot in slots { slot.kind == 0 and is_safely_quiet(layout, at, slot) }
     invariant is_small or every slot in slots { slot.quiet == 0 }
     invariant every at in 0..index { fields[at].read(stored) == device.settings[at].initial }
     invariant field.has_no_stray_bits(fields, stored)
@@ -97,11 +98,22 @@ pub fn State.new(device: Device) -> State {
 
   // Each table starts with its controllers at their first kinds.
   var effective = HashedWords.new(stored), cursors = List<Cursor>()
-  for table in layout.tables {
-    invariant effective.stored() == initial
+  blockers = List.filled(layout.groups.size, 0)
+  spec kinds = slots.map(slot => slot.kind)
+  proof all_open(Gates { layout, cursors, blockers, enabled: effective.enabled() })
+  for done, table in layout.tables {
+    invariant effective.stored() == initial and cursors.size == done
+    invariant every at, cursor in cursors { layout.is_entry(at, kinds, cursor.at, cursor.mask) }
+    invariant Gates { layout, cursors, blockers, enabled: effective.enabled() }.agree()
 
+    spec before = Gates { layout, cursors, blockers, enabled: effective.enabled() }
     cursors.push(Cursor { at: table.start, mask: layout.masks[table.start] })
     effective.toggle(table.word, layout.masks[table.start])
+    proof opens_table(
+      before,
+      Gates { layout, cursors, blockers, enabled: effective.enabled() },
+      kinds,
+    )
   }
 
   spec planned = layout
@@ -110,13 +122,15 @@ pub fn State.new(device: Device) -> State {
     cursors,
     effective,
     is_holding: List.filled(layout.switches.size, false),
-    blockers: List.filled(layout.groups.size, 0),
+    blockers,
     layout,
   }
 
+  proof counts_nothing(state)
+
   for index, setting in device.settings {
     invariant identical(state.layout, planned) and state.effective.cells.size == word_count
-    invariant state.changes is :many
+    invariant state.changes is :many and state.is_tracking()
     invariant field.has_no_stray_bits(fields, state.effective.stored())
     invariant every at, each in device.settings { state.stored_value(at) == each.initial }
 
@@ -146,6 +160,8 @@ pub fn State.is_enabled(self, setting: Size) -> Bool {
 
 // Returns false, and changes nothing, if the value is too large for the setting.
 pub inline fn State.set(edit self, setting: Size, value: u64) -> Bool {
+  proved require @is_sound()
+
   claim result == (value <= @slots[setting].max)
   claim result or identical(self, old self)
   claim @tracks_changes_from(old self)
@@ -155,7 +171,7 @@ pub inline fn State.set(edit self, setting: Size, value: u64) -> Bool {
   spec field = (old @slots)[setting].field
   claim if result { @stores_only(field, value, old self) }
   claim if result { @has_set(setting, value, old self) }
-  claim if (old self).is_sound() { @is_sound() }
+  claim @is_sound()
 
   slot = @slots[setting]
   if value > slot.max { return false }
@@ -167,6 +183,7 @@ pub inline fn State.set(edit self, setting: Size, value: u64) -> Bool {
     spec before = self
     @effective.store(word, slot.field.insert(@effective.cells[word].stored, value))
     proof sets_one(before, self, setting, value)
+    prove @effective.enabled() == before.effective.enabled()
   }
 
   true
@@ -176,7 +193,9 @@ pub inline fn State.set(edit self, setting: Size, value: u64) -> Bool {
 // inline, since it would push the usual case's values out of their registers.
 fn State.react(edit self, setting: Size, value: u64) {
   require setting < @slots.size and value <= @slots[setting].max
+  proved require @is_tracking()
 
+  claim @is_tracking()
   claim @tracks_changes_from(old self)
   claim @stores_only((old @slots)[setting].field, value, old self)
   claim @has_set(setting, value, old self)
@@ -191,17 +210,30 @@ fn State.react(edit self, setting: Size, value: u64) {
     step = Int(kind.number) - slot.kind
     (slot.quiet, slot.kind) = (kind.quiet, kind.number)
 
+    spec turn = Turn { layout: @layout, setting, control, from: before.kinds(), kind: kind.number }
+    proof starts_turn(before, turn, value, kind)
+
     var enabled = cell.enabled
     if control.own is some(own) {
       enabled ^= @cursors[own.table].turn(own, step, @layout.masks)
     }
 
     @effective.put(field.word, stored, enabled)
-    for link in control.links {
+    proof turns_own(turn, before.gates(), @gates())
+    spec written = @effective.stored()
+    for done, link in control.links {
+      invariant @effective.stored() == written and turn.has_reached(@gates(), done)
+
+      spec earlier = @gates()
       @effective.toggle(link.word, @cursors[link.table].turn(link, step, @layout.masks))
+      proof turns_link(turn, earlier, @gates(), done)
     }
+
+    prove @kinds() == turn.to()
+    proof ends_turn(turn, @gates())
   } else {
     @put_and_note(field.word, stored, cell.enabled)
+    prove @effective.enabled() == before.effective.enabled()
   }
 
   switches = @layout.reactions[setting].switches
@@ -212,18 +244,21 @@ fn State.react(edit self, setting: Size, value: u64) {
 // Tests some switches again, along with those that they affect in turn. A switch can only affect
 // later ones, so a single pass is enough.
 fn State.settle(edit self, switches: Span) {
-  claim @tracks_changes_from(old self) and @stores_same_as(old self)
+  proved require @is_tracking()
 
+  claim @tracks_changes_from(old self) and @stores_same_as(old self)
+  claim @is_tracking() and @slots == old @slots
+
+  spec start = self
   var at = switches.start, end = switches.end
   while at < end {
+    invariant identical(@layout, start.layout) and @slots == start.slots and @is_tracking()
+    invariant @tracks_changes_from(start) and @stores_same_as(start)
+
     field = @layout.switches[at].field
     holds = @layout.switches[at].condition.holds_for(field.extract(@effective.words[field.word]))
     if holds != @is_holding[at] {
-      @is_holding[at] = holds
-      for member in 0..@layout.switches[at].groups.size {
-        @count_blocker(@layout.switches[at].groups[member], if holds { 1 } else { -1 })
-      }
-
+      @flip(at, holds)
       end = max(end, @layout.switches[at].followers_end)
     }
 
@@ -231,16 +266,53 @@ fn State.settle(edit self, switches: Span) {
   }
 }
 
-fn State.count_blocker(edit self, index: Size, change: Int) {
-  claim @tracks_changes_from(old self) and @stores_same_as(old self)
+// Notes that a switch's condition has begun or ceased to hold.
+inline fn State.flip(edit self, at: Size, holds: Bool) {
+  proved require @is_tracking() and at < @layout.switches.size and holds != @is_holding[at]
 
+  claim @tracks_changes_from(old self) and @stores_same_as(old self)
+  claim @is_tracking() and @slots == old @slots and @cursors == old @cursors
+  claim @is_holding == (old @is_holding).with_item_at(at, holds)
+  claim @has_counted(old self, @layout.switches[at].groups, if holds { 1 } else { -1 })
+
+  spec before = self
+  spec groups = @layout.switches[at].groups
+  change = if holds { 1 } else { -1 }
+  @is_holding[at] = holds
+  for member in 0..@layout.switches[at].groups.size {
+    invariant identical(@layout, before.layout)
+      and @slots == before.slots
+      and @cursors == before.cursors
+    invariant @tracks_changes_from(before) and @stores_same_as(before) and @gates().agree()
+    invariant @is_holding == before.is_holding.with_item_at(at, holds)
+    invariant @has_counted(before, groups[..member], change)
+
+    @count_blocker(@layout.switches[at].groups[member], change)
+    prove groups[..member + 1] == groups[..member] + [groups[member]]
+  }
+
+  proof keeps_counts(before, self, at, holds)
+}
+
+fn State.count_blocker(edit self, index: Size, change: Int) {
+  proved require @gates().agree()
+
+  claim @tracks_changes_from(old self) and @stores_same_as(old self)
+  claim @slots == old @slots and @cursors == old @cursors and @is_holding == old @is_holding
+  claim @gates().agree() and @has_counted(old self, [index], change)
+
+  spec before = @gates()
   was_off = @blockers[index] > 0
   @blockers[index] += change
-  if was_off == (@blockers[index] > 0) { return }
+  if was_off == (@blockers[index] > 0) {
+    proof keeps_group(before, @gates(), index)
+    return
+  }
 
   group = @layout.groups[index]
   cell = @effective.cells[group.word]
   @put_and_note(group.word, cell.stored, cell.enabled ^ group.mask)
+  proof toggles_group(before, @gates(), index)
 }
 
 fn State.put_and_note(edit self, word: Size, stored: u64, enabled: u64) {
@@ -296,7 +368,9 @@ pub spec fn State.is_packed(self) -> Bool {
 
 // What's true between calls, though not while a change is being followed through.
 pub spec fn State.is_sound(self) -> Bool {
-  @is_packed() and every setting, slot in @slots { @stored_value(setting) <= slot.max }
+  @is_packed()
+    and @is_tracking()
+    and every setting, slot in @slots { @stored_value(setting) <= slot.max }
 }
 
 // No earlier change has been forgotten, and no new one has been missed.

@@ -145,3 +145,7 @@ pub proof fn adds_field(fields: [Field], bits: u64, at: Int) {
     }
   }
 }
+
+pub proof fn toggles_field(field: Field, left: u64, right: u64) {
+  claim (left ^ right) & field.mask() == (left & field.mask()) ^ (right & field.mask())
+}

@@ -20,6 +20,10 @@ spec fn sample_for(samples: [u64], value: u64, max: u64) -> Int {
   if max < 64 { Int(value) } else { samples.find(value) else samples.size - 1 }
 }
 
+pub spec fn Control.has_kind(self, value: u64, max: u64, kind: Kind) -> Bool {
+  @kinds.get(sample_for(@samples, value, max)) == kind
+}
+
 // Looking up any value gives its kind.
 pub spec fn sorts_values(samples: [u64], kinds: [Kind], sorting: Sorting) -> Bool {
   opaque
@@ -34,7 +38,7 @@ pub spec fn sorts_values(samples: [u64], kinds: [Kind], sorting: Sorting) -> Boo
 
 pub proof fn finds_kind(control: Control, sorting: Sorting, value: u64, kind: Kind) {
   require sorts_values(control.samples, control.kinds, sorting), value <= sorting.max
-  require control.kinds.get(sample_for(control.samples, value, sorting.max)) == kind
+  require control.has_kind(value, sorting.max, kind)
 
   claim sorting.is_of_kind(value, kind.number) and sorting.is_quiet_for(kind.quiet, kind.number)
 
