@@ -1,6 +1,6 @@
 // A device's current settings, packed, with the running hash of their effective values.
 
-part proofs/state, proofs/gates
+part proofs/state, proofs/gates, proofs/switches
 
 import ./device { Device }
 import ./field { Field }
@@ -131,6 +131,7 @@ pub fn State.new(device: Device) -> State {
   for index, setting in device.settings {
     invariant identical(state.layout, planned) and state.effective.cells.size == word_count
     invariant state.changes is :many and state.is_tracking()
+    invariant every at in 0..index { state.has_kind(at) }
     invariant field.has_no_stray_bits(fields, state.effective.stored())
     invariant every at, each in device.settings { state.stored_value(at) == each.initial }
 
@@ -184,6 +185,7 @@ pub inline fn State.set(edit self, setting: Size, value: u64) -> Bool {
     @effective.store(word, slot.field.insert(@effective.cells[word].stored, value))
     proof sets_one(before, self, setting, value)
     prove @effective.enabled() == before.effective.enabled()
+    proof stays_settled(before, self, setting, value)
   }
 
   true
@@ -195,7 +197,9 @@ fn State.react(edit self, setting: Size, value: u64) {
   require setting < @slots.size and value <= @slots[setting].max
   proved require @is_tracking()
 
-  claim @is_tracking()
+  claim @is_tracking() and @has_kind(setting)
+  claim every other, slot in @slots { other == setting or slot.kind == (old @slots)[other].kind }
+  claim if (old self).is_settled() { @is_settled() }
   claim @tracks_changes_from(old self)
   claim @stores_only((old @slots)[setting].field, value, old self)
   claim @has_set(setting, value, old self)
@@ -236,6 +240,8 @@ fn State.react(edit self, setting: Size, value: u64) {
     prove @effective.enabled() == before.effective.enabled()
   }
 
+  proof sets_one(before, self, setting, value)
+  proof unsettles_span(before, self, setting, value)
   switches = @layout.reactions[setting].switches
   if not switches.is_empty() { @settle(switches) }
   proof sets_one(before, self, setting, value)
@@ -248,17 +254,24 @@ fn State.settle(edit self, switches: Span) {
 
   claim @tracks_changes_from(old self) and @stores_same_as(old self)
   claim @is_tracking() and @slots == old @slots
+  claim if (old self).is_settled_outside(switches.start, switches.end) { @is_settled() }
 
   spec start = self
   var at = switches.start, end = switches.end
   while at < end {
     invariant identical(@layout, start.layout) and @slots == start.slots and @is_tracking()
     invariant @tracks_changes_from(start) and @stores_same_as(start)
+    invariant if start.is_settled_outside(switches.start, switches.end) {
+      @is_settled_outside(at, end)
+    }
 
+    proof reads_switch(self, at)
     field = @layout.switches[at].field
     holds = @layout.switches[at].condition.holds_for(field.extract(@effective.words[field.word]))
     if holds != @is_holding[at] {
+      spec before = self
       @flip(at, holds)
+      proof unsettles_followers(before, self, at)
       end = max(end, @layout.switches[at].followers_end)
     }
 
@@ -353,6 +366,8 @@ pub spec fn State.values(self) -> [u64] {
   range_list(0, @slots.size).map(setting => @stored_value(setting))
 }
 
+pub spec fn State.effective_values(self) -> [u64] { field.unpack(@layout.fields, @effective.words) }
+
 // The setting reads back as it was set, and the others as they were.
 pub spec fn State.has_set(self, setting: Int, value: u64, before: State) -> Bool {
   @slots.size == before.slots.size
@@ -370,7 +385,8 @@ pub spec fn State.is_packed(self) -> Bool {
 pub spec fn State.is_sound(self) -> Bool {
   @is_packed()
     and @is_tracking()
-    and every setting, slot in @slots { @stored_value(setting) <= slot.max }
+    and @is_settled()
+    and every setting, slot in @slots { @stored_value(setting) <= slot.max and @has_kind(setting) }
 }
 
 // No earlier change has been forgotten, and no new one has been missed.

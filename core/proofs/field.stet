@@ -149,3 +149,12 @@ pub proof fn adds_field(fields: [Field], bits: u64, at: Int) {
 pub proof fn toggles_field(field: Field, left: u64, right: u64) {
   claim (left ^ right) & field.mask() == (left & field.mask()) ^ (right & field.mask())
 }
+
+pub proof fn masks_field(field: Field, stored: u64, enabled: u64, is_enabled: Bool) {
+  require field.is_run(), field.is_filled(enabled, is_enabled)
+
+  claim field.extract(stored & enabled) == if is_enabled { field.extract(stored) } else { 0 }
+  claim (enabled & field.mask() != 0) == is_enabled
+
+  bits_of_value(field, stored & enabled, if is_enabled { stored } else { 0 })
+}

@@ -1,0 +1,248 @@
+// Why no switch is left stale, and so why a state keeps to the rule for conditions.
+
+part of state
+
+// A setting's effective value, going by the cursors and the counts.
+spec fn State.visible(self, setting: Int) -> u64 {
+  if setting < 0 or setting >= @slots.size or @gates().is_blocked(setting) { return 0 }
+  @stored_value(setting)
+}
+
+// Testing this switch again would change nothing.
+spec fn State.is_current(self, at: Int) -> Bool {
+  switch = @layout.switches.get(at) else return true
+  @is_holding.get(at) == switch.condition.holds_for(@visible(switch.condition.controller))
+}
+
+spec fn State.is_settled_outside(self, start: Int, end: Int) -> Bool {
+  every at in 0..@layout.switches.size { start <= at < end or @is_current(at) }
+}
+
+spec fn State.is_settled(self) -> Bool { @is_settled_outside(0, 0) }
+
+// The tables have been told the kind of this setting's value, if they depend on it.
+spec fn State.has_kind(self, setting: Int) -> Bool {
+  0 <= setting < @slots.size
+    and (@layout.reactions[setting].control is none
+      or @layout.guide.sorting(setting).is_of_kind(@stored_value(setting), @slots[setting].kind))
+}
+
+proof fn reads_setting(state: State, setting: Int) {
+  require state.gates().agree(), 0 <= setting < state.slots.size
+
+  claim state.effective_value(setting) == state.visible(setting)
+  claim state.is_enabled(setting) != state.gates().is_blocked(setting)
+
+  unfold state.gates().agree()
+  place = state.slots[setting].field
+  cell = state.effective.cells[place.word]
+  prove place.is_filled(cell.enabled, not state.gates().is_blocked(setting))
+  field.masks_field(place, cell.stored, cell.enabled, not state.gates().is_blocked(setting))
+}
+
+proof fn reads_switch(state: State, at: Int) {
+  require state.gates().agree()
+
+  claim if state.layout.switches.get(at) is some(switch) {
+    switch.field.read(state.effective.words) == state.visible(switch.condition.controller)
+  }
+
+  if state.layout.switches.get(at) is some(switch) {
+    layout.tests_controller(state.layout, at)
+    reads_setting(state, switch.condition.controller)
+  }
+}
+
+// A table has a setting off just when the examples of the slots' kinds would.
+proof fn follows_table(state: State, setting: Int) {
+  require state.is_tracking(),
+    0 <= setting < state.slots.size,
+    state.layout.guide.table(setting) >= 0
+
+  claim state.gates().is_blocked(setting) == state.layout.guide.is_off(setting, state.kinds())
+
+  table = state.layout.guide.table(setting)
+  layout.has_owner(state.layout, setting)
+  layout.reads_entry(
+    state.layout,
+    table,
+    state.kinds(),
+    state.cursors[table].at,
+    state.cursors[table].mask,
+  )
+}
+
+// A quiet value is of the same kind as the last, so no condition can tell the difference.
+proof fn stays_settled(before: State, after: State, setting: Int, value: u64) {
+  require before.is_sound(), 0 <= setting < before.slots.size, value <= before.slots[setting].max
+  require has_bit(before.slots[setting].quiet, Int(value % 64))
+  require identical(after.gates(), before.gates()), after.has_set(setting, value, before)
+  require after.slots == before.slots, after.is_holding == before.is_holding
+
+  claim after.is_settled() and after.has_kind(setting)
+
+  zero_has_no_bits()
+  prove is_safely_quiet(before.layout, setting, before.slots[setting]) and before.has_kind(setting)
+  prove after.has_kind(setting)
+  prove every at in 0..after.layout.switches.size { after.is_current(at) } by {
+    layout.tests_controller(before.layout, at)
+    prove before.is_current(at)
+  }
+}
+
+// Setting a value, and turning its tables, can only leave stale the switches in its span.
+proof fn unsettles_span(before: State, after: State, setting: Int, value: u64) {
+  require before.is_tracking(), after.is_tracking(), identical(after.layout, before.layout)
+  require 0 <= setting < before.slots.size, after.has_set(setting, value, before)
+  require after.is_holding == before.is_holding, after.blockers == before.blockers
+  require every other, slot in after.slots {
+    other == setting or slot.kind == before.slots[other].kind
+  }
+
+  spec span = before.layout.reactions[setting].switches
+
+  claim if before.is_settled() { after.is_settled_outside(span.start, span.end) }
+
+  prove every at in 0..after.layout.switches.size {
+    span.has(at) or after.is_current(at) == before.is_current(at)
+  } by {
+    layout.tests_controller(before.layout, at)
+    controller = before.layout.switches[at].condition.controller
+    if not span.has(at) { keeps_blocked(before, after, setting, controller) }
+  }
+}
+
+proof fn keeps_blocked(before: State, after: State, changed: Int, setting: Int) {
+  require before.is_tracking(), after.is_tracking(), identical(after.layout, before.layout)
+  require 0 <= setting < before.slots.size, after.blockers == before.blockers
+  require every other, slot in after.slots {
+    other == changed or slot.kind == before.slots[other].kind
+  }
+
+  require every ancestor in layout.ancestors_of(before.layout.guide.ancestors, setting) {
+    ancestor != changed
+  }
+
+  claim after.gates().is_blocked(setting) == before.gates().is_blocked(setting)
+
+  guide = before.layout.guide
+  if guide.table(setting) < 0 { return }
+  follows_table(before, setting)
+  follows_table(after, setting)
+  layout.table_depends_on(
+    before.layout,
+    setting,
+    guide.values(before.kinds()),
+    guide.values(after.kinds()),
+  )
+}
+
+// Flipping a switch can only leave stale those after it, up to its followers_end.
+proof fn unsettles_followers(before: State, after: State, at: Int) {
+  require identical(after.layout, before.layout),
+    after.stores_same_as(before),
+    after.cursors == before.cursors
+  require 0 <= at < before.layout.switches.size,
+    before.is_holding.size == before.layout.switches.size
+  require not before.is_current(at)
+  require after.is_holding == before.is_holding.with_item_at(at, not before.is_holding[at])
+  require after.has_counted(
+    before,
+    before.layout.switches[at].groups,
+    if before.is_holding[at] { -1 } else { 1 },
+  )
+
+  claim every other in 0..before.layout.switches.size {
+    at < other < before.layout.switches[at].followers_end
+      or after.is_current(other) == (other == at or before.is_current(other))
+  }
+
+  prove every other in 0..before.layout.switches.size {
+    controller = before.layout.switches[other].condition.controller
+    at < other < before.layout.switches[at].followers_end
+      or after.visible(controller) == before.visible(controller)
+  } by {
+    layout.leads_on(before.layout, at, other)
+    group = before.layout.wiring.group(before.layout.switches[other].condition.controller)
+    count_range(before.layout.switches[at].groups, held => held == group)
+  }
+}
+
+// The state has just those settings off that the rule does, whichever way it worked them out.
+pub proof fn follows_rule(state: State) {
+  require state.is_sound()
+
+  spec effective = state.layout.device.effective(state.values())
+
+  claim state.effective_values() == effective
+  claim every setting in 0..state.slots.size {
+    state.is_enabled(setting) != state.layout.device.is_off(setting, effective)
+  }
+
+  device.effective_fits(state.layout.device, state.values())
+  blocks_up_to(state, state.slots.size)
+  prove every setting in 0..state.slots.size {
+    state.effective_values()[setting] == effective[setting]
+      and state.is_enabled(setting) != state.layout.device.is_off(setting, effective)
+  } by {
+    reads_setting(state, setting)
+  }
+}
+
+proof fn blocks_up_to(state: State, count: Int) {
+  require state.is_sound(), 0 <= count <= state.slots.size
+
+  spec effective = state.layout.device.effective(state.values())
+
+  claim every setting in 0..count {
+    state.gates().is_blocked(setting) == state.layout.device.is_off(setting, effective)
+      and effective.get(setting) == state.visible(setting)
+  }
+
+  if count == 0 { return }
+  last = count - 1
+  blocks_up_to(state, last)
+  device.effective_fits(state.layout.device, state.values())
+  layout.has_owner(state.layout, last)
+  if state.layout.guide.table(last) >= 0 { blocks_by_table(state, last) }
+  if state.layout.wiring.group(last) >= 0 { blocks_by_group(state, last, effective) }
+  prove state.gates().is_blocked(last) == state.layout.device.is_off(last, effective)
+}
+
+proof fn blocks_by_table(state: State, setting: Int) {
+  require state.is_sound(), 0 <= setting < state.slots.size, state.layout.guide.table(setting) >= 0
+
+  claim state.gates().is_blocked(setting)
+    == state.layout.device.is_off(setting, state.layout.device.effective(state.values()))
+
+  follows_table(state, setting)
+  layout.table_depends_on(
+    state.layout,
+    setting,
+    state.values(),
+    state.layout.guide.values(state.kinds()),
+  )
+}
+
+proof fn blocks_by_group(state: State, setting: Int, effective: [u64]) {
+  require state.counts_agree(), state.is_settled()
+  require 0 <= setting < state.slots.size, state.layout.wiring.group(setting) >= 0
+  require every earlier in 0..setting { effective.get(earlier) == state.visible(earlier) }
+
+  claim state.gates().is_blocked(setting) == state.layout.device.is_off(setting, effective)
+
+  group = state.layout.wiring.group(setting)
+  layout.has_owner(state.layout, setting)
+  layout.group_has_conditions(state.layout, setting)
+  tallies(state.layout, state.is_holding, group, state.is_holding.size)
+  prove every at, switch in state.layout.switches {
+    not switch.groups.has(group)
+      or state.is_holding[at]
+        == switch.condition.holds_for(effective.get(switch.condition.controller) else 0)
+  } by {
+    prove state.is_current(at)
+  }
+
+  prove state.gates().is_blocked(setting)
+    == any at, switch in state.layout.switches { state.is_holding[at] and switch.groups.has(group) }
+}
