@@ -17,13 +17,24 @@ pub type Condition {
   internal is_negated: Bool,
 }
 
-pub fn Setting.equals(self, value: u64) -> Condition { @is_one_of([value]) }
+pub fn Setting.equals(self, value: u64) -> Condition {
+  claim result.controller == @index
+  claim every other: u64 { result.holds_for(other) == (other == value) }
+
+  @is_one_of([value])
+}
 
 pub fn Setting.is_one_of(self, values: [u64]) -> Condition {
+  claim result.controller == @index
+  claim every value: u64 { result.holds_for(value) == values.has(value) }
+
   Condition { controller: @index, values, is_negated: false }
 }
 
 pub fn Setting.is_none_of(self, values: [u64]) -> Condition {
+  claim result.controller == @index
+  claim every value: u64 { result.holds_for(value) != values.has(value) }
+
   Condition { controller: @index, values, is_negated: true }
 }
 

@@ -97,8 +97,18 @@ pub inline fn Interner.set(edit self, setting: Setting, value: u64) fails OutOfR
     @values() == (old self).values().with_item_at(setting.index, value)
   }
 
+  // A disabled setting makes no difference to the configuration.
+  claim if (old self).is_off(setting.index) { @effective_values() == (old self).effective_values() }
+  claim @meanings() == (old self).meanings()
+
+  spec before = self
   if not @state.set(setting.index, value) {
     fail @device.settings[setting.index].out_of_range(value)
+  }
+
+  prove @values() == before.values().with_item_at(setting.index, value)
+  proof if before.is_off(setting.index) {
+    device.ignores_disabled(@device, before.values(), setting.index, value)
   }
 }
 
@@ -223,12 +233,20 @@ pub fn Interner.get(self, setting: Setting) -> u64 {
   @state.stored_value(setting.index)
 }
 
-pub fn Interner.is_enabled(self, setting: Setting) -> Bool { @state.is_enabled(setting.index) }
+pub fn Interner.is_enabled(self, setting: Setting) -> Bool {
+  claim result == not @is_off(setting.index)
+
+  proof state.follows_rule(@state)
+  @state.is_enabled(setting.index)
+}
 
 // A setting's value if it's enabled, and 0 if it isn't.
 pub fn Interner.effective(self, setting: Setting) -> u64 {
   claim result == @effective_values()[setting.index]
+  claim result == if @is_off(setting.index) { 0 } else { @values()[setting.index] }
 
+  proof state.follows_rule(@state)
+  proof device.effective_fits(@device, @values())
   @state.effective_value(setting.index)
 }
 
@@ -253,14 +271,17 @@ pub fn Interner.hash(self) -> u64 {
 }
 
 // The last value that each setting was given.
-spec fn Interner.values(self) -> [u64] { @state.values() }
+pub spec fn Interner.values(self) -> [u64] { @state.values() }
 
-spec fn Interner.effective_values(self) -> [u64] {
-  field.unpack(@state.layout.fields, @state.effective.words)
+// These two are worked out from those values and the device's conditions alone.
+pub spec fn Interner.effective_values(self) -> [u64] { @device.effective(@values()) }
+
+pub spec fn Interner.is_off(self, setting: Int) -> Bool {
+  @device.is_off(setting, @effective_values())
 }
 
 // The effective values that each number stands for.
-spec fn Interner.meanings(self) -> [[u64]] {
+pub spec fn Interner.meanings(self) -> [[u64]] {
   @configurations.known.map(row => field.unpack(@state.layout.fields, row))
 }
 

@@ -13,6 +13,7 @@ proof fn words_decide_meaning(interner: Interner) {
   claim interner.meanings().has(interner.effective_values()) == rows.has(words)
 
   state.masking_adds_no_bits(interner.state)
+  state.follows_rule(interner.state)
   prove every number, row in rows {
     (interner.meanings()[number] == interner.effective_values()) == (row == words)
   } by {
