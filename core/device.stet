@@ -10,6 +10,9 @@ pub type Setting { internal index: Size }
 
 pub Setting is Equal
 
+// Where the setting is in the lists that claims speak of.
+pub spec fn Setting.position(self) -> Int { @index }
+
 // A test of one setting's effective value.
 pub type Condition {
   internal controller: Size,
@@ -62,6 +65,8 @@ pub type Device { internal readonly settings: List<Declaration> }
   }
 
 pub fn Device.new() -> Device { Device { settings: [] } }
+
+internal fn Device.maxes(self) -> List<u64> { @settings.map(setting => setting.max) }
 
 // Adds a setting whose values go from 0 to max. It's disabled while any condition in off_when
 // holds. A condition can only be made from a setting that's already there, so no circle can be

@@ -270,6 +270,8 @@ pub fn Interner.hash(self) -> u64 {
   @state.effective.hash()
 }
 
+pub spec fn Interner.maxes(self) -> [u64] { @device.maxes() }
+
 // The last value that each setting was given.
 pub spec fn Interner.values(self) -> [u64] { @state.values() }
 

@@ -48,6 +48,8 @@ pub type State {
   blockers: List<Int>,     // For each group, how many switches are holding it off.
   pub readonly changes: Changes = :many,
 } where every slot in slots { slot.field.word < effective.cells.size }
+  claim @layout.fields == field.pack(@layout.device.maxes())
+  claim @effective.words.size == field.word_count(@layout.fields)
   claim @slots.size == @layout.fields.size
   claim every setting, slot in @slots {
     slot.field == @layout.fields[setting] and slot.max == @layout.device.settings[setting].max
@@ -68,7 +70,7 @@ pub fn State.new(device: Device) -> State {
   claim result.changes is :many
   claim every index, setting in device.settings { result.stored_value(index) == setting.initial }
 
-  fields = field.pack(device.settings.map(setting => setting.max))
+  fields = field.pack(device.maxes())
   word_count = field.word_count(fields)
   is_small = word_count <= max_small_words
   layout = Layout.new(device, fields, has_tables: is_small)
@@ -230,6 +232,11 @@ fn State.react(edit self, setting: Size, value: u64) {
 
       spec earlier = @gates()
       @effective.toggle(link.word, @cursors[link.table].turn(link, step, @layout.masks))
+
+      // Without these two steps, the proof takes a minute.
+      prove link.is_for(setting, @layout.tables, @layout.strides)
+      prove @gates()
+        .is_toggled(earlier, link.word, earlier.mask(link.table) ^ @gates().mask(link.table))
       proof turns_link(turn, earlier, @gates(), done)
     }
 

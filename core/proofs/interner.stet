@@ -20,3 +20,18 @@ proof fn words_decide_meaning(interner: Interner) {
     field.packs_one_way(interner.state.layout.fields, row, words)
   }
 }
+
+// Settings of the same sizes and effective values are packed into the same words.
+pub proof fn packs_alike(left: Interner, right: Interner) {
+  require left.maxes() == right.maxes(), left.effective_values() == right.effective_values()
+
+  claim left.hash() == right.hash()
+
+  state.follows_rule(left.state)
+  state.follows_rule(right.state)
+  state.masking_adds_no_bits(left.state)
+  state.masking_adds_no_bits(right.state)
+  field.packs_one_way(
+    left.state.layout.fields, left.state.effective.words, right.state.effective.words,
+  )
+}
