@@ -33,7 +33,7 @@ type Index {
   hashes: ProofOnly<List<u64>> = proof_only([]),
   places: ProofOnly<List<Int>> = proof_only([]),
 }
-  claim is_slot_count(@slots.size) and @tag_bits == u32.wrap(~(@slots.size - 1))
+  claim is_slot_count(@slots.size) and leaves_room(@tag_bits, @slots.size)
   claim @places.size == @hashes.size and @hashes.size <= @room and @room < @slots.size
   claim every number, place in @places {
     0 <= place < @slots.size
@@ -212,7 +212,7 @@ fn Index.place(edit self, number: u32, hash: u64) {
   }
 
   entry = @tag(hash) | (number + 1)
-  proof tag_leaves_number(@slots.size, hash, number + 1)
+  proof tag_leaves_number(@tag_bits, @slots.size, hash, number + 1)
   @slots[at] = @slots[first]
   @slots[first] = entry
   @places = proof_only(@places.map(place => if place == first { at } else { place }) + [first])
@@ -243,10 +243,12 @@ spec fn is_between(from: Int, at: Int, to: Int) -> Bool {
   if from <= to { from <= at < to } else { from <= at or at < to }
 }
 
-proof fn tag_leaves_number(count: Size, hash: u64, low: u32) {
-  require is_slot_count(count), 0 < low < count
+// A tag takes none of the bits that a number below the count needs.
+spec fn leaves_room(tag_bits: u32, count: Size) -> Bool { tag_bits & u32.wrap(count - 1) == 0 }
 
-  spec tag_bits = u32.wrap(~(count - 1))
+proof fn tag_leaves_number(tag_bits: u32, count: Size, hash: u64, low: u32) {
+  require is_slot_count(count), leaves_room(tag_bits, count), 0 < low < count
+
   spec tag = u32.wrap(hash) & tag_bits
 
   claim tag | low != empty and (tag | low) & tag_bits == tag and (tag | low) & ~tag_bits == low
