@@ -1,3 +1,5 @@
+import sim
+import tasks
 import ./core/hashed_words { salt }
 
 fn fresh(number: u32) -> Interned { Interned { number, is_new: true } }
@@ -129,4 +131,53 @@ test "no lookup is needed after setting a disabled setting, or a value that's al
   interner.set(factor, 5)
   expect interner.intern() == known(0)
   expect interner.hits == Hits { unchanged: 1 }
+}
+
+test "on a device of up to 64 words, a value that's changed back counts as unchanged" {
+  var gpu = Device.new(), shaders = List<Setting>()
+  for _ in 0..each(1, 64) { shaders.push(gpu.add("shader", max: u64.max_value())) }
+  var interner = Interner.new(gpu)
+  expect interner.intern() == fresh(0)
+  interner.set(shaders[0], 1)
+  interner.set(shaders[0], 0)
+  expect interner.intern() == known(0) and interner.hits == Hits { unchanged: 1 }
+}
+
+test "each interner has its own numbers, and the settings that its device had then" {
+  var gpu = Device.new()
+  cull = gpu.add("cull", max: 2)
+  var early = Interner.new(gpu)
+  hash = early.hash()
+  _ = gpu.add("blend", max: 1, initial: 1)
+  var late = Interner.new(gpu)
+  expect early.hash() == hash and late.hash() != hash
+
+  late.set(cull, 2)
+  expect early.intern() == fresh(0) and late.intern() == fresh(0)
+  expect early.effective_in(0, cull) == 0 and late.effective_in(0, cull) == 2
+}
+
+type Misuse = set | get | is_enabled | effective | effective_in | unknown_number | condition
+
+// An answer here would be made up, or would come from another setting's bits.
+test "a setting or a number that an interner doesn't have panics" {
+  sim.allow_panics(1)
+  misuse = each(Misuse.all)
+  var gpu = Device.new()
+  cull = gpu.add("cull", max: 2)
+  var larger = copy gpu
+  stranger = larger.add("blend", max: 1)
+  expect tasks.isolated(() => {
+    var interner = Interner.new(gpu), same = copy gpu
+    _ = interner.intern()
+    match misuse {
+      :set => interner.set(stranger, 0)
+      :get => _ = interner.get(stranger)
+      :is_enabled => _ = interner.is_enabled(stranger)
+      :effective => _ = interner.effective(stranger)
+      :effective_in => _ = interner.effective_in(0, stranger)
+      :unknown_number => _ = interner.effective_in(1, cull)
+      :condition => _ = same.add("factor", max: 1, off_when: [stranger.equals(0)])
+    }
+  }) fails tasks.StopReport { .. }
 }

@@ -18,6 +18,8 @@ pub data Interned { number: u32, is_new: Bool }
 // changed, by a remembered transition, or by probing the table.
 pub data Hits { unchanged: Int = 0, by_transition: Int = 0, by_probe: Int = 0 }
 
+spec fn Hits.total(self) -> Int { @unchanged + @by_transition + @by_probe }
+
 // A device's current settings, and every configuration of them that has been interned.
 //
 // A small device guesses where a transition leads, and compares that whole row. Its state is never
@@ -72,7 +74,7 @@ pub type Interner {
 // the device later aren't part of this interner. At most transition_slots transitions are
 // remembered, which affects only speed and memory.
 pub fn Interner.new(take device: Device, transition_slots: Size = 32_768) -> Interner {
-  claim identical(result.device, old device) and result.size() == 0
+  claim identical(result.device, old device) and result.size() == 0 and result.hits.total() == 0
   claim result.configurations.max_size == (1 << 32) - 1
   claim every index, setting in result.device.settings { result.values()[index] == setting.initial }
 
@@ -99,7 +101,7 @@ pub inline fn Interner.set(edit self, setting: Setting, value: u64) fails OutOfR
 
   // A disabled setting makes no difference to the configuration.
   claim if (old self).is_off(setting.index) { @effective_values() == (old self).effective_values() }
-  claim @meanings() == (old self).meanings()
+  claim @meanings() == (old self).meanings() and @hits == old @hits
 
   spec before = self
   if not @state.set(setting.index, value) {
@@ -137,6 +139,8 @@ pub inline fn Interner.intern(edit self) -> Interned fails Full {
   } else {
     @size() == old @size()
   }
+
+  claim @hits.total() == old @hits.total() + Int(succeeds and not result.is_new)
 
   proof words_decide_meaning(self)
   interned = @find_or_add()
@@ -201,6 +205,8 @@ fn Interner.follow(edit self, first: u32, second: u32) -> Interned fails Full {
   words = [@state.effective.words[first], @state.effective.words[second]]
   transition = Transition { from: @last, positions: [first, second], words }
   if @transitions.follow(transition, @hash()) is some(number) {
+    // Without this step, the proof takes half a minute.
+    prove number < @size() and @configurations.known[number] == @state.effective.words
     @hits.by_transition += 1
     return Interned { number, is_new: false }
   }
@@ -293,6 +299,7 @@ spec fn Interner.has_answered(self, answer: Interned, before: Interner) -> Bool 
   known = before.configurations.known
   @has_same_settings(before)
     and answer.is_new == not known.has(words)
+    and @hits.total() == before.hits.total() + Int(not answer.is_new)
     and (not answer.is_new or known.size < before.configurations.max_size)
     and @configurations.known == (if answer.is_new { known + [words] } else { known })
     and answer.number < @configurations.known.size
@@ -304,6 +311,7 @@ spec fn Interner.has_refused(self, before: Interner) -> Bool {
     and @configurations.known == before.configurations.known
     and not @configurations.known.has(@state.effective.words)
     and @size() == @configurations.max_size
+    and @hits == before.hits
 }
 
 spec fn Interner.has_same_settings(self, before: Interner) -> Bool {
