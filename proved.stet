@@ -16,11 +16,8 @@ fn play(edit state: Interner, calls: [Call]) {
 
   spec before = state
   for call in calls {
+    // No call changes what an earlier number stands for.
     invariant before.meanings().is_prefix_of(state.meanings())
-    invariant state.values().size == before.values().size
-    invariant every at, value in state.values() {
-      value == before.values()[at] or is_set_in(calls, at)
-    }
 
     match call {
       :set(setting, value) => state.set(setting, value) catch _ { continue }

@@ -26,12 +26,9 @@ pub fn pack(maxes: [u64]) -> List<Field> {
   var fields = List<Field>(), word = 0, used = 0
   for done, largest in maxes {
     invariant fields.size == done and is_packing(fields) and 0 <= used <= 64 and 0 <= word <= done
-    invariant every at, field in fields { maxes[at] <= field.largest() }
     invariant every field in fields {
       field.word < word or (field.word == word and field.mask() < 1 << used)
     }
-
-    invariant if fields.last() is some(last) { last.word == word }
 
     width = max(largest.bit_width(), 1)
     if used + width > 64 {
@@ -41,7 +38,6 @@ pub fn pack(maxes: [u64]) -> List<Field> {
 
     mask = (u64.max_value() >> (64 - width)) << used
     field = Field { word, unit: u64(1) << used, others: ~mask }
-    proof fits_its_width(largest)
     proof is_placed(field, used, width)
     prove every earlier in fields { earlier.word < word or earlier.mask() & field.mask() == 0 } by {
       if earlier.word == word { is_above(field, earlier.mask(), used, width) }

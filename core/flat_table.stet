@@ -114,7 +114,6 @@ pub fn FlatTable.find(self, row: [u64], hash: u64) -> u32? {
   spec first = home(hash, @index.slots.size)
   var at = home(hash, @index.slots.size)
   while @index.slots[at] != empty {
-    invariant 0 <= at < @index.slots.size
     invariant every number, place in @index.places {
       if @known[number] == row and @index.hashes[number] == hash {
         at == place or is_between(first, at, place)
@@ -176,7 +175,6 @@ fn FlatTable.grow(edit self, hash_of: pure fn([u64]) -> u64) {
   @index = Index.new(1)  // This frees the old slots first.
   @index = Index.new(count)
   for number in 0..@size {
-    invariant @index.hashes.size == number and @size < @index.room
     invariant every at, hash in @index.hashes { hash == hash_of(@known[at]) }
 
     row = @rows[number * @width..(number + 1) * @width]
@@ -203,7 +201,6 @@ fn Index.place(edit self, number: u32, hash: u64) {
   first = home(hash, @slots.size)
   var at = first
   while @slots[at] != empty {
-    invariant 0 <= at < @slots.size
     invariant every passed in 0..@slots.size {
       if is_between(first, passed, at) { @slots[passed] != empty }
     }

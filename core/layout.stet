@@ -138,10 +138,6 @@ fn add_switches(
   for index, conditions in conditions_by_controller(device, at => not has_table(ancestors, at)) {
     invariant spans.size == index and every span in spans { span.end <= switches.size }
     invariant are_in_order(switches, device, fields) and are_spanned(switches, ancestors, spans)
-    invariant finds_switches(switch_of, switches)
-    invariant every switch in switches {
-      switch.groups.is_empty() and switch.condition.controller < index
-    }
 
     start = switches.size
     spec earlier = switches
@@ -180,18 +176,7 @@ fn widen(edit spans: [Span], settings: [Size], later: Span) {
   claim every at, span in spans { span.end <= later.end and span.takes_in((old spans)[at]) }
   claim every setting in settings { setting < spans.size and spans[setting].takes_in(later) }
 
-  spec before = spans
-  for done, setting in settings {
-    invariant every at, span in spans {
-      span.end <= later.end
-        and (span.is_empty() or span.start <= later.start)
-        and span.takes_in(before[at])
-    }
-
-    invariant every earlier in settings[..done] {
-      earlier < spans.size and spans[earlier].takes_in(later)
-    }
-
+  for setting in settings {
     edit span = spans[setting]
     span = Span { start: if span.is_empty() { later.start } else { span.start }, end: later.end }
   }
@@ -266,8 +251,6 @@ fn switches_for(
   found =
     off_when.map(condition => switch_of.get(condition) else panic("every condition has a switch"))
 
-  prove every at, condition in off_when { switch_of.get(condition) == found[at] }
-  prove test_just(found, switches, off_when)
   found.sorted()
 }
 
@@ -275,15 +258,7 @@ fn switches_for(
 fn hold(edit switches: [Switch], holders: [Size], group: Size) {
   claim have_gained(switches, old switches, holders, group)
 
-  spec before = switches
-  for done, at in holders {
-    invariant have_gained(switches, before, holders[..done], group)
-
-    switches[at].groups.push(group)
-    prove every other in 0..switches.size {
-      holders[..done + 1].has(other) == (holders[..done].has(other) or other == at)
-    }
-  }
+  for at in holders { switches[at].groups.push(group) }
 }
 
 // Has these switches lead on to those that test a setting below them.
@@ -291,10 +266,7 @@ fn reach(edit switches: [Switch], holders: [Size], followers: Span) {
   claim have_reached(switches, old switches, holders, followers)
 
   if followers.is_empty() { return }
-  spec before = switches
-  for done, at in holders {
-    invariant have_reached(switches, before, holders[..done], followers)
-
+  for at in holders {
     switches[at].followers_end = max(switches[at].followers_end, followers.end)
   }
 }

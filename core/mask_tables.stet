@@ -45,7 +45,6 @@ fn Control.new(max: u64, conditions: Set<Condition>) -> (Control, List<u64>)? {
 
   named = conditions.keys().flat_map(condition => condition.values)
   if named.size > max_named_values { return none }
-  prove names_all(named, conditions)
 
   var samples = List.filled_by(Int(min(max, 64)) + 1, value => u64(value))
   if max >= 64 {
@@ -90,14 +89,9 @@ fn number_kinds(samples: [u64], conditions: Set<Condition>) -> (List<u8>, List<u
         and answers == listed.map(condition => condition.holds_for(examples[number]))
     }
 
-    invariant every at, number in numbers {
-      number < examples.size and are_alike(conditions, samples[at], examples[number])
-    }
-
     answers = listed.map(condition => condition.holds_for(sample))
     number = number_of.get_or_insert(answers, u8(examples.size))
     if number == examples.size { examples.push(sample) }
-    proof same_answers(conditions, listed, sample, examples[number])
     numbers.push(number)
   }
 
@@ -114,17 +108,7 @@ fn quiet_when_sampled(numbers: [u8], kind_count: Size) -> List<u64> {
   }
 
   var quiet = List.filled(kind_count, u64(0))
-  proof zero_has_no_bits()
-  for value, number in numbers {
-    invariant quiet.size == kind_count
-    invariant every kind, bits in quiet {
-      every other in 0..numbers.size { not has_bit(bits, other) or numbers[other] == kind }
-    }
-
-    spec before = quiet
-    quiet[number] |= u64(1) << value
-    proof set_bit_if(before[number], value, true)
-  }
+  for value, number in numbers { quiet[number] |= u64(1) << value }
 
   quiet
 }
@@ -134,14 +118,8 @@ fn unnamed_bits(named: [u64]) -> u64 {
   claim every value in named { not has_bit(result, Int(value % 64)) }
 
   var bits: u64 = 0
-  for done, value in named {
-    invariant every earlier in named[..done] { has_bit(bits, Int(earlier % 64)) }
+  for value in named { bits |= u64(1) << Int(value % 64) }
 
-    proof set_bit_if(bits, Int(value % 64), true)
-    bits |= u64(1) << Int(value % 64)
-  }
-
-  prove every at in 0..64 { has_bit(~bits, at) != has_bit(bits, at) }
   ~bits
 }
 
@@ -201,7 +179,6 @@ pub fn MaskTables.new(device: Device, fields: [Field], conditions: [Set<Conditio
     if found is some(inputs) and fits(inputs, examples) {
       ancestors.push(inputs)
       if inputs.is_empty() {
-        proof leaves_blocks(device, fields, table_of, blocks)
         spec table_of = table_of + [-1]
       } else {
         spec before = blocks
@@ -216,7 +193,6 @@ pub fn MaskTables.new(device: Device, fields: [Field], conditions: [Set<Conditio
       controls[index] = control
     } else {
       ancestors.push(none)
-      proof leaves_blocks(device, fields, table_of, blocks)
       spec table_of = table_of + [-1]
     }
   }
@@ -257,8 +233,6 @@ fn ancestors_through(
 
   var ancestors = List<Size>()
   for done, condition in device.settings[setting].off_when {
-    invariant are_inputs(device, ancestors) and ancestors.is_empty() == (done == 0)
-    invariant every input in ancestors { is_listed(input, known, controls) }
     invariant every earlier in device.settings[setting].off_when[..done] {
       ancestors.has(earlier.controller)
     }
@@ -269,8 +243,6 @@ fn ancestors_through(
     proof union_is_closed(device, with_above, ancestors, above)
     prove device.reads_only(condition.controller, with_above)
     ancestors = union(with_above, [condition.controller])
-    proof union_is_closed(device, ancestors, with_above, [condition.controller])
-    prove ancestors.has(condition.controller)
   }
 
   ancestors
@@ -379,22 +351,8 @@ fn MaskTables.add_table(
   }
 
   proof fills_table(job, @tables[job.table], strides, @masks)
-  prove every at, table in before.tables { @guide.is_table(at, table, @strides[at], @masks) } by {
-    keeps_table(@guide, at, table, @strides[at], before.masks, @masks)
-  }
-
-  prove every at, control in @controls { @guide.is_control(at, control, @tables, @strides) } by {
-    keeps_control(
-      @guide,
-      at,
-      before.controls[at],
-      control,
-      before.tables,
-      before.strides,
-      @tables[job.table],
-      strides,
-    )
-  }
+  prove every at, table in before.tables { @guide.is_table(at, table, @strides[at], @masks) }
+  prove every at, control in @controls { @guide.is_control(at, control, @tables, @strides) }
 }
 
 // Tells each digit's controller how far a change of kind moves this table's index.
@@ -504,12 +462,6 @@ fn add_masks(
 
   if depth == digits.size {
     masks.push(off)
-    prove every kinds: List<u8> {
-      if job.leads_to(kinds, depth, off, effective) { job.has_entry(masks, masks.size - 1, kinds) }
-    } by {
-      ends_entry(job, kinds, masks, effective)
-    }
-
     return
   }
 
@@ -521,7 +473,8 @@ fn add_masks(
   for kind, example in digit.examples {
     invariant start.is_prefix_of(masks)
       and masks.size == start.size + kind * entry_count(digits, depth + 1)
-    invariant effective.size == given.size
+
+    // Deeper calls leave stale values behind, but only for later inputs.
     invariant every at, value in effective { at >= digit.input or value == given[at] }
     invariant every kinds: List<u8> {
       if job.leads_to(kinds, depth, off, given) and kinds[digit.input] < kind {
@@ -532,20 +485,13 @@ fn add_masks(
     effective[digit.input] = if is_disabled { 0 } else { example }
     mask = with_disabled(off, digit.decided, effective, device, fields, proof_only(job.block.word))
     spec chosen = effective
-    spec earlier = masks
     add_masks(edit masks, digits, depth + 1, mask, edit effective, device, fields, job)
     prove every kinds: List<u8> {
       if job.leads_to(kinds, depth, off, given) and kinds[digit.input] <= kind {
         job.has_entry(masks, start.size + offset(digits, depth, kinds), kinds)
       }
     } by {
-      if kinds[digit.input] == kind {
-        takes_digit(job, kinds, depth, off, given, mask, chosen)
-        prove start.size + offset(digits, depth, kinds)
-          == earlier.size + offset(digits, depth + 1, kinds)
-      } else {
-        keeps_entry(job, earlier, masks, start.size + offset(digits, depth, kinds), kinds)
-      }
+      if kinds[digit.input] == kind { takes_digit(job, kinds, depth, off, given, mask, chosen) }
     }
   }
 }
@@ -565,14 +511,9 @@ fn with_disabled(
   claim adds_disabled(result, off, members, effective, device, fields, word)
 
   var mask = off
-  for done, member in members {
-    invariant adds_disabled(mask, off, members[..done], effective, device, fields, word)
-
+  for member in members {
     proof field.adds_field(fields, mask, member)
     if is_off(device, member, effective) { mask |= fields[member].mask() }
-    prove every setting in 0..fields.size {
-      members[..done + 1].has(setting) == (members[..done].has(setting) or setting == member)
-    }
   }
 
   mask

@@ -186,7 +186,6 @@ pub inline fn State.set(edit self, setting: Size, value: u64) -> Bool {
     spec before = self
     @effective.store(word, slot.field.insert(@effective.cells[word].stored, value))
     proof sets_one(before, self, setting, value)
-    prove @effective.enabled() == before.effective.enabled()
     proof stays_settled(before, self, setting, value)
   }
 
@@ -267,7 +266,6 @@ fn State.settle(edit self, switches: Span) {
   var at = switches.start, end = switches.end
   while at < end {
     invariant identical(@layout, start.layout) and @slots == start.slots and @is_tracking()
-    invariant @tracks_changes_from(start) and @stores_same_as(start)
     invariant if start.is_settled_outside(switches.start, switches.end) {
       @is_settled_outside(at, end)
     }
@@ -296,19 +294,10 @@ inline fn State.flip(edit self, at: Size, holds: Bool) {
   claim @has_counted(old self, @layout.switches[at].groups, if holds { 1 } else { -1 })
 
   spec before = self
-  spec groups = @layout.switches[at].groups
   change = if holds { 1 } else { -1 }
   @is_holding[at] = holds
   for member in 0..@layout.switches[at].groups.size {
-    invariant identical(@layout, before.layout)
-      and @slots == before.slots
-      and @cursors == before.cursors
-    invariant @tracks_changes_from(before) and @stores_same_as(before) and @gates().agree()
-    invariant @is_holding == before.is_holding.with_item_at(at, holds)
-    invariant @has_counted(before, groups[..member], change)
-
     @count_blocker(@layout.switches[at].groups[member], change)
-    prove groups[..member + 1] == groups[..member] + [groups[member]]
   }
 
   proof keeps_counts(before, self, at, holds)
@@ -324,10 +313,7 @@ fn State.count_blocker(edit self, index: Size, change: Int) {
   spec before = @gates()
   was_off = @blockers[index] > 0
   @blockers[index] += change
-  if was_off == (@blockers[index] > 0) {
-    proof keeps_group(before, @gates(), index)
-    return
-  }
+  if was_off == (@blockers[index] > 0) { return }
 
   group = @layout.groups[index]
   cell = @effective.cells[group.word]

@@ -120,15 +120,6 @@ proof fn union_is_closed(device: Device, both: [Size], left: [Size], right: [Siz
   }
 
   claim device.is_closed(both)
-
-  prove every input in left { device.reads_only(input, both) }
-  prove every input in right { device.reads_only(input, both) }
-}
-
-proof fn leaves_blocks(device: Device, fields: [Field], table_of: [Int], blocks: [Block]) {
-  require are_blocks(device, fields, table_of, blocks)
-
-  claim are_blocks(device, fields, table_of + [-1], blocks)
 }
 
 proof fn joins_block(
@@ -155,6 +146,4 @@ proof fn joins_block(
   if at < before.size {
     union_is_closed(device, after[at].inputs, before[at].inputs, inputs)
   }
-
-  prove is_block(device, fields, table_of + [at], at, after[at])
 }

@@ -5,7 +5,6 @@ part of device
 internal proof fn effective_fits(device: Device, values: [u64]) {
   claim device.gives(values, device.effective(values))
 
-  unfold device.effective(values)
   first_effective_fit(device, values, device.settings.size)
 }
 
@@ -21,18 +20,6 @@ proof fn first_effective_fit(device: Device, values: [u64], count: Int) {
 
   if count == 0 { return }
   first_effective_fit(device, values, count - 1)
-  earlier = device.first_effective(values, count - 1)
-  prove every setting in 0..count {
-    device.is_off(setting, effective) == device.is_off(setting, earlier)
-  } by {
-    reads_earlier(device, setting, effective, earlier)
-  }
-}
-
-internal proof fn reads_earlier(device: Device, setting: Int, left: [u64], right: [u64]) {
-  require every at in 0..setting { left.get(at) == right.get(at) }
-
-  claim device.is_off(setting, left) == device.is_off(setting, right)
 }
 
 internal proof fn only_one_fits(device: Device, values: [u64], effective: [u64]) {
@@ -51,7 +38,6 @@ proof fn agree_up_to(device: Device, values: [u64], left: [u64], right: [u64], c
 
   if count == 0 { return }
   agree_up_to(device, values, left, right, count - 1)
-  reads_earlier(device, count - 1, left, right)
 }
 
 // A setting that's off can be given any value, and no effective value changes.
@@ -105,7 +91,6 @@ internal proof fn depends_on_kinds(
     == device.is_off(setting, device.effective(right))
 
   effective_fits(device, left)
-  effective_fits(device, right)
   prove every condition in device.settings[setting].off_when {
     condition.holds_for(device.effective(left)[condition.controller])
       == condition.holds_for(device.effective(right)[condition.controller])

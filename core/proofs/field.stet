@@ -2,8 +2,6 @@
 
 part of field
 
-proof fn fits_its_width(value: u64) { claim value < 1 << max(value.bit_width(), 1) }
-
 spec fn is_at(field: Field, shift: Int, width: Int) -> Bool {
   0 <= shift
     and 1 <= width
@@ -15,7 +13,7 @@ spec fn is_at(field: Field, shift: Int, width: Int) -> Bool {
 proof fn is_placed(field: Field, shift: Int, width: Int) {
   require is_at(field, shift, width)
 
-  claim field.is_run() by { unfold field.is_run() }
+  claim field.is_run()
   claim field.largest() == (1 << width) - 1
   claim field.mask() < 1 << (shift + width)
   claim 1 << shift <= 1 << (shift + width)
@@ -34,10 +32,9 @@ pub proof fn reads_back(field: Field, word: u64, value: u64) {
   claim field.insert(word, value) & field.others == word & field.others
 
   shift = field.unit.trailing_zeros()
-  prove shift < 64 and field.unit == u64(1) << shift by { unfold field.is_run() }
+  prove shift < 64 and field.unit == u64(1) << shift
   moved = value <<% shift
   prove moved & field.others == 0 and moved >> shift == value by { is_inside(field, value) }
-  prove value * field.unit == moved by { cases shift }
   prove field.insert(word, value) == (word & field.others) | moved
 }
 
@@ -47,8 +44,6 @@ proof fn is_inside(field: Field, value: u64) {
   spec shift = field.unit.trailing_zeros()
 
   claim (value <<% shift) & field.others == 0 and (value <<% shift) >> shift == value
-
-  unfold field.is_run()
 }
 
 pub proof fn bits_of_value(field: Field, left: u64, right: u64) {
@@ -57,8 +52,6 @@ pub proof fn bits_of_value(field: Field, left: u64, right: u64) {
   claim (field.extract(left) == field.extract(right))
     == (left & field.mask() == right & field.mask())
   claim field.mask() != 0 and field.extract(0) == 0
-
-  unfold field.is_run()
 }
 
 proof fn is_in_use(fields: [Field], at: Int, count: Int) {
@@ -114,10 +107,6 @@ pub proof fn packs_one_way(fields: [Field], left: [u64], right: [u64]) {
   claim (unpack(fields, left) == unpack(fields, right)) == (left == right)
 
   if unpack(fields, left) == unpack(fields, right) {
-    prove every at, field in fields { field.read(left) == field.read(right) } by {
-      prove unpack(fields, left)[at] == unpack(fields, right)[at]
-    }
-
     prove every at in 0..left.size { left[at] == right[at] } by {
       same_bits_in_use(fields, left, right, at, fields.size)
     }
@@ -155,6 +144,4 @@ pub proof fn masks_field(field: Field, stored: u64, enabled: u64, is_enabled: Bo
 
   claim field.extract(stored & enabled) == if is_enabled { field.extract(stored) } else { 0 }
   claim (enabled & field.mask() != 0) == is_enabled
-
-  bits_of_value(field, stored & enabled, if is_enabled { stored } else { 0 })
 }

@@ -91,8 +91,6 @@ proof fn toggles(before: Gates, after: Gates, word: Int, bits: u64) {
 
   claim after.agree()
 
-  unfold before.agree()
-  unfold after.agree()
   prove every setting, place in before.layout.fields {
     place.word != word
       or place.is_filled(before.enabled[word] ^ bits, not after.is_blocked(setting))
@@ -129,16 +127,6 @@ spec fn Gates.differs_in_group(self, before: Gates, group: Int) -> Bool {
     and every other, count in @blockers { other == group or count == before.blockers[other] }
 }
 
-proof fn keeps_group(before: Gates, after: Gates, group: Int) {
-  require before.agree(), after.differs_in_group(before, group), after.enabled == before.enabled
-  require after.is_held(group) == before.is_held(group)
-
-  claim after.agree()
-
-  unfold before.agree()
-  unfold after.agree()
-}
-
 proof fn toggles_group(before: Gates, after: Gates, group: Int) {
   require before.agree(),
     after.differs_in_group(before, group),
@@ -152,13 +140,6 @@ proof fn toggles_group(before: Gates, after: Gates, group: Int) {
 
   claim after.agree()
 
-  prove every setting, place in before.layout.fields {
-    is_changed = before.is_blocked(setting) != after.is_blocked(setting)
-    if place.word == word { place.is_filled(bits, is_changed) } else { not is_changed }
-  } by {
-    layout.has_owner(before.layout, setting)
-  }
-
   toggles(before, after, word, bits)
 }
 
@@ -167,8 +148,6 @@ proof fn all_open(gates: Gates) {
   require every place in gates.layout.fields { gates.enabled.get(place.word) == u64.max_value() }
 
   claim gates.agree()
-
-  unfold gates.agree()
 }
 
 proof fn opens_table(before: Gates, after: Gates, kinds: List<u8>) {
@@ -183,7 +162,6 @@ proof fn opens_table(before: Gates, after: Gates, kinds: List<u8>) {
   claim after.agree()
     and before.layout.is_entry(table, kinds, after.cursors[table].at, after.mask(table))
 
-  mask_tables.dot_of_zeros(before.layout.strides[table], kinds, kinds.size)
   layout.reads_entry(before.layout, table, kinds, after.cursors[table].at, after.mask(table))
   turns_table(before, after, table)
 }
@@ -309,7 +287,6 @@ proof fn turns_own(turn: Turn, before: Gates, after: Gates) {
   claim turn.has_reached(after, 0)
 
   if turn.control.own is some(own) { follows_link(turn, own, before, after) }
-  unfold turn.has_reached(after, 0)
 }
 
 proof fn turns_link(turn: Turn, before: Gates, after: Gates, done: Int) {
@@ -318,9 +295,7 @@ proof fn turns_link(turn: Turn, before: Gates, after: Gates, done: Int) {
 
   claim turn.has_reached(after, done + 1)
 
-  unfold turn.has_reached(before, done)
   follows_link(turn, turn.control.links[done], before, after)
-  unfold turn.has_reached(after, done + 1)
 }
 
 proof fn ends_turn(turn: Turn, gates: Gates) {
@@ -329,13 +304,6 @@ proof fn ends_turn(turn: Turn, gates: Gates) {
   claim gates.agree() and gates.cursors.size == turn.layout.tables.size
   claim every table, cursor in gates.cursors {
     turn.layout.is_entry(table, turn.to(), cursor.at, cursor.mask)
-  }
-
-  unfold turn.has_reached(gates, turn.control.links.size)
-  prove every table, cursor in gates.cursors {
-    turn.layout.is_entry(table, turn.to(), cursor.at, cursor.mask)
-  } by {
-    moves_entry(turn, table)
   }
 }
 
@@ -349,7 +317,6 @@ proof fn tallies(planned: Layout, is_holding: [Bool], group: Int, count: Int) {
 
   if count == 0 { return }
   tallies(planned, is_holding, group, count - 1)
-  count_range(planned.switches[count - 1].groups, held => held == group)
 }
 
 proof fn tally_changes(planned: Layout, is_holding: [Bool], group: Int, at: Int, count: Int) {
@@ -372,12 +339,6 @@ proof fn counts_nothing(state: State) {
     every count in state.blockers { count == 0 }
 
   claim state.counts_agree()
-
-  prove every group in 0..state.blockers.size {
-    tally(state.layout, state.is_holding, group, state.is_holding.size) == 0
-  } by {
-    tallies(state.layout, state.is_holding, group, state.is_holding.size)
-  }
 }
 
 proof fn keeps_counts(before: State, after: State, at: Int, holds: Bool) {

@@ -12,6 +12,7 @@ proof fn words_decide_meaning(interner: Interner) {
 
   claim interner.meanings().has(interner.effective_values()) == rows.has(words)
 
+  // Like the rows, the current words have no bits outside the fields.
   state.masking_adds_no_bits(interner.state)
   state.follows_rule(interner.state)
   prove every number, row in rows {

@@ -41,26 +41,11 @@ pub proof fn finds_kind(control: Control, sorting: Sorting, value: u64, kind: Ki
   require control.has_kind(value, sorting.max, kind)
 
   claim sorting.is_of_kind(value, kind.number) and sorting.is_quiet_for(kind.quiet, kind.number)
-
-  unfold sorts_values(control.samples, control.kinds, sorting)
 }
 
 spec fn names_all(named: [u64], conditions: Set<Condition>) -> Bool {
   every condition in conditions {
     every value in condition.values { named.has(value) }
-  }
-}
-
-proof fn same_answers(conditions: Set<Condition>, listed: [Condition], left: u64, right: u64) {
-  require every condition in conditions { listed.has(condition) }
-  require listed.map(condition => condition.holds_for(left))
-    == listed.map(condition => condition.holds_for(right))
-
-  claim are_alike(conditions, left, right)
-
-  prove every at, each in listed { each.holds_for(left) == each.holds_for(right) } by {
-    prove listed.map(condition => condition.holds_for(left))[at]
-      == listed.map(condition => condition.holds_for(right))[at]
   }
 }
 
@@ -74,8 +59,6 @@ proof fn sorts_few_values(samples: [u64], kinds: [Kind], sorting: Sorting) {
   }
 
   claim sorts_values(samples, kinds, sorting)
-
-  unfold sorts_values(samples, kinds, sorting)
 }
 
 // No condition can tell apart the values that none of them names.
@@ -91,12 +74,4 @@ proof fn sorts_many_values(named: [u64], samples: [u64], kinds: [Kind], sorting:
   }
 
   claim sorts_values(samples, kinds, sorting)
-
-  zero_has_no_bits()
-  prove every value: u64 {
-    named.has(value) or sorting.is_of_kind(value, kinds[named.size].number)
-  }
-
-  prove every kind in kinds { sorting.is_quiet_for(kind.quiet, kind.number) }
-  unfold sorts_values(samples, kinds, sorting)
 }

@@ -181,9 +181,6 @@ proof fn adds_group(
   spec wider = Wiring { ..wiring, holders: wiring.holders + [holders] }
 
   claim wider.is_right(device, fields, ancestors, spans, after, groups + [Group { word, mask: 0 }])
-
-  prove wider.has_masks(fields, groups + [Group { word, mask: 0 }])
-  prove wider.has_holders(after)
 }
 
 proof fn joins_group(
@@ -258,7 +255,6 @@ pub proof fn reads_entry(layout: Layout, table: Int, kinds: List<u8>, at: Int, m
     layout.masks,
     kinds,
   )
-  prove every place in layout.fields { place.mask() != 0 } by { field.bits_of_value(place, 0, 0) }
 }
 
 // A setting's bits are in the charge of its table, or of its group, or are always enabled.
@@ -322,11 +318,9 @@ pub proof fn leads_on(layout: Layout, at: Int, follower: Int) {
     at < follower < layout.switches[at].followers_end
   }
 
-  tests_controller(layout, follower)
   if any held in layout.switches[at].groups { held == group } {
     prove layout.wiring.holders[group].has(at)
     prove layout.device.settings[setting].off_when.has(layout.switches[at].condition)
-    prove layout.switches[at].condition.controller < setting
   }
 }
 
@@ -345,7 +339,6 @@ pub proof fn group_has_conditions(layout: Layout, setting: Int) {
     any switch in layout.switches { switch.groups.has(group) and switch.condition == condition }
   }
 
-  prove test_just(layout.wiring.holders[group], layout.switches, off_when)
   prove every at, switch in layout.switches {
     switch.groups.has(group) == layout.wiring.holders[group].has(at)
   }

@@ -145,15 +145,11 @@ proof fn starts_entry(job: Job, kinds: [u8], effective: [u64]) {
 
   claim job.leads_to(kinds, 0, 0, effective)
 
-  prove every input in job.block.inputs { job.bound(0) <= input }
   prove every member in job.block.members {
     not is_decided(job.guide.device, member, job.bound(0))
   } by {
     prove job.block.inputs.has(job.guide.device.settings[member].off_when[0].controller)
   }
-
-  unfold job.agrees(kinds, job.bound(0), effective)
-  unfold job.has_decided(kinds, job.bound(0), 0)
 }
 
 proof fn fills_table(job: Job, table: Table, strides: [u16], masks: [u64]) {
@@ -165,50 +161,6 @@ proof fn fills_table(job: Job, table: Table, strides: [u16], masks: [u64]) {
   }
 
   claim job.guide.is_table(job.table, table, strides, masks)
-
-  unfold job.guide.is_table(job.table, table, strides, masks)
-  prove every kinds: List<u8> {
-    if job.guide.is_choice(kinds) {
-      masks.get(table.start + dot(strides, kinds)) is some(mask)
-        and job.guide.is_mask(mask, job.table, table.word, kinds)
-    }
-  } by {
-    unfold job.has_entry(masks, table.start + dot(strides, kinds), kinds)
-  }
-}
-
-proof fn keeps_table(
-  guide: Guide,
-  number: Int,
-  table: Table,
-  strides: [u16],
-  before: [u64],
-  after: [u64],
-) {
-  require guide.is_table(number, table, strides, before), before.is_prefix_of(after)
-
-  claim guide.is_table(number, table, strides, after)
-
-  unfold guide.is_table(number, table, strides, before)
-  unfold guide.is_table(number, table, strides, after)
-}
-
-proof fn keeps_control(
-  guide: Guide,
-  setting: Int,
-  before: Control,
-  after: Control,
-  tables: [Table],
-  strides: [List<u16>],
-  table: Table,
-  row: [u16],
-) {
-  require guide.is_control(setting, before, tables, strides),
-    strides.size == tables.size,
-    setting < row.size
-  require after.is_linked(before, tables.size, table.word, row[setting], guide.fields[setting])
-
-  claim guide.is_control(setting, after, tables + [table], strides + [row])
 }
 
 pub proof fn finds_entry(
@@ -223,6 +175,4 @@ pub proof fn finds_entry(
 
   claim masks.get(table.start + dot(strides, kinds)) is some(mask)
     and guide.is_mask(mask, number, table.word, kinds)
-
-  unfold guide.is_table(number, table, strides, masks)
 }

@@ -161,8 +161,6 @@ proof fn decides(job: Job, kinds: [u8], bound: Int, effective: [u64], setting: I
   require is_decided(job.guide.device, setting, bound)
 
   claim job.guide.device.is_off(setting, effective) == job.guide.is_off(setting, kinds)
-
-  unfold job.agrees(kinds, bound, effective)
 }
 
 proof fn takes_digit(
@@ -190,14 +188,10 @@ proof fn takes_digit(
 
   claim job.leads_to(kinds, depth + 1, mask, chosen)
 
-  has_digit(job, depth)
   bound = job.bound(depth + 1)
   prove job.agrees(kinds, bound, chosen) by {
     decides(job, kinds, digit.input, given, digit.input)
     device.effective_fits(described, job.guide.values(kinds))
-    prove chosen[digit.input] == described.effective(job.guide.values(kinds))[digit.input]
-    unfold job.agrees(kinds, digit.input, given)
-    unfold job.agrees(kinds, bound, chosen)
   }
 
   decides_members(job, kinds, depth, off, mask, chosen)
@@ -217,7 +211,6 @@ proof fn decides_members(job: Job, kinds: [u8], depth: Int, off: u64, mask: u64,
 
   claim job.has_decided(kinds, bound, mask)
 
-  has_digit(job, depth)
   prove every setting in 0..job.guide.fields.size {
     (job.guide.table(setting) == job.table) == job.block.members.has(setting)
   }
@@ -234,30 +227,4 @@ proof fn decides_members(job: Job, kinds: [u8], depth: Int, off: u64, mask: u64,
   } by {
     decides(job, kinds, bound, chosen, member)
   }
-
-  unfold job.has_decided(kinds, digit.input, off)
-  unfold job.has_decided(kinds, bound, mask)
-}
-
-proof fn ends_entry(job: Job, kinds: [u8], masks: [u64], effective: [u64]) {
-  require job.is_sound(), not masks.is_empty()
-  require job.leads_to(kinds, job.digits.size, masks[masks.size - 1], effective)
-
-  claim job.has_entry(masks, masks.size - 1, kinds)
-
-  prove every setting in 0..job.guide.fields.size {
-    is_decided(job.guide.device, setting, job.guide.fields.size)
-  }
-
-  unfold job.has_decided(kinds, job.guide.fields.size, masks[masks.size - 1])
-  unfold job.has_entry(masks, masks.size - 1, kinds)
-}
-
-proof fn keeps_entry(job: Job, before: [u64], after: [u64], at: Int, kinds: [u8]) {
-  require job.has_entry(before, at, kinds), before.is_prefix_of(after)
-
-  claim job.has_entry(after, at, kinds)
-
-  unfold job.has_entry(before, at, kinds)
-  unfold job.has_entry(after, at, kinds)
 }

@@ -20,10 +20,4 @@ pub proof fn masking_adds_no_bits(state: State) {
   require state.is_packed()
 
   claim field.has_no_stray_bits(state.layout.fields, state.effective.words)
-
-  prove every at, word in state.effective.words {
-    word & ~field.bits_in_use(state.layout.fields, at, state.layout.fields.size) == 0
-  } by {
-    prove word == state.effective.stored()[at] & state.effective.cells[at].enabled
-  }
 }

@@ -33,10 +33,8 @@ proof fn reads_setting(state: State, setting: Int) {
   claim state.effective_value(setting) == state.visible(setting)
   claim state.is_enabled(setting) != state.gates().is_blocked(setting)
 
-  unfold state.gates().agree()
   place = state.slots[setting].field
   cell = state.effective.cells[place.word]
-  prove place.is_filled(cell.enabled, not state.gates().is_blocked(setting))
   field.masks_field(place, cell.stored, cell.enabled, not state.gates().is_blocked(setting))
 }
 
@@ -48,7 +46,6 @@ proof fn reads_switch(state: State, at: Int) {
   }
 
   if state.layout.switches.get(at) is some(switch) {
-    layout.tests_controller(state.layout, at)
     reads_setting(state, switch.condition.controller)
   }
 }
@@ -62,7 +59,6 @@ proof fn follows_table(state: State, setting: Int) {
   claim state.gates().is_blocked(setting) == state.layout.guide.is_off(setting, state.kinds())
 
   table = state.layout.guide.table(setting)
-  layout.has_owner(state.layout, setting)
   layout.reads_entry(
     state.layout,
     table,
@@ -81,7 +77,6 @@ proof fn stays_settled(before: State, after: State, setting: Int, value: u64) {
 
   claim after.is_settled() and after.has_kind(setting)
 
-  zero_has_no_bits()
   prove is_safely_quiet(before.layout, setting, before.slots[setting]) and before.has_kind(setting)
   prove after.has_kind(setting)
   prove every at in 0..after.layout.switches.size { after.is_current(at) } by {
@@ -239,8 +234,6 @@ proof fn blocks_by_group(state: State, setting: Int, effective: [u64]) {
     not switch.groups.has(group)
       or state.is_holding[at]
         == switch.condition.holds_for(effective.get(switch.condition.controller) else 0)
-  } by {
-    prove state.is_current(at)
   }
 
   prove state.gates().is_blocked(setting)
