@@ -105,23 +105,39 @@ bench/unusual.stet makes one change before each draw, on other kinds of device.
 
 ## What's proved, and what's tested
 
-These are proved, for every call that returns:
-- The number from `intern` stands for exactly the current packed effective values, however it was
-  found and whatever hashes collide, and what a number stands for never changes. So different packed
-  configurations never share a number.
-- A number is reported as new exactly when it has just been added, and it's then the next in order.
-- The running hash equals one computed from scratch from the packed effective values.
-- Switching settings on or off, as the result of a change, alters no stored value.
-- A refused `add` or `set` changes nothing.
+These are proved for every device, of any size and with any conditions, and for any order of calls:
+- **Two configurations get the same number exactly when their effective settings agree,** whatever
+  hashes collide, and whether the number came from the table or from a remembered transition.
+- A number is reported as new exactly when its configuration hasn't been interned before, and it's
+  then the next in order. `effective_in` gives that configuration's values from then on.
+- A setting is disabled exactly while one of its conditions holds for the effective values, with a
+  disabled setting counting as 0. That covers the mask tables, the shortcut in `set` and the switches.
+- **Changing a disabled setting never makes a new configuration.** Every setting keeps its initial
+  value or the last one that it was given, and that's its effective value whenever it's enabled.
+- **The running hash equals one computed from scratch.** Two interners whose settings have the same
+  sizes, order and effective values have the same hash, whatever their conditions and histories.
+- `add` and `set` refuse just the values that are over a setting's `max`, including those that a
+  condition names, and then change nothing. `intern` fails just when it needs a new number and has
+  given out 2^32 - 1. It never changes a setting.
+- The three counts in `hits` add up to the calls of `intern` that found a known configuration.
+
+To check what those mean, read the claims in core/interner.stet and proved.stet, and the rule for
+conditions at the end of core/device.stet. The rest, with core/proofs/, only serves to prove them.
+
+**The proofs stop at calls that return or fail.** They don't show that a call never panics or always
+ends. Indexes, sums and conversions that aren't proved safe are checked at run time, and so is the use
+of a number or a setting's position that doesn't exist. Nothing notices a `Setting` from another
+device if this one has a setting in the same position.
 
 These are only tested:
-- That writing a setting leaves its neighbors' bits alone, that it reads back as it was set, and
-  that the right ones are masked out. So it's only tested that a disabled setting never makes a new
-  configuration, and that its value returns.
-- That just the values over a setting's `max` are refused.
-- That the table always finds a configuration that it has, so equal ones never get two numbers.
-- That a repeated transition is found in the cache.
+- That valid calls don't panic or hang.
+- That hashes are the same as in earlier versions (tests/saved_hashes.tests). The proofs would accept
+  another packing or another mixing function.
+- That hashes are well spread, that a repeated transition is found in the cache, and which count in
+  `hits` goes up.
+- The name and numbers in an `OutOfRange`, and the text of each failure.
 
-The tests compare the package with a plain model on a game's frames and on generated devices of up to
-1,000 settings (tests/model.tests), force hashes to collide, and run a million configurations and a
-device of 100,000 settings (test/scale.stet). Indexes and sums that aren't proved safe are checked at run time.
+The tests compare the package with a plain model on a game's frames, on generated devices of up to
+1,000 settings (tests/model.tests), and on each side of the limits of 64 words, 64 named values and
+1,024 table entries (tests/limits.tests). They force hashes to collide, fill an interner whose limit
+has been lowered, and run a million configurations and a device of 100,000 settings (test/scale.stet).
