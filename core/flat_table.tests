@@ -1,3 +1,5 @@
+import ./hashed_words { hash_of }
+
 type Word = u64 where it < 4
 
 // Only four hashes are shared among sixteen rows, so most of them collide.
@@ -53,4 +55,26 @@ test "the last number can be used, and then the table is full" {
   expect flat.add([], 0, _ => 0) == 0xffff_fffe and flat.find([], 0) == 0xffff_fffe
   expect flat.add([], 0, _ => 0) fails Full {}
   expect flat.size == max_rows
+}
+
+// The most slots that a probe could have to pass. With random hashes, it's under 80 in a table of a
+// few thousand rows that's half full.
+fn FlatTable.longest_run(self) -> Int {
+  var longest = 0, run = 0
+  for slot in @index.slots {
+    run = if slot == empty { 0 } else { run + 1 }
+    longest = max(longest, run)
+  }
+
+  longest
+}
+
+test "twelve settings that are each 0 or 9,529 don't crowd one part of the index" {
+  var flat = FlatTable.new(12)
+  for choice in 0..1 << 12 {
+    row = List.filled_by(12, at => u64((choice >> at) & 1) * 9529)
+    _ = flat.add(row, hash_of(row), hash_of)
+  }
+
+  expect flat.longest_run() < 100
 }
