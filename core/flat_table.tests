@@ -1,3 +1,4 @@
+import random
 import ./hashed_words { hash_of }
 
 type Word = u64 where it < 4
@@ -75,6 +76,25 @@ test "twelve settings that are each 0 or 9,529 don't crowd one part of the index
     row = List.filled_by(12, at => u64((choice >> at) & 1) * 9529)
     _ = flat.add(row, hash_of(row), hash_of)
   }
+
+  expect flat.longest_run() < 100
+}
+
+type Shift = Int where 0 <= it < 64
+
+// Settings that change independently give hashes that are every XOR of a few terms. If the terms
+// happen to agree in some bits then so do all the hashes, and that may be any of their bits.
+test "hashes that agree in half of their bits are spread over the index" (seed: u32, shift: Shift) {
+  var rng = random.new(seed)
+  varying = each(u64(0xffff_ffff), 0x00ff_00ff_00ff_00ff, 0x5555_5555_5555_5555).rotate_left(shift)
+  var hashes: List<u64> = [rng.next()]
+  while hashes.size < 1 << 11 {
+    term = rng.next() & varying
+    if not hashes.has(hashes[0] ^ term) { hashes.append(hashes.map(hash => hash ^ term)) }
+  }
+
+  var flat = FlatTable.new(1)
+  for hash in hashes { _ = flat.add([hash], hash, row => row[0]) }
 
   expect flat.longest_run() < 100
 }
