@@ -218,10 +218,12 @@ fn Index.place(edit self, number: u32, hash: u64) {
 
 fn Index.tag(self, hash: u64) -> u32 { u32.wrap(hash) & @tag_bits }
 
+// Hashes that are XORs of the same few terms can all agree in their top bits, so the slot has to
+// depend on every bit, and by more than XOR.
 fn home(hash: u64, slot_count: Size) -> Int {
   claim if slot_count > 0 { 0 <= result < slot_count }
 
-  Int(hash.mul_high(u64(slot_count)))
+  Int((hash *% 0x9e37_79b9_7f4a_7c15).mul_high(u64(slot_count)))
 }
 
 fn next(at: Int, slot_count: Size) -> Int {

@@ -19,8 +19,12 @@ test "it agrees with a list that's searched from the start" (
   }
 }
 
+const in_last_slot: u64 = 0x0e21_7c1e_66c8_8cc3
+
+expect home(in_last_slot, 512) == 511
+
 test "rows with one hash keep their numbers as the table grows, and as probes wrap around" {
-  hash = each(u64(0), u64(1) << 63, u64.max_value())
+  hash = each(u64(0), u64(1) << 63, u64.max_value(), in_last_slot)
   var flat = FlatTable.new(1)
   for number in 0..300 {
     expect flat.find([u64(number)], hash) is none
