@@ -1,8 +1,9 @@
 // A switch should cost what it reaches, however many other settings were added in between. Only
 // the built program shows that, since the answers are the same either way.
-import gfxstate { Device, Interner, Setting }
+import gfxstate { Condition, Device, Interner, Setting }
+import random
 
-// This leaves room for a busy machine. Testing the unrelated settings costs a hundred times more.
+// The times should be about equal, and this leaves room for a busy machine.
 const max_slowdown = 10
 
 // Adds a chain of settings that has nothing to do with the others.
@@ -43,6 +44,46 @@ fn time_discard(is_apart: Bool) -> Int {
   time_changes(edit state, discard)
 }
 
+// Times changes to twenty settings, most of which depend on one or two of the last few. Each fills
+// a word, so the gaps don't change how many words a switch reaches.
+fn time_drawn_device(seed: u32, gap: Int, is_apart: Bool) -> Int {
+  var rng = random.new(seed), device = Device.new(), settings = List<Setting>()
+  for index in 0..20 {
+    var off_when = List<Condition>()
+    for _ in 0..min(index, [0, 1, 1, 1, 1, 2, 2][rng.below(7)]) {
+      controller = settings[index - 1 - rng.below(min(index, 3))]
+
+      // Naming this many values keeps the settings below out of the mask tables.
+      unused = List.filled_by([0, 0, 0, 70][rng.below(4)], at => u64(at) + 2)
+      off_when.push(controller.is_one_of([u64(rng.below(2))] + unused))
+    }
+
+    settings.push(device.add("setting", u64.max_value(), initial: 1, off_when))
+    if is_apart { add_unrelated(edit device, gap) }
+  }
+
+  if not is_apart {
+    for _ in settings { add_unrelated(edit device, gap) }
+  }
+
+  var state = Interner.new(device)
+  var total = 0
+  for setting in settings { total += time_changes(edit state, setting) }
+
+  total
+}
+
 fn main() {
   compare("discard", together: time_discard(is_apart: false), apart: time_discard(is_apart: true))
+
+  // The first gap makes a device of 60 words, which has mask tables, and the second a large one.
+  for gap in [128, 2048] {
+    for seed in 0..40 {
+      compare(
+        "device {seed} with gaps of {gap}",
+        together: time_drawn_device(u32(seed), gap, is_apart: false),
+        apart: time_drawn_device(u32(seed), gap, is_apart: true),
+      )
+    }
+  }
 }
