@@ -1,0 +1,100 @@
+// A set of numbers below a fixed limit that gives them back smallest first. It never allocates, and
+// a call touches only a few words, however far apart the numbers are.
+
+// The words are a tree with 64 children to a node, and word 0 is its root. Counting through all of
+// their bits, bit n is set while word n isn't 0. The numbers' own bits start at `first`, which is
+// the first bit of the lowest level.
+pub type Worklist { words: List<u64>, first: Size }
+  claim 0 < @words.size <= @first
+  claim every at, word in @words { at == 0 or word == 0 or is_set(@words, at) }
+
+pub fn Worklist.new(limit: Size) -> Worklist {
+  claim result.is_empty()
+
+  var first = 1
+  while first * 63 < limit { first *= 64 }
+
+  Worklist { words: List.filled((first + limit).ceil_div(64), u64(0)), first }
+}
+
+pub inline fn Worklist.add(edit self, number: Size) {
+  claim every other: Size { @has(other) == (other == number or (old self).has(other)) }
+
+  spec before = @words
+  var bit = @first + number
+  while bit != 0 {
+    invariant @words.size == before.size and (bit == @first + number or 0 <= bit < @first)
+    invariant every at, word in @words { at == 0 or at == bit or word == 0 or is_set(@words, at) }
+    invariant every other: Size {
+      is_set(@words, @first + other)
+        == (is_set(before, @first + other) or (other == number and bit < @first))
+    }
+
+    set_bit(edit @words, bit)
+    bit /= 64
+  }
+}
+
+// Removes the smallest number.
+pub inline fn Worklist.pop(edit self) -> Size? {
+  claim if result is none { @is_empty() }
+  claim every other: Size { @has(other) == (other != result and (old self).has(other)) }
+
+  proof if @words[0] == 0 { empty_root_has_no_leaves(self, @words.size) }
+  if @words[0] == 0 { return none }
+
+  var found = 0
+  while found < @first { found = found * 64 + @words[found].trailing_zeros() }
+
+  spec before = @words
+  var bit = found
+  while bit != 0 {
+    invariant @words.size == before.size
+    invariant bit == found or (0 <= bit < @words.size and @words[bit] == 0)
+    invariant every at, word in @words { at == 0 or word == 0 or is_set(@words, at) }
+    invariant every other: Int {
+      other < @first
+        or is_set(@words, other) == (is_set(before, other) and (other != found or bit == found))
+    }
+
+    clear_bit(edit @words, bit)
+    if @words[bit / 64] != 0 { break }
+    bit /= 64
+  }
+
+  found - @first
+}
+
+inline fn set_bit(edit words: [u64], bit: Size) {
+  claim every other: Size {
+    is_set(words, other) == (other == bit or is_set(old words, other))
+  }
+
+  words[bit / 64] |= u64(1) << (bit % 64)
+}
+
+inline fn clear_bit(edit words: [u64], bit: Size) {
+  claim every other: Size {
+    is_set(words, other) == (other != bit and is_set(old words, other))
+  }
+
+  words[bit / 64] &= ~(u64(1) << (bit % 64))
+}
+
+pub spec fn Worklist.has(self, number: Int) -> Bool {
+  number >= 0 and is_set(@words, @first + number)
+}
+
+pub spec fn Worklist.is_empty(self) -> Bool {
+  every number: Size { not @has(number) }
+}
+
+spec fn is_set(words: [u64], bit: Int) -> Bool { has_bit(words.get(bit / 64) else 0, bit % 64) }
+
+proof fn empty_root_has_no_leaves(list: Worklist, count: Int) {
+  require list.words[0] == 0, 0 <= count <= list.words.size
+
+  claim every at in 0..count { list.words[at] == 0 }
+
+  if count > 0 { empty_root_has_no_leaves(list, count - 1) }
+}
