@@ -68,9 +68,10 @@ packed words. The rest depends on the device's size.
   bits each way of setting the switches disables. The cache only guesses a number, which is checked
   against its row, so the usual `set` and `intern` have no branch that's hard to predict. A setting
   with more than about ten controllers above it has no table, and is handled as in a larger device.
-- **Larger.** A switch tests its conditions and those below it. If no effective value has changed,
-  `intern` returns the last number. The cache holds whole changes of one or two words, so that a hit
-  reads no row. It has an entry for every eight slots, and favors those that are used often.
+- **Larger.** A change tests the conditions on that setting, and on each one that goes on or off.
+  If no effective value has changed, `intern` returns the last number. The cache holds whole changes
+  of one or two words, so that a hit reads no row. It has an entry for every eight slots, and favors
+  those that are used often.
 
 A transition slot takes 4 or 5 bytes. A configuration takes its packed words and 5 to 9 bytes of
 index, and is never removed.
@@ -93,15 +94,16 @@ bench/main.stet makes one or two random changes before each draw, and repeats it
 | 11,924 | 20 ns | 27 ns | 164 ns |
 | 576,781 | 46 ns | 43 ns | 212 ns |
 
-bench/unusual.stet makes one change before each draw, on other kinds of device.
+bench/unusual.stet makes one change before each draw, on other kinds of device. These times are from
+a slower machine, so multiply those above by about 1.5 to compare them.
 
 | Settings | A draw | `Interner.new` |
 |-|-:|-:|
-| 3 | 7 ns | 0.002 ms |
-| 100, deep or in no order | 11 ns | 0.1 ms |
-| 1,000 | 24 ns | 1.3 ms |
-| 2,000 | 29 ns | 0.3 ms |
-| 100,000 | 312 ns | 31 ms |
+| 3 | 12 ns | 0.005 ms |
+| 100, deep or in no order | 19 ns | 0.2 ms |
+| 1,000 | 37 ns | 2.1 ms |
+| 2,000 | 55 ns | 0.5 ms |
+| 100,000 | 440 ns | 47 ms |
 
 ## What's proved, and what's tested
 

@@ -12,19 +12,21 @@ pub data Span { start: Size, end: Size }
 pub fn Span.is_empty(self) -> Bool { @start >= @end }
 
 // What has to follow a change to one setting: lookups in the tables that it controls, and then
-// tests of the switches that it may have affected.
-pub data Reaction { control: Control?, switches: Span }
+// tests of its own switches and its followers'. Those are the settings that have switches, and that
+// its tables can turn on or off.
+pub data Reaction { control: Control?, switches: Span, followers: List<Size> }
 
-// The settings in one word that have the same conditions, and so go on and off together.
-pub data Group { word: Size, mask: u64 }
+pub fn Reaction.has_tests(self) -> Bool { not (@switches.is_empty() and @followers.is_empty()) }
 
-// One distinct condition, and the groups that are off while it holds. All the switches that test a
-// setting in those groups come before followers_end.
-pub data Switch { condition: Condition, field: Field, groups: List<Size>, followers_end: Size }
+// The settings in one word that have the same conditions, and so go on and off together. Its
+// followers are those of them that have switches of their own.
+pub data Group { word: Size, mask: u64, followers: List<Size> }
+
+// One distinct condition, and the groups that are off while it holds.
+pub data Switch { condition: Condition, field: Field, groups: List<Size> }
 
 // Tables cover most settings of a small device, and switches cover the rest. No table depends on a
-// switch. The switches are in the order of their controllers, so one can only affect those after
-// it.
+// switch.
 pub type Layout {
   pub readonly reactions: List<Reaction>,
   pub readonly tables: List<Table>,
@@ -62,18 +64,25 @@ pub fn Layout.new(device: Device, fields: [Field], has_tables: Bool) -> Layout {
   spans = add_switches(edit switches, edit switch_of, device, fields, tabled.ancestors)
   spec unwired = switches
   (groups, wiring) = add_groups(edit switches, device, fields, tabled.ancestors, spans, switch_of)
-  proof stay_in_order(unwired, switches, device, fields, made.ancestors, spans)
+  proof keep_their_controllers(unwired, switches, device, fields, spans)
+  followers = followers_by_table(tabled.ancestors, spans)
 
   var reactions = List<Reaction>(), controls = take tabled.controls
   for index, span in spans {
     invariant reactions.size == index
     invariant every at, reaction in reactions {
-      reaction.switches == spans[at] and reaction.control == made.controls.get(at)
+      reaction.switches == spans[at]
+        and reaction.followers == followers[at]
+        and reaction.control == made.controls.get(at)
     }
 
     invariant every at in index..spans.size { controls.get(at) == made.controls.get(at) }
 
-    reactions.push(Reaction { control: controls.swap_remove(index), switches: span })
+    reactions.push(Reaction {
+      control: controls.swap_remove(index),
+      switches: span,
+      followers: followers[index],
+    })
   }
 
   prove reactions.map(reaction => reaction.switches) == spans
@@ -119,7 +128,7 @@ fn conditions_by_controller(device: Device, is_included: fn(Size) -> Bool) -> Li
 }
 
 // Makes a switch for each condition of a setting that has no table. Returns, for each setting, the
-// switches that have to be tested when it changes.
+// switches that test it.
 fn add_switches(
   edit switches: List<Switch>,
   edit switch_of: Map<Condition, Size>,
@@ -130,14 +139,14 @@ fn add_switches(
   proved require switches.is_empty() and switch_of.is_empty()
 
   claim result.size == device.settings.size
-  claim are_in_order(switches, device, fields) and are_spanned(switches, ancestors, result)
+  claim read_controllers(switches, device, fields) and are_spanned(switches, result)
   claim finds_switches(switch_of, switches)
     and every switch in switches { switch.groups.is_empty() }
 
   var spans = List<Span>()
   for index, conditions in conditions_by_controller(device, at => not has_table(ancestors, at)) {
-    invariant spans.size == index and every span in spans { span.end <= switches.size }
-    invariant are_in_order(switches, device, fields) and are_spanned(switches, ancestors, spans)
+    invariant spans.size == index
+    invariant read_controllers(switches, device, fields) and are_spanned(switches, spans)
 
     start = switches.size
     spec earlier = switches
@@ -150,36 +159,32 @@ fn add_switches(
       }
 
       switch_of[condition] = switches.size
-      switches.push(Switch { condition, field: fields[index], groups: [], followers_end: 0 })
+      switches.push(Switch { condition, field: fields[index], groups: [] })
     }
 
-    own = Span { start, end: switches.size }
-    spans.push(own)
-
-    // A table can change this setting's effective value when one of its ancestors is set.
-    if not own.is_empty() and ancestors.get(index) is some(some(above)) {
-      widen(edit spans, above, own)
-    }
+    spans.push(Span { start, end: switches.size })
   }
 
   spans
 }
 
-// Makes these settings' spans take in a later one.
-fn widen(edit spans: [Span], settings: [Size], later: Span) {
-  proved require not later.is_empty()
-  proved require every span in spans {
-    span.end <= later.end and (span.is_empty() or span.start <= later.start)
+// For each setting, the settings with switches that a table puts below it.
+fn followers_by_table(ancestors: [List<Size>?], spans: [Span]) -> List<List<Size>> {
+  claim result.size == spans.size
+  claim every setting, span in spans {
+    span.is_empty() or every ancestor in ancestors_of(ancestors, setting) {
+      ancestor < result.size and result[ancestor].has(setting)
+    }
   }
 
-  claim spans.size == old spans.size
-  claim every at, span in spans { span.end <= later.end and span.takes_in((old spans)[at]) }
-  claim every setting in settings { setting < spans.size and spans[setting].takes_in(later) }
-
-  for setting in settings {
-    edit span = spans[setting]
-    span = Span { start: if span.is_empty() { later.start } else { span.start }, end: later.end }
+  var followers = List.filled(spans.size, List<Size>())
+  for setting, span in spans {
+    if not span.is_empty() and ancestors.get(setting) is some(some(above)) {
+      for ancestor in above { followers[ancestor].push(setting) }
+    }
   }
+
+  followers
 }
 
 // Puts each setting that has conditions and no table in a group, and connects that to its switches.
@@ -217,7 +222,7 @@ fn add_groups(
     group = group_at.get_or_insert((place.word, holders), groups.size)
     if group == groups.size {
       spec before = (wiring, switches, groups)
-      groups.push(Group { word: place.word, mask: 0 })
+      groups.push(Group { word: place.word, mask: 0, followers: [] })
       hold(edit switches, holders, group)
       spec wiring = Wiring { ..wiring, holders: wiring.holders + [holders] }
       proof adds_group(
@@ -226,12 +231,12 @@ fn add_groups(
       )
     }
 
-    spec unjoined = (wiring, switches, groups)
+    spec unjoined = (wiring, groups)
     groups[group].mask |= place.mask()
-    reach(edit switches, holders, spans[index])
+    if not spans[index].is_empty() { groups[group].followers.push(index) }
     spec wiring = Wiring { ..wiring, group_of: wiring.group_of + [group] }
     proof joins_group(
-      unjoined.0, device, fields, ancestors, spans, unjoined.1, unjoined.2, switches, groups, group,
+      unjoined.0, device, fields, ancestors, spans, switches, unjoined.1, groups, group,
     )
   }
 
@@ -259,16 +264,6 @@ fn hold(edit switches: [Switch], holders: [Size], group: Size) {
   claim have_gained(switches, old switches, holders, group)
 
   for at in holders { switches[at].groups.push(group) }
-}
-
-// Has these switches lead on to those that test a setting below them.
-fn reach(edit switches: [Switch], holders: [Size], followers: Span) {
-  claim have_reached(switches, old switches, holders, followers)
-
-  if followers.is_empty() { return }
-  for at in holders {
-    switches[at].followers_end = max(switches[at].followers_end, followers.end)
-  }
 }
 
 pub spec fn Layout.has_no_controls(self) -> Bool {

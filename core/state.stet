@@ -5,8 +5,9 @@ part proofs/state, proofs/gates, proofs/switches
 import ./device { Device }
 import ./field { Field }
 import ./hashed_words { HashedWords }
-import ./layout { Layout, Span }
+import ./layout { Layout }
 import ./mask_tables { Control, Kind, Link }
+import ./worklist { Worklist }
 
 // Which effective words have changed since a mark, including any that have since changed back.
 pub type Changes = nothing | one(u32) | two(u32, u32) | many
@@ -46,6 +47,7 @@ pub type State {
   pub readonly effective: HashedWords,
   is_holding: List<Bool>,  // For each switch, whether its condition holds.
   blockers: List<Int>,     // For each group, how many switches are holding it off.
+  stale: Worklist,         // During a change, the settings whose switches have yet to be tested.
   pub readonly changes: Changes = :many,
 } where every slot in slots { slot.field.word < effective.cells.size }
   claim @layout.fields == field.pack(@layout.device.maxes())
@@ -91,7 +93,7 @@ pub fn State.new(device: Device) -> State {
     stored[place.word] = place.insert(stored[place.word], setting.initial)
     proof field.writes_one(fields, before, index, setting.initial)
     reaction = layout.reactions[index]
-    is_inert = is_small and reaction.control is none and reaction.switches.is_empty()
+    is_inert = is_small and reaction.control is none and not reaction.has_tests()
     quiet = if is_inert { u64.max_value() } else { 0 }
     slots.push(Slot { field: place, max: setting.max, quiet, kind: 0 })
   }
@@ -125,6 +127,7 @@ pub fn State.new(device: Device) -> State {
     effective,
     is_holding: List.filled(layout.switches.size, false),
     blockers,
+    stale: Worklist.new(device.settings.size),
     layout,
   }
 
@@ -140,7 +143,17 @@ pub fn State.new(device: Device) -> State {
     if state.layout.reactions[index].control is not none { state.react(index, setting.initial) }
   }
 
-  state.settle(Span { start: 0, end: state.layout.switches.size })
+  spec untested = state
+  for index in 0..device.settings.size {
+    invariant identical(state, State { ..untested, stale: state.stale })
+    invariant every at in 0..index {
+      planned.reactions[at].switches.is_empty() or state.stale.has(at)
+    }
+
+    if not state.layout.reactions[index].switches.is_empty() { state.stale.add(index) }
+  }
+
+  state.settle()
   state
 }
 
@@ -247,40 +260,64 @@ fn State.react(edit self, setting: Size, value: u64) {
   }
 
   proof sets_one(before, self, setting, value)
-  proof unsettles_span(before, self, setting, value)
-  switches = @layout.reactions[setting].switches
-  if not switches.is_empty() { @settle(switches) }
+  proof unsettles_followers(before, self, setting, value)
+  if @layout.reactions[setting].has_tests() { @follow_switches(setting) }
   proof sets_one(before, self, setting, value)
 }
 
-// Tests some switches again, along with those that they affect in turn. A switch can only affect
-// later ones, so a single pass is enough.
-fn State.settle(edit self, switches: Span) {
+// Tests the switches that a change to this setting may have affected.
+fn State.follow_switches(edit self, setting: Size) {
   proved require @is_tracking()
 
   claim @tracks_changes_from(old self) and @stores_same_as(old self)
   claim @is_tracking() and @slots == old @slots
-  claim if (old self).is_settled_outside(switches.start, switches.end) { @is_settled() }
+  claim if (old self).is_settled_except(setting) { @is_settled() }
+
+  @stale.add_all(@layout.reactions[setting].followers)
+  @test_switches(setting)
+  @settle()
+}
+
+// Tests the switches of the stale settings, and of those that they affect in turn. A setting can
+// only affect later ones, so taking them in order tests each just once.
+inline fn State.settle(edit self) {
+  proved require @is_tracking()
+
+  claim @tracks_changes_from(old self) and @stores_same_as(old self)
+  claim @is_tracking() and @slots == old @slots
+  claim if (old self).is_noted_outside(0, 0) { @is_settled() }
 
   spec start = self
-  var at = switches.start, end = switches.end
-  while at < end {
+  loop {
     invariant identical(@layout, start.layout) and @slots == start.slots and @is_tracking()
-    invariant if start.is_settled_outside(switches.start, switches.end) {
-      @is_settled_outside(at, end)
+    invariant if start.is_noted_outside(0, 0) { @is_noted_outside(0, 0) }
+
+    setting = @stale.pop() else return
+    @test_switches(setting)
+  }
+}
+
+inline fn State.test_switches(edit self, setting: Size) {
+  proved require @is_tracking()
+
+  spec span = (old @layout).reactions[setting].switches
+
+  claim @tracks_changes_from(old self) and @stores_same_as(old self)
+  claim @is_tracking() and @slots == old @slots
+  claim if (old self).is_noted_outside(span.start, span.end) { @is_noted_outside(0, 0) }
+
+  spec start = self
+  switches = @layout.reactions[setting].switches
+  for at in switches.start..switches.end {
+    invariant identical(@layout, start.layout) and @slots == start.slots and @is_tracking()
+    invariant if start.is_noted_outside(switches.start, switches.end) {
+      @is_noted_outside(at, switches.end)
     }
 
     proof reads_switch(self, at)
     field = @layout.switches[at].field
     holds = @layout.switches[at].condition.holds_for(field.extract(@effective.words[field.word]))
-    if holds != @is_holding[at] {
-      spec before = self
-      @flip(at, holds)
-      proof unsettles_followers(before, self, at)
-      end = max(end, @layout.switches[at].followers_end)
-    }
-
-    at += 1
+    if holds != @is_holding[at] { @flip(at, holds) }
   }
 }
 
@@ -292,6 +329,7 @@ inline fn State.flip(edit self, at: Size, holds: Bool) {
   claim @is_tracking() and @slots == old @slots and @cursors == old @cursors
   claim @is_holding == (old @is_holding).with_item_at(at, holds)
   claim @has_counted(old self, @layout.switches[at].groups, if holds { 1 } else { -1 })
+  claim @notes_stale_from(old self)
 
   spec before = self
   change = if holds { 1 } else { -1 }
@@ -309,16 +347,18 @@ fn State.count_blocker(edit self, index: Size, change: Int) {
   claim @tracks_changes_from(old self) and @stores_same_as(old self)
   claim @slots == old @slots and @cursors == old @cursors and @is_holding == old @is_holding
   claim @gates().agree() and @has_counted(old self, [index], change)
+  claim @notes_stale_from(old self)
 
   spec before = @gates()
   was_off = @blockers[index] > 0
   @blockers[index] += change
   if was_off == (@blockers[index] > 0) { return }
 
-  group = @layout.groups[index]
-  cell = @effective.cells[group.word]
-  @put_and_note(group.word, cell.stored, cell.enabled ^ group.mask)
+  word = @layout.groups[index].word
+  cell = @effective.cells[word]
+  @put_and_note(word, cell.stored, cell.enabled ^ @layout.groups[index].mask)
   proof toggles_group(before, @gates(), index)
+  @stale.add_all(@layout.groups[index].followers)
 }
 
 fn State.put_and_note(edit self, word: Size, stored: u64, enabled: u64) {

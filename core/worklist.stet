@@ -35,6 +35,12 @@ pub inline fn Worklist.add(edit self, number: Size) {
   }
 }
 
+pub inline fn Worklist.add_all(edit self, numbers: [Size]) {
+  claim every other: Size { @has(other) == (numbers.has(other) or (old self).has(other)) }
+
+  for number in numbers { @add(number) }
+}
+
 // Removes the smallest number.
 pub inline fn Worklist.pop(edit self) -> Size? {
   claim if result is none { @is_empty() }

@@ -64,7 +64,7 @@ spec fn State.has_counted(self, before: State, groups: [Size], change: Int) -> B
 spec fn is_safely_quiet(planned: Layout, setting: Int, slot: Slot) -> Bool {
   reaction = planned.reactions.get(setting) else return false
   if slot.quiet == 0 { return true }
-  if reaction.control is none { return reaction.switches.is_empty() }
+  if reaction.control is none { return not reaction.has_tests() }
   planned.guide.sorting(setting).is_quiet_for(slot.quiet, slot.kind)
 }
 

@@ -17,41 +17,34 @@ pub spec fn Layout.has_right_tables(self) -> Bool {
 
 pub spec fn Layout.has_right_switches(self) -> Bool {
   spans = @reactions.map(reaction => reaction.switches)
-  are_in_order(@switches, @device, @fields)
-    and are_spanned(@switches, @guide.ancestors, spans)
+  read_controllers(@switches, @device, @fields)
+    and are_spanned(@switches, spans)
+    and (every setting, reaction in @reactions {
+      reaction.switches.is_empty() or every ancestor in ancestors_of(@guide.ancestors, setting) {
+        ancestor < @reactions.size and @reactions[ancestor].followers.has(setting)
+      }
+    })
     and @wiring.group_of.size == @fields.size
     and @wiring.is_right(@device, @fields, @guide.ancestors, spans, @switches, @groups)
 }
 
 pub spec fn Span.has(self, at: Int) -> Bool { @start <= at < @end }
 
-spec fn Span.takes_in(self, other: Span) -> Bool {
-  other.is_empty() or (@start <= other.start and other.end <= @end)
-}
-
 spec fn is_used(device: Device, condition: Condition) -> Bool {
   any setting in device.settings { setting.off_when.has(condition) }
 }
 
-// Each switch reads its controller's field, and they're in the order of their controllers.
-spec fn are_in_order(switches: [Switch], device: Device, fields: [Field]) -> Bool {
-  every at, switch in switches {
-    is_used(device, switch.condition)
-      and fields.get(switch.condition.controller) == switch.field
-      and every earlier in 0..at {
-        switches[earlier].condition.controller <= switch.condition.controller
-      }
+// Each switch reads its controller's field.
+spec fn read_controllers(switches: [Switch], device: Device, fields: [Field]) -> Bool {
+  every switch in switches {
+    is_used(device, switch.condition) and fields.get(switch.condition.controller) == switch.field
   }
 }
 
-// A switch is in the span of its controller, and of every setting that a table puts above that.
-spec fn are_spanned(switches: [Switch], ancestors: [List<Size>?], spans: [Span]) -> Bool {
+// Each switch is in the span of its controller.
+spec fn are_spanned(switches: [Switch], spans: [Span]) -> Bool {
   every at, switch in switches {
-    spans.get(switch.condition.controller) is some(span)
-      and span.has(at)
-      and every ancestor in ancestors_of(ancestors, switch.condition.controller) {
-        ancestor < spans.size and spans[ancestor].has(at)
-      }
+    spans.get(switch.condition.controller) is some(span) and span.has(at)
   }
 }
 
@@ -91,7 +84,7 @@ spec fn Wiring.is_right(
         0 <= group < groups.size
           and groups[group].word == fields[setting].word
           and test_just(@holders[group], switches, off_when)
-          and lead_to(@holders[group], switches, spans[setting])
+          and (spans[setting].is_empty() or groups[group].followers.has(setting))
       }
     }
 }
@@ -120,12 +113,6 @@ spec fn test_just(holders: [Size], switches: [Switch], off_when: [Condition]) ->
     }
 }
 
-spec fn lead_to(holders: [Size], switches: [Switch], followers: Span) -> Bool {
-  followers.is_empty() or every at in holders {
-    at < switches.size and followers.end <= switches[at].followers_end
-  }
-}
-
 spec fn has_same_tests(after: [Switch], before: [Switch]) -> Bool {
   after.size == before.size and every at, switch in after {
     switch.condition == before[at].condition and switch.field == before[at].field
@@ -134,33 +121,24 @@ spec fn has_same_tests(after: [Switch], before: [Switch]) -> Bool {
 
 spec fn have_gained(after: [Switch], before: [Switch], holders: [Size], added: Size) -> Bool {
   has_same_tests(after, before) and every at, switch in after {
-    switch.followers_end == before[at].followers_end and every group: Size {
+    every group: Size {
       switch.groups.has(group)
         == (before[at].groups.has(group) or (group == added and holders.has(at)))
     }
   }
 }
 
-spec fn have_reached(after: [Switch], before: [Switch], holders: [Size], followers: Span) -> Bool {
-  has_same_tests(after, before)
-    and lead_to(holders, after, followers)
-    and every at, switch in after {
-      switch.groups == before[at].groups and switch.followers_end >= before[at].followers_end
-    }
-}
-
-proof fn stay_in_order(
+proof fn keep_their_controllers(
   before: [Switch],
   after: [Switch],
   device: Device,
   fields: [Field],
-  ancestors: [List<Size>?],
   spans: [Span],
 ) {
   require has_same_tests(after, before)
-  require are_in_order(before, device, fields), are_spanned(before, ancestors, spans)
+  require read_controllers(before, device, fields), are_spanned(before, spans)
 
-  claim are_in_order(after, device, fields) and are_spanned(after, ancestors, spans)
+  claim read_controllers(after, device, fields) and are_spanned(after, spans)
 }
 
 proof fn adds_group(
@@ -180,7 +158,14 @@ proof fn adds_group(
 
   spec wider = Wiring { ..wiring, holders: wiring.holders + [holders] }
 
-  claim wider.is_right(device, fields, ancestors, spans, after, groups + [Group { word, mask: 0 }])
+  claim wider.is_right(
+    device,
+    fields,
+    ancestors,
+    spans,
+    after,
+    groups + [Group { word, mask: 0, followers: [] }],
+  )
 }
 
 proof fn joins_group(
@@ -191,7 +176,6 @@ proof fn joins_group(
   spans: [Span],
   switches: [Switch],
   groups: [Group],
-  after: [Switch],
   joined: [Group],
   group: Int,
 ) {
@@ -205,19 +189,18 @@ proof fn joins_group(
   require not device.settings[setting].off_when.is_empty(),
     ancestors.get(setting) is not some(some(_))
   require test_just(wiring.holders[group], switches, device.settings[setting].off_when)
-  require have_reached(after, switches, wiring.holders[group], spans[setting])
-  require joined == groups.with_item_at(group, Group {
-    ..groups[group],
-    mask: groups[group].mask | fields[setting].mask(),
-  })
+  require joined.size == groups.size, joined == groups.with_item_at(group, joined[group])
+  require joined[group].word == groups[group].word,
+    joined[group].mask == groups[group].mask | fields[setting].mask()
+  require groups[group].followers.is_prefix_of(joined[group].followers),
+    spans[setting].is_empty() or joined[group].followers.has(setting)
 
   spec wider = Wiring { ..wiring, group_of: wiring.group_of + [group] }
 
-  claim wider.is_right(device, fields, ancestors, spans, after, joined)
+  claim wider.is_right(device, fields, ancestors, spans, switches, joined)
 
   field.adds_field(fields, groups[group].mask, setting)
   prove wider.has_masks(fields, joined)
-  prove wider.has_holders(after)
 }
 
 // What a layout's promises mean for a state that follows it.
@@ -299,7 +282,7 @@ pub proof fn tests_controller(layout: Layout, at: Int) {
   claim controller < layout.fields.size and layout.switches[at].field == layout.fields[controller]
   claim layout.reactions[controller].switches.has(at)
   claim every ancestor in ancestors_of(layout.guide.ancestors, controller) {
-    ancestor < layout.reactions.size and layout.reactions[ancestor].switches.has(at)
+    ancestor < layout.reactions.size and layout.reactions[ancestor].followers.has(controller)
   }
 
   claim layout.reactions[controller].control is none
@@ -307,21 +290,14 @@ pub proof fn tests_controller(layout: Layout, at: Int) {
   claim every group in layout.switches[at].groups { group < layout.groups.size }
 }
 
-// A switch that holds another's controller off comes before it, and leads on to it.
-pub proof fn leads_on(layout: Layout, at: Int, follower: Int) {
-  require 0 <= at < layout.switches.size, 0 <= follower < layout.switches.size
+// A group knows which of its settings have switches.
+pub proof fn leads_on(layout: Layout, at: Int) {
+  require 0 <= at < layout.switches.size
 
-  spec setting = layout.switches[follower].condition.controller
+  spec setting = layout.switches[at].condition.controller
   spec group = layout.wiring.group(setting)
 
-  claim if any held in layout.switches[at].groups { held == group } {
-    at < follower < layout.switches[at].followers_end
-  }
-
-  if any held in layout.switches[at].groups { held == group } {
-    prove layout.wiring.holders[group].has(at)
-    prove layout.device.settings[setting].off_when.has(layout.switches[at].condition)
-  }
+  claim group < 0 or (group < layout.groups.size and layout.groups[group].followers.has(setting))
 }
 
 // A group's switches test just the conditions of each of its settings.

@@ -14,11 +14,34 @@ spec fn State.is_current(self, at: Int) -> Bool {
   @is_holding.get(at) == switch.condition.holds_for(@visible(switch.condition.controller))
 }
 
-spec fn State.is_settled_outside(self, start: Int, end: Int) -> Bool {
-  every at in 0..@layout.switches.size { start <= at < end or @is_current(at) }
+spec fn State.is_settled(self) -> Bool {
+  every at in 0..@layout.switches.size { @is_current(at) }
 }
 
-spec fn State.is_settled(self) -> Bool { @is_settled_outside(0, 0) }
+// Only the switches of this setting and its followers may need testing.
+spec fn State.is_settled_except(self, setting: Int) -> Bool {
+  @layout.reactions.get(setting) is some(reaction) and every at, switch in @layout.switches {
+    reaction.switches.has(at)
+      or reaction.followers.has(switch.condition.controller)
+      or @is_current(at)
+  }
+}
+
+// Outside this range, any switch that needs testing has its controller in the worklist.
+spec fn State.is_noted_outside(self, start: Int, end: Int) -> Bool {
+  every at, switch in @layout.switches {
+    start <= at < end or @stale.has(switch.condition.controller) or @is_current(at)
+  }
+}
+
+// No controller has left the worklist, and any whose effective value has changed is in it.
+spec fn State.notes_stale_from(self, before: State) -> Bool {
+  every switch in before.layout.switches {
+    controller = switch.condition.controller
+    @stale.has(controller)
+      or (not before.stale.has(controller) and @visible(controller) == before.visible(controller))
+  }
+}
 
 // The tables have been told the kind of this setting's value, if they depend on it.
 spec fn State.has_kind(self, setting: Int) -> Bool {
@@ -85,8 +108,8 @@ proof fn stays_settled(before: State, after: State, setting: Int, value: u64) {
   }
 }
 
-// Setting a value, and turning its tables, can only leave stale the switches in its span.
-proof fn unsettles_span(before: State, after: State, setting: Int, value: u64) {
+// Setting a value, and turning its tables, can only leave stale its switches and its followers'.
+proof fn unsettles_followers(before: State, after: State, setting: Int, value: u64) {
   require before.is_tracking(), after.is_tracking(), identical(after.layout, before.layout)
   require 0 <= setting < before.slots.size, after.has_set(setting, value, before)
   require after.is_holding == before.is_holding, after.blockers == before.blockers
@@ -94,16 +117,18 @@ proof fn unsettles_span(before: State, after: State, setting: Int, value: u64) {
     other == setting or slot.kind == before.slots[other].kind
   }
 
-  spec span = before.layout.reactions[setting].switches
+  spec reaction = before.layout.reactions[setting]
 
-  claim if before.is_settled() { after.is_settled_outside(span.start, span.end) }
+  claim if before.is_settled() { after.is_settled_except(setting) }
 
-  prove every at in 0..after.layout.switches.size {
-    span.has(at) or after.is_current(at) == before.is_current(at)
+  prove every at, switch in after.layout.switches {
+    reaction.switches.has(at)
+      or reaction.followers.has(switch.condition.controller)
+      or after.is_current(at) == before.is_current(at)
   } by {
     layout.tests_controller(before.layout, at)
-    controller = before.layout.switches[at].condition.controller
-    if not span.has(at) { keeps_blocked(before, after, setting, controller) }
+    controller = switch.condition.controller
+    if not reaction.followers.has(controller) { keeps_blocked(before, after, setting, controller) }
   }
 }
 
@@ -130,37 +155,6 @@ proof fn keeps_blocked(before: State, after: State, changed: Int, setting: Int) 
     guide.values(before.kinds()),
     guide.values(after.kinds()),
   )
-}
-
-// Flipping a switch can only leave stale those after it, up to its followers_end.
-proof fn unsettles_followers(before: State, after: State, at: Int) {
-  require identical(after.layout, before.layout),
-    after.stores_same_as(before),
-    after.cursors == before.cursors
-  require 0 <= at < before.layout.switches.size,
-    before.is_holding.size == before.layout.switches.size
-  require not before.is_current(at)
-  require after.is_holding == before.is_holding.with_item_at(at, not before.is_holding[at])
-  require after.has_counted(
-    before,
-    before.layout.switches[at].groups,
-    if before.is_holding[at] { -1 } else { 1 },
-  )
-
-  claim every other in 0..before.layout.switches.size {
-    at < other < before.layout.switches[at].followers_end
-      or after.is_current(other) == (other == at or before.is_current(other))
-  }
-
-  prove every other in 0..before.layout.switches.size {
-    controller = before.layout.switches[other].condition.controller
-    at < other < before.layout.switches[at].followers_end
-      or after.visible(controller) == before.visible(controller)
-  } by {
-    layout.leads_on(before.layout, at, other)
-    group = before.layout.wiring.group(before.layout.switches[other].condition.controller)
-    count_range(before.layout.switches[at].groups, held => held == group)
-  }
 }
 
 // The state has just those settings off that the rule does, whichever way it worked them out.
