@@ -25,6 +25,7 @@ pub fn pack(maxes: [u64]) -> List<Field> {
 
   var fields = List<Field>(), word = 0, used = 0
   for done, largest in maxes {
+    // The fields so far don't overlap, and all lie below the next free bit.
     invariant fields.size == done and is_packing(fields) and 0 <= used <= 64 and 0 <= word <= done
     invariant every field in fields {
       field.word < word or (field.word == word and field.mask() < 1 << used)

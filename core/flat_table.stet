@@ -178,7 +178,6 @@ fn FlatTable.grow(edit self, hash_of: pure fn([u64]) -> u64) {
     invariant every at, hash in @index.hashes { hash == hash_of(@known[at]) }
 
     row = @rows[number * @width..(number + 1) * @width]
-    prove row == @known[number]
     @index.place(u32(number), hash_of(row))
   }
 }

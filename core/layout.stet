@@ -146,7 +146,6 @@ fn add_switches(
   var spans = List<Span>()
   for index, conditions in conditions_by_controller(device, at => not has_table(ancestors, at)) {
     invariant spans.size == index
-    invariant read_controllers(switches, device, fields) and are_spanned(switches, spans)
 
     start = switches.size
     spec earlier = switches

@@ -351,7 +351,6 @@ fn MaskTables.add_table(
   }
 
   proof fills_table(job, @tables[job.table], strides, @masks)
-  prove every at, table in before.tables { @guide.is_table(at, table, @strides[at], @masks) }
   prove every at, control in @controls { @guide.is_control(at, control, @tables, @strides) }
 }
 
@@ -476,6 +475,8 @@ fn add_masks(
 
     // Deeper calls leave stale values behind, but only for later inputs.
     invariant every at, value in effective { at >= digit.input or value == given[at] }
+
+    // The entries for this digit's earlier kinds are all in place.
     invariant every kinds: List<u8> {
       if job.leads_to(kinds, depth, off, given) and kinds[digit.input] < kind {
         job.has_entry(masks, start.size + offset(digits, depth, kinds), kinds)

@@ -46,6 +46,7 @@ pub inline fn Worklist.pop(edit self) -> Size? {
   claim if result is none { @is_empty() }
   claim every other: Size { @has(other) == (other != result and (old self).has(other)) }
 
+  // A word that isn't 0 has a bit set in its parent, and so on up to the root.
   proof if @words[0] == 0 { empty_root_has_no_leaves(self, @words.size) }
   if @words[0] == 0 { return none }
 
@@ -55,9 +56,7 @@ pub inline fn Worklist.pop(edit self) -> Size? {
   spec before = @words
   var bit = found
   while bit != 0 {
-    invariant @words.size == before.size
     invariant bit == found or (0 <= bit < @words.size and @words[bit] == 0)
-    invariant every at, word in @words { at == 0 or word == 0 or is_set(@words, at) }
     invariant every other: Int {
       other < @first
         or is_set(@words, other) == (is_set(before, other) and (other != found or bit == found))

@@ -142,8 +142,4 @@ proof fn joins_block(
   })
 
   claim are_blocks(device, fields, table_of + [at], after)
-
-  if at < before.size {
-    union_is_closed(device, after[at].inputs, before[at].inputs, inputs)
-  }
 }

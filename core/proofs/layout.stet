@@ -290,16 +290,6 @@ pub proof fn tests_controller(layout: Layout, at: Int) {
   claim every group in layout.switches[at].groups { group < layout.groups.size }
 }
 
-// A group knows which of its settings have switches.
-pub proof fn leads_on(layout: Layout, at: Int) {
-  require 0 <= at < layout.switches.size
-
-  spec setting = layout.switches[at].condition.controller
-  spec group = layout.wiring.group(setting)
-
-  claim group < 0 or (group < layout.groups.size and layout.groups[group].followers.has(setting))
-}
-
 // A group's switches test just the conditions of each of its settings.
 pub proof fn group_has_conditions(layout: Layout, setting: Int) {
   require 0 <= setting < layout.fields.size, layout.wiring.group(setting) >= 0

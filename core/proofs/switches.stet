@@ -224,11 +224,6 @@ proof fn blocks_by_group(state: State, setting: Int, effective: [u64]) {
   layout.has_owner(state.layout, setting)
   layout.group_has_conditions(state.layout, setting)
   tallies(state.layout, state.is_holding, group, state.is_holding.size)
-  prove every at, switch in state.layout.switches {
-    not switch.groups.has(group)
-      or state.is_holding[at]
-        == switch.condition.holds_for(effective.get(switch.condition.controller) else 0)
-  }
 
   prove state.gates().is_blocked(setting)
     == any at, switch in state.layout.switches { state.is_holding[at] and switch.groups.has(group) }
