@@ -1,10 +1,19 @@
 # Notes
 
 ## Open questions
+- **Should a setting from another device be refused?** Here it silently means the setting in the same
+  position, so setting one device's "blend" can change another's "cull", and a condition on it
+  tests "cull". The alternative is to stamp each `Setting` with a hash of its declaration, and panic
+  on a mismatch. That costs a comparison in each `set`, and stops similar devices sharing settings.
+- **Can values come from someone hostile?** Here they're trusted. 40,000 configurations that are
+  chosen to collide take 5 s to intern, and twice as many take four times as long. The alternative
+  is a secret key, which would change `hash()`, and a limit on configurations, which are never freed.
 - **What does a disabled setting do to the settings that it controls?** SPEC.md doesn't say. Here it
   counts as 0. So disabling "blend" also disables the factors that "blend = 0" switches off, while
   disabling "logic op" brings back the blending that "logic op = 1" switched off. The alternative,
   disabling everything below it, would give one number to configurations that blend differently.
+  The price is that a factor that's off only for "blend op = min" stays on when "blend op" is
+  disabled, and makes new configurations, unless it's given the condition "blend = 0" as well.
 - **Can settings switch each other off in a circle?** Not here, since a circle can have two answers
   or none. A setting's conditions can name only the settings that were added before it.
 - **Can it take two settings together to switch a third off?** Not here. A condition is about one

@@ -73,8 +73,8 @@ packed words. The rest depends on the device's size.
   of one or two words, so that a hit reads no row. It has an entry for every eight slots, and favors
   those that are used often.
 
-A transition slot takes 4 or 5 bytes. A configuration takes its packed words and 5 to 9 bytes of
-index, and is never removed.
+A transition slot takes 4 or 5 bytes, and `Interner.new` allocates them all at once. A configuration
+takes its packed words and 5 to 9 bytes of index, and is never removed.
 
 ## Speed
 
@@ -132,11 +132,12 @@ of a number or a setting's position that doesn't exist. Nothing notices a `Setti
 device if this one has a setting in the same position.
 
 These are only tested:
-- That valid calls don't panic or hang.
+- That valid calls don't panic or hang, and that a change takes no longer for unrelated settings that
+  were added in between (test/switch_cost.stet). Nothing is proved about time.
 - That hashes are the same as in earlier versions (tests/saved_hashes.tests). The proofs would accept
   another packing or another mixing function.
-- That hashes are well spread, that a repeated transition is found in the cache, and which count in
-  `hits` goes up.
+- That hashes are well spread over the table, that a repeated transition is found in the cache, and
+  which count in `hits` goes up.
 - The name and numbers in an `OutOfRange`, and the text of each failure.
 
 The tests compare the package with a plain model on a game's frames, on generated devices of up to
