@@ -17,3 +17,4 @@ pub type Hits = interner.Hits
 
 pub type OutOfRange = device.OutOfRange
 pub type Full = flat_table.Full
+pub type NoSuchNumber = interner.NoSuchNumber

@@ -70,6 +70,13 @@ pub fn FlatTable.row(self, number: u32) -> [u64] {
   @rows[start..start + @width]
 }
 
+// The rows from this number on, end to end.
+pub fn FlatTable.rows_from(self, first: Size) -> [u64] {
+  require first <= @size
+
+  @rows[first * @width..]
+}
+
 // Takes any number, and compares every word before it decides, since it usually finds them equal.
 pub inline fn FlatTable.matches(self, number: u32, row: [u64]) -> Bool {
   claim result == @has_row(number, row)

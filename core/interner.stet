@@ -4,9 +4,11 @@ part proofs/interner
 
 import ./device { Device, OutOfRange, Setting }
 import ./field
+import ./fingerprint { Fingerprint }
 import ./flat_table { FlatTable, Full }
 import ./guesses { Guesses }
 import ./hashed_words
+import ./piece { Header }
 import ./state { State }
 import ./transitions { Transition, Transitions }
 
@@ -20,6 +22,15 @@ pub data Hits { unchanged: Int = 0, by_transition: Int = 0, by_probe: Int = 0 }
 
 spec fn Hits.total(self) -> Int { @unchanged + @by_transition + @by_probe }
 
+// A piece can begin at any number from 0 to the table's size, and this isn't one of them.
+pub data NoSuchNumber { number: Int, size: Size }
+
+pub NoSuchNumber is Shown {
+  fn text(self) -> Text {
+    "can't save from number {@number} of a table whose size is {@size}"
+  }
+}
+
 // A device's current settings, and every configuration of them that has been interned.
 //
 // A small device guesses where a transition leads, and compares that whole row. Its state is never
@@ -27,6 +38,7 @@ spec fn Hits.total(self) -> Int { @unchanged + @by_transition + @by_probe }
 // it notes its changes and remembers exact transitions.
 pub type Interner {
   device: Device,
+  fingerprint: Fingerprint,  // Kept so that a save takes no longer on a device with many settings.
   state: State,
   configurations: FlatTable,
   guesses: Guesses,
@@ -80,6 +92,7 @@ pub fn Interner.new(take device: Device, transition_slots: Size = 32_768) -> Int
 
   state = State.new(device)
   Interner {
+    fingerprint: fingerprint.of(device),
     device,
     configurations: FlatTable.new(state.effective.words.size),
     guesses: Guesses.new(if state.is_small() { transition_slots } else { 0 }),
@@ -230,6 +243,21 @@ fn Interner.probe(edit self) -> Interned fails Full {
     number: @configurations.add(@state.effective.words, @hash(), hashed_words.hash_of),
     is_new: true,
   }
+}
+
+// Returns a piece, which holds every configuration from this number on. To add to the pieces that
+// have been saved or loaded, save from the size that the table had then.
+pub fn Interner.save(self, from: Int = 0) -> List<u8> fails NoSuchNumber {
+  if from < 0 or from > @size() { fail NoSuchNumber { number: from, size: @size() } }
+
+  header = Header {
+    first: u32(from),
+    count: u32(@size() - from),
+    width: u64(@configurations.width),
+    fingerprint: @fingerprint,
+  }
+
+  piece.write(header, @configurations.rows_from(from))
 }
 
 // The last value that a setting was given, even if it's disabled.
