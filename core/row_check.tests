@@ -1,0 +1,43 @@
+import ./device { Setting }
+import ./state { State }
+
+type Value = u64 where it <= 2
+data Rule { controller: u8, values: List<Value>, is_negated: Bool }
+
+// Four settings of two bits each, so that every row of nine bits can be tried.
+test "it accepts just the rows that setting values can lead to" (rules: [List<Rule>; 3]) {
+  var device = Device.new()
+  _ = device.add("first", max: 2)
+  for at, own in rules {
+    off_when = own.map(rule => {
+      controller = Setting { index: rule.controller % (at + 1) }
+      values = rule.values.map(value => u64(value))
+      if rule.is_negated { controller.is_none_of(values) } else { controller.is_one_of(values) }
+    })
+
+    _ = device.add("later", max: 2, off_when: off_when)
+  }
+
+  var state = State.new(device), reached = Set<u64>()
+  for choice in 0..81 {
+    for setting in 0..4 { expect state.set(setting, u64(choice / 3.pow(setting) % 3)) }
+    reached.add(state.effective.words[0])
+  }
+
+  check = RowCheck.new(device)
+  for word in 0..512 { expect check.accepts([u64(word)]) == reached.has(u64(word)) }
+}
+
+test "it looks at every word, and follows a condition from one to another" {
+  var device = Device.new()
+  blend = device.add("blend", max: 1)
+  _ = device.add("color", max: u64.max_value(), off_when: [blend.equals(0)])
+  _ = device.add("unused", max: 0)
+  check = RowCheck.new(device)
+  expect check.accepts([0, 0, 0]) and check.accepts([1, u64.max_value(), 0])
+  expect not check.accepts([0, 1 << 63, 0])
+  expect not check.accepts([1 << 63, 0, 0])
+  expect not check.accepts([0, 0, 1]) and not check.accepts([0, 0, 2])
+}
+
+expect RowCheck.new(Device.new()).accepts([])
