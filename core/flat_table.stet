@@ -164,7 +164,7 @@ pub fn FlatTable.add(edit self, row: [u64], hash: u64, hash_of: pure fn([u64]) -
   }
 
   if @size >= @max_size { fail Full {} }
-  if @size >= @index.room { @grow(hash_of) }
+  if @size >= @index.room { @rebuild(@size, max(@index.slots.size * 2, 16), hash_of) }
 
   number = u32(@size)
   @index.place(number, hash)
@@ -174,13 +174,27 @@ pub fn FlatTable.add(edit self, row: [u64], hash: u64, hash_of: pure fn([u64]) -
   number
 }
 
-fn FlatTable.grow(edit self, hash_of: pure fn([u64]) -> u64) {
-  claim identical(self, FlatTable { ..old self, index: @index })
-  claim @is_hashed_by(hash_of) and @size < @index.room
+// Forgets the rows from this number on. The others have to be indexed again.
+pub fn FlatTable.truncate(edit self, size: Size, hash_of: pure fn([u64]) -> u64) {
+  require size <= @size
 
-  count = max(@index.slots.size * 2, 16)
+  claim @known == (old @known)[..size] and @is_hashed_by(hash_of)
+
+  @rebuild(size, @index.slots.size, hash_of)
+}
+
+// Keeps the first rows, and gives them a new index.
+fn FlatTable.rebuild(edit self, size: Size, slot_count: Size, hash_of: pure fn([u64]) -> u64) {
+  proved require size <= @size and is_slot_count(slot_count) and size <= slot_count / 8 * 7
+
+  claim @size == size and @known == (old @known)[..size] and @rows == (old @rows)[..size * @width]
+  claim @is_hashed_by(hash_of) and @index.room == slot_count / 8 * 7
+
+  @size = size
+  @rows.truncate(size * @width)
+  @known = proof_only(@known[..size])
   @index = Index.new(1)  // This frees the old slots first.
-  @index = Index.new(count)
+  @index = Index.new(slot_count)
   for number in 0..@size {
     invariant every at, hash in @index.hashes { hash == hash_of(@known[at]) }
 

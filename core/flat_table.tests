@@ -36,6 +36,22 @@ test "rows with one hash keep their numbers as the table grows, and as probes wr
   }
 }
 
+test "truncating forgets just the later rows, and frees their numbers" {
+  (size, kept) = each((0, 0), (14, 0), (14, 14), (15, 14), (100, 3))
+  var flat = FlatTable.new(2)
+  for number in 0..size {
+    _ = flat.add([u64(number), 7], u64(number % 3), row => row[0] % 3)
+  }
+
+  flat.truncate(kept, row => row[0] % 3)
+  for number in 0..size {
+    expect flat.find([u64(number), 7], u64(number % 3))
+      == if number < kept { u32(number) } else { none }
+  }
+
+  expect flat.add([300, 8], 0, row => row[0] % 3) == kept and flat.rows_from(kept) == [300, 8]
+}
+
 test "a row of any width matches only itself, and only at its own number" {
   row = List.filled_by(each(0..12), at => u64(at))
   var flat = FlatTable.new(row.size)
