@@ -1,11 +1,13 @@
 // Gives each distinct drawing configuration one small number. Describe the settings in a Device,
-// make an Interner from it, call set as settings change, and call intern before each draw.
+// make an Interner from it, call set as settings change, and call intern before each draw. To
+// keep the numbers for the next run, store what save returns, and give it to Interner.load.
 
 pub module
 
 import ./core/device
 import ./core/flat_table
 import ./core/interner
+import ./core/loader
 
 pub type Device = device.Device
 pub type Setting = device.Setting
@@ -14,6 +16,8 @@ pub type Condition = device.Condition
 pub type Interner = interner.Interner
 pub type Interned = interner.Interned
 pub type Hits = interner.Hits
+pub type Loaded = interner.Loaded
+pub type StopReason = loader.StopReason
 
 pub type OutOfRange = device.OutOfRange
 pub type Full = flat_table.Full

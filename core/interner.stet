@@ -8,6 +8,7 @@ import ./fingerprint { Fingerprint }
 import ./flat_table { FlatTable, Full }
 import ./guesses { Guesses }
 import ./hashed_words
+import ./loader { StopReason }
 import ./piece { Header }
 import ./state { State }
 import ./transitions { Transition, Transitions }
@@ -21,6 +22,11 @@ pub data Interned { number: u32, is_new: Bool }
 pub data Hits { unchanged: Int = 0, by_transition: Int = 0, by_probe: Int = 0 }
 
 spec fn Hits.total(self) -> Int { @unchanged + @by_transition + @by_probe }
+
+// The interner has the configurations in the first `used` bytes.
+pub data Loaded { interner: Interner, used: Size, reason: StopReason }
+
+const default_transition_slots = 32_768
 
 // A piece can begin at any number from 0 to the table's size, and this isn't one of them.
 pub data NoSuchNumber { number: Int, size: Size }
@@ -85,7 +91,10 @@ pub type Interner {
 // Starts with each setting at its initial value, and nothing interned. Settings that are added to
 // the device later aren't part of this interner. At most transition_slots transitions are
 // remembered, which affects only speed and memory.
-pub fn Interner.new(take device: Device, transition_slots: Size = 32_768) -> Interner {
+pub fn Interner.new(
+  take device: Device,
+  transition_slots: Size = default_transition_slots,
+) -> Interner {
   claim identical(result.device, old device) and result.size() == 0 and result.hits.total() == 0
   claim result.configurations.max_size == (1 << 32) - 1
   claim every index, setting in result.device.settings { result.values()[index] == setting.initial }
@@ -100,6 +109,19 @@ pub fn Interner.new(take device: Device, transition_slots: Size = 32_768) -> Int
     transitions: Transitions.new(if state.is_small() { 0 } else { transition_slots.ceil_div(8) }),
     state,
   }
+}
+
+// Makes a new interner that already has the configurations in some saved pieces, laid end to end.
+// It keeps every piece before the first bad one, and nothing from there on.
+pub fn Interner.load(
+  take device: Device,
+  bytes: [u8],
+  transition_slots: Size = default_transition_slots,
+) -> Loaded {
+  var interner = Interner.new(device, transition_slots)
+  (used, reason) =
+    loader.add_pieces(edit interner.configurations, bytes, interner.device, interner.fingerprint)
+  Loaded { interner, used, reason }
 }
 
 // Changes one setting. If it's disabled, the value is kept for when it's enabled.

@@ -30,6 +30,13 @@ pub data Piece { header: Header, words: [u8] }
 
 pub fn Piece.size(self) -> Size { header_size + @words.size + trailer_size }
 
+pub fn Piece.row(self, at: Size) -> List<u64> {
+  require at < @header.count
+
+  width = Int(@header.width)
+  List.filled_by(width, word => @words.load_le64((at * width + word) * 8))
+}
+
 pub fn write(header: Header, words: [u64]) -> List<u8> {
   require words.size == i128(header.count) * header.width
 

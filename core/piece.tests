@@ -12,7 +12,7 @@ test "a piece reads back, whatever follows it" (
   bytes = written + rest
   piece = read(bytes) else panic("it's damaged")
   expect piece.header == given and piece.size() == written.size
-  expect List.filled_by(piece.words.size / 8, at => piece.words.load_le64(at * 8)) == words
+  for at, pair in pairs { expect piece.row(at) == [pair.0, pair.1] }
   expect written.size <= words.size * 8 + 64
 }
 

@@ -45,3 +45,14 @@ test "pieces are written as in the first version" {
   _ = state.intern()
   expect state.save(2) == recorded_piece(1) and state.save(3) == recorded_piece(2)
 }
+
+test "the first version's pieces load" {
+  (device, settings) = describe()
+  loaded = Interner.load(device, recorded_piece(0) + recorded_piece(1) + recorded_piece(2))
+  expect loaded.reason == :complete and loaded.interner.size() == 3
+  values = List.filled_by(
+    3,
+    number => settings.map(setting => loaded.interner.effective_in(u32(number), setting)),
+  )
+  expect values == [[0, 0, 0], [1, 1, 0], [1, 6, 0x0102_0304_0506_0708]]
+}

@@ -1,8 +1,13 @@
 // Saving and loading, from a driver's side.
 
-import gfxstate { Device, Interned, Interner, NoSuchNumber, Setting }
+import gfxstate { Device, Hits, Interned, Interner, Loaded, NoSuchNumber, Setting, StopReason }
 
 fn fresh(number: u32) -> Interned { Interned { number, is_new: true } }
+fn known(number: u32) -> Interned { Interned { number, is_new: false } }
+
+fn outcome(loaded: Loaded) -> (Int, Int, StopReason) {
+  (loaded.interner.size(), loaded.used, loaded.reason)
+}
 
 data Gpu { device: Device, blend: Setting, factor: Setting, shader: Setting }
 
@@ -49,4 +54,139 @@ test "a piece doesn't depend on current or initial values, hits or earlier confi
   expect state.intern() == fresh(2)
   state.set(gpu.shader, 9)
   expect state.save(2) == Gpu.new().after_three_draws().save(2)
+}
+
+// Sets blend to 1, factor to 6 and shader to 7, and draws.
+fn Gpu.draw_fourth(self, edit state: Interner) -> Interned {
+  state.set(@blend, 1)
+  state.set(@factor, 6)
+  state.set(@shader, 7)
+  state.intern()
+}
+
+// The first three configurations, and the fourth.
+fn Gpu.two_pieces(self) -> (List<u8>, List<u8>) {
+  var state = @after_three_draws()
+  first = state.save()
+  expect @draw_fourth(edit state) == fresh(3)
+  (first, state.save(3))
+}
+
+test "a loaded interner starts afresh, but knows its configurations and can add to them" {
+  gpu = Gpu.new()
+  a = gpu.after_three_draws().save()
+  loaded = Interner.load(gpu.device, a)
+  expect outcome(loaded) == (3, a.size, :complete)
+
+  var state = take loaded.interner
+  expect state.hits == Hits {} and state.get(gpu.blend) == 0 and state.get(gpu.factor) == 1
+  expect state.effective_in(0, gpu.factor) == 0 and state.effective_in(2, gpu.factor) == 6
+  expect state.intern() == known(0)
+  state.set(gpu.factor, 6)
+  expect state.intern() == known(0)
+  state.set(gpu.blend, 1)
+  expect state.intern() == known(2)
+  state.set(gpu.shader, 7)
+  expect state.intern() == fresh(3)
+
+  bytes = a + state.save(3) + state.save(4)
+  expect state.save(5) fails NoSuchNumber { number: 5, size: 4 }
+  again = Interner.load(gpu.device, bytes)
+  expect outcome(again) == (4, bytes.size, :complete)
+  expect [gpu.blend, gpu.factor, gpu.shader].map(setting => again.interner.effective_in(3, setting))
+    == [1, 6, 7]
+  expect again.interner.save() == state.save()
+}
+
+expect outcome(Interner.load(Gpu.new().device, [])) == (0, 0, :complete)
+
+test "a piece that's cut or changed is dropped with all that follows, and can be saved again" {
+  gpu = Gpu.new()
+  (a, b) = gpu.two_pieces()
+  var spoiled = List.filled_by(b.size - 1, at => copy b[..at + 1])
+  for at in 0..b.size { spoiled.push(with_changed_byte(b, at)) }
+
+  for bad in spoiled {
+    var loaded = Interner.load(gpu.device, a + bad)
+    expect outcome(loaded) == (3, a.size, :damaged)
+    expect gpu.draw_fourth(edit loaded.interner) == fresh(3) and loaded.interner.save(3) == b
+  }
+
+  for at in 0..a.size {
+    expect outcome(Interner.load(gpu.device, with_changed_byte(a, at) + b)) == (0, 0, :damaged)
+  }
+}
+
+fn with_changed_byte(bytes: [u8], at: Int) -> List<u8> {
+  var changed = copy bytes
+  changed[at] ^= u8(1) << (at % 8)
+  changed
+}
+
+test "a piece that skips or repeats numbers is out of sequence, even an empty one" {
+  gpu = Gpu.new()
+  (a, b) = gpu.two_pieces()
+  expect outcome(Interner.load(gpu.device, b)) == (0, 0, :out_of_sequence)
+  expect outcome(Interner.load(gpu.device, a + a + b)) == (3, a.size, :out_of_sequence)
+  expect outcome(Interner.load(gpu.device, a + b + b)) == (4, a.size + b.size, :out_of_sequence)
+
+  empty = gpu.after_three_draws().save(3)
+  expect outcome(Interner.load(gpu.device, a + b + empty)) == (4, a.size + b.size, :out_of_sequence)
+}
+
+type Difference = max | name | condition | small_setting | wide_setting
+
+fn differing_in(difference: Difference) -> Device {
+  var device = Device.new()
+  blend = device.add("blend", max: 1)
+  off_when = [blend.equals(if difference == :condition { 1 } else { 0 })]
+  _ = device.add("factor", if difference == :max { 19 } else { 18 }, initial: 1, off_when)
+  _ = device.add(if difference == :name { "program" } else { "shader" }, max: 65_535)
+  if difference == :small_setting { _ = device.add("cull", max: 2) }
+  if difference == :wide_setting { _ = device.add("color", max: u64.max_value()) }
+  device
+}
+
+test "another device's piece is refused, after looking for damage and before the sequence" {
+  other = differing_in(each(Difference.all))
+  (a, b) = Gpu.new().two_pieces()
+  expect outcome(Interner.load(other, a)) == (0, 0, :another_device)
+  expect outcome(Interner.load(other, b)) == (0, 0, :another_device)
+  expect outcome(Interner.load(other, a[..a.size - 1])) == (0, 0, :damaged)
+  expect outcome(Interner.load(other, with_changed_byte(a, 50))) == (0, 0, :damaged)
+
+  empty = Interner.new(other).save()
+  expect outcome(Interner.load(other, empty + a)) == (0, empty.size, :another_device)
+  expect outcome(Interner.load(Gpu.new().device, a + empty)) == (3, a.size, :another_device)
+}
+
+test "initial values and transition slots may differ" {
+  a = Gpu.new().after_three_draws().save()
+  gpu = Gpu.new(initial_factor: 6)
+  var loaded = Interner.load(gpu.device, a, transition_slots: 0)
+  expect outcome(loaded) == (3, a.size, :complete)
+  loaded.interner.set(gpu.blend, 1)
+  expect loaded.interner.intern() == known(2)
+}
+
+test "a device with no settings keeps its one configuration" {
+  var state = Interner.new(Device.new())
+  expect state.intern() == fresh(0)
+  var loaded = Interner.load(Device.new(), state.save())
+  expect loaded.interner.size() == 1 and loaded.interner.intern() == known(0)
+}
+
+test "a device of 200 words keeps its numbers" {
+  var device = Device.new(), settings = List<Setting>()
+  for _ in 0..200 { settings.push(device.add("color", max: u64.max_value())) }
+
+  var state = Interner.new(device)
+  for is_new in [true, false] {
+    for number, setting in settings {
+      state.set(setting, u64.max_value())
+      expect state.intern() == Interned { number: u32(number), is_new }
+    }
+
+    state = Interner.load(device, state.save()).interner
+  }
 }
