@@ -30,7 +30,7 @@ fn Model.intern(edit self) -> Interned {
 }
 
 // The real thing beside its model.
-pub data Rig { model: Model, interner: Interner, settings: List<Setting> }
+pub data Rig { model: Model, device: Device, interner: Interner, settings: List<Setting> }
 
 // The model's current values become the device's initial ones.
 pub fn Rig.new(take model: Model, transition_slots: Size = 0) -> Rig {
@@ -48,7 +48,7 @@ pub fn Rig.new(take model: Model, transition_slots: Size = 0) -> Rig {
     settings.push(device.add("setting {index}", plan.max, model.values[index], off_when))
   }
 
-  Rig { model, interner: Interner.new(device, transition_slots), settings }
+  Rig { model, interner: Interner.new(device, transition_slots), device, settings }
 }
 
 pub fn Rig.set(edit self, index: Int, value: u64) {
@@ -163,6 +163,55 @@ test "a device of two hundred settings agrees with the model" {
 }
 
 test "a device of a thousand settings agrees with the model" { walk(1, size: 1000, draws: 40) }
+
+// Where a piece ends in a file, and how many configurations the file has by then.
+data Mark { length: Int, size: Int }
+
+// Each run starts with other initial values, and appends pieces to a file. A crash then cuts the
+// file anywhere, and the model forgets the configurations that aren't in a whole piece.
+fn relaunch(seed: u32, size: Int, maxes: [u64]) {
+  var rng = random.new(seed), model = any_model(edit rng, size, maxes)
+  var file = List<u8>(), marks: List<Mark> = [Mark { length: 0, size: 0 }]
+  for _ in 0..5 {
+    if rng.chance(0.5) { file.truncate(file.size - rng.below(file.size / 2 + 1)) }
+    marks.retain(mark => mark.length <= file.size)
+    kept = marks[marks.size - 1]
+    model.seen.truncate(kept.size)
+    model.values = model.plans.map(plan => any_value(edit rng, plan.max))
+
+    var rig = Rig.new(model)
+    loaded = Interner.load(rig.device, file, transition_slots: [256, 3, 1, 0][rng.below(4)])
+    expect loaded.used == kept.length
+    expect loaded.reason == if kept.length == file.size { :complete } else { :damaged }
+    file.truncate(loaded.used)
+    rig.interner = take loaded.interner
+    rig.compare_history()
+    rig.compare_settings()
+
+    for _ in 0..20 {
+      rig.draw()
+      for _ in 0..rng.below(3) {
+        index = rng.below(size)
+        rig.set(index, any_value(edit rng, rig.model.plans[index].max))
+      }
+
+      if rng.chance(0.3) {
+        file.extend(rig.interner.save(marks[marks.size - 1].size))
+        marks.push(Mark { length: file.size, size: rig.interner.size() })
+      }
+    }
+
+    model = rig.model
+  }
+}
+
+test "a small device that's saved and loaded agrees with the model" (seed: u32, size: SmallSize) {
+  relaunch(seed, size, any_maxes)
+}
+
+test "larger devices that are saved and loaded agree with the model" {
+  relaunch(u32(each(0..4)), size: each(40, 200), maxes: each(small_maxes, any_maxes))
+}
 
 test "a game's frames agree with the model" {
   gpu = Gpu.new()
