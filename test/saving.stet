@@ -1,0 +1,136 @@
+// Saves and loads at sizes that are too large for the ordinary tests, and compares times that only
+// the built program shows.
+import gfxstate { Device, Interned, Interner, Setting }
+import /bench/game/gpu { Gpu }
+import /bench/game/scene { Frame, Game }
+import /core/fingerprint
+import /core/piece { Header }
+
+// The times should be about equal, and this leaves room for a busy machine.
+const max_slowdown = 10
+
+fn load_all(device: Device, file: [u8]) -> Interner {
+  loaded = Interner.load(device, file)
+  if loaded.reason != :complete or loaded.used != file.size {
+    panic("loading stopped after {loaded.used} bytes of {file.size}: {loaded.reason}")
+  }
+
+  take loaded.interner
+}
+
+fn play(edit state: Interner, settings: [Setting], frame: Frame) -> List<Interned> {
+  var answers = List<Interned>(), next = 0
+  for count in frame.draws {
+    for change in frame.changes[next..next + count] {
+      state.set(settings[change.setting], change.value)
+    }
+
+    next += count
+    answers.push(state.intern())
+  }
+
+  answers
+}
+
+// Plays the game's first 300 frames twice. The first run appends a piece after each frame, and the
+// second starts by loading them.
+fn game_keeps_its_numbers() {
+  gpu = Gpu.new()
+  (device, settings) = gpu.describe()
+  var file = List<u8>(), numbers = List<List<u32>>()
+  for is_first_run in [true, false] {
+    var game = Game.new(gpu.maxes(), seed: 1), frame = Frame { changes: [], draws: [] }
+    var state = load_all(device, file)
+    for at in 0..300 {
+      if at % scene.frames_in_scene == 0 {
+        game.start_scene(scene.full_scene)
+      } else {
+        game.advance()
+      }
+
+      game.record(edit frame)
+      saved = state.size()
+      answers = play(edit state, settings, frame)
+      if is_first_run {
+        numbers.push(answers.map(answer => answer.number))
+        file.extend(state.save(saved))
+      } else if answers != numbers[at].map(number => Interned { number, is_new: false }) {
+        panic("frame {at} has other numbers after loading, or new ones")
+      }
+    }
+  }
+}
+
+// The best time seen, in nanoseconds.
+fn best_time<E>(job: fn() -> Int fails E) -> Int {
+  var best = Int.max_value()
+  for _ in 0..5 {
+    start = FineClock.nanos()
+    if job() == 0 { panic("nothing was saved or loaded") }
+    best = min(best, FineClock.nanos() - start)
+  }
+
+  best
+}
+
+fn compare(name: Str, plain: Int, other: Int) {
+  if other > plain * max_slowdown { panic("{name} took {other} ns, where {plain} ns is usual") }
+}
+
+// Draws with a different shader each time.
+fn fill(device: Device, shader: Setting, count: Int) -> Interner {
+  var state = Interner.new(device)
+  for value in 0..count {
+    state.set(shader, u64(value))
+    _ = state.intern()
+  }
+
+  state
+}
+
+fn time_last_rows(state: Interner) -> Int {
+  best_time(() => {
+    var bytes = 0
+    for rows in 0..1000 { bytes += state.save(state.size() - rows % 10).size }
+    bytes
+  })
+}
+
+fn time_load(device: Device, file: [u8]) -> Int { best_time(() => load_all(device, file).size()) }
+
+fn times_go_with_the_bytes() {
+  var plain = Device.new()
+  shader = plain.add("shader", max: 0xffff_ffff)
+
+  // A hundred thousand values switch one setting off, and as many conditions another.
+  var fussy = copy plain
+  values = List.filled_by(100_000, at => u64(at) + 2_000_000)
+  for _ in 0..2 { _ = plain.add("option", max: 1, initial: 1) }
+  _ = fussy.add("option", max: 1, initial: 1, off_when: [shader.is_one_of(values)])
+  _ = fussy.add("option", max: 1, initial: 1, off_when: values.map(value => shader.equals(value)))
+
+  large = fill(plain, shader, 1_000_000)
+  saving = time_last_rows(fill(plain, shader, 10))
+  compare("saving after a million configurations", saving, time_last_rows(large))
+  compare("saving with many conditions", saving, time_last_rows(fill(fussy, shader, 10)))
+
+  loading = time_load(plain, large.save())
+  var state = Interner.new(plain), pieces = List<u8>()
+  for value in 0..1_000_000 {
+    state.set(shader, u64(value))
+    _ = state.intern()
+    if value % 4 == 3 { pieces.extend(state.save(value - 3)) }
+  }
+
+  compare("loading from many pieces", loading, time_load(plain, pieces))
+
+  // Drawing these on the other device would take minutes, so they're given its fingerprint.
+  header = Header { first: 0, count: 1_000_000, width: 1, fingerprint: fingerprint.of(fussy) }
+  file = piece.write(header, List.filled_by(1_000_000, value => u64(value) | (3 << 32)))
+  compare("loading with many conditions", loading, time_load(fussy, file))
+}
+
+fn main() {
+  game_keeps_its_numbers()
+  times_go_with_the_bytes()
+}
