@@ -145,3 +145,10 @@ spec fn Device.first_effective(self, values: [u64], count: Int) -> [u64] {
   earlier = @first_effective(values, count - 1)
   earlier + [if @is_off(count - 1, earlier) { 0 } else { values.get(count - 1) else 0 }]
 }
+
+// The device can have these effective values: none is over its maximum, and any that's off is 0.
+internal spec fn Device.can_have(self, effective: [u64]) -> Bool {
+  effective.size == @settings.size and every setting, value in effective {
+    value <= @settings[setting].max and (value == 0 or not @is_off(setting, effective))
+  }
+}

@@ -34,7 +34,7 @@ type Index {
   places: ProofOnly<List<Int>> = proof_only([]),
 }
   claim is_slot_count(@slots.size) and leaves_room(@tag_bits, @slots.size)
-  claim @places.size == @hashes.size and @hashes.size <= @room and @room < @slots.size
+  claim @places.size == @hashes.size and @hashes.size <= @room and @room == @slots.size / 8 * 7
   claim every number, place in @places {
     0 <= place < @slots.size
       and @slots[place] != empty
@@ -73,6 +73,11 @@ pub fn FlatTable.row(self, number: u32) -> [u64] {
 // The rows from this number on, end to end.
 pub fn FlatTable.rows_from(self, first: Size) -> [u64] {
   require first <= @size
+
+  claim result.size == (@size - first) * @width
+  claim every at in 0..@size - first {
+    result[at * @width..(at + 1) * @width] == @known[first + at]
+  }
 
   @rows[first * @width..]
 }

@@ -10,6 +10,7 @@ import ./guesses { Guesses }
 import ./hashed_words
 import ./loader { StopReason }
 import ./piece { Header }
+import ./row_check { RowCheck }
 import ./state { State }
 import ./transitions { Transition, Transitions }
 
@@ -64,7 +65,10 @@ pub type Interner {
   // Every configuration is indexed by the hash that the running one will be when it comes again.
   claim @configurations.is_hashed_by(hashed_words.hash_of)
 
-  claim every row in @configurations.known { field.has_no_stray_bits(@state.layout.fields, row) }
+  // Every configuration is one that the device can be in.
+  claim every row in @configurations.known {
+    row_check.is_configuration(@device, @state.layout.fields, row)
+  }
 
   // A number keeps its meaning for good.
   claim every pub method {
@@ -96,7 +100,7 @@ pub fn Interner.new(
   transition_slots: Size = default_transition_slots,
 ) -> Interner {
   claim identical(result.device, old device) and result.size() == 0 and result.hits.total() == 0
-  claim result.configurations.max_size == (1 << 32) - 1
+  claim result.configurations.max_size == (1 << 32) - 1 and result.hits == Hits {}
   claim every index, setting in result.device.settings { result.values()[index] == setting.initial }
 
   state = State.new(device)
@@ -118,9 +122,16 @@ pub fn Interner.load(
   bytes: [u8],
   transition_slots: Size = default_transition_slots,
 ) -> Loaded {
+  claim identical(result.interner.device, old device) and result.interner.hits == Hits {}
+  claim result.interner.configurations.max_size == (1 << 32) - 1
+  claim every index, setting in result.interner.device.settings {
+    result.interner.values()[index] == setting.initial
+  }
+
+  check = RowCheck.new(device)
   var interner = Interner.new(device, transition_slots)
   (used, reason) =
-    loader.add_pieces(edit interner.configurations, bytes, interner.device, interner.fingerprint)
+    loader.add_pieces(edit interner.configurations, bytes, check, interner.fingerprint)
   Loaded { interner, used, reason }
 }
 
@@ -260,7 +271,7 @@ fn Interner.probe(edit self) -> Interned fails Full {
     return Interned { number, is_new: false }
   }
 
-  proof state.masking_adds_no_bits(@state)
+  proof is_in_configuration(@state)
   Interned {
     number: @configurations.add(@state.effective.words, @hash(), hashed_words.hash_of),
     is_new: true,

@@ -1,6 +1,5 @@
 // Fills a table of configurations from saved pieces, as far as they're good.
 
-import ./device { Device }
 import ./fingerprint { Fingerprint }
 import ./flat_table { FlatTable }
 import ./hashed_words { hash_of }
@@ -14,10 +13,13 @@ pub type StopReason = complete | damaged | another_device | out_of_sequence
 pub fn add_pieces(
   edit table: FlatTable,
   bytes: [u8],
-  device: Device,
+  check: RowCheck,
   expected: Fingerprint,
 ) -> (Size, StopReason) {
-  check = RowCheck.new(device)
+  proved require is_sound(table, check)
+
+  claim is_sound(table, check) and table.max_size == old table.max_size
+
   var used = 0
   while used < bytes.size {
     next = piece.read(bytes[used..]) else return (used, :damaged)
@@ -36,6 +38,11 @@ pub fn add_pieces(
 
 // Returns false, with some rows added, if one is repeated or isn't a configuration of this device.
 fn add_rows(edit table: FlatTable, from: Piece, check: RowCheck) -> Bool {
+  proved require is_sound(table, check)
+
+  claim is_sound(table, check) and table.max_size == old table.max_size
+  claim (old table.known).is_prefix_of(table.known)
+
   if from.header.width != table.width { return false }
   for at in 0..Int(from.header.count) {
     row = from.row(at)
@@ -47,4 +54,11 @@ fn add_rows(edit table: FlatTable, from: Piece, check: RowCheck) -> Bool {
   }
 
   true
+}
+
+// Each row is a configuration of the device, and is indexed by its hash.
+pub spec fn is_sound(table: FlatTable, check: RowCheck) -> Bool {
+  table.width == check.used_bits.size
+    and table.is_hashed_by(hash_of)
+    and every row in table.known { row_check.is_configuration(check.device, check.fields, row) }
 }

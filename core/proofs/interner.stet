@@ -36,3 +36,15 @@ pub proof fn packs_alike(left: Interner, right: Interner) {
     left.state.layout.fields, left.state.effective.words, right.state.effective.words,
   )
 }
+
+proof fn is_in_configuration(current: State) {
+  require current.is_sound()
+
+  claim row_check.is_configuration(
+    current.layout.device, current.layout.fields, current.effective.words,
+  )
+
+  state.masking_adds_no_bits(current)
+  state.follows_rule(current)
+  device.effective_fits(current.layout.device, current.values())
+}
