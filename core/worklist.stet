@@ -6,7 +6,8 @@
 // the first bit of the lowest level.
 pub type Worklist { words: List<u64>, first: Size }
   claim 0 < @words.size <= @first
-  claim every at, word in @words { at == 0 or word == 0 or is_set(@words, at) }
+  claim not is_set(@words, 0)
+  claim every bit in 1..@first { is_set(@words, bit) == ((@words.get(bit) else 0) != 0) }
 
 pub fn Worklist.new(limit: Size) -> Worklist {
   claim result.is_empty()
@@ -24,7 +25,11 @@ pub inline fn Worklist.add(edit self, number: Size) {
   var bit = @first + number
   while bit != 0 {
     invariant @words.size == before.size and (bit == @first + number or 0 <= bit < @first)
-    invariant every at, word in @words { at == 0 or at == bit or word == 0 or is_set(@words, at) }
+    invariant not is_set(@words, 0) and (bit == @first + number or (@words.get(bit) else 0) != 0)
+    invariant every at in 1..@first {
+      at == bit or is_set(@words, at) == ((@words.get(at) else 0) != 0)
+    }
+
     invariant every other: Size {
       is_set(@words, @first + other)
         == (is_set(before, @first + other) or (other == number and bit < @first))
@@ -43,7 +48,8 @@ pub inline fn Worklist.add_all(edit self, numbers: [Size]) {
 
 // Removes the smallest number.
 pub inline fn Worklist.pop(edit self) -> Size? {
-  claim if result is none { @is_empty() }
+  claim terminates
+  claim if result is some(number) { (old self).has(number) } else { @is_empty() }
   claim every other: Size { @has(other) == (other != result and (old self).has(other)) }
 
   // A word that isn't 0 has a bit set in its parent, and so on up to the root.
@@ -51,12 +57,22 @@ pub inline fn Worklist.pop(edit self) -> Size? {
   if @words[0] == 0 { return none }
 
   var found = 0
-  while found < @first { found = found * 64 + @words[found].trailing_zeros() }
+  while found < @first {
+    invariant found == 0 or (found > 0 and is_set(@words, found))
+    decreases @first * 64 - found
+
+    found = found * 64 + @words[found].trailing_zeros()
+  }
 
   spec before = @words
   var bit = found
   while bit != 0 {
     invariant bit == found or (0 <= bit < @words.size and @words[bit] == 0)
+    invariant not is_set(@words, 0)
+    invariant every at in 1..@first {
+      at == bit or is_set(@words, at) == ((@words.get(at) else 0) != 0)
+    }
+
     invariant every other: Int {
       other < @first
         or is_set(@words, other) == (is_set(before, other) and (other != found or bit == found))
@@ -88,6 +104,27 @@ inline fn clear_bit(edit words: [u64], bit: Size) {
 
 pub spec fn Worklist.has(self, number: Int) -> Bool {
   number >= 0 and is_set(@words, @first + number)
+}
+
+// Which of the numbers below count it has, read as a binary number whose highest digit is for 0.
+pub spec fn Worklist.weight(self, count: Int) -> Int {
+  claim result >= 0
+
+  if count <= 0 { 0 } else { 2 * @weight(count - 1) + Int(@has(count - 1)) }
+}
+
+// Up to and including this number, it has nothing that it didn't have before.
+pub spec fn Worklist.adds_only_after(self, before: Worklist, number: Int) -> Bool {
+  every other in 0..number + 1 { before.has(other) or not @has(other) }
+}
+
+// Taking a number out outweighs putting in any later ones.
+pub proof fn gets_lighter(before: Worklist, after: Worklist, taken: Int, count: Int) {
+  require before.has(taken), not after.has(taken), after.adds_only_after(before, taken)
+
+  claim after.weight(count) <= before.weight(count) - Int(taken < count)
+
+  if count > 0 { gets_lighter(before, after, taken, count - 1) }
 }
 
 pub spec fn Worklist.is_empty(self) -> Bool {
