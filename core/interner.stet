@@ -149,6 +149,9 @@ pub inline fn Interner.set(edit self, setting: Setting, value: u64) fails OutOfR
   claim if (old self).is_off(setting.index) { @effective_values() == (old self).effective_values() }
   claim @meanings() == (old self).meanings() and @hits == old @hits
 
+  // Following the change through the switches always ends.
+  claim terminates
+
   spec before = self
   if not @state.set(setting.index, value) {
     fail @device.settings[setting.index].out_of_range(value)

@@ -182,6 +182,7 @@ pub inline fn State.set(edit self, setting: Size, value: u64) -> Bool {
   claim result or identical(self, old self)
   claim @tracks_changes_from(old self)
   claim never allocates
+  claim terminates
 
   // However many settings go on or off, only this one's stored bits are written.
   spec field = (old @slots)[setting].field
@@ -286,14 +287,18 @@ inline fn State.settle(edit self) {
   claim @tracks_changes_from(old self) and @stores_same_as(old self)
   claim @is_tracking() and @slots == old @slots
   claim if (old self).is_noted_outside(0, 0) { @is_settled() }
+  claim terminates
 
   spec start = self
   loop {
     invariant identical(@layout, start.layout) and @slots == start.slots and @is_tracking()
     invariant if start.is_noted_outside(0, 0) { @is_noted_outside(0, 0) }
+    decreases @stale.weight(start.slots.size)
 
+    spec before = @stale
     setting = @stale.pop() else return
     @test_switches(setting)
+    proof worklist.gets_lighter(before, @stale, setting, start.slots.size)
   }
 }
 
@@ -305,6 +310,7 @@ inline fn State.test_switches(edit self, setting: Size) {
   claim @tracks_changes_from(old self) and @stores_same_as(old self)
   claim @is_tracking() and @slots == old @slots
   claim if (old self).is_noted_outside(span.start, span.end) { @is_noted_outside(0, 0) }
+  claim setting < @slots.size and @stale.adds_only_after(old @stale, setting)
 
   spec start = self
   switches = @layout.reactions[setting].switches
@@ -314,7 +320,10 @@ inline fn State.test_switches(edit self, setting: Size) {
       @is_noted_outside(at, switches.end)
     }
 
+    invariant @stale.adds_only_after(start.stale, setting)
+
     proof reads_switch(self, at)
+    proof layout.reaches_later(@layout, setting, at)
     field = @layout.switches[at].field
     holds = @layout.switches[at].condition.holds_for(field.extract(@effective.words[field.word]))
     if holds != @is_holding[at] { @flip(at, holds) }
@@ -330,6 +339,9 @@ inline fn State.flip(edit self, at: Size, holds: Bool) {
   claim @is_holding == (old @is_holding).with_item_at(at, holds)
   claim @has_counted(old self, @layout.switches[at].groups, if holds { 1 } else { -1 })
   claim @notes_stale_from(old self)
+  claim if @layout.leads_on(at) {
+    @stale.adds_only_after(old @stale, @layout.switches[at].condition.controller)
+  }
 
   spec before = self
   change = if holds { 1 } else { -1 }
@@ -348,6 +360,11 @@ fn State.count_blocker(edit self, index: Size, change: Int) {
   claim @slots == old @slots and @cursors == old @cursors and @is_holding == old @is_holding
   claim @gates().agree() and @has_counted(old self, [index], change)
   claim @notes_stale_from(old self)
+  claim every setting: Size {
+    if @stale.has(setting) {
+      (old @stale).has(setting) or @layout.groups[index].followers.has(setting)
+    }
+  }
 
   spec before = @gates()
   was_off = @blockers[index] > 0

@@ -41,11 +41,16 @@ spec fn read_controllers(switches: [Switch], device: Device, fields: [Field]) ->
   }
 }
 
-// Each switch is in the span of its controller.
+// Each switch is in the span of its controller, and in no other.
 spec fn are_spanned(switches: [Switch], spans: [Span]) -> Bool {
-  every at, switch in switches {
+  (every at, switch in switches {
     spans.get(switch.condition.controller) is some(span) and span.has(at)
-  }
+  })
+    and every setting, span in spans {
+      every at in span.start..span.end {
+        at < switches.size and switches[at].condition.controller == setting
+      }
+    }
 }
 
 pub spec fn ancestors_of(ancestors: [List<Size>?], setting: Int) -> [Size] {
@@ -76,6 +81,7 @@ spec fn Wiring.is_right(
     and @holders.size == groups.size
     and @has_masks(fields, groups)
     and @has_holders(switches)
+    and @has_followers(groups)
     and every setting, group in @group_of {
       off_when = device.settings[setting].off_when
       if off_when.is_empty() or ancestors.get(setting) is some(some(_)) {
@@ -95,6 +101,13 @@ pub spec fn Wiring.has_masks(self, fields: [Field], groups: [Group]) -> Bool {
     every setting, place in fields {
       place.word != group.word or place.is_filled(group.mask, @group(setting) == number)
     }
+  }
+}
+
+// A group's followers are among its own settings.
+spec fn Wiring.has_followers(self, groups: [Group]) -> Bool {
+  every number, group in groups {
+    every follower in group.followers { @group(follower) == number }
   }
 }
 
@@ -194,6 +207,9 @@ proof fn joins_group(
     joined[group].mask == groups[group].mask | fields[setting].mask()
   require groups[group].followers.is_prefix_of(joined[group].followers),
     spans[setting].is_empty() or joined[group].followers.has(setting)
+  require every follower in joined[group].followers {
+    follower == setting or groups[group].followers.has(follower)
+  }
 
   spec wider = Wiring { ..wiring, group_of: wiring.group_of + [group] }
 
@@ -307,5 +323,31 @@ pub proof fn group_has_conditions(layout: Layout, setting: Int) {
 
   prove every at, switch in layout.switches {
     switch.groups.has(group) == layout.wiring.holders[group].has(at)
+  }
+}
+
+// A setting's switches can only make later settings stale.
+pub proof fn reaches_later(layout: Layout, setting: Int, at: Int) {
+  require 0 <= setting < layout.reactions.size, layout.reactions[setting].switches.has(at)
+
+  claim at < layout.switches.size and layout.switches[at].condition.controller == setting
+  claim layout.leads_on(at)
+
+  prove at < layout.switches.size and layout.switches[at].condition.controller == setting
+
+  tests_controller(layout, at)
+  prove every group in layout.switches[at].groups {
+    every follower in layout.groups[group].followers { setting < follower }
+  } by {
+    prove layout.wiring.group(follower) == group
+    group_has_conditions(layout, follower)
+  }
+}
+
+// The followers of this switch's groups all come after its controller.
+pub spec fn Layout.leads_on(self, at: Int) -> Bool {
+  @switches.get(at) is some(switch) and every group in switch.groups {
+    group < @groups.size
+      and every follower in @groups[group].followers { switch.condition.controller < follower }
   }
 }
