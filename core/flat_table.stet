@@ -42,6 +42,10 @@ type Index {
       and @slots[place] & ~@tag_bits == number + 1
   }
 
+  // No other slot is filled, so a probe always comes to an empty one.
+  claim @slots.count(slot => slot != empty) == @hashes.size
+  claim every slot in @slots { slot == empty or slot & ~@tag_bits != 0 }
+
   // A probe meets no empty slot on its way to a number.
   claim every number, place in @places {
     every at in 0..@slots.size {
@@ -124,6 +128,7 @@ pub fn FlatTable.find(self, row: [u64], hash: u64) -> u32? {
   claim never allocates
 
   spec first = home(hash, @index.slots.size)
+  spec gap = @index.gap()
   var at = home(hash, @index.slots.size)
   while @index.slots[at] != empty {
     invariant every number, place in @index.places {
@@ -131,6 +136,8 @@ pub fn FlatTable.find(self, row: [u64], hash: u64) -> u32? {
         at == place or is_between(first, at, place)
       }
     }
+
+    decreases distance(at, gap, @index.slots.size)
 
     slot = @index.slots[at]
     if slot & @index.tag_bits == @index.tag(hash) {
@@ -224,11 +231,14 @@ fn Index.place(edit self, number: u32, hash: u64) {
   claim @hashes == old @hashes + [hash] and @room == old @room
 
   first = home(hash, @slots.size)
+  spec gap = @gap()
   var at = first
   while @slots[at] != empty {
     invariant every passed in 0..@slots.size {
       if is_between(first, passed, at) { @slots[passed] != empty }
     }
+
+    decreases distance(at, gap, @slots.size)
 
     at = next(at, @slots.size)
   }
@@ -265,6 +275,18 @@ spec fn is_slot_count(count: Size) -> Bool { count > 0 and count & (count - 1) =
 // Whether a probe that starts at one slot passes `at` before it comes to another.
 spec fn is_between(from: Int, at: Int, to: Int) -> Bool {
   if from <= to { from <= at < to } else { from <= at or at < to }
+}
+
+// Some slot that's empty.
+spec fn Index.gap(self) -> Int {
+  claim 0 <= result < @slots.size and @slots[result] == empty
+
+  @slots.find(empty) else 0
+}
+
+// How many steps a probe takes from one slot to another.
+spec fn distance(from: Int, to: Int, count: Int) -> Int {
+  if from <= to { to - from } else { to + count - from }
 }
 
 // A tag takes none of the bits that a number below the count needs.

@@ -20,6 +20,10 @@ pub fn add_pieces(
 
   claim is_sound(table, check) and table.max_size == old table.max_size
 
+  // This is all that loading does with the bytes.
+  claim never panics
+  claim terminates
+
   var used = 0
   while used < bytes.size {
     next = piece.read(bytes[used..]) else return (used, :damaged)

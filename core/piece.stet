@@ -26,7 +26,8 @@ const trailer_size = 9
 pub data Header { first: u32, count: u32, width: u64, fingerprint: Fingerprint }
 
 // A piece that's whole and passes its checksums. Nothing is known yet of what its words mean.
-pub data Piece { header: Header, words: [u8] }
+pub type Piece { pub readonly header: Header, words: [u8] }
+  claim @words.size == Int(@header.count) * @header.width * 8
 
 pub fn Piece.size(self) -> Size { header_size + @words.size + trailer_size }
 
