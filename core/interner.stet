@@ -8,7 +8,7 @@ import ./fingerprint { Fingerprint }
 import ./flat_table { FlatTable, Full }
 import ./guesses { Guesses }
 import ./hashed_words
-import ./loader { StopReason }
+import ./loader { Reader, StopReason }
 import ./piece { Header }
 import ./row_check { RowCheck }
 import ./state { State }
@@ -127,6 +127,11 @@ pub fn Interner.load(
   claim every index, setting in result.interner.device.settings {
     result.interner.values()[index] == setting.initial
   }
+
+  // It keeps what the rule for loading says, and the bytes that it used hold just that.
+  claim result.is_read_from(bytes)
+  claim result.used <= bytes.size
+    and result.interner.is_saved_in(bytes[..result.used], result.interner.size())
 
   check = RowCheck.new(device)
   var interner = Interner.new(device, transition_slots)
@@ -355,6 +360,30 @@ pub spec fn Interner.is_off(self, setting: Int) -> Bool {
 // The effective values that each number stands for.
 pub spec fn Interner.meanings(self) -> [[u64]] {
   @configurations.known.map(row => field.unpack(@state.layout.fields, row))
+}
+
+// Those values, packed.
+spec fn Interner.rows(self) -> [[u64]] { @configurations.known }
+
+spec fn Interner.reader(self) -> Reader {
+  Reader {
+    device: @device,
+    fields: @state.layout.fields,
+    width: @configurations.width,
+    fingerprint: @fingerprint[..],
+  }
+}
+
+// The file is nothing but good pieces, and holds just this interner's first few configurations.
+pub spec fn Interner.is_saved_in(self, file: [u8], count: Int) -> Bool {
+  0 <= count <= @rows().size and @reader().finds(file, @rows()[..count])
+}
+
+pub spec fn Loaded.is_read_from(self, bytes: [u8]) -> Bool {
+  outcome = @interner.reader().outcome(bytes, [])
+  @interner.rows() == outcome.rows
+    and @reason == outcome.reason
+    and @used == bytes.size - outcome.unused
 }
 
 // The answer is the row that has the current words, which was added if there was none.

@@ -70,6 +70,17 @@ pub proof fn ignores_rest(bytes: [u8], rest: [u8]) {
   prove (bytes + rest)[header_size..end] == bytes[header_size..end]
 }
 
+pub proof fn stands_alone(bytes: [u8], size: Int) {
+  require parse(bytes) is some(contents) and size == contents.size
+
+  claim parse(bytes[..size]) == parse(bytes)
+
+  same_header(bytes, bytes[..size])
+  end = words_end(bytes)
+  prove bytes[..size][..end] == bytes[..end]
+  prove bytes[..size][header_size..end] == bytes[header_size..end]
+}
+
 // A piece that's cut short is damaged.
 pub proof fn shows_cut(bytes: [u8], size: Int) {
   require parse(bytes) is some(contents) and 0 <= size < contents.size
