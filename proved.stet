@@ -1,14 +1,16 @@
 // What a driver relies on across several calls, proved on functions that make those calls. Nothing
 // runs them, and the package's users can't import them.
 
-import ./core/interner { Interned, Interner }
-import ./gfxstate { Setting }
+import ./core/interner { Interned, Interner, Loaded }
+import ./core/piece
+import ./gfxstate { Device, Setting }
 
 pub type Call = set(Setting, u64) | draw
 
 // A driver that carries on after a refusal.
 fn play(edit state: Interner, calls: [Call]) {
   claim (old state).meanings().is_prefix_of(state.meanings())
+  claim state.has_grown_from(old state)
   claim state.values().size == (old state).values().size
   claim every at, value in state.values() {
     value == (old state).values()[at] or is_set_in(calls, at)
@@ -18,6 +20,7 @@ fn play(edit state: Interner, calls: [Call]) {
   for call in calls {
     // No call changes what an earlier number stands for.
     invariant before.meanings().is_prefix_of(state.meanings())
+    invariant state.has_grown_from(before)
 
     match call {
       :set(setting, value) => state.set(setting, value) catch _ { continue }
@@ -83,4 +86,95 @@ pub proof fn hash_has_no_history(left: Interner, right: Interner) {
   claim left.hash() == right.hash()
 
   interner.packs_alike(left, right)
+}
+
+// After some calls, a driver appends a piece to its file, or else replaces the file with one piece.
+pub data Stretch { calls: List<Call>, is_rewritten: Bool }
+
+// A driver's run. It loads whatever bytes it finds, cuts them to what was used, and then plays and
+// saves. Returns its interner and its file.
+fn run(device: Device, found: [u8], stretches: [Stretch]) -> (Interner, List<u8>) {
+  claim succeeds and result.0.is_for(device) and result.0.is_saved_in(result.1, result.0.size())
+
+  loaded = Interner.load(device, found)
+  var file = copy found[..loaded.used], state = take loaded.interner
+  for stretch in stretches {
+    invariant state.is_for(device) and state.is_saved_in(file, state.size())
+
+    saved = state.size()
+    spec before = state
+    play(edit state, stretch.calls)
+    proof interner.stays_saved(before, state, file)
+    if stretch.is_rewritten {
+      prove state.is_saved_in([], 0)
+      file = state.save()
+    } else {
+      file.extend(state.save(saved))
+    }
+  }
+
+  (state, file)
+}
+
+// However a table was split into pieces, the next run loads all of it, and each number stands for
+// what it did. Whatever follows the pieces in the file can't change that.
+pub fn relaunch(
+  device: Device,
+  found: [u8],
+  stretches: [Stretch],
+  later: Device,
+  rest: [u8],
+) -> (Interner, Loaded) {
+  proved require device.is_like(later)
+
+  claim succeeds and result.0.meanings().is_prefix_of(result.1.interner.meanings())
+  claim if succeeds and rest.is_empty() {
+    result.1.reason == :complete and result.1.interner.meanings() == result.0.meanings()
+  }
+
+  (state, file) = run(device, found, stretches)
+  loaded = Interner.load(later, copy file + rest)
+  proof interner.reloads(state, file, rest, loaded)
+  (state, loaded)
+}
+
+pub type Damage = cut(size: Size) | change(at: Size, byte: u8, rest: List<u8>)
+
+// If the next piece is cut short or has a byte changed, loading says so, and keeps just what came
+// before it. That holds whichever interner saved the piece, and from whichever number.
+pub fn crash(
+  device: Device,
+  found: [u8],
+  stretches: [Stretch],
+  other: Interner,
+  from: Int,
+  damage: Damage,
+) -> ProofOnly<Bool> {
+  claim succeeds and result
+
+  var bad = other.save(from) catch _ { return proof_only(true) }
+  spec good = bad
+  match damage {
+    :cut(size) => {
+      if not 0 < size < bad.size { return proof_only(true) }
+      bad.truncate(size)
+      proof piece.shows_cut(good, size)
+    }
+    :change(at, byte, rest) => {
+      if at >= bad.size or bad[at] == byte { return proof_only(true) }
+      bad.extend(rest)
+      bad[at] = byte
+      proof piece.ignores_rest(good, rest)
+      proof piece.shows_change(good + rest, at, byte)
+    }
+  }
+
+  (state, file) = run(device, found, stretches)
+  loaded = Interner.load(device, copy file + bad[..])
+  proof interner.reloads(state, file, bad, loaded)
+  proof_only(
+    loaded.reason == :damaged
+      and loaded.used == file.size
+      and loaded.interner.meanings() == state.meanings()
+  )
 }

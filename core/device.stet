@@ -107,6 +107,15 @@ pub fn Device.add(
   Setting { index: @settings.size - 1 }
 }
 
+// The two are the same, except perhaps for their initial values.
+pub spec fn Device.is_like(self, other: Device) -> Bool {
+  @settings.size == other.settings.size and every at, setting in @settings {
+    setting.name == other.settings[at].name
+      and setting.max == other.settings[at].max
+      and setting.off_when == other.settings[at].off_when
+  }
+}
+
 // Each setting has a field of its own, with room for all of its values.
 internal spec fn Device.is_packed_in(self, fields: [Field]) -> Bool {
   fields.size == @settings.size

@@ -55,6 +55,7 @@ pub type Interner {
   pub readonly hits: Hits = Hits {},
 } where configurations.width == state.effective.words.size
   claim identical(@state.layout.device, @device) and @state.is_sound()
+  claim fingerprint.is_of(@fingerprint, @device)
 
   // The effective values differ from the last configuration only in the words that were noted.
   claim @state.changes is :many or @last < @configurations.size
@@ -74,6 +75,8 @@ pub type Interner {
   claim every pub method {
     identical(@device, old @device) and (old self).meanings().is_prefix_of(@meanings())
   }
+
+  claim every pub method { @has_grown_from(old self) }
 
   claim every pub method {
     @configurations.size >= old @configurations.size
@@ -236,6 +239,8 @@ fn Interner.intern_large(edit self) -> Interned fails Full {
 
   interned = match @state.changes {
     :nothing => {
+      // Without this step, the proof only just passes.
+      prove @last < @size() and @configurations.known[@last] == @state.effective.words
       @hits.unchanged += 1
       Interned { number: @last, is_new: false }
     }
@@ -289,6 +294,22 @@ fn Interner.probe(edit self) -> Interned fails Full {
 // Returns a piece, which holds every configuration from this number on. To add to the pieces that
 // have been saved or loaded, save from the size that the table had then.
 pub fn Interner.save(self, from: Int = 0) -> List<u8> fails NoSuchNumber {
+  claim succeeds == (0 <= from <= @size())
+  claim if succeeds {
+    result.size <= (@size() - from) * @configurations.width * 8 + 64
+  }
+
+  claim if succeeds {
+    piece.parse(result) is some(contents) and contents.size == result.size
+  }
+
+  // Adding it to a file of the earlier configurations makes a file of them all.
+  claim if succeeds {
+    every file: List<u8> {
+      if @is_saved_in(file, from) { @is_saved_in(file + result, @size()) }
+    }
+  }
+
   if from < 0 or from > @size() { fail NoSuchNumber { number: from, size: @size() } }
 
   header = Header {
@@ -298,7 +319,15 @@ pub fn Interner.save(self, from: Int = 0) -> List<u8> fails NoSuchNumber {
     fingerprint: @fingerprint,
   }
 
-  piece.write(header, @configurations.rows_from(from))
+  bytes = piece.write(header, @configurations.rows_from(from))
+  prove @is_piece_from(bytes, from)
+  prove every file: List<u8> {
+    if @is_saved_in(file, from) { @is_saved_in(file + bytes, @size()) }
+  } by {
+    if @is_saved_in(file, from) { completes_file(self, file, bytes, from) }
+  }
+
+  bytes
 }
 
 // The last value that a setting was given, even if it's disabled.
@@ -379,6 +408,12 @@ pub spec fn Interner.is_saved_in(self, file: [u8], count: Int) -> Bool {
   0 <= count <= @rows().size and @reader().finds(file, @rows()[..count])
 }
 
+pub spec fn Interner.has_grown_from(self, before: Interner) -> Bool {
+  identical(@reader(), before.reader()) and before.rows().is_prefix_of(@rows())
+}
+
+pub spec fn Interner.is_for(self, other: Device) -> Bool { identical(@device, other) }
+
 pub spec fn Loaded.is_read_from(self, bytes: [u8]) -> Bool {
   outcome = @interner.reader().outcome(bytes, [])
   @interner.rows() == outcome.rows
@@ -409,6 +444,7 @@ spec fn Interner.has_refused(self, before: Interner) -> Bool {
 
 spec fn Interner.has_same_settings(self, before: Interner) -> Bool {
   identical(@device, before.device)
+    and @fingerprint == before.fingerprint
     and identical(@state.layout, before.state.layout)
     and identical(@state.effective, before.state.effective)
     and @configurations.max_size == before.configurations.max_size

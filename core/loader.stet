@@ -105,6 +105,8 @@ pub spec data Outcome { rows: List<List<u64>>, unused: Int, reason: StopReason }
 pub spec fn Reader.outcome(self, bytes: [u8], rows: [List<u64>]) -> Outcome {
   decreases bytes.size
 
+  claim rows.is_prefix_of(result.rows) and result.unused <= bytes.size
+
   complete = Outcome { rows, unused: bytes.size, reason: :complete }
   if bytes.is_empty() { return complete }
   next = piece.parse(bytes) else return Outcome { ..complete, reason: :damaged }

@@ -48,3 +48,57 @@ proof fn is_in_configuration(current: State) {
   state.follows_rule(current)
   device.effective_fits(current.layout.device, current.values())
 }
+
+spec fn Interner.is_piece_from(self, bytes: [u8], from: Int) -> Bool {
+  0 <= from <= @size()
+    and piece.parse(bytes) is some(contents)
+    and contents.size == bytes.size
+    and contents.first == from
+    and contents.width == @configurations.width
+    and contents.fingerprint == @fingerprint[..]
+    and contents.rows == @rows()[from..]
+}
+
+proof fn completes_file(saver: Interner, file: [u8], bytes: [u8], from: Int) {
+  require saver.is_saved_in(file, from), saver.is_piece_from(bytes, from)
+
+  claim saver.is_saved_in(file + bytes, saver.size())
+
+  next = piece.parse(bytes) else return
+  earlier = saver.rows()[..from]
+  prove loader.can_follow(next.rows, earlier, saver.device, saver.state.layout.fields)
+  loader.appends_piece(saver.reader(), file, earlier, bytes, next)
+  prove earlier + next.rows == saver.rows()[..saver.size()]
+}
+
+// What comes of loading a file of all that an interner has, followed by any bytes.
+pub proof fn reloads(saver: Interner, file: [u8], rest: [u8], loaded: Loaded) {
+  require saver.is_saved_in(file, saver.size()), loaded.is_read_from(file + rest)
+  require saver.device.is_like(loaded.interner.device)
+
+  claim saver.meanings().is_prefix_of(loaded.interner.meanings()) and loaded.used >= file.size
+  claim if piece.parse(rest) is none {
+    loaded.interner.meanings() == saver.meanings()
+      and loaded.used == file.size
+      and loaded.reason == if rest.is_empty() { :complete } else { :damaged }
+  }
+
+  reader = loaded.interner.reader()
+  prove saver.rows()[..saver.size()] == saver.rows()
+  prove saver.device.maxes() == reader.device.maxes()
+  prove saver.reader().fields == reader.fields
+  fingerprint.ignores_initial_values(
+    saver.device, reader.device, saver.fingerprint, loaded.interner.fingerprint,
+  )
+  loader.read_alike(saver.reader(), reader, file, [])
+  loader.goes_on(reader, file, rest, [])
+  prove saver.rows().is_prefix_of(loaded.interner.rows())
+}
+
+pub proof fn stays_saved(before: Interner, after: Interner, file: [u8]) {
+  require after.has_grown_from(before), before.is_saved_in(file, before.size())
+
+  claim after.is_saved_in(file, before.size())
+
+  prove after.rows()[..before.size()] == before.rows()[..before.size()]
+}

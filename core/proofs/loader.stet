@@ -47,3 +47,23 @@ proof fn takes_piece(reader: Reader, bytes: [u8], used: Int, rows: [List<u64>], 
   appends_piece(reader, bytes[..used], rows, bytes[used..end], next)
   prove bytes[..used] + bytes[used..end] == bytes[..end]
 }
+
+// Initial values make no difference to what's loaded.
+pub proof fn read_alike(left: Reader, right: Reader, bytes: [u8], rows: [List<u64>]) {
+  require left.device.is_like(right.device),
+    identical(left, Reader { ..right, device: left.device })
+
+  decreases bytes.size
+
+  claim left.outcome(bytes, rows) == right.outcome(bytes, rows)
+
+  next = piece.parse(bytes) else return
+  prove every row in next.rows {
+    row_check.is_configuration(left.device, left.fields, row)
+      == row_check.is_configuration(right.device, right.fields, row)
+  } by {
+    device.have_alike(left.device, right.device, field.unpack(left.fields, row))
+  }
+
+  read_alike(left, right, bytes[next.size..], rows + next.rows)
+}

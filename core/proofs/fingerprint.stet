@@ -1,0 +1,41 @@
+// Why devices that differ only in their initial values have one fingerprint.
+
+part of fingerprint
+
+spec fn setting_bytes(setting: Declaration) -> List<u8> {
+  leb128.encoding(setting.name.size)
+    + setting.name.bytes
+    + leb128.encoding(setting.max)
+    + leb128.encoding(setting.off_when.size)
+    + setting.off_when.flat_map(condition_bytes)
+}
+
+spec fn condition_bytes(condition: Condition) -> List<u8> {
+  leb128.encoding(condition.controller)
+    + [if condition.is_negated { u8(1) } else { 0 }]
+    + leb128.encoding(condition.values.size)
+    + condition.values.flat_map(each => leb128.encoding(each))
+}
+
+pub proof fn ignores_initial_values(
+  left: Device,
+  right: Device,
+  of_left: Fingerprint,
+  of_right: Fingerprint,
+) {
+  require left.is_like(right), is_of(of_left, left), is_of(of_right, right)
+
+  claim of_left[..] == of_right[..]
+
+  start_alike(left, right, left.settings.size)
+  prove left.settings.flat_map(setting_bytes) == right.settings.flat_map(setting_bytes)
+}
+
+proof fn start_alike(left: Device, right: Device, count: Int) {
+  require left.is_like(right), 0 <= count <= left.settings.size
+
+  claim left.settings[..count].flat_map(setting_bytes)
+    == right.settings[..count].flat_map(setting_bytes)
+
+  if count > 0 { start_alike(left, right, count - 1) }
+}
