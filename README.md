@@ -32,6 +32,63 @@ fn main() {
 
 demo/main.stet is a toy driver to start from: `stet build demo/main.stet -o tmp/demo && tmp/demo`.
 
+## Keeping the numbers from one run to the next
+
+`save` returns a *piece*, which holds the configurations from some number on, and `Interner.load`
+takes any number of pieces, end to end. The package touches no files. This driver, which is
+demo/saving.stet, loads, draws, and appends what's new after each frame:
+
+```stet
+import local/gfxstate { Device, Interner }
+import io
+
+fn main() {
+  var device = Device.new()
+  shader = device.add("shader", max: 0xffff)
+
+  var cache = io.open_appender("configurations.bin")
+  loaded = Interner.load(device, cache.file.read_all())
+  if loaded.reason != :complete { Log.line("dropping the end of the cache: {loaded.reason}") }
+  cache.cut_to(loaded.used)  // Anything that's appended after a bad piece would never be loaded.
+
+  var state = take loaded.interner
+  for number in 0..state.size() {
+    Console.print("prepare {number} ahead, with shader {state.effective_in(u32(number), shader)}")
+  }
+
+  for frame in [[7, 9], [9, 4]] {
+    saved = state.size()
+    for object in frame {
+      state.set(shader, u64(object))
+      interned = state.intern()
+      Console.print("{if interned.is_new { "prepare" } else { "reuse" }} {interned.number}")
+    }
+
+    if state.size() > saved { cache.add(state.save(from: saved)) }
+  }
+}
+```
+
+Loading keeps every piece before the first bad one, and nothing from there on. Its `reason` is
+`:complete` if all the bytes were used, and otherwise the first of these that fits the bad piece:
+
+| Reason | The piece |
+|-|-|
+| `:damaged` | Is cut short, fails a checksum, or isn't a piece at all. |
+| `:another_device` | Was saved with other names, maximums or conditions, or with them in another order. Initial values may differ. |
+| `:out_of_sequence` | Doesn't begin at the count of configurations loaded so far. |
+| `:damaged` | Repeats a configuration, or holds one that this device can't be in. |
+
+- **Numbers from the loaded `size()` on will be given out again,** perhaps for other settings. So
+  discard any pipelines that you stored under them, even if loading was complete.
+- A piece that's cut short, or has any one byte changed, is always noticed. Other accidental damage,
+  such as a torn piece with more bytes after it, has to get past a CRC-64, which about one case in
+  2^64 does. Devices are told apart by 192 bits of a SHA-256 digest.
+- Nothing notices that whole pieces are missing from the end. Nor does it notice a deliberate change,
+  or a piece from another table of the same device, if that passes all four tests.
+- A piece takes its configurations' packed words and 57 bytes. It's the same on every machine, and
+  later versions will load it. core/piece.stet gives the format.
+
 ## Calls
 
 | Call | What it does |
@@ -45,11 +102,14 @@ demo/main.stet is a toy driver to start from: `stet build demo/main.stet -o tmp/
 | `effective(setting)` | Returns that value, or 0 if the setting is disabled. |
 | `effective_in(number, setting)` | The same, in a configuration that has been interned. Any other number panics. |
 | `size()`, `hash()`, `hits` | The count of configurations, the running hash, and counts of how known configurations were found. |
+| `save(from)` | Returns a piece with the configurations from that number on (0 by default). Current values, transitions and hits aren't saved. |
+| `Interner.load(device, bytes, transition_slots)` | Returns an `interner`, how many bytes it `used`, and the `reason` that it stopped. The interner is like a new one, except that it knows the loaded configurations. |
 
 - **A disabled setting counts as 0 in other settings' conditions,** so make 0 mean "off". If `blend`
   above were itself switched off, the factor would go off with it.
 - `add` and `set` fail with `OutOfRange` for a value over a setting's `max`, and change nothing.
-  `intern` fails with `Full` if it needs a new number after 2^32 - 1 configurations.
+  `intern` fails with `Full` if it needs a new number after 2^32 - 1 configurations. `save` fails with
+  `NoSuchNumber` unless `from` is between 0 and `size()`.
 - Use a `Setting` only with the device that returned it, and that device's interners. Anywhere else
   it means the setting in the same position, or panics if there's none.
 - The hash has no secret key. Values that are chosen to collide slow the table down, but can't make
@@ -105,13 +165,17 @@ a slower machine, so multiply those above by about 1.5 to compare them.
 | 2,000 | 55 ns | 0.5 ms |
 | 100,000 | 440 ns | 47 ms |
 
+On that slower machine, saving the 3,100 configurations of a scene's first frame takes under 0.2 ms,
+however many came before. Loading all 199,477 from 5,000 pieces, which are 9.9 MB, takes 0.2 s. It
+tests each configuration once for each setting, and once for each of a setting's controllers.
+
 ## What's proved, and what's tested
 
 These are proved for every device, of any size and with any conditions, and for any order of calls:
 - **Two configurations get the same number exactly when their effective settings agree,** whatever
   hashes collide, and whether the number came from the table or from a remembered transition.
-- A number is reported as new exactly when its configuration hasn't been interned before, and it's
-  then the next in order. `effective_in` gives that configuration's values from then on.
+- A number is reported as new exactly when its configuration hasn't been interned or loaded before,
+  and it's then the next in order. `effective_in` gives that configuration's values from then on.
 - A setting is disabled exactly while one of its conditions holds for the effective values, with a
   disabled setting counting as 0. That covers the mask tables, the shortcut in `set` and the switches.
 - **Changing a disabled setting never makes a new configuration.** Every setting keeps its initial
@@ -122,25 +186,45 @@ These are proved for every device, of any size and with any conditions, and for 
   condition names, and then change nothing. `intern` fails just when it needs a new number and has
   given out 2^32 - 1. It never changes a setting.
 - The three counts in `hits` add up to the calls of `intern` that found a known configuration.
+- **`set` always ends,** however far a change has to be followed through the switches.
+- **After saving and loading, every number stands for the effective settings that it did,** however
+  the table was split into pieces, over any number of runs, and whatever the initial values are. All
+  that was saved is loaded, whatever bytes follow it.
+- If what follows is a piece that's cut short at the end of the bytes, or has any one byte changed,
+  loading says that it's damaged, and keeps and uses just what came before.
+- For any bytes, loading keeps the pieces before the first bad one, and gives the first reason that
+  fits. Here "another device" means another fingerprint.
+- **Whatever the bytes, reading them never panics and always ends, and all of the above holds for the
+  loaded interner.** It has its settings at their initial values, and no hits. Before it looks at
+  the bytes, `load` sets itself up for the device, and it's only tested that this doesn't panic or hang.
+- `save` refuses just the numbers outside 0 to `size()`, and adds at most 64 bytes to the packed words.
 
-To check what those mean, read the claims in core/interner.stet and proved.stet, and the rule for
-conditions at the end of core/device.stet. The rest, with core/proofs/, only serves to prove them.
+To check what those mean, read the claims in core/interner.stet and proved.stet, the rule for
+conditions at the end of core/device.stet, and the rule for loading at the end of core/loader.stet.
+The rest, with core/proofs/, only serves to prove them.
 
-**The proofs stop at calls that return or fail.** They don't show that a call never panics or always
-ends. Indexes, sums and conversions that aren't proved safe are checked at run time, and so is the use
-of a number or a setting's position that doesn't exist. Nothing notices a `Setting` from another
-device if this one has a setting in the same position.
+**Except where they say so, the proofs stop at calls that return or fail.** They don't show that a
+call never panics or always ends. Indexes, sums and conversions that aren't proved safe are checked at
+run time, and so is the use of a number or a setting's position that doesn't exist. Nothing notices a
+`Setting` from another device if this one has a setting in the same position.
 
 These are only tested:
-- That valid calls don't panic or hang, and that a change takes no longer for unrelated settings that
-  were added in between (test/switch_cost.stet). Nothing is proved about time.
+- That valid calls otherwise don't panic or hang, and that a change takes no longer for unrelated
+  settings that were added in between (test/switch_cost.stet). Nothing is proved about time or memory.
+- That a save takes no longer after many configurations, and that a load isn't slowed much by many
+  pieces or long conditions (test/saving.stet), or at all by a false count (tests/forged_pieces.tests).
+- That different devices have different fingerprints, that a piece's bytes depend on nothing but the
+  device, its first number and its configurations, and that they're those of the first format
+  (tests/saved_pieces.tests).
 - That hashes are the same as in earlier versions (tests/saved_hashes.tests). The proofs would accept
   another packing or another mixing function.
 - That hashes are well spread over the table, that a repeated transition is found in the cache, and
   which count in `hits` goes up.
-- The name and numbers in an `OutOfRange`, and the text of each failure.
+- The name and numbers in an `OutOfRange` or a `NoSuchNumber`, and the text of each failure.
 
 The tests compare the package with a plain model on a game's frames, on generated devices of up to
 1,000 settings (tests/model.tests), and on each side of the limits of 64 words, 64 named values and
 1,024 table entries (tests/limits.tests). They force hashes to collide, fill an interner whose limit
 has been lowered, and run a million configurations and a device of 100,000 settings (test/scale.stet).
+They also save and load generated devices across crashes, and replay 300 of the game's frames after
+loading them.
