@@ -160,11 +160,15 @@ pub fn State.new(device: Device) -> State {
 pub fn State.is_small(self) -> Bool { @effective.words.size <= max_small_words }
 
 pub fn State.stored_value(self, setting: Size) -> u64 {
+  claim setting < @slots.size  // Any other setting panics.
+
   field = @slots[setting].field
   field.extract(@effective.cells[field.word].stored)
 }
 
 pub fn State.effective_value(self, setting: Size) -> u64 {
+  claim setting < @slots.size  // Any other setting panics.
+
   field = @slots[setting].field
   field.extract(@effective.words[field.word])
 }
