@@ -99,7 +99,8 @@ fn run(device: Device, found: [u8], stretches: [Stretch]) -> (Interner, List<u8>
   loaded = Interner.load(device, found)
   var file = copy found[..loaded.used], state = take loaded.interner
   for stretch in stretches {
-    invariant state.is_for(device) and state.is_saved_in(file, state.size())
+    // The file always has all that the interner does.
+    invariant state.is_saved_in(file, state.size())
 
     saved = state.size()
     spec before = state

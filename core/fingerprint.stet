@@ -27,11 +27,7 @@ fn describe(device: Device) -> List<u8> {
   claim result == device.settings.flat_map(setting_bytes)
 
   var out = List<u8>()
-  for done, setting in device.settings {
-    invariant out == device.settings[..done].flat_map(setting_bytes)
-
-    put_setting(edit out, setting)
-  }
+  for setting in device.settings { put_setting(edit out, setting) }
 
   out
 }

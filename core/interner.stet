@@ -320,7 +320,6 @@ pub fn Interner.save(self, from: Int = 0) -> List<u8> fails NoSuchNumber {
   }
 
   bytes = piece.write(header, @configurations.rows_from(from))
-  prove @is_piece_from(bytes, from)
   prove every file: List<u8> {
     if @is_saved_in(file, from) { @is_saved_in(file + bytes, @size()) }
   } by {
@@ -408,12 +407,14 @@ pub spec fn Interner.is_saved_in(self, file: [u8], count: Int) -> Bool {
   0 <= count <= @rows().size and @reader().finds(file, @rows()[..count])
 }
 
+// It loads bytes as it did before, and still has the same rows under the same numbers.
 pub spec fn Interner.has_grown_from(self, before: Interner) -> Bool {
   identical(@reader(), before.reader()) and before.rows().is_prefix_of(@rows())
 }
 
 pub spec fn Interner.is_for(self, other: Device) -> Bool { identical(@device, other) }
 
+// This is what the rule for loading gives for these bytes.
 pub spec fn Loaded.is_read_from(self, bytes: [u8]) -> Bool {
   outcome = @interner.reader().outcome(bytes, [])
   @interner.rows() == outcome.rows

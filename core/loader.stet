@@ -40,7 +40,7 @@ pub fn add_pieces(
 
   var used = 0
   while used < bytes.size {
-    invariant 0 <= used <= bytes.size and is_sound(table, check)
+    // The table has just the rows of the pieces so far.
     invariant reader.finds(bytes[..used], table.known)
     invariant reader.outcome(bytes, []) == reader.outcome(bytes[used..], table.known)
 

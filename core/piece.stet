@@ -63,7 +63,6 @@ pub fn write(header: Header, words: [u64]) -> List<u8> {
   prove has_header(head) and is_header(head, header)
   for done, word in words {
     invariant out.size == header_size + done * 8 and out[..header_size] == head
-    invariant every at in 0..done { word_at(out[header_size..], at) == words[at] }
 
     out.put_le64(word)
   }
@@ -71,7 +70,6 @@ pub fn write(header: Header, words: [u64]) -> List<u8> {
   spec body = out
   out.put_le64(crc.crc64(0, out))
   out.push(end_mark)
-  prove out[..body.size] == body and out[..header_size] == head
   proof same_header(head, out)
   prove is_whole(out) and words_end(out) == body.size
   proof splits_into_rows(body[header_size..], words, header.count, header.width)

@@ -55,8 +55,6 @@ pub fn RowCheck.new(device: Device) -> RowCheck {
 
   var permits = Map<(Size, Size), Permit>()
   for index, setting in device.settings {
-    invariant are_permits(permits, device, index, 0)
-
     for done, condition in setting.off_when {
       invariant are_permits(permits, device, index, done)
 

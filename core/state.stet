@@ -297,6 +297,8 @@ inline fn State.settle(edit self) {
   loop {
     invariant identical(@layout, start.layout) and @slots == start.slots and @is_tracking()
     invariant if start.is_noted_outside(0, 0) { @is_noted_outside(0, 0) }
+
+    // Each pass takes one setting out, and puts in only later ones.
     decreases @stale.weight(start.slots.size)
 
     spec before = @stale
@@ -323,8 +325,6 @@ inline fn State.test_switches(edit self, setting: Size) {
     invariant if start.is_noted_outside(switches.start, switches.end) {
       @is_noted_outside(at, switches.end)
     }
-
-    invariant @stale.adds_only_after(start.stale, setting)
 
     proof reads_switch(self, at)
     proof layout.reaches_later(@layout, setting, at)

@@ -24,7 +24,6 @@ pub inline fn Worklist.add(edit self, number: Size) {
   spec before = @words
   var bit = @first + number
   while bit != 0 {
-    invariant @words.size == before.size and (bit == @first + number or 0 <= bit < @first)
     invariant not is_set(@words, 0) and (bit == @first + number or (@words.get(bit) else 0) != 0)
     invariant every at in 1..@first {
       at == bit or is_set(@words, at) == ((@words.get(at) else 0) != 0)

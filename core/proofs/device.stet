@@ -98,13 +98,3 @@ internal proof fn depends_on_kinds(
     depends_on_kinds(device, conditions, inputs, left, right, condition.controller)
   }
 }
-
-internal proof fn have_alike(left: Device, right: Device, effective: [u64]) {
-  require left.is_like(right)
-
-  claim left.can_have(effective) == right.can_have(effective)
-
-  prove every setting in 0..left.settings.size {
-    left.is_off(setting, effective) == right.is_off(setting, effective)
-  }
-}

@@ -26,16 +26,4 @@ pub proof fn ignores_initial_values(
   require left.is_like(right), is_of(of_left, left), is_of(of_right, right)
 
   claim of_left[..] == of_right[..]
-
-  start_alike(left, right, left.settings.size)
-  prove left.settings.flat_map(setting_bytes) == right.settings.flat_map(setting_bytes)
-}
-
-proof fn start_alike(left: Device, right: Device, count: Int) {
-  require left.is_like(right), 0 <= count <= left.settings.size
-
-  claim left.settings[..count].flat_map(setting_bytes)
-    == right.settings[..count].flat_map(setting_bytes)
-
-  if count > 0 { start_alike(left, right, count - 1) }
 }

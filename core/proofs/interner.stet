@@ -66,9 +66,7 @@ proof fn completes_file(saver: Interner, file: [u8], bytes: [u8], from: Int) {
 
   next = piece.parse(bytes) else return
   earlier = saver.rows()[..from]
-  prove loader.can_follow(next.rows, earlier, saver.device, saver.state.layout.fields)
   loader.appends_piece(saver.reader(), file, earlier, bytes, next)
-  prove earlier + next.rows == saver.rows()[..saver.size()]
 }
 
 // What comes of loading a file of all that an interner has, followed by any bytes.
@@ -84,7 +82,6 @@ pub proof fn reloads(saver: Interner, file: [u8], rest: [u8], loaded: Loaded) {
   }
 
   reader = loaded.interner.reader()
-  prove saver.rows()[..saver.size()] == saver.rows()
   prove saver.device.maxes() == reader.device.maxes()
   prove saver.reader().fields == reader.fields
   fingerprint.ignores_initial_values(
@@ -99,6 +96,4 @@ pub proof fn stays_saved(before: Interner, after: Interner, file: [u8]) {
   require after.has_grown_from(before), before.is_saved_in(file, before.size())
 
   claim after.is_saved_in(file, before.size())
-
-  prove after.rows()[..before.size()] == before.rows()[..before.size()]
 }

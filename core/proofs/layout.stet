@@ -333,13 +333,9 @@ pub proof fn reaches_later(layout: Layout, setting: Int, at: Int) {
   claim at < layout.switches.size and layout.switches[at].condition.controller == setting
   claim layout.leads_on(at)
 
-  prove at < layout.switches.size and layout.switches[at].condition.controller == setting
-
-  tests_controller(layout, at)
   prove every group in layout.switches[at].groups {
     every follower in layout.groups[group].followers { setting < follower }
   } by {
-    prove layout.wiring.group(follower) == group
     group_has_conditions(layout, follower)
   }
 }

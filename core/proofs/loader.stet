@@ -12,7 +12,6 @@ pub proof fn goes_on(reader: Reader, bytes: [u8], rest: [u8], rows: [List<u64>])
 
   next = piece.parse(bytes) else return
   piece.ignores_rest(bytes, rest)
-  prove (bytes + rest)[next.size..] == bytes[next.size..] + rest
   goes_on(reader, bytes[next.size..], rest, rows + next.rows)
 }
 
@@ -41,11 +40,7 @@ proof fn takes_piece(reader: Reader, bytes: [u8], used: Int, rows: [List<u64>], 
   claim end <= bytes.size and reader.finds(bytes[..end], rows + next.rows)
   claim reader.outcome(bytes[used..], rows) == reader.outcome(bytes[end..], rows + next.rows)
 
-  piece.stands_alone(bytes[used..], next.size)
-  prove bytes[used..][..next.size] == bytes[used..end]
-    and bytes[used..][next.size..] == bytes[end..]
   appends_piece(reader, bytes[..used], rows, bytes[used..end], next)
-  prove bytes[..used] + bytes[used..end] == bytes[..end]
 }
 
 // Initial values make no difference to what's loaded.
@@ -61,8 +56,6 @@ pub proof fn read_alike(left: Reader, right: Reader, bytes: [u8], rows: [List<u6
   prove every row in next.rows {
     row_check.is_configuration(left.device, left.fields, row)
       == row_check.is_configuration(right.device, right.fields, row)
-  } by {
-    device.have_alike(left.device, right.device, field.unpack(left.fields, row))
   }
 
   read_alike(left, right, bytes[next.size..], rows + next.rows)

@@ -54,8 +54,6 @@ proof fn same_header(left: [u8], right: [u8]) {
   claim has_header(left) == has_header(right) and words_end(left) == words_end(right)
   claim left.load_le32(4) == right.load_le32(4) and left.load_le32(8) == right.load_le32(8)
   claim left.load_le64(12) == right.load_le64(12) and left[20..44] == right[20..44]
-
-  prove left[..44] == right[..44]
 }
 
 // What follows a piece makes no difference to it.
@@ -67,18 +65,6 @@ pub proof fn ignores_rest(bytes: [u8], rest: [u8]) {
   same_header(bytes, bytes + rest)
   end = words_end(bytes)
   prove (bytes + rest)[..end] == bytes[..end]
-  prove (bytes + rest)[header_size..end] == bytes[header_size..end]
-}
-
-pub proof fn stands_alone(bytes: [u8], size: Int) {
-  require parse(bytes) is some(contents) and size == contents.size
-
-  claim parse(bytes[..size]) == parse(bytes)
-
-  same_header(bytes, bytes[..size])
-  end = words_end(bytes)
-  prove bytes[..size][..end] == bytes[..end]
-  prove bytes[..size][header_size..end] == bytes[header_size..end]
 }
 
 // A piece that's cut short is damaged.
@@ -86,8 +72,6 @@ pub proof fn shows_cut(bytes: [u8], size: Int) {
   require parse(bytes) is some(contents) and 0 <= size < contents.size
 
   claim parse(bytes[..size]) is none
-
-  if size >= header_size { same_header(bytes, bytes[..size]) }
 }
 
 // So is a piece with any one byte changed, whatever follows it.
@@ -96,26 +80,10 @@ pub proof fn shows_change(bytes: [u8], at: Int, byte: u8) {
 
   claim parse(bytes.with_item_at(at, byte)) is none
 
-  changed = bytes.with_item_at(at, byte)
   end = words_end(bytes)
-  prove is_whole(bytes)
   if at < 44 {
     crc.crc32_shows_change(0, bytes[..44], at, byte)
-    prove changed[..44] == bytes[..44].with_item_at(at, byte)
-    prove not has_header(changed)
-  } else if at < header_size {
-    prove changed[..44] == bytes[..44]
-    prove changed.load_le32(44) != bytes.load_le32(44)
-    prove not has_header(changed)
-  } else if at < end {
-    same_header(bytes, changed)
+  } else if header_size <= at < end {
     crc.crc64_shows_change(0, bytes[..end], at, byte)
-    prove changed[..end] == bytes[..end].with_item_at(at, byte)
-    prove not is_whole(changed)
-  } else {
-    same_header(bytes, changed)
-    loads_same(bytes, end, changed, end)
-    prove changed[..end] == bytes[..end]
-    prove not is_whole(changed)
   }
 }
