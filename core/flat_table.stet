@@ -201,6 +201,7 @@ fn FlatTable.rebuild(edit self, size: Size, slot_count: Size, hash_of: pure fn([
 
   claim @size == size and @known == (old @known)[..size] and @rows == (old @rows)[..size * @width]
   claim @is_hashed_by(hash_of) and @index.room == slot_count / 8 * 7
+  claim @width == old @width and @max_size == old @max_size
 
   @size = size
   @rows.truncate(size * @width)
