@@ -1,17 +1,17 @@
 # Notes
 
 ## Open questions
-- **Is a device the same if a condition is only written differently?** Not here. "Written in the same
-  order" is taken to cover a condition's values too, so `is_one_of([1, 2])` and `is_one_of([2, 1])`
-  make different devices, though `equals(1)` and `is_one_of([1])` don't. The cost of the strict
-  reading is one launch with an empty table. It's part of the saved format, so it's hard to change.
+- **What does going back do to a setting that's disabled in that configuration?** The ticket doesn't
+  say. Here it keeps the last value that it was given, as rule 5 and SPEC.md ask. Doing it by hand
+  with `effective_in` and `set` differs, since that gives it 0.
 
 ## Rules that must always hold
 1. Configurations whose effective settings differ never share a number, even if their hashes collide.
 2. Configurations whose effective settings agree get the same number, however they were reached.
 3. A number keeps its meaning for good, and is reported as new exactly once, or never if it was loaded.
 4. Changing a disabled setting never creates a new configuration.
-5. A setting that's enabled again has the last value that it was given.
+5. A setting that's enabled again has the last value that it was given. Going back to a number gives
+   values to just the settings that are enabled in its configuration.
 6. The running hash always equals one computed from scratch.
 7. A remembered transition gives the same number that the table would.
 8. Following a change through the switches always ends.
@@ -23,6 +23,9 @@
     short or has any one byte changed is damaged.
 12. A piece's bytes depend only on the device, its first number and its configurations. They're the
     same on every machine, and later versions must load them.
+13. After going back to a number, the effective settings are exactly those that it stands for, and a
+    draw gives that number.
+14. Going back never adds a configuration, and never changes what a number stands for.
 
 ## Other rules
 - A configuration gets a number only when it's interned, so the steps between two draws use none.
@@ -32,11 +35,14 @@
 - A `Setting` from another device goes unnoticed, so that like devices can share settings.
 - Values, saved ones included, are trusted not to be chosen to collide.
 - Names appear in failures and tell saved devices apart. They needn't be unique.
+- A condition's values count in the order that they're written, so `is_one_of([1, 2])` and
+  `is_one_of([2, 1])` make different saved devices, though `equals(1)` and `is_one_of([1])` don't.
 - An interner has the settings that its device had when the interner was made.
 - Numbers belong to one interner and those that are loaded from it, since they depend on the order in
   which it met configurations.
 - `hits` depends on the cache, so its three counts can shift between versions, though their sum can't.
   On a device of up to 64 words, a value that's changed and changed back counts as unchanged.
+- Going back counts no hit. The next draw is counted as if the settings had been changed by `set`.
 - `hash()` depends only on the settings' sizes, order and effective values, and is the same from one
   version to the next, in case a caller has saved it.
 - Saving from a negative number is refused, as it is from one over the table's size.
