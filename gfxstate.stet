@@ -22,3 +22,4 @@ pub type StopReason = loader.StopReason
 pub type OutOfRange = device.OutOfRange
 pub type Full = flat_table.Full
 pub type NoSuchNumber = interner.NoSuchNumber
+pub type NotInterned = interner.NotInterned

@@ -38,6 +38,15 @@ pub NoSuchNumber is Shown {
   }
 }
 
+// No configuration has this number, since it's negative or isn't below the table's size.
+pub data NotInterned { number: Int, size: Size }
+
+pub NotInterned is Shown {
+  fn text(self) -> Text {
+    "can't go back to number {@number} of a table whose size is {@size}"
+  }
+}
+
 // A device's current settings, and every configuration of them that has been interned.
 //
 // A small device guesses where a transition leads, and compares that whole row. Its state is never
@@ -169,6 +178,14 @@ pub inline fn Interner.set(edit self, setting: Setting, value: u64) fails OutOfR
   proof if before.is_off(setting.index) {
     device.ignores_disabled(@device, before.values(), setting.index, value)
   }
+}
+
+// Makes a number's configuration the current one, without drawing. A setting that's disabled there
+// keeps its value for when it's enabled.
+pub fn Interner.go_back_to(edit self, number: Int) fails NotInterned {
+  if number < 0 or number >= @size() { fail NotInterned { number, size: @size() } }
+
+  @state.restore(@configurations.row(u32(number)))
 }
 
 // Returns the number of the current effective settings, giving them the next one if they're new.

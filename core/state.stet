@@ -210,6 +210,17 @@ pub inline fn State.set(edit self, setting: Size, value: u64) -> Bool {
   true
 }
 
+// Makes the effective words those of a configuration. Conditions are about earlier settings, so by
+// a setting's turn it's already on or off as it is there. One that's off is 0 in both, and so is
+// left with its stored value.
+pub fn State.restore(edit self, row: [u64]) {
+  for setting in 0..@slots.size {
+    field = @slots[setting].field
+    value = field.extract(row[field.word])
+    if value != @effective_value(setting) { _ = @set(setting, value) }
+  }
+}
+
 // Sets a value that may switch others on or off, or whose change has to be noted. This isn't
 // inline, since it would push the usual case's values out of their registers.
 fn State.react(edit self, setting: Size, value: u64) {

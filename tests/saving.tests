@@ -2,16 +2,16 @@
 
 import gfxstate { Device, Hits, Interned, Interner, Loaded, NoSuchNumber, Setting, StopReason }
 
-fn fresh(number: u32) -> Interned { Interned { number, is_new: true } }
-fn known(number: u32) -> Interned { Interned { number, is_new: false } }
+pub fn fresh(number: u32) -> Interned { Interned { number, is_new: true } }
+pub fn known(number: u32) -> Interned { Interned { number, is_new: false } }
 
 fn outcome(loaded: Loaded) -> (Int, Int, StopReason) {
   (loaded.interner.size(), loaded.used, loaded.reason)
 }
 
-data Gpu { device: Device, blend: Setting, factor: Setting, shader: Setting }
+pub data Gpu { device: Device, blend: Setting, factor: Setting, shader: Setting }
 
-fn Gpu.new(initial_factor: u64 = 1) -> Gpu {
+pub fn Gpu.new(initial_factor: u64 = 1) -> Gpu {
   var device = Device.new()
   blend = device.add("blend", max: 1)
   factor = device.add("factor", max: 18, initial: initial_factor, off_when: [blend.equals(0)])
@@ -19,7 +19,7 @@ fn Gpu.new(initial_factor: u64 = 1) -> Gpu {
   Gpu { device, blend, factor, shader }
 }
 
-fn Gpu.after_three_draws(self) -> Interner {
+pub fn Gpu.after_three_draws(self) -> Interner {
   var state = Interner.new(@device)
   expect state.intern() == fresh(0)
   state.set(@blend, 1)
