@@ -30,7 +30,8 @@ fn Model.telling_value(self, edit rng: Rng, setting: Int) -> u64 {
   if value <= max { value } else { near }
 }
 
-// Starts from any values, and changes up to three of the given settings before each draw.
+// Starts from any values, and changes up to three of the given settings before each draw. Now and
+// then it goes back to a number first.
 fn roam(edit rng: Rng, take model: Model, busy: [Int], draws: Int) {
   for setting in busy {
     model.values[setting] = model.telling_value(edit rng, setting)
@@ -39,6 +40,7 @@ fn roam(edit rng: Rng, take model: Model, busy: [Int], draws: Int) {
   var rig = Rig.new(model, transition_slots: [256, 2, 0][rng.below(3)])
   rig.compare_settings()
   for _ in 0..draws {
+    if rng.chance(0.2) { rig.go_back(edit rng) }
     for _ in 0..rng.below(4) {
       setting = busy[rng.below(busy.size)]
       rig.set(setting, rig.model.telling_value(edit rng, setting))

@@ -29,6 +29,13 @@ fn Model.intern(edit self) -> Interned {
   Interned { number: u32(@seen.size - 1), is_new: true }
 }
 
+// A setting that's disabled in that configuration isn't given a value.
+fn Model.go_back_to(edit self, number: Int) {
+  for index, effective in @seen[number] {
+    if effective is some(value) { @values[index] = value }
+  }
+}
+
 // The real thing beside its model.
 pub data Rig { model: Model, device: Device, interner: Interner, settings: List<Setting> }
 
@@ -57,6 +64,17 @@ pub fn Rig.set(edit self, index: Int, value: u64) {
 }
 
 pub fn Rig.draw(edit self) { expect @interner.intern() == @model.intern() }
+
+// Goes back to any number that has been given out.
+pub fn Rig.go_back(edit self, edit rng: Rng) {
+  if @model.seen.is_empty() { return }
+  number = rng.below(@model.seen.size)
+  before = (@interner.size(), @interner.hits)
+  @model.go_back_to(number)
+  @interner.go_back_to(number)
+  expect @model.effective() == @model.seen[number] and (@interner.size(), @interner.hits) == before
+  @compare_values()
+}
 
 pub fn Rig.compare_values(self) {
   for index, effective in @model.effective() {
@@ -120,7 +138,8 @@ fn any_model(edit rng: Rng, size: Int, maxes: [u64]) -> Model {
 }
 
 // Makes up to four changes before each draw. One run spreads them evenly, and another gives most of
-// them to a few busy settings, so that transitions recur.
+// them to a few busy settings, so that transitions recur. Now and then it goes back to a number,
+// before, between or after the changes.
 fn walk(seed: u32, size: Int, draws: Int, maxes: [u64] = any_maxes) {
   var rng = random.new(seed)
   var rig = Rig.new(any_model(edit rng, size, maxes), transition_slots: [256, 3, 1, 0][seed % 4])
@@ -129,10 +148,12 @@ fn walk(seed: u32, size: Int, draws: Int, maxes: [u64] = any_maxes) {
   rig.compare_settings()
   for _ in 0..draws {
     for _ in 0..rng.below(5) {
+      if rng.chance(0.05) { rig.go_back(edit rng) }
       index = if rng.chance(focus) { busy[rng.below(3)] } else { rng.below(size) }
       rig.set(index, any_value(edit rng, rig.model.plans[index].max))
     }
 
+    if rng.chance(0.1) { rig.go_back(edit rng) }
     rig.compare_settings()
     rig.draw()
   }
@@ -189,6 +210,7 @@ fn relaunch(seed: u32, size: Int, maxes: [u64]) {
     rig.compare_settings()
 
     for _ in 0..20 {
+      if rng.chance(0.2) { rig.go_back(edit rng) }
       rig.draw()
       for _ in 0..rng.below(3) {
         index = rng.below(size)
@@ -234,4 +256,10 @@ test "a game's frames agree with the model" {
 
   rig.compare_history()
   expect rig.interner.hits.by_transition > rig.interner.hits.by_probe
+
+  var rng = random.new(1)
+  for _ in 0..100 {
+    rig.go_back(edit rng)
+    rig.draw()
+  }
 }
