@@ -18,6 +18,8 @@ pub data Reaction { control: Control?, switches: Span, followers: List<Size> }
 
 pub fn Reaction.has_tests(self) -> Bool { not (@switches.is_empty() and @followers.is_empty()) }
 
+pub fn Reaction.is_inert(self) -> Bool { @control is none and not @has_tests() }
+
 // The settings in one word that have the same conditions, and so go on and off together. Its
 // followers are those of them that have switches of their own.
 pub data Group { word: Size, mask: u64, followers: List<Size> }
@@ -29,6 +31,7 @@ pub data Switch { condition: Condition, field: Field, groups: List<Size> }
 // switch.
 pub type Layout {
   pub readonly reactions: List<Reaction>,
+  pub readonly controllers: List<Size>,  // The settings whose reactions aren't inert, in order.
   pub readonly tables: List<Table>,
   pub readonly masks: List<u64>,
   pub readonly switches: List<Switch>,
@@ -87,6 +90,7 @@ pub fn Layout.new(device: Device, fields: [Field], has_tables: Bool) -> Layout {
 
   prove reactions.map(reaction => reaction.switches) == spans
   Layout {
+    controllers: controllers_in(reactions),
     reactions,
     tables: take tabled.tables,
     masks: take tabled.masks,
@@ -98,6 +102,15 @@ pub fn Layout.new(device: Device, fields: [Field], has_tables: Bool) -> Layout {
     strides: proof_only(made.strides),
     wiring,
   }
+}
+
+fn controllers_in(reactions: [Reaction]) -> List<Size> {
+  var controllers = List<Size>()
+  for setting, reaction in reactions {
+    if not reaction.is_inert() { controllers.push(setting) }
+  }
+
+  controllers
 }
 
 fn has_table(ancestors: [List<Size>?], setting: Size) -> Bool {

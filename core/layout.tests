@@ -43,3 +43,14 @@ test "a setting is followed by just those that its tables reach and that have sw
   reaction = Layout.new(device, pack(device.maxes()), has_tables: true).reactions[discard.index]
   expect reaction.switches.is_empty() and reaction.followers == [shader.index]
 }
+
+test "the controllers are the settings that conditions name, with tables or without" {
+  var device = Device.new()
+  discard = device.add("discard", max: 1)
+  _ = device.add("cull", max: 2)
+  blend = device.add("blend", max: 1, off_when: [discard.equals(1)])
+  _ = device.add("factor", max: 9, off_when: [blend.equals(0)])
+
+  layout = Layout.new(device, pack(device.maxes()), has_tables: each(true, false))
+  expect layout.controllers == [discard.index, blend.index]
+}

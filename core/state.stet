@@ -92,9 +92,7 @@ pub fn State.new(device: Device) -> State {
     spec before = stored
     stored[place.word] = place.insert(stored[place.word], setting.initial)
     proof field.writes_one(fields, before, index, setting.initial)
-    reaction = layout.reactions[index]
-    is_inert = is_small and reaction.control is none and not reaction.has_tests()
-    quiet = if is_inert { u64.max_value() } else { 0 }
+    quiet = if is_small and layout.reactions[index].is_inert() { u64.max_value() } else { 0 }
     slots.push(Slot { field: place, max: setting.max, quiet, kind: 0 })
   }
 
@@ -210,11 +208,23 @@ pub inline fn State.set(edit self, setting: Size, value: u64) -> Bool {
   true
 }
 
-// Makes the effective words those of a configuration. Conditions are about earlier settings, so by
-// a setting's turn it's already on or off as it is there. One that's off is 0 in both, and so is
-// left with its stored value.
+// Makes the effective words those of a configuration. The settings that are off there keep their
+// stored values.
 pub fn State.restore(edit self, row: [u64]) {
-  for setting in 0..@slots.size {
+  @restore_controllers(row)
+
+  // Nothing more can go on or off, so the rest is copied a word at a time.
+  for at, word in row {
+    cell = @effective.cells[at]
+    @put_and_note(at, (cell.stored & ~cell.enabled) | word, cell.enabled)
+  }
+}
+
+// Conditions are about earlier settings, so by its turn a controller is on or off as it is in the
+// row. One that's off is 0 in both, and so isn't set.
+fn State.restore_controllers(edit self, row: [u64]) {
+  for at in 0..@layout.controllers.size {
+    setting = @layout.controllers[at]
     field = @slots[setting].field
     value = field.extract(row[field.word])
     if value != @effective_value(setting) { _ = @set(setting, value) }
