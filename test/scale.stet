@@ -8,7 +8,8 @@ fn draw(edit state: Interner, number: Int, is_new: Bool) {
   }
 }
 
-// Counts to a million in twenty of a hundred settings, and then back down.
+// Counts to a million in twenty of a hundred settings, and then back down. Then it goes back to
+// each number.
 fn many_configurations() {
   var device = Device.new(), digits = List<Setting>()
   for _ in 0..20 {
@@ -28,9 +29,14 @@ fn many_configurations() {
       draw(edit state, number, is_new)
     }
   }
+
+  for number in 0..1_000_000 {
+    state.go_back_to(number)
+    draw(edit state, number, is_new: false)
+  }
 }
 
-// Cuts a long chain nearer and nearer to its head, and then mends it.
+// Cuts a long chain nearer and nearer to its head, mends it, and goes back to each cut.
 fn many_settings() {
   var device = Device.new()
   var chain: List<Setting> = [device.add("head", max: 1, initial: 1)]
@@ -48,6 +54,11 @@ fn many_settings() {
   for cut in reverse 1..101 {
     state.set(chain[chain.size - cut * 1000], 1)
     draw(edit state, cut - 1, is_new: false)
+  }
+
+  for cut in reverse 0..101 {
+    state.go_back_to(cut)
+    draw(edit state, cut, is_new: false)
   }
 }
 
