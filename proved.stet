@@ -5,7 +5,7 @@ import ./core/interner { Interned, Interner, Loaded }
 import ./core/piece
 import ./gfxstate { Device, Setting }
 
-pub type Call = set(Setting, u64) | draw
+pub type Call = set(Setting, u64) | go_back(Int) | draw
 
 // A driver that carries on after a refusal.
 fn play(edit state: Interner, calls: [Call]) {
@@ -13,7 +13,7 @@ fn play(edit state: Interner, calls: [Call]) {
   claim state.has_grown_from(old state)
   claim state.values().size == (old state).values().size
   claim every at, value in state.values() {
-    value == (old state).values()[at] or is_set_in(calls, at)
+    value == (old state).values()[at] or is_set_in(calls, at, state)
   }
 
   spec before = state
@@ -24,13 +24,21 @@ fn play(edit state: Interner, calls: [Call]) {
 
     match call {
       :set(setting, value) => state.set(setting, value) catch _ { continue }
+      :go_back(number) => state.go_back_to(number) catch _ { continue }
       :draw => _ = state.intern() catch _ { continue }
     }
   }
 }
 
-spec fn is_set_in(calls: [Call], position: Int) -> Bool {
-  any call in calls { call is :set(setting, _) and setting.position() == position }
+// Some call gives the setting a value, by setting it or by going back to a number where it's on.
+spec fn is_set_in(calls: [Call], position: Int, state: Interner) -> Bool {
+  any call in calls {
+    match call {
+      :set(setting, _) => setting.position() == position
+      :go_back(number) => state.is_on_in(number, position)
+      :draw => false
+    }
+  }
 }
 
 // A driver never draws with what it prepared for other settings, and never prepares the same ones
@@ -61,7 +69,7 @@ pub fn change_disabled(edit state: Interner, setting: Setting, value: u64) -> Bo
 
 // However often a setting goes off and on, it comes back with the value that it was given.
 pub fn come_back(edit state: Interner, setting: Setting, value: u64, later: [Call]) -> Bool {
-  claim if succeeds and not is_set_in(later, setting.position()) { result }
+  claim if succeeds and not is_set_in(later, setting.position(), state) { result }
 
   state.set(setting, value)
   play(edit state, later)
@@ -76,6 +84,30 @@ pub fn look_back(edit state: Interner, setting: Setting, later: [Call]) -> Bool 
   number = state.intern().number
   play(edit state, later)
   state.effective_in(number, setting) == drawn
+}
+
+// Any number below the size can be gone back to. Each setting then has the value that the number
+// reads back, and a draw gives that number, even in a full table.
+pub fn go_back_and_draw(edit state: Interner, number: u32, setting: Setting) -> Bool {
+  claim succeeds == (number < old state.size())
+  claim if succeeds { result }
+  claim state.meanings() == (old state).meanings()
+
+  state.go_back_to(number)
+  state.effective(setting) == state.effective_in(number, setting)
+    and state.intern() == Interned { number, is_new: false }
+}
+
+// Whatever a driver does after a draw, going back undoes it, as far as the next draw can tell.
+pub fn interrupt(edit state: Interner, later: [Call]) -> Bool {
+  claim succeeds and result
+
+  spec drawn = state.effective_values()
+  number = (state.intern() catch _ { return true }).number
+  play(edit state, later)
+  state.go_back_to(number)
+  prove state.effective_values() == drawn
+  state.intern() == Interned { number, is_new: false }
 }
 
 // The hash doesn't depend on an interner's history, or on its conditions or disabled values. So

@@ -183,9 +183,24 @@ pub inline fn Interner.set(edit self, setting: Setting, value: u64) fails OutOfR
 // Makes a number's configuration the current one, without drawing. A setting that's disabled there
 // keeps its value for when it's enabled.
 pub fn Interner.go_back_to(edit self, number: Int) fails NotInterned {
+  claim succeeds == (0 <= number < old @size())
+  claim if fails { identical(self, old self) }
+  claim if succeeds { @effective_values() == @meanings()[number] }
+
+  // No value is lost from a setting that ends up disabled.
+  claim every setting, value in @values() {
+    if @is_off(setting) { value == (old self).values()[setting] }
+  }
+
+  // It isn't a draw, and changes nothing but the current settings.
+  claim identical(self, Interner { ..old self, state: @state })
+  claim @meanings() == (old self).meanings()
+  claim terminates
+
   if number < 0 or number >= @size() { fail NotInterned { number, size: @size() } }
 
   @state.restore(@configurations.row(u32(number)))
+  proof state.follows_rule(@state)
 }
 
 // Returns the number of the current effective settings, giving them the next one if they're new.
@@ -407,7 +422,12 @@ pub spec fn Interner.meanings(self) -> [[u64]] {
   @configurations.known.map(row => field.unpack(@state.layout.fields, row))
 }
 
-// Those values, packed.
+// The number has been given out, and the setting is enabled in its configuration.
+pub spec fn Interner.is_on_in(self, number: Int, setting: Int) -> Bool {
+  @meanings().get(number) is some(meaning) and not @device.is_off(setting, meaning)
+}
+
+// The meanings, packed.
 spec fn Interner.rows(self) -> [[u64]] { @configurations.known }
 
 spec fn Interner.reader(self) -> Reader {

@@ -46,6 +46,7 @@ pub type Layout {
 }
   claim @device.is_packed_in(@fields) and @reactions.size == @fields.size
   claim identical(@guide.device, @device) and @guide.fields == @fields
+  claim are_controllers(@controllers, @reactions)
   claim @has_right_tables()
   claim @has_right_switches()
 
@@ -105,8 +106,12 @@ pub fn Layout.new(device: Device, fields: [Field], has_tables: Bool) -> Layout {
 }
 
 fn controllers_in(reactions: [Reaction]) -> List<Size> {
+  claim are_controllers(result, reactions)
+
   var controllers = List<Size>()
   for setting, reaction in reactions {
+    invariant are_controllers(controllers, reactions[..setting])
+
     if not reaction.is_inert() { controllers.push(setting) }
   }
 

@@ -1,12 +1,13 @@
 // A device's current settings, packed, with the running hash of their effective values.
 
-part proofs/state, proofs/gates, proofs/switches
+part proofs/state, proofs/gates, proofs/switches, proofs/restore
 
 import ./device { Device }
 import ./field { Field }
 import ./hashed_words { HashedWords }
 import ./layout { Layout }
 import ./mask_tables { Control, Kind, Link }
+import ./row_check
 import ./worklist { Worklist }
 
 // Which effective words have changed since a mark, including any that have since changed back.
@@ -211,23 +212,47 @@ pub inline fn State.set(edit self, setting: Size, value: u64) -> Bool {
 // Makes the effective words those of a configuration. The settings that are off there keep their
 // stored values.
 pub fn State.restore(edit self, row: [u64]) {
+  proved require @is_sound() and @can_be_in(row)
+
+  claim @is_sound() and @tracks_changes_from(old self)
+  claim @effective_values() == @unpack(row) and @keeps_disabled(old self, row)
+  claim never allocates
+  claim terminates
+
   @restore_controllers(row)
+  spec before = self
 
   // Nothing more can go on or off, so the rest is copied a word at a time.
   for at, word in row {
+    invariant @has_merged(before, row, at) and @tracks_changes_from(before)
+
     cell = @effective.cells[at]
     @put_and_note(at, (cell.stored & ~cell.enabled) | word, cell.enabled)
   }
+
+  proof merges_row(before, self, row)
 }
 
 // Conditions are about earlier settings, so by its turn a controller is on or off as it is in the
 // row. One that's off is 0 in both, and so isn't set.
 fn State.restore_controllers(edit self, row: [u64]) {
+  proved require @is_sound() and @can_be_in(row)
+
+  claim @is_sound() and @tracks_changes_from(old self) and @keeps_disabled(old self, row)
+  claim @has_controllers_of(row, @layout.controllers.size)
+
+  spec start = self
   for at in 0..@layout.controllers.size {
+    invariant identical(@layout, start.layout) and @is_sound() and @tracks_changes_from(start)
+    invariant @keeps_disabled(start, row) and @has_controllers_of(row, at)
+
+    spec before = self
     setting = @layout.controllers[at]
+    proof is_gated_as_row(self, row, at, setting)
     field = @slots[setting].field
     value = field.extract(row[field.word])
     if value != @effective_value(setting) { _ = @set(setting, value) }
+    proof restores_controller(start, before, self, row, at)
   }
 }
 

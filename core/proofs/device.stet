@@ -98,3 +98,39 @@ internal proof fn depends_on_kinds(
     depends_on_kinds(device, conditions, inputs, left, right, condition.controller)
   }
 }
+
+// No condition is about any other setting.
+internal spec fn Device.is_controlled_by(self, controllers: [Size]) -> Bool {
+  every setting in 0..@settings.size { @reads_only(setting, controllers) }
+}
+
+// The setting has its value in the target, unless it's off there.
+internal spec fn Device.is_ready(self, setting: Int, values: [u64], target: [u64]) -> Bool {
+  @is_off(setting, target) or values.get(setting) == target.get(setting)
+}
+
+// Once the controllers before a setting are ready, it's on or off as it is in the target.
+internal proof fn follows_controllers(
+  device: Device,
+  controllers: [Size],
+  values: [u64],
+  target: [u64],
+  setting: Int,
+) {
+  require device.is_controlled_by(controllers), device.can_have(target)
+  require 0 <= setting < device.settings.size
+  require every controller in controllers {
+    controller >= setting or device.is_ready(controller, values, target)
+  }
+
+  decreases setting
+
+  claim device.is_off(setting, device.effective(values)) == device.is_off(setting, target)
+
+  effective_fits(device, values)
+  prove every condition in device.settings[setting].off_when {
+    device.effective(values)[condition.controller] == target[condition.controller]
+  } by {
+    follows_controllers(device, controllers, values, target, condition.controller)
+  }
+}

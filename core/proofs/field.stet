@@ -145,3 +145,17 @@ pub proof fn masks_field(field: Field, stored: u64, enabled: u64, is_enabled: Bo
   claim field.extract(stored & enabled) == if is_enabled { field.extract(stored) } else { 0 }
   claim (enabled & field.mask() != 0) == is_enabled
 }
+
+// Replacing the enabled bits with a row's changes just the fields that are enabled.
+pub proof fn merges_field(field: Field, stored: u64, enabled: u64, word: u64, is_enabled: Bool) {
+  require field.is_run(), field.is_filled(enabled, is_enabled)
+  require is_enabled or field.extract(word) == 0
+
+  spec merged = (stored & ~enabled) | word
+  spec source = if is_enabled { word } else { stored }
+
+  claim field.extract(merged) == field.extract(source)
+
+  bits_of_value(field, word, 0)
+  prove merged & field.mask() == source & field.mask()
+}

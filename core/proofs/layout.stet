@@ -28,6 +28,12 @@ pub spec fn Layout.has_right_switches(self) -> Bool {
     and @wiring.is_right(@device, @fields, @guide.ancestors, spans, @switches, @groups)
 }
 
+pub spec fn are_controllers(controllers: [Size], reactions: [Reaction]) -> Bool {
+  (every at, setting in controllers {
+    setting < reactions.size and every earlier in 0..at { controllers[earlier] < setting }
+  }) and every setting, reaction in reactions { reaction.is_inert() or controllers.has(setting) }
+}
+
 pub spec fn Span.has(self, at: Int) -> Bool { @start <= at < @end }
 
 spec fn is_used(device: Device, condition: Condition) -> Bool {
@@ -345,5 +351,28 @@ pub spec fn Layout.leads_on(self, at: Int) -> Bool {
   @switches.get(at) is some(switch) and every group in switch.groups {
     group < @groups.size
       and every follower in @groups[group].followers { switch.condition.controller < follower }
+  }
+}
+
+// Whether a table or a switch tests a condition, its controller is in the list.
+pub proof fn lists_controllers(layout: Layout) {
+  claim layout.device.is_controlled_by(layout.controllers)
+
+  prove every setting in 0..layout.fields.size {
+    layout.device.reads_only(setting, layout.controllers)
+  } by {
+    reads_controllers(layout, setting)
+  }
+}
+
+proof fn reads_controllers(layout: Layout, setting: Int) {
+  require 0 <= setting < layout.fields.size
+
+  claim layout.device.reads_only(setting, layout.controllers)
+
+  has_owner(layout, setting)
+  if layout.wiring.group(setting) >= 0 { group_has_conditions(layout, setting) }
+  prove every condition in layout.device.settings[setting].off_when {
+    not layout.reactions[condition.controller].is_inert()
   }
 }
