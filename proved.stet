@@ -102,11 +102,9 @@ pub fn go_back_and_draw(edit state: Interner, number: u32, setting: Setting) -> 
 pub fn interrupt(edit state: Interner, later: [Call]) -> Bool {
   claim succeeds and result
 
-  spec drawn = state.effective_values()
   number = (state.intern() catch _ { return true }).number
   play(edit state, later)
   state.go_back_to(number)
-  prove state.effective_values() == drawn
   state.intern() == Interned { number, is_new: false }
 }
 

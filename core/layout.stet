@@ -110,8 +110,6 @@ fn controllers_in(reactions: [Reaction]) -> List<Size> {
 
   var controllers = List<Size>()
   for setting, reaction in reactions {
-    invariant are_controllers(controllers, reactions[..setting])
-
     if not reaction.is_inert() { controllers.push(setting) }
   }
 

@@ -243,6 +243,7 @@ fn State.restore_controllers(edit self, row: [u64]) {
 
   spec start = self
   for at in 0..@layout.controllers.size {
+    // Each change is followed all the way through before the next controller is read.
     invariant identical(@layout, start.layout) and @is_sound() and @tracks_changes_from(start)
     invariant @keeps_disabled(start, row) and @has_controllers_of(row, at)
 

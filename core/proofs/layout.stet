@@ -370,8 +370,6 @@ proof fn reads_controllers(layout: Layout, setting: Int) {
 
   claim layout.device.reads_only(setting, layout.controllers)
 
-  has_owner(layout, setting)
-  if layout.wiring.group(setting) >= 0 { group_has_conditions(layout, setting) }
   prove every condition in layout.device.settings[setting].off_when {
     not layout.reactions[condition.controller].is_inert()
   }

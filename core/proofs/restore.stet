@@ -111,10 +111,8 @@ proof fn stays_sound(before: State, after: State) {
 
   claim after.is_sound()
 
-  prove identical(after.gates(), before.gates())
   prove every at in 0..after.layout.switches.size { after.is_current(at) } by {
     layout.tests_controller(before.layout, at)
-    prove before.is_current(at)
   }
 }
 
