@@ -32,6 +32,25 @@ fn main() {
 
 demo/main.stet is a toy driver to start from: `stet build demo/main.stet -o tmp/demo && tmp/demo`.
 
+## Going back to a number
+
+`go_back_to` makes a number's configuration the current one. Any number below `size()` will do, even
+one that was loaded and hasn't been drawn in this run. It isn't a draw, so `size()`, `hits` and what
+`save` returns stay as they were. To carry on from the example above:
+
+```stet
+  scene = state.intern().number  // 1
+  state.set(factor, 2)
+  draw(edit state)  // prepare 2
+
+  state.go_back_to(scene)  // The factor is 6 again.
+  draw(edit state)  // reuse 1
+```
+
+**A setting that's disabled in that configuration keeps the last value that it was given,** since a
+number stands only for effective values. So if a blit changes a setting that the scene has disabled,
+going back to the scene doesn't undo that, and the blit's value returns when the setting is enabled.
+
 ## Keeping the numbers from one run to the next
 
 `save` returns a *piece*, which holds the configurations from some number on, and `Interner.load`
@@ -98,6 +117,7 @@ Loading keeps every piece before the first bad one, and nothing from there on. I
 | `Interner.new(device, transition_slots)` | Makes an empty table, with room to remember at most that many transitions (32,768 by default, and 0 for none). |
 | `set(setting, value)` | Changes a setting, whether or not it's enabled. |
 | `intern()` | Returns the current configuration's `number`, and whether it `is_new`. Numbers count up from 0. |
+| `go_back_to(number)` | Gives each setting that's enabled in that number's configuration the value that it has there. The others go off, and keep their values. |
 | `get(setting)`, `is_enabled(setting)` | Return the last value that was set, and whether it counts. |
 | `effective(setting)` | Returns that value, or 0 if the setting is disabled. |
 | `effective_in(number, setting)` | The same, in a configuration that has been interned. Any other number panics. |
@@ -109,7 +129,8 @@ Loading keeps every piece before the first bad one, and nothing from there on. I
   above were itself switched off, the factor would go off with it.
 - `add` and `set` fail with `OutOfRange` for a value over a setting's `max`, and change nothing.
   `intern` fails with `Full` if it needs a new number after 2^32 - 1 configurations. `save` fails with
-  `NoSuchNumber` unless `from` is between 0 and `size()`.
+  `NoSuchNumber` unless `from` is between 0 and `size()`. `go_back_to` fails with `NotInterned`, which
+  has the `number` and the `size`, unless the number is from 0 to `size() - 1`, and changes nothing.
 - Use a `Setting` only with the device that returned it, and that device's interners. Anywhere else
   it means the setting in the same position, or panics if there's none.
 - The hash has no secret key. Values that are chosen to collide slow the table down, but can't make
@@ -132,6 +153,9 @@ packed words. The rest depends on the device's size.
   If no effective value has changed, `intern` returns the last number. The cache holds whole changes
   of one or two words, so that a hit reads no row. It has an entry for every eight slots, and favors
   those that are used often.
+
+`go_back_to` sets, in order, those settings that conditions name and that differ, and then copies
+the rest a word at a time.
 
 A transition slot takes 4 or 5 bytes, and `Interner.new` allocates them all at once. A configuration
 takes its packed words and 5 to 9 bytes of index, and is never removed.
@@ -169,6 +193,19 @@ On that slower machine, saving the 3,100 configurations of a scene's first frame
 however many came before. Loading all 199,477 from 5,000 pieces, which are 9.9 MB, takes 0.2 s. It
 tests each configuration once for each setting, and once for each of a setting's controllers.
 
+bench/going_back.stet goes back to configurations of the game's device, without drawing. By hand is
+`set` and `effective_in` for every setting.
+
+| Configurations | `go_back_to` | By hand |
+|-|-:|-:|
+| A frame's, in the order of its draws | 61 ns | 314 ns |
+| A frame's, in no order | 107 ns | 352 ns |
+| With every value random | 231 ns | 472 ns |
+
+Each controller that differs costs what `set` would, as it does by hand. So a long chain in which
+every change flips all the later settings takes quadratic time: 12 ms for 1,000 settings, 1.7 s for
+10,000, and nearly four minutes for 100,000.
+
 ## What's proved, and what's tested
 
 These are proved for every device, of any size and with any conditions, and for any order of calls:
@@ -179,7 +216,8 @@ These are proved for every device, of any size and with any conditions, and for 
 - A setting is disabled exactly while one of its conditions holds for the effective values, with a
   disabled setting counting as 0. That covers the mask tables, the shortcut in `set` and the switches.
 - **Changing a disabled setting never makes a new configuration.** Every setting keeps its initial
-  value or the last one that it was given, and that's its effective value whenever it's enabled.
+  value or the last one that it was given, by `set` or by going back to a number where it's enabled,
+  and that's its effective value whenever it's enabled.
 - **The running hash equals one computed from scratch.** Two interners whose settings have the same
   sizes, order and effective values have the same hash, whatever their conditions and histories.
 - `add` and `set` refuse just the values that are over a setting's `max`, including those that a
@@ -187,6 +225,11 @@ These are proved for every device, of any size and with any conditions, and for 
   given out 2^32 - 1. It never changes a setting.
 - The three counts in `hits` add up to the calls of `intern` that found a known configuration.
 - **`set` always ends,** however far a change has to be followed through the switches.
+- **After going back to a number, the effective settings are exactly those that it stands for, and a
+  draw gives that number,** not new. A setting that's disabled there keeps its last value.
+- **Going back never adds a configuration or changes what a number stands for.** It changes nothing
+  but the current settings, and always ends. It refuses just the numbers that are negative or aren't
+  below `size()`, and then changes nothing.
 - **After saving and loading, every number stands for the effective settings that it did,** however
   the table was split into pieces, over any number of runs, and whatever the initial values are. All
   that was saved is loaded, whatever bytes follow it.
@@ -213,6 +256,7 @@ These are only tested:
   settings that were added in between (test/switch_cost.stet). Nothing is proved about time or memory.
 - That a save takes no longer after many configurations, and that a load isn't slowed much by many
   pieces or long conditions (test/saving.stet), or at all by a false count (tests/forged_pieces.tests).
+- That going back on the game's device is quicker than doing it by hand (test/going_back.stet).
 - That different devices have different fingerprints, that a piece's bytes depend on nothing but the
   device, its first number and its configurations, and that they're those of the first format
   (tests/saved_pieces.tests).
@@ -220,11 +264,13 @@ These are only tested:
   another packing or another mixing function.
 - That hashes are well spread over the table, that a repeated transition is found in the cache, and
   which count in `hits` goes up.
-- The name and numbers in an `OutOfRange` or a `NoSuchNumber`, and the text of each failure.
+- The name and numbers in an `OutOfRange`, a `NoSuchNumber` or a `NotInterned`, and the text of each
+  failure.
 
 The tests compare the package with a plain model on a game's frames, on generated devices of up to
 1,000 settings (tests/model.tests), and on each side of the limits of 64 words, 64 named values and
 1,024 table entries (tests/limits.tests). They force hashes to collide, fill an interner whose limit
 has been lowered, and run a million configurations and a device of 100,000 settings (test/scale.stet).
 They also save and load generated devices across crashes, and replay 300 of the game's frames after
-loading them.
+loading them. They go back to numbers between changes and after loading, and to every number of those
+300 frames.

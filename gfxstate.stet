@@ -1,6 +1,7 @@
 // Gives each distinct drawing configuration one small number. Describe the settings in a Device,
-// make an Interner from it, call set as settings change, and call intern before each draw. To
-// keep the numbers for the next run, store what save returns, and give it to Interner.load.
+// make an Interner from it, call set as settings change, and call intern before each draw.
+// go_back_to makes a number's configuration current again. To keep the numbers for the next run,
+// store what save returns, and give it to Interner.load.
 
 pub module
 
