@@ -214,12 +214,12 @@ These are proved for every device, of any size and with any conditions, and for 
 - A number is reported as new exactly when its configuration hasn't been interned or loaded before,
   and it's then the next in order. `effective_in` gives that configuration's values from then on.
 - A setting is disabled exactly while one of its conditions holds for the effective values, with a
-  disabled setting counting as 0. That covers the mask tables, the shortcut in `set` and the switches.
-- **Changing a disabled setting never makes a new configuration.** Every setting keeps its initial
-  value or the last one that it was given, by `set` or by going back to a number where it's enabled,
-  and that's its effective value whenever it's enabled.
+  disabled setting counting as 0.
+- **Changing a disabled setting never makes a new configuration.**
+- An enabled setting has the last value that it was given, or else its initial one. Only `set`, and
+  going back to a number where the setting is enabled, give it a value.
 - **The running hash equals one computed from scratch.** Two interners whose settings have the same
-  sizes, order and effective values have the same hash, whatever their conditions and histories.
+  maximums, order and effective values have the same hash, whatever their conditions and histories.
 - `add` and `set` refuse just the values that are over a setting's `max`, including those that a
   condition names, and then change nothing. `intern` fails just when it needs a new number and has
   given out 2^32 - 1. It never changes a setting.
@@ -231,20 +231,23 @@ These are proved for every device, of any size and with any conditions, and for 
   but the current settings, and always ends. It refuses just the numbers that are negative or aren't
   below `size()`, and then changes nothing.
 - **After saving and loading, every number stands for the effective settings that it did,** however
-  the table was split into pieces, over any number of runs, and whatever the initial values are. All
-  that was saved is loaded, whatever bytes follow it.
-- If what follows is a piece that's cut short at the end of the bytes, or has any one byte changed,
-  loading says that it's damaged, and keeps and uses just what came before.
+  the table was split into pieces, over any number of runs, and whatever the initial values are.
+- All that was saved is loaded, whatever bytes follow it, **if the driver keeps its file in order.** It
+  has to be the only writer, cut the file to `used` after loading, and begin each piece at the number
+  where the last one ended. It may also replace the whole file with a piece from 0.
+- If a file ends partway through a piece, or a piece has any one byte changed, loading says that it's
+  damaged, and keeps just the pieces before it.
 - For any bytes, loading keeps the pieces before the first bad one, and gives the first reason that
-  fits. Here "another device" means another fingerprint.
-- **Whatever the bytes, reading them never panics and always ends, and all of the above holds for the
-  loaded interner.** It has its settings at their initial values, and no hits. Before it looks at
-  the bytes, `load` sets itself up for the device, and it's only tested that this doesn't panic or hang.
+  fits. It knows another device only by its digest, and it's only tested that those differ.
+- **Whatever the bytes, reading them never panics and always ends.** Before it looks at them, `load`
+  sets itself up for the device, and it's only tested that this doesn't panic or hang.
+- A loaded interner keeps every rule above. It starts with its initial values, and no hits.
 - `save` refuses just the numbers outside 0 to `size()`, and adds at most 64 bytes to the packed words.
 
 To check what those mean, read the claims in core/interner.stet and proved.stet, the rule for
 conditions at the end of core/device.stet, and the rule for loading at the end of core/loader.stet.
-The rest, with core/proofs/, only serves to prove them.
+The rest, with core/proofs/, only serves to prove them. In a project that has added the package,
+`stet prove deps` proves them all, but `stet release` fails on four of them for now (see REVIEWS.md).
 
 **Except where they say so, the proofs stop at calls that return or fail.** They don't show that a
 call never panics or always ends. Indexes, sums and conversions that aren't proved safe are checked at
@@ -257,9 +260,9 @@ These are only tested:
 - That a save takes no longer after many configurations, and that a load isn't slowed much by many
   pieces or long conditions (test/saving.stet), or at all by a false count (tests/forged_pieces.tests).
 - That going back on the game's device is quicker than doing it by hand (test/going_back.stet).
-- That different devices have different fingerprints, that a piece's bytes depend on nothing but the
-  device, its first number and its configurations, and that they're those of the first format
-  (tests/saved_pieces.tests).
+- That pieces saved by an earlier version still load, and that a piece's bytes depend on nothing but
+  the device, its first number and its configurations (tests/saved_pieces.tests). The proofs are about
+  saving and loading with the same version.
 - That hashes are the same as in earlier versions (tests/saved_hashes.tests). The proofs would accept
   another packing or another mixing function.
 - That hashes are well spread over the table, that a repeated transition is found in the cache, and
