@@ -74,3 +74,45 @@ All of it ran from a separate project that imports the package.
 
 In this project's own benchmarks, going back took 54 to 218 ns against 431 to 540 by hand, and a draw
 took 30 ns, as it did before going back was added.
+
+## 2027-01-08, second review, at 6adee3b, with stet 20270105-b000e3838
+
+No new bug was found. **The release bug above is still there,** with the same four claims.
+
+### For the owner to decide
+
+These are in addition to the six above.
+
+7. **Draws get about ten times slower once the conditions on one setting name more than 64 values.**
+   Give each of n shaders a one-bit option with `off_when: [shader.is_none_of([k])]`, and set the shader
+   and one other setting before each draw. A draw takes about 40 ns for 64 shaders, 0.4 µs for 65, 4.6 µs
+   for 1,000 and 22 µs for 5,000, and about as long if the shader is set to the value that it has.
+   Twenty options that each list half of 64 shaders take 0.8 µs, on a device of just 22 settings.
+   README.md names this limit only among its tests, and "How it
+   works" gives only ten controllers as a reason for a small device to have no table.
+8. **README.md's saving example erases a whole cache that's for another device.** Fill
+   configurations.bin, and run the example with the shader's `max` changed to 0xfffff. It logs "dropping
+   the end of the cache: another_device", and a good file of 207,528 bytes is replaced by one of 138.
+   That suits an upgrade, but two devices that share the file would wipe each other's numbers in turn.
+
+### What was tried
+
+All of it ran from a separate project that imports the package.
+- 2,000 generated devices of up to 260 settings, with 300 steps each, against a new model. The steps
+  included copying an interner and later returning to the copy, and names were empty, repeated or not
+  ASCII. Plain, `--dev`, `--min`, `--no-avx512`, JavaScript and Wasm builds all gave the same numbers,
+  hashes and saved bytes. An aarch64 build compiled but wasn't run, and the Mac and Windows runtimes
+  weren't installed.
+- A piece of 4.6 GB (9 million configurations of 64 words), a million of 65 words, and 80 million of one
+  word. Each was saved, loaded, gone back to in full, and refused with a bit changed in three places.
+- Devices of 100 to 40,000 settings in plain, development, debug, JavaScript and Wasm builds, and in a
+  caller's tests. None made a draw's time grow in step with the device.
+- README.md's saving example, with 3,000 frames, 50 times each: killed while drawing, stopped by a limit
+  on the file's size, and with its file replaced while in use. Every number that was loaded afterwards
+  had kept its meaning.
+- Floats, pointers, single bits and five other patterns, swapped among 9, 64 and 65 settings. Only one,
+  made to suit the hash, collided at all (at most 11 times in a table). A repeated frame of 500 draws was found
+  without probing at least nine times in ten.
+- 200 tasks that draw and go back on one shared interner.
+- Going back between all zeros and nearly everything switched on, on the game's device, as after a blit.
+  It took about 0.4 µs, against 1.2 µs by hand.
