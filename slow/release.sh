@@ -23,10 +23,41 @@ release() {
   rm -r src/main.tests src/rules.stet test
   cat > src/main.stet
   stet add "$package" local/gfxstate
+  if grep -q '^import io' src/main.stet; then stet needs src/main.stet --fix; fi  # For its own file.
   stet release
   out/main > printed
   printf '%s\n' "$@" | diff - printed
 }
 
 example 1 | release first "prepare 0" "reuse 0" "prepare 1"
+example 3 | release saving "prepare 0" "prepare 1" "reuse 1" "prepare 2"
+
+# Which claims a release proves depends on the calls that it makes, so this one makes them all.
+release every_call "3 1" "true 6 6 1" "complete true 1" <<'END'
+import local/gfxstate { Device, Interner }
+
+fn main() {
+  var device = Device.new()
+  blend = device.add("blend", max: 1, initial: 1)
+  factor = device.add("factor", max: 18, initial: 6, off_when: [blend.equals(0)])
+  _ = device.add("color", max: 255, off_when: [factor.is_one_of([0]), factor.is_none_of([6, 7])])
+
+  var state = Interner.new(device, transition_slots: 16)
+  for value in [6, 1, 2, 2] {
+    state.set(factor, u64(value))
+    _ = state.intern()
+  }
+
+  Console.print("{state.size()} {state.hits.unchanged}")
+  state.go_back_to(0)
+  values = "{state.get(factor)} {state.effective(factor)} {state.effective_in(1, factor)}"
+  Console.print("{state.is_enabled(factor)} {values}")
+
+  var loaded = Interner.load(device, state.save())
+  is_same = loaded.interner.hash() == state.hash()
+  loaded.interner.go_back_to(1)
+  Console.print("{loaded.reason} {is_same} {loaded.interner.intern().number}")
+}
+END
+
 echo "Every driver was released."
