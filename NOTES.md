@@ -1,9 +1,7 @@
 # Notes
 
 ## Open questions
-- **What does going back do to a setting that's disabled in that configuration?** The ticket doesn't
-  say. Here it keeps the last value that it was given, as rule 5 and SPEC.md ask. Doing it by hand
-  with `effective_in` and `set` differs, since that gives it 0.
+None.
 
 ## Rules that must always hold
 1. Configurations whose effective settings differ never share a number, even if their hashes collide.
@@ -26,6 +24,8 @@
 13. After going back to a number, the effective settings are exactly those that it stands for, and a
     draw gives that number.
 14. Going back never adds a configuration, and never changes what a number stands for.
+15. A program that uses the package as README.md shows can be released, with no step, option or proof
+    of its own.
 
 ## Other rules
 - A configuration gets a number only when it's interned, so the steps between two draws use none.

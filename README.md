@@ -247,7 +247,7 @@ These are proved for every device, of any size and with any conditions, and for 
 To check what those mean, read the claims in core/interner.stet and proved.stet, the rule for
 conditions at the end of core/device.stet, and the rule for loading at the end of core/loader.stet.
 The rest, with core/proofs/, only serves to prove them. In a project that has added the package,
-`stet prove deps` proves them all, but `stet release` fails on four of them for now (see REVIEWS.md).
+`stet prove deps` proves them all, and `stet release` proves those that your program depends on.
 
 **Except where they say so, the proofs stop at calls that return or fail.** They don't show that a
 call never panics or always ends. Indexes, sums and conversions that aren't proved safe are checked at
@@ -255,6 +255,8 @@ run time, and so is the use of a number or a setting's position that doesn't exi
 `Setting` from another device if this one has a setting in the same position.
 
 These are only tested:
+- That a program which adds the package can be released. slow/release.sh tries the two above, and
+  one that makes every call. It takes minutes, so run it by hand after changing a claim or a proof.
 - That valid calls otherwise don't panic or hang, and that a change takes no longer for unrelated
   settings that were added in between (test/switch_cost.stet). Nothing is proved about time or memory.
 - That a save takes no longer after many configurations, and that a load isn't slowed much by many

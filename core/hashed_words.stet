@@ -129,8 +129,8 @@ pub spec fn HashedWords.is_edit_of(
 }
 
 // The terms of the first count words.
-spec fn xor_of_terms(words: [u64], count: Int) -> u64 {
-  if count <= 0 or count > words.size { return 0 }
+spec fn xor_of_terms(words: [u64], count: Size) -> u64 {
+  if count == 0 or count > words.size { return 0 }
   xor_of_terms(words, count - 1) ^ term(salt(count - 1), words[count - 1])
 }
 

@@ -132,7 +132,14 @@ pub proof fn adds_field(fields: [Field], bits: u64, at: Int) {
       (bits | fields[at].mask()) & field.mask()
         == if other == at { field.mask() } else { bits & field.mask() }
     }
+  } by {
+    adds_bits(bits, fields[at].mask(), field.mask())
   }
+}
+
+proof fn adds_bits(bits: u64, added: u64, mask: u64) {
+  claim (bits | mask) & mask == mask
+  claim if added & mask == 0 { (bits | added) & mask == bits & mask }
 }
 
 pub proof fn toggles_field(field: Field, left: u64, right: u64) {

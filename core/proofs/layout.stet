@@ -120,8 +120,13 @@ spec fn Wiring.has_followers(self, groups: [Group]) -> Bool {
 spec fn Wiring.has_holders(self, switches: [Switch]) -> Bool {
   every at, switch in switches {
     (every group in switch.groups { group < @holders.size })
-      and every group, holders in @holders { switch.groups.has(group) == holders.has(at) }
+      and every group, holders in @holders { lists(switch.groups, group) == lists(holders, at) }
   }
+}
+
+// Unlike `has`, this takes a position in a spec's list, which may not fit an Int.
+spec fn lists(numbers: [Size], number: Int) -> Bool {
+  any each in numbers { each == number }
 }
 
 // These switches test all of these conditions, and no others.
