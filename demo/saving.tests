@@ -1,10 +1,10 @@
 import system { FakeDisk, FakeLog, FakeStdout }
 
-with Fs, Disk, FileInfo, FileControl = FakeDisk.new()
+with Fs, Disk, FileInfo, FileControl = FakeDisk.new(), Log = FakeLog.new()
 
 fn launch() -> List<Text> {
   var stdout = FakeStdout.new()
-  code = with Console = edit stdout, Log = FakeLog.new() { main() }
+  code = with Console = edit stdout { main() }
   expect code == 0
   stdout.out.utf8_lossy().lines().map(line => copy line)
 }
@@ -12,6 +12,7 @@ fn launch() -> List<Text> {
 test "a later run prepares ahead what was saved whole, and mends the file" {
   expect launch() == ["prepare 0", "prepare 1", "reuse 1", "prepare 2"]
   whole = io.read("configurations.bin")
+  expect whole.size == 138
 
   io.save("configurations.bin", whole[..whole.size - 1])
   expect launch() == [
@@ -26,4 +27,25 @@ test "a later run prepares ahead what was saved whole, and mends the file" {
   expect launch()[2..]
     == ["prepare 2 ahead, with shader 4", "reuse 0", "reuse 1", "reuse 1", "reuse 2"]
   expect io.read("configurations.bin") == whole
+}
+
+// A piece from a device whose shader has this maximum.
+fn piece_of(max: u64, shaders: [u64], from: Int = 0) -> List<u8> {
+  var device = Device.new()
+  shader = device.add("shader", max)
+  var state = Interner.new(device)
+  for value in shaders {
+    state.set(shader, value)
+    _ = state.intern()
+  }
+
+  state.save(from)
+}
+
+test "another device's cache is left as it is" {
+  theirs = piece_of(0xfffff, [7, 9]) + piece_of(0xfffff, [7, 9, 4], from: 2)
+  io.save("configurations.bin", theirs)
+  expect launch() == ["prepare 0", "prepare 1", "reuse 1", "prepare 2"]
+  expect io.read("configurations.bin") == theirs
+  expect Log.lines == ["the cache is for another device, so nothing will be saved"]
 }
