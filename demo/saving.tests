@@ -49,3 +49,33 @@ test "another device's cache is left as it is" {
   expect io.read("configurations.bin") == theirs
   expect Log.lines == ["the cache is for another device, so nothing will be saved"]
 }
+
+type Tail = nothing | damaged | out_of_sequence | another_device
+
+// The file has some good pieces, and perhaps then a bad one and any bytes.
+test "a launch loses only what's damaged or out of sequence" (
+  drawn: List<u16>,
+  tail: Tail,
+  rest: List<u8>,
+) {
+  shaders = Set.of(drawn.map(shader => u64(shader))).keys()
+  var good = List<u8>()
+  for at in 0..shaders.size { good.extend(piece_of(0xffff, shaders[..at + 1], from: at)) }
+
+  longer = List.filled_by(shaders.size + 1, shader => u64(shader))
+  found = match tail {
+    :nothing => copy good
+    :damaged => concat([good, piece_of(0xffff, [1])[1..], rest])
+    :out_of_sequence => concat([good, piece_of(0xffff, longer, from: longer.size), rest])
+    :another_device => concat([good, piece_of(0xfffff, [1]), rest])
+  }
+
+  io.save("configurations.bin", found)
+  expect launch().count(line => line.contains("ahead")) == shaders.size
+  if tail == :another_device {
+    expect io.read("configurations.bin") == found
+  } else {
+    expect io.read("configurations.bin").starts_with(good)
+    expect launch().all(line => line.contains("ahead") or line.starts_with("reuse"))
+  }
+}
