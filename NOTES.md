@@ -26,6 +26,8 @@ None.
 14. Going back never adds a configuration, and never changes what a number stands for.
 15. A program that uses the package as README.md shows can be released, with no step, option or proof
     of its own.
+16. The saving example never changes a file in which it meets another device's piece, even after
+    pieces of its own.
 
 ## Other rules
 - A configuration gets a number only when it's interned, so the steps between two draws use none.

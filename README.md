@@ -67,8 +67,14 @@ fn main() {
 
   var cache = io.open_appender("configurations.bin")
   loaded = Interner.load(device, cache.file.read_all())
-  if loaded.reason != :complete { Log.line("dropping the end of the cache: {loaded.reason}") }
-  cache.cut_to(loaded.used)  // Anything that's appended after a bad piece would never be loaded.
+  match loaded.reason {
+    :complete => {}
+    :another_device => Log.line("the cache is for another device, so nothing will be saved")
+    :damaged | :out_of_sequence => {
+      Log.line("dropping the end of the cache: {loaded.reason}")
+      cache.cut_to(loaded.used)  // What's appended after a bad piece would never be loaded.
+    }
+  }
 
   var state = take loaded.interner
   for number in 0..state.size() {
@@ -83,10 +89,16 @@ fn main() {
       Console.print("{if interned.is_new { "prepare" } else { "reuse" }} {interned.number}")
     }
 
-    if state.size() > saved { cache.add(state.save(from: saved)) }
+    if loaded.reason != :another_device and state.size() > saved {
+      cache.add(state.save(from: saved))
+    }
   }
 }
 ```
+
+**Give each device, and each new description of it, a file of its own.** The bytes can't tell an
+upgrade from a second device, so this driver leaves another device's file as it is, and draws on
+without saving. Like any program that edits a file, it has to name it in its package.stet.
 
 Loading keeps every piece before the first bad one, and nothing from there on. Its `reason` is
 `:complete` if all the bytes were used, and otherwise the first of these that fits the bad piece:

@@ -8,8 +8,14 @@ fn main() {
 
   var cache = io.open_appender("configurations.bin")
   loaded = Interner.load(device, cache.file.read_all())
-  if loaded.reason != :complete { Log.line("dropping the end of the cache: {loaded.reason}") }
-  cache.cut_to(loaded.used)  // Anything that's appended after a bad piece would never be loaded.
+  match loaded.reason {
+    :complete => {}
+    :another_device => Log.line("the cache is for another device, so nothing will be saved")
+    :damaged | :out_of_sequence => {
+      Log.line("dropping the end of the cache: {loaded.reason}")
+      cache.cut_to(loaded.used)  // What's appended after a bad piece would never be loaded.
+    }
+  }
 
   var state = take loaded.interner
   for number in 0..state.size() {
@@ -24,6 +30,8 @@ fn main() {
       Console.print("{if interned.is_new { "prepare" } else { "reuse" }} {interned.number}")
     }
 
-    if state.size() > saved { cache.add(state.save(from: saved)) }
+    if loaded.reason != :another_device and state.size() > saved {
+      cache.add(state.save(from: saved))
+    }
   }
 }
