@@ -1,0 +1,115 @@
+// A change should cost what it switches on or off, however many values the conditions list. Only
+// the built program shows that, since the answers are the same either way.
+import gfxstate { Device, Interned, Interner, Setting }
+
+type Driver {
+  state: Interner,
+  shader: Setting,
+  depth: Setting,
+  options: List<Setting>,
+  shaders: Int,
+}
+
+// Each option is off unless the shader is in its list.
+fn Driver.new(shaders: Int, lists: [List<u64>]) -> Driver {
+  var device = Device.new()
+  shader = device.add("shader", max: 65_535)
+  depth = device.add("depth", max: 7)
+  var options = List<Setting>()
+  for values in lists {
+    options.push(device.add("option", max: 1, initial: 1, off_when: [shader.is_none_of(values)]))
+  }
+
+  Driver { state: Interner.new(device), shader, depth, options, shaders }
+}
+
+fn option_for_each(shaders: Int) -> Driver {
+  Driver.new(shaders, List.filled_by(shaders, option => [u64(option)]))
+}
+
+fn twenty_options(shaders: Int, listed: Int) -> Driver {
+  Driver.new(
+    shaders,
+    List.filled_by(20, option => List.filled_by(listed, at => u64((3 * option + at) % shaders))),
+  )
+}
+
+fn Driver.draw(edit self, shader: Int, number: Int, is_new: Bool) {
+  @state.set(@shader, u64(shader))
+  interned = @state.intern()
+  if interned != Interned { number: u32(number), is_new } {
+    panic("configuration {number} of {@shaders} shaders came back as {interned}")
+  }
+}
+
+fn only_the_shaders_option_counts(shaders: Int) {
+  var driver = option_for_each(shaders)
+  for shader in 0..shaders { driver.draw(shader, shader, is_new: true) }
+  driver.state.set(driver.shader, 3)
+  driver.state.set(driver.options[4], 0)
+  driver.draw(3, 3, is_new: false)
+  driver.draw(4, shaders, is_new: true)
+  driver.state.set(driver.shader, 60_000)
+  driver.state.set(driver.options[4], 1)
+  driver.draw(60_000, shaders + 1, is_new: true)
+  driver.draw(4, 4, is_new: false)
+}
+
+fn shader_ten_enables(shaders: Int, listed: Int, expected: [Int]) {
+  var driver = twenty_options(shaders, listed)
+  driver.state.set(driver.shader, 10)
+  enabled = List.filled_by(20, at => at).filter(at => driver.state.is_enabled(driver.options[at]))
+  if enabled != expected {
+    panic("{enabled} are enabled, with {listed} of {shaders} listed")
+  }
+}
+
+// The shader takes steps of this size from 0, or else stays at 3.
+fn Driver.time_frame(edit self, step: Int) -> Int {
+  first = if step == 0 { 3 } else { 0 }
+  shaders = List.filled_by(2000, draw => u64((first + step * draw) % @shaders))
+  start = FineClock.nanos()
+  for draw, shader in shaders {
+    @state.set(@shader, shader)
+    @state.set(@depth, u64(draw % 4))
+    _ = @state.intern()
+  }
+
+  FineClock.nanos() - start
+}
+
+// The two take turns, and each counts its best, so that a busy machine slows them alike.
+fn compare(name: Str, take usual: Driver, take other: Driver, step: Int, max_slowdown: Int) {
+  var plain = Int.max_value(), time = Int.max_value()
+  for _ in 0..200 {
+    plain = min(plain, usual.time_frame(step))
+    time = min(time, other.time_frame(step))
+  }
+
+  if time > plain * max_slowdown {
+    panic("a frame took {time} ns with {name} and steps of {step}, where {plain} ns is usual")
+  }
+}
+
+fn main() {
+  for shaders in [64, 65, 1000, 5000] { only_the_shaders_option_counts(shaders) }
+  shader_ten_enables(64, listed: 2, expected: [3])
+  shader_ten_enables(64, listed: 32, expected: [0, 1, 2, 3, 15, 16, 17, 18, 19])
+  shader_ten_enables(200, listed: 100, expected: [0, 1, 2, 3])
+
+  for step in [37, 0] {
+    for (shaders, max_slowdown) in [(65, 2), (1000, 10), (5000, 10)] {
+      compare(
+        "{shaders} shaders",
+        option_for_each(64),
+        option_for_each(shaders),
+        step,
+        max_slowdown,
+      )
+    }
+  }
+
+  for (shaders, listed) in [(64, 32), (200, 100)] {
+    compare("lists of {listed}", twenty_options(64, 2), twenty_options(shaders, listed), 37, 4)
+  }
+}
