@@ -1,6 +1,7 @@
 // A change should cost what it switches on or off, however many values the conditions list. Only
 // the built program shows that, since the answers are the same either way.
 import gfxstate { Device, Interned, Interner, Setting }
+import random
 
 type Driver {
   state: Interner,
@@ -91,7 +92,35 @@ fn compare(name: Str, take usual: Driver, take other: Driver, step: Int, max_slo
   }
 }
 
+// Frames use eight shaders, which switch eight options. The idle options list all of those shaders
+// or none, so they never switch. The second device has the same options in any order, and each also
+// lists values that are never set.
+fn idle_lists_cost_little(seed: u32, idle_options: Int, idle_values: Int) {
+  var rng = random.new(seed)
+  all = List.filled_by(8, shader => u64(shader))
+  short = List.filled_by(8, _ => all.filter(_ => rng.chance(0.5)))
+  idle = List.filled_by(idle_options, _ => all.filter(_ => seed % 2 == 0))
+  lists = short + idle
+  var long = copy lists
+  for edit values in long {
+    for _ in 0..idle_values { values.push(u64(8 + rng.below(60_000))) }
+    rng.shuffle(edit values)
+  }
+
+  rng.shuffle(edit long)
+  name = "seed {seed}, {idle_options} idle options and {idle_values} idle values"
+  for step in [3, 0] {
+    compare(name, Driver.new(8, lists), Driver.new(8, long), step, max_slowdown: 10)
+  }
+}
+
 fn main() {
+  for seed in 0..4 {
+    for (options, values) in [(0, 10_000), (100, 1000), (500, 100), (5000, 1), (20_000, 10)] {
+      idle_lists_cost_little(u32(seed), options, values)
+    }
+  }
+
   for shaders in [64, 65, 1000, 5000] { only_the_shaders_option_counts(shaders) }
   shader_ten_enables(64, listed: 2, expected: [3])
   shader_ten_enables(64, listed: 32, expected: [0, 1, 2, 3, 15, 16, 17, 18, 19])
