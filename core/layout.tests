@@ -32,13 +32,13 @@ test "switches follow the order of their controllers, and groups know which sett
 
 test "a setting is followed by just those that its tables reach and that have switches" {
   var device = Device.new()
-  many = List.filled_by(65, value => u64(value))
+  many = List.filled_by(256, value => u64(value))
   discard = device.add("discard", max: 1)
   unrelated = device.add("unrelated", max: 0xffff)
-  _ = device.add("option", max: 1, off_when: [unrelated.is_one_of(many)])
+  _ = device.add("option", max: 1, off_when: many.map(value => unrelated.equals(value)))
   _ = device.add("cull", max: 2, off_when: [discard.equals(1)])
   shader = device.add("shader", max: 0xffff, off_when: [discard.equals(1)])
-  _ = device.add("option", max: 1, off_when: [shader.is_one_of(many)])
+  _ = device.add("option", max: 1, off_when: many.map(value => shader.equals(value)))
 
   reaction = Layout.new(device, pack(device.maxes()), has_tables: true).reactions[discard.index]
   expect reaction.switches.is_empty() and reaction.followers == [shader.index]

@@ -4,12 +4,13 @@
 
 part proofs/kinds, proofs/blocks, proofs/masks, proofs/links
 
+import ./answers { Answers }
 import ./device { Condition, Device, are_alike }
 import ./field { Field }
 
 // These only decide what's worth a table. State tests the other conditions as it goes.
 const max_entries = 1024
-const max_named_values = 64
+const max_kinds = 256
 
 // Values that a controller's conditions can't tell apart are of one kind. Bit n of `quiet` is set
 // only if every value that leaves n when it's divided by 64 is of this kind.
@@ -19,19 +20,19 @@ pub data Kind { number: u8, quiet: u64 }
 // value.
 pub data Link { table: u32, word: u32, stride: u16 }
 
-// What a setting does to the tables. The samples are all of its values if it has at most 64.
-// Otherwise they're those that its conditions name, and last one that stands for the rest.
+// What a setting does to the tables. It has a kind for each of its values if there are at most 64.
+// Otherwise it has one for each value that its conditions name, and last one for the rest.
 pub data Control {
-  samples: List<u64>,
   kinds: List<Kind>,
-  own: Link? = none,       // One for the setting's own word, which is being hashed anyway.
-  links: List<Link> = [],  // The rest.
+  positions: Map<u64, Size>,  // Where a named value's kind is.
+  own: Link? = none,          // One for the setting's own word, which is being hashed anyway.
+  links: List<Link> = [],     // The rest.
 }
 
 pub inline fn Control.kind_of(self, value: u64, max: u64) -> Kind {
   claim @has_kind(value, max, result)
 
-  @kinds[if max < 64 { Int(value) } else { @samples.find(value) else @samples.size - 1 }]
+  @kinds[if max < 64 { Int(value) } else { @positions.get(value) else @kinds.size - 1 }]
 }
 
 // Also returns one value of each kind. Kinds are numbered in the order that they first appear.
@@ -40,18 +41,20 @@ fn Control.new(max: u64, conditions: Set<Condition>) -> (Control, List<u64>)? {
     control.own is none
       and control.links.is_empty()
       and not examples.is_empty()
-      and sorts_values(control.samples, control.kinds, Sorting { max, conditions, examples })
+      and sorts_values(control.positions, control.kinds, Sorting { max, conditions, examples })
   }
 
-  named = conditions.keys().flat_map(condition => condition.values)
-  if named.size > max_named_values { return none }
-
-  var samples = List.filled_by(Int(min(max, 64)) + 1, value => u64(value))
-  if max >= 64 {
-    samples = named + [samples.first_where(value => not named.has(value)) else panic("65 samples")]
+  found = answers.of(conditions)
+  named = found.listed.keys()
+  positions = positions_of(if max < 64 { [] } else { named[..] })
+  samples = if max < 64 {
+    List.filled_by(Int(max) + 1, value => u64(value))
+  } else {
+    candidates = List.filled_by(named.size + 1, value => u64(value))
+    named + [candidates.first_where(value => not positions.has(value)) else panic("one is spare")]
   }
 
-  (numbers, examples) = number_kinds(samples, conditions)
+  (numbers, examples) = try number_kinds(samples, found, proof_only(conditions))
   quiet = if max < 64 {
     quiet_when_sampled(numbers, examples.size)
   } else {
@@ -65,34 +68,53 @@ fn Control.new(max: u64, conditions: Set<Condition>) -> (Control, List<u64>)? {
   kinds = numbers.map(number => Kind { number, quiet: quiet[number] })
   spec sorting = Sorting { max, conditions, examples }
   proof if max < 64 {
-    sorts_few_values(samples, kinds, sorting)
+    sorts_few_values(positions, kinds, sorting)
   } else {
-    sorts_many_values(named, samples, kinds, sorting)
+    sorts_many_values(found, samples, positions, kinds, sorting)
   }
 
-  (Control { samples, kinds }, examples)
+  (Control { kinds, positions }, examples)
 }
 
-// Returns each sample's kind, and one sample of each kind.
-fn number_kinds(samples: [u64], conditions: Set<Condition>) -> (List<u8>, List<u64>) {
-  claim result.0.size == samples.size
-  claim every at, number in result.0 {
-    number < result.1.size and are_alike(conditions, samples[at], result.1[number])
+fn positions_of(values: [u64]) -> Map<u64, Size> {
+  claim every value in values { result.has(value) }
+  claim every value, at in result { values.get(at) == value }
+
+  var positions = Map<u64, Size>()
+  for at, value in values { positions[value] = at }
+
+  positions
+}
+
+// Returns each sample's kind, and one sample of each kind, unless there are too many kinds.
+fn number_kinds(
+  samples: [u64],
+  found: Answers,
+  conditions: ProofOnly<Set<Condition>>,
+) -> (List<u8>, List<u64>)? {
+  proved require found.tell_apart(conditions)
+
+  claim if result is some((numbers, examples)) {
+    numbers.size == samples.size and every at, number in numbers {
+      number < examples.size and are_alike(conditions, samples[at], examples[number])
+    }
   }
 
-  listed = conditions.keys()
-  var number_of = Map<List<Bool>, u8>(), numbers = List<u8>(), examples = List<u64>()
+  var number_of = Map<u64, u8>(), numbers = List<u8>(), examples = List<u64>()
   for done, sample in samples {
     invariant numbers.size == done
-    invariant every answers, number in number_of {
-      number < examples.size
-        and answers == listed.map(condition => condition.holds_for(examples[number]))
+    invariant every answer, number in number_of {
+      number < examples.size and answer == found.get(examples[number])
     }
 
-    answers = listed.map(condition => condition.holds_for(sample))
-    number = number_of.get_or_insert(answers, u8(examples.size))
-    if number == examples.size { examples.push(sample) }
-    numbers.push(number)
+    answer = found.get(sample)
+    if not number_of.has(answer) {
+      if examples.size == max_kinds { return none }
+      number_of[answer] = u8(examples.size)
+      examples.push(sample)
+    }
+
+    numbers.push(number_of[answer])
   }
 
   (numbers, examples)
@@ -168,7 +190,7 @@ pub fn MaskTables.new(device: Device, fields: [Field], conditions: [Set<Conditio
       at < index
         and control.own is none
         and control.links.is_empty()
-        and sorts_values(control.samples, control.kinds, Sorting {
+        and sorts_values(control.positions, control.kinds, Sorting {
           max: device.settings[at].max,
           conditions: conditions[at],
           examples: examples[at],

@@ -56,14 +56,25 @@ test "no table covers a setting with too many ancestors, or any below it" {
 }
 
 // tests/limits.tests aims at this limit, and the next.
-test "no table covers the settings below a controller with more than 64 named values" {
-  count = each(64, 65)
+test "no table covers the settings below a controller with more than 256 kinds" {
+  kinds = each(256, 257)
   var device = Device.new()
   shader = device.add("shader", max: 0xffff)
+  _ = device.add(
+    "option",
+    max: 1,
+    off_when: List.filled_by(kinds - 1, at => shader.equals(u64(at))),
+  )
+  expect (tables_of(device).ancestors[1] is none) == (kinds == 257)
+}
+
+test "values that no condition tells apart share an entry, however many are named" {
+  var device = Device.new()
+  shader = device.add("shader", max: each(u64(999), u64(0xffff)))
   _ = device.add("option", max: 1, off_when: [
-    shader.is_one_of(List.filled_by(count, at => u64(at))),
+    shader.is_one_of(List.filled_by(1000, at => u64(at))),
   ])
-  expect (tables_of(device).ancestors[1] is none) == (count == 65)
+  expect tables_of(device).masks.size == 2
 }
 
 test "a table can have 1,024 entries, but not 1,025" {

@@ -53,9 +53,12 @@ fn time_drawn_device(seed: u32, gap: Int, is_apart: Bool) -> Int {
     for _ in 0..min(index, [0, 1, 1, 1, 1, 2, 2][rng.below(7)]) {
       controller = settings[index - 1 - rng.below(min(index, 3))]
 
-      // Naming this many values keeps the settings below out of the mask tables.
-      unused = List.filled_by([0, 0, 0, 70][rng.below(4)], at => u64(at) + 2)
-      off_when.push(controller.is_one_of([u64(rng.below(2))] + unused))
+      // Telling this many values apart keeps the settings below out of the mask tables.
+      for unused in 0..[0, 0, 0, 256][rng.below(4)] {
+        off_when.push(controller.equals(u64(unused) + 2))
+      }
+
+      off_when.push(controller.equals(u64(rng.below(2))))
     }
 
     settings.push(device.add("setting", u64.max_value(), initial: 1, off_when))

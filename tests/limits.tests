@@ -1,5 +1,6 @@
 // Compares the package with the plain model at the limits where it changes its method: 64 words, 64
-// named values and 1,024 table entries. The tests in core/ check that these are still the limits.
+// values, 256 kinds and 1,024 table entries. The tests in core/ check that these are still the
+// limits.
 
 import random { Rng }
 import /bench/game/gpu { Rule }
@@ -91,6 +92,26 @@ fn name_values(seed: u32, count: Int, max: u64) {
 
 test "a controller with about 64 named values agrees with the model" (seed: u32) {
   name_values(seed, count: each(63, 64, 65), max: each(u64(63), u64(64), u64(65), u64.max_value()))
+}
+
+// Each option has a value of the shader to itself, and shares another. One device is small, and has
+// tables for up to 256 kinds. The other has none, and its answers fork after 64 conditions.
+test "a controller with many conditions agrees with the model" {
+  options = each(64, 65, 129, 255, 256)
+  var rng = random.new(u32(each(0..2))), model = Model { plans: [], values: [] }
+  gate = model.add(1)
+  shader = model.add(0xffff, [one_of(gate, [1])])
+  for option in 0..options {
+    values = [u64(option), u64(rng.below(4))]
+    _ = model.add(1, [Rule { controller: shader, values, is_off_inside: rng.chance(0.5) }])
+  }
+
+  last = model.plans.size - 1
+  below = model.add(3, [one_of(last, [0]), one_of(shader + 1, [1])])
+  for _ in 0..each(0, 64) { _ = model.add(u64.max_value()) }
+
+  model.values = model.plans.map(plan => plan.max)
+  roam(edit rng, model, [gate, shader, shader, shader, shader + 1, last, below], draws: 40)
 }
 
 // A controller whose conditions tell all of its values apart, with one setting for each of its

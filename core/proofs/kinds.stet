@@ -16,40 +16,34 @@ pub spec fn Sorting.is_quiet_for(self, quiet: u64, number: Int) -> Bool {
   }
 }
 
-spec fn sample_for(samples: [u64], value: u64, max: u64) -> Int {
-  if max < 64 { Int(value) } else { samples.find(value) else samples.size - 1 }
+spec fn kind_for(positions: Map<u64, Size>, kinds: [Kind], value: u64, max: u64) -> Kind? {
+  kinds.get(if max < 64 { Int(value) } else { positions.get(value) else kinds.size - 1 })
 }
 
 pub spec fn Control.has_kind(self, value: u64, max: u64, kind: Kind) -> Bool {
-  @kinds.get(sample_for(@samples, value, max)) == kind
+  kind_for(@positions, @kinds, value, max) == kind
 }
 
 // Looking up any value gives its kind.
-pub spec fn sorts_values(samples: [u64], kinds: [Kind], sorting: Sorting) -> Bool {
+pub spec fn sorts_values(positions: Map<u64, Size>, kinds: [Kind], sorting: Sorting) -> Bool {
   opaque
 
   (every kind in kinds { sorting.is_quiet_for(kind.quiet, kind.number) }) and every value: u64 {
     if value <= sorting.max {
-      kinds.get(sample_for(samples, value, sorting.max)) is some(kind)
+      kind_for(positions, kinds, value, sorting.max) is some(kind)
         and sorting.is_of_kind(value, kind.number)
     }
   }
 }
 
 pub proof fn finds_kind(control: Control, sorting: Sorting, value: u64, kind: Kind) {
-  require sorts_values(control.samples, control.kinds, sorting), value <= sorting.max
+  require sorts_values(control.positions, control.kinds, sorting), value <= sorting.max
   require control.has_kind(value, sorting.max, kind)
 
   claim sorting.is_of_kind(value, kind.number) and sorting.is_quiet_for(kind.quiet, kind.number)
 }
 
-spec fn names_all(named: [u64], conditions: Set<Condition>) -> Bool {
-  every condition in conditions {
-    every value in condition.values { named.has(value) }
-  }
-}
-
-proof fn sorts_few_values(samples: [u64], kinds: [Kind], sorting: Sorting) {
+proof fn sorts_few_values(positions: Map<u64, Size>, kinds: [Kind], sorting: Sorting) {
   require sorting.max < 64, kinds.size == sorting.max + 1
   require every value, kind in kinds { sorting.is_of_kind(u64(value), kind.number) }
   require every kind in kinds {
@@ -58,14 +52,23 @@ proof fn sorts_few_values(samples: [u64], kinds: [Kind], sorting: Sorting) {
     }
   }
 
-  claim sorts_values(samples, kinds, sorting)
+  claim sorts_values(positions, kinds, sorting)
 }
 
 // No condition can tell apart the values that none of them names.
-proof fn sorts_many_values(named: [u64], samples: [u64], kinds: [Kind], sorting: Sorting) {
+proof fn sorts_many_values(
+  found: Answers,
+  samples: [u64],
+  positions: Map<u64, Size>,
+  kinds: [Kind],
+  sorting: Sorting,
+) {
+  spec named = found.listed.keys()
+
   require sorting.max >= 64, kinds.size == samples.size, samples.size == named.size + 1
-  require names_all(named, sorting.conditions), named.is_prefix_of(samples)
-  require not named.has(samples[named.size])
+  require found.tell_apart(sorting.conditions), not named.has(samples[named.size])
+  require every value in named { positions.has(value) }
+  require every value, at in positions { samples.get(at) == value }
   require every at, kind in kinds { sorting.is_of_kind(samples[at], kind.number) }
   require every kind in kinds {
     kind.quiet == 0
@@ -73,5 +76,5 @@ proof fn sorts_many_values(named: [u64], samples: [u64], kinds: [Kind], sorting:
         and every value in named { not has_bit(kind.quiet, Int(value % 64)) })
   }
 
-  claim sorts_values(samples, kinds, sorting)
+  claim sorts_values(positions, kinds, sorting)
 }
