@@ -160,11 +160,18 @@ packed words. The rest depends on the device's size.
 - **Up to 64 words,** or about a thousand small settings. `Interner.new` works out in tables which
   bits each way of setting the switches disables. The cache only guesses a number, which is checked
   against its row, so the usual `set` and `intern` have no branch that's hard to predict. A setting
-  with more than about ten controllers above it has no table, and is handled as in a larger device.
-- **Larger.** A change tests the conditions on that setting, and on each one that goes on or off.
-  If no effective value has changed, `intern` returns the last number. The cache holds whole changes
-  of one or two words, so that a hit reads no row. It has an entry for every eight slots, and favors
-  those that are used often.
+  has no table if it has more than about ten controllers above it, or one whose conditions tell more
+  than 256 kinds of value apart. It's then handled as in a larger device.
+- **Larger.** A change looks up which conditions begin or cease to hold, and visits just those. It
+  does the same for each controller that goes on or off. If no effective value has changed, `intern`
+  returns the last number. The cache holds whole changes of one or two words, so that a hit reads no
+  row. It has an entry for every eight slots, and favors those that are used often.
+
+Either way, a change's time goes with the settings that it switches on or off, however many values
+the conditions list. **There are two limits to that.** A condition that begins or ceases to hold
+costs 5 to 10 ns even if its setting stays off for another reason. And where there are tables, a new
+kind of value costs 2 or 3 ns for each one that the controller reaches, whether or not anything there
+goes on or off. A word usually has one table, or one for every ten or so of its controllers.
 
 `go_back_to` sets, in order, those settings that conditions name and that differ, and then copies
 the rest a word at a time.
@@ -270,7 +277,8 @@ These are only tested:
 - That a program which adds the package can be released. slow/release.sh tries the two above, and
   one that makes every call. It takes minutes, so run it by hand after changing a claim or a proof.
 - That valid calls otherwise don't panic or hang, and that a change takes no longer for unrelated
-  settings that were added in between (test/switch_cost.stet). Nothing is proved about time or memory.
+  settings that were added in between (test/switch_cost.stet), and little longer for long lists of
+  values (test/listed_values.stet). Nothing is proved about time or memory.
 - That a save takes no longer after many configurations, and that a load isn't slowed much by many
   pieces or long conditions (test/saving.stet), or at all by a false count (tests/forged_pieces.tests).
 - That going back on the game's device is quicker than doing it by hand (test/going_back.stet).
@@ -285,7 +293,7 @@ These are only tested:
   failure.
 
 The tests compare the package with a plain model on a game's frames, on generated devices of up to
-1,000 settings (tests/model.tests), and on each side of the limits of 64 words, 64 named values and
+1,000 settings (tests/model.tests), and on each side of the limits of 64 words, 256 kinds of value and
 1,024 table entries (tests/limits.tests). They force hashes to collide, fill an interner whose limit
 has been lowered, and run a million configurations and a device of 100,000 settings (test/scale.stet).
 They also save and load generated devices across crashes, and replay 300 of the game's frames after

@@ -2,14 +2,17 @@
 
 part proofs/layout
 
+import ./answers { Answers, Fork, Forks }
 import ./device { Condition, Device }
 import ./field { Field }
 import ./mask_tables { Control, Guide, MaskTables, Table }
 
 // A range of Layout.switches.
-pub data Span { start: Size, end: Size }
+pub data Span { start: Size, end: Size } where start <= end
 
-pub fn Span.is_empty(self) -> Bool { @start >= @end }
+pub fn Span.size(self) -> Size { @end - @start }
+
+pub fn Span.is_empty(self) -> Bool { @start == @end }
 
 // What has to follow a change to one setting: lookups in the tables that it controls, and then
 // tests of its own switches and its followers'. Those are the settings that have switches, and that
@@ -25,7 +28,7 @@ pub fn Reaction.is_inert(self) -> Bool { @control is none and not @has_tests() }
 pub data Group { word: Size, mask: u64, followers: List<Size> }
 
 // One distinct condition, and the groups that are off while it holds.
-pub data Switch { condition: Condition, field: Field, groups: List<Size> }
+pub data Switch { condition: Condition, groups: List<Size> }
 
 // Tables cover most settings of a small device, and switches cover the rest. No table depends on a
 // switch.
@@ -36,6 +39,8 @@ pub type Layout {
   pub readonly masks: List<u64>,
   pub readonly switches: List<Switch>,
   pub readonly groups: List<Group>,
+  pub readonly answers: List<Answers>,  // For each setting, which of its switches hold when.
+  pub readonly forks: List<Fork>,
 
   // What it was made from.
   pub readonly device: ProofOnly<Device>,
@@ -49,6 +54,7 @@ pub type Layout {
   claim are_controllers(@controllers, @reactions)
   claim @has_right_tables()
   claim @has_right_switches()
+  claim are_answers(@answers, @forks, @switches, @reactions.map(reaction => reaction.switches))
 
 // Without tables, every condition becomes a switch.
 pub fn Layout.new(device: Device, fields: [Field], has_tables: Bool) -> Layout {
@@ -65,10 +71,11 @@ pub fn Layout.new(device: Device, fields: [Field], has_tables: Bool) -> Layout {
 
   spec made = tabled
   var switches = List<Switch>(), switch_of = Map<Condition, Size>()
-  spans = add_switches(edit switches, edit switch_of, device, fields, tabled.ancestors)
+  spans = add_switches(edit switches, edit switch_of, device, tabled.ancestors)
   spec unwired = switches
   (groups, wiring) = add_groups(edit switches, device, fields, tabled.ancestors, spans, switch_of)
-  proof keep_their_controllers(unwired, switches, device, fields, spans)
+  proof keep_their_controllers(unwired, switches, device, spans)
+  (found, forks) = answer_switches(switches, spans)
   followers = followers_by_table(tabled.ancestors, spans)
 
   var reactions = List<Reaction>(), controls = take tabled.controls
@@ -97,6 +104,8 @@ pub fn Layout.new(device: Device, fields: [Field], has_tables: Bool) -> Layout {
     masks: take tabled.masks,
     switches,
     groups,
+    answers: found,
+    forks,
     device: proof_only(device),
     fields: proof_only(fields),
     guide: proof_only(made.guide),
@@ -149,13 +158,12 @@ fn add_switches(
   edit switches: List<Switch>,
   edit switch_of: Map<Condition, Size>,
   device: Device,
-  fields: [Field],
   ancestors: [List<Size>?],
 ) -> List<Span> {
   proved require switches.is_empty() and switch_of.is_empty()
 
   claim result.size == device.settings.size
-  claim read_controllers(switches, device, fields) and are_spanned(switches, result)
+  claim are_used(switches, device) and are_spanned(switches, result)
   claim finds_switches(switch_of, switches)
     and every switch in switches { switch.groups.is_empty() }
 
@@ -168,19 +176,36 @@ fn add_switches(
     for condition in conditions {
       invariant earlier.is_prefix_of(switches) and finds_switches(switch_of, switches)
       invariant every at in start..switches.size {
-        conditions.has(switches[at].condition)
-          and fields.get(index) == switches[at].field
-          and switches[at].groups.is_empty()
+        conditions.has(switches[at].condition) and switches[at].groups.is_empty()
       }
 
       switch_of[condition] = switches.size
-      switches.push(Switch { condition, field: fields[index], groups: [] })
+      switches.push(Switch { condition, groups: [] })
     }
 
     spans.push(Span { start, end: switches.size })
   }
 
   spans
+}
+
+fn answer_switches(switches: [Switch], spans: [Span]) -> (List<Answers>, List<Fork>) {
+  claim are_answers(result.0, result.1, switches, spans)
+
+  var forks = Forks.new(), found = List<Answers>()
+  for done, span in spans {
+    invariant found.size == done and are_answers(found, forks.all, switches, spans[..done])
+
+    spec before = forks.all
+    conditions = switches[span.start..span.end].map(switch => switch.condition)
+    prove conditions == span.conditions(switches)
+    found.push(forks.answer(conditions))
+    prove every at in 0..done { found[at].are_for(spans[at].conditions(switches), forks.all) } by {
+      answers.stay_right(found[at], spans[at].conditions(switches), before, forks.all)
+    }
+  }
+
+  (found, forks.all)
 }
 
 // For each setting, the settings with switches that a table puts below it.

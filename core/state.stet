@@ -1,11 +1,13 @@
 // A device's current settings, packed, with the running hash of their effective values.
 
-part proofs/state, proofs/gates, proofs/switches, proofs/restore
+part proofs/state, proofs/gates, proofs/switches, proofs/tested, proofs/restore
 
+import masks
+import ./answers
 import ./device { Device }
 import ./field { Field }
 import ./hashed_words { HashedWords }
-import ./layout { Layout }
+import ./layout { Layout, Span }
 import ./mask_tables { Control, Kind, Link }
 import ./row_check
 import ./worklist { Worklist }
@@ -38,6 +40,9 @@ inline fn Cursor.turn(edit self, link: Link, step: Int, masks: [u64]) -> u64 {
   before ^ @mask
 }
 
+// A setting's effective value when its switches were last tested, and its answer for that value.
+type Tested { value: u64? = none, answer: u64 = 0 }
+
 // A larger device's tables would take long to build, and wouldn't stay in the processor's cache.
 const max_small_words = 64
 
@@ -46,10 +51,11 @@ pub type State {
   pub readonly slots: List<Slot>,
   cursors: List<Cursor>,  // One for each table.
   pub readonly effective: HashedWords,
-  is_holding: List<Bool>,  // For each switch, whether its condition holds.
-  blockers: List<Int>,     // For each group, how many switches are holding it off.
-  stale: Worklist,         // During a change, the settings whose switches have yet to be tested.
+  tested: List<Tested>,  // One for each setting.
+  blockers: List<Int>,   // For each group, how many switches are holding it off.
+  stale: Worklist,       // During a change, the settings whose switches have yet to be tested.
   pub readonly changes: Changes = :many,
+  is_holding: ProofOnly<List<Bool>>,  // For each switch, whether it's counted in the blockers.
 } where every slot in slots { slot.field.word < effective.cells.size }
   claim @layout.fields == field.pack(@layout.device.maxes())
   claim @effective.words.size == field.word_count(@layout.fields)
@@ -124,13 +130,15 @@ pub fn State.new(device: Device) -> State {
     slots,
     cursors,
     effective,
-    is_holding: List.filled(layout.switches.size, false),
+    tested: List.filled(device.settings.size, Tested {}),
+    is_holding: proof_only(List.filled(layout.switches.size, false)),
     blockers,
     stale: Worklist.new(device.settings.size),
     layout,
   }
 
   proof counts_nothing(state)
+  proof starts_untested(state)
 
   for index, setting in device.settings {
     invariant identical(state.layout, planned) and state.effective.cells.size == word_count
@@ -290,18 +298,24 @@ fn State.react(edit self, setting: Size, value: u64) {
 
     @effective.put(field.word, stored, enabled)
     proof turns_own(turn, before.gates(), @gates())
-    spec written = @effective.stored()
-    for done, link in control.links {
-      invariant @effective.stored() == written and turn.has_reached(@gates(), done)
 
-      spec earlier = @gates()
-      @effective.toggle(link.word, @cursors[link.table].turn(link, step, @layout.masks))
+    // A value of the same kind leaves every entry as it is.
+    if step == 0 {
+      proof stays_put(turn, @gates())
+    } else {
+      spec written = @effective.stored()
+      for done, link in control.links {
+        invariant @effective.stored() == written and turn.has_reached(@gates(), done)
 
-      // Without these two steps, the proof takes a minute.
-      prove link.is_for(setting, @layout.tables, @layout.strides)
-      prove @gates()
-        .is_toggled(earlier, link.word, earlier.mask(link.table) ^ @gates().mask(link.table))
-      proof turns_link(turn, earlier, @gates(), done)
+        spec earlier = @gates()
+        @effective.toggle(link.word, @cursors[link.table].turn(link, step, @layout.masks))
+
+        // Without these two steps, the proof takes a minute.
+        prove link.is_for(setting, @layout.tables, @layout.strides)
+        prove @gates()
+          .is_toggled(earlier, link.word, earlier.mask(link.table) ^ @gates().mask(link.table))
+        proof turns_link(turn, earlier, @gates(), done)
+      }
     }
 
     prove @kinds() == turn.to()
@@ -365,28 +379,85 @@ inline fn State.test_switches(edit self, setting: Size) {
   claim if (old self).is_noted_outside(span.start, span.end) { @is_noted_outside(0, 0) }
   claim setting < @slots.size and @stale.adds_only_after(old @stale, setting)
 
-  spec start = self
   switches = @layout.reactions[setting].switches
-  for at in switches.start..switches.end {
-    invariant identical(@layout, start.layout) and @slots == start.slots and @is_tracking()
-    invariant if start.is_noted_outside(switches.start, switches.end) {
-      @is_noted_outside(at, switches.end)
-    }
+  value = @effective_value(setting)
+  proof reads_setting(self, setting)
+  last = @tested[setting]
+  if switches.is_empty() or last.value == value {
+    proof is_tested_already(self, setting)
+    return
+  }
 
-    proof reads_switch(self, at)
-    proof layout.reaches_later(@layout, setting, at)
-    field = @layout.switches[at].field
-    holds = @layout.switches[at].condition.holds_for(field.extract(@effective.words[field.word]))
-    if holds != @is_holding[at] { @flip(at, holds) }
+  spec before = self
+  answer = @layout.answers[setting].get(value)
+  proof starts_test(self, setting, value)
+
+  // Most controllers have one switch, which can be fetched without waiting for the answer.
+  if switches.size() == 1 {
+    holds = answer & 1 == 1
+    proof layout.reaches_later(@layout, setting, switches.start)
+    prove @says(last.answer, switches, switches.start) == @is_holding[switches.start]
+    prove @says(answer, switches, switches.start) == holds
+    if holds != (last.answer & 1 == 1) { @flip(switches.start, holds) }
+  } else {
+    @flip_differences(last.answer, answer, switches, proof_only(setting))
+  }
+
+  prove @has_flipped(before, switches, setting) and @follows_answer(answer, switches)
+  @tested[setting] = Tested { value, answer }
+  proof ends_test(before, self, setting, value)
+}
+
+// Flips those of a setting's switches that differ between two answers, and looks at no others.
+fn State.flip_differences(edit self, from: u64, to: u64, span: Span, setting: ProofOnly<Int>) {
+  proved require @is_counting() and @layout.has_switches(setting, span) and not span.is_empty()
+  proved require @follows_answer(from, span) and @is_answer(to, span)
+  decreases span.size()
+
+  claim @has_flipped(old self, span, setting) and @follows_answer(to, span)
+
+  if span.size() <= 64 {
+    @flip_bits(from, to, span, setting)
+    return
+  }
+
+  (before, after) = (@layout.forks[Int(from)], @layout.forks[Int(to)])
+  middle = span.start + answers.low_half(span.size())
+  (low, high) = (Span { ..span, end: middle }, Span { ..span, start: middle })
+  proof splits_answer(self, from, span, low, high)
+  proof splits_answer(self, to, span, low, high)
+  if before.low != after.low { @flip_differences(before.low, after.low, low, setting) }
+  if before.high != after.high { @flip_differences(before.high, after.high, high, setting) }
+  proof splits_answer(self, to, span, low, high)
+}
+
+fn State.flip_bits(edit self, from: u64, to: u64, span: Span, setting: ProofOnly<Int>) {
+  proved require @is_counting() and @layout.has_switches(setting, span) and 0 < span.size() <= 64
+  proved require @follows_answer(from, span) and @is_answer(to, span)
+
+  claim @has_flipped(old self, span, setting) and @follows_answer(to, span)
+
+  spec start = self
+  var differences = from ^ to
+  proof starts_bits(self, from, to, span)
+  while differences != 0 {
+    invariant @has_flipped(start, span, setting) and @differs_from_bits(to, differences, span)
+    decreases differences
+
+    bit = masks.first_set_bit(differences)
+    proof layout.reaches_later(@layout, setting, span.start + bit)
+    @flip(span.start + bit, (to >> bit) & 1 == 1)
+    differences = masks.clear_first_set_bit(differences)
   }
 }
 
 // Notes that a switch's condition has begun or ceased to hold.
 inline fn State.flip(edit self, at: Size, holds: Bool) {
-  proved require @is_tracking() and at < @layout.switches.size and holds != @is_holding[at]
+  proved require @is_counting() and at < @layout.switches.size and holds != @is_holding[at]
 
   claim @tracks_changes_from(old self) and @stores_same_as(old self)
-  claim @is_tracking() and @slots == old @slots and @cursors == old @cursors
+  claim @is_counting() and @slots == old @slots and @cursors == old @cursors
+  claim @tested == old @tested
   claim @is_holding == (old @is_holding).with_item_at(at, holds)
   claim @has_counted(old self, @layout.switches[at].groups, if holds { 1 } else { -1 })
   claim @notes_stale_from(old self)
@@ -396,7 +467,7 @@ inline fn State.flip(edit self, at: Size, holds: Bool) {
 
   spec before = self
   change = if holds { 1 } else { -1 }
-  @is_holding[at] = holds
+  @is_holding = proof_only(@is_holding.with_item_at(at, holds))
   for member in 0..@layout.switches[at].groups.size {
     @count_blocker(@layout.switches[at].groups[member], change)
   }
@@ -409,6 +480,7 @@ fn State.count_blocker(edit self, index: Size, change: Int) {
 
   claim @tracks_changes_from(old self) and @stores_same_as(old self)
   claim @slots == old @slots and @cursors == old @cursors and @is_holding == old @is_holding
+  claim @tested == old @tested
   claim @gates().agree() and @has_counted(old self, [index], change)
   claim @notes_stale_from(old self)
   claim every setting: Size {

@@ -35,10 +35,13 @@ spec fn State.is_tracking(self) -> Bool {
     and (every table, cursor in @cursors {
       @layout.is_entry(table, @kinds(), cursor.at, cursor.mask)
     })
-    and @counts_agree()
-    and @gates().agree()
+    and @is_counting()
+    and are_tested(@layout, @tested, @is_holding)
     and every setting, slot in @slots { is_safely_quiet(@layout, setting, slot) }
 }
+
+// This much is true even partway through testing a setting's switches.
+spec fn State.is_counting(self) -> Bool { @counts_agree() and @gates().agree() }
 
 spec fn State.counts_agree(self) -> Bool {
   @is_holding.size == @layout.switches.size
@@ -296,6 +299,14 @@ proof fn turns_link(turn: Turn, before: Gates, after: Gates, done: Int) {
   claim turn.has_reached(after, done + 1)
 
   follows_link(turn, turn.control.links[done], before, after)
+}
+
+proof fn stays_put(turn: Turn, gates: Gates) {
+  require turn.has_reached(gates, 0), turn.from.get(turn.setting) == turn.kind
+
+  claim turn.has_reached(gates, turn.control.links.size)
+
+  prove turn.to() == turn.from
 }
 
 proof fn ends_turn(turn: Turn, gates: Gates) {

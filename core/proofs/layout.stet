@@ -17,7 +17,7 @@ pub spec fn Layout.has_right_tables(self) -> Bool {
 
 pub spec fn Layout.has_right_switches(self) -> Bool {
   spans = @reactions.map(reaction => reaction.switches)
-  read_controllers(@switches, @device, @fields)
+  are_used(@switches, @device)
     and are_spanned(@switches, spans)
     and (every setting, reaction in @reactions {
       reaction.switches.is_empty() or every ancestor in ancestors_of(@guide.ancestors, setting) {
@@ -40,11 +40,23 @@ spec fn is_used(device: Device, condition: Condition) -> Bool {
   any setting in device.settings { setting.off_when.has(condition) }
 }
 
-// Each switch reads its controller's field.
-spec fn read_controllers(switches: [Switch], device: Device, fields: [Field]) -> Bool {
-  every switch in switches {
-    is_used(device, switch.condition) and fields.get(switch.condition.controller) == switch.field
-  }
+spec fn are_used(switches: [Switch], device: Device) -> Bool {
+  every switch in switches { is_used(device, switch.condition) }
+}
+
+spec fn Span.conditions(self, switches: [Switch]) -> [Condition] {
+  if @end > switches.size { [] } else { switches[@start..@end].map(switch => switch.condition) }
+}
+
+pub spec fn are_answers(
+  found: [Answers],
+  forks: [Fork],
+  switches: [Switch],
+  spans: [Span],
+) -> Bool {
+  answers.has_zero(forks)
+    and found.size == spans.size
+    and every setting, span in spans { found[setting].are_for(span.conditions(switches), forks) }
 }
 
 // Each switch is in the span of its controller, and in no other.
@@ -138,9 +150,8 @@ spec fn test_just(holders: [Size], switches: [Switch], off_when: [Condition]) ->
 }
 
 spec fn has_same_tests(after: [Switch], before: [Switch]) -> Bool {
-  after.size == before.size and every at, switch in after {
-    switch.condition == before[at].condition and switch.field == before[at].field
-  }
+  after.size == before.size
+    and every at, switch in after { switch.condition == before[at].condition }
 }
 
 spec fn have_gained(after: [Switch], before: [Switch], holders: [Size], added: Size) -> Bool {
@@ -152,17 +163,11 @@ spec fn have_gained(after: [Switch], before: [Switch], holders: [Size], added: S
   }
 }
 
-proof fn keep_their_controllers(
-  before: [Switch],
-  after: [Switch],
-  device: Device,
-  fields: [Field],
-  spans: [Span],
-) {
+proof fn keep_their_controllers(before: [Switch], after: [Switch], device: Device, spans: [Span]) {
   require has_same_tests(after, before)
-  require read_controllers(before, device, fields), are_spanned(before, spans)
+  require are_used(before, device), are_spanned(before, spans)
 
-  claim read_controllers(after, device, fields) and are_spanned(after, spans)
+  claim are_used(after, device) and are_spanned(after, spans)
 }
 
 proof fn adds_group(
@@ -306,7 +311,7 @@ pub proof fn tests_controller(layout: Layout, at: Int) {
   spec condition = layout.switches[at].condition
   spec controller = condition.controller
 
-  claim controller < layout.fields.size and layout.switches[at].field == layout.fields[controller]
+  claim controller < layout.fields.size
   claim layout.reactions[controller].switches.has(at)
   claim every ancestor in ancestors_of(layout.guide.ancestors, controller) {
     ancestor < layout.reactions.size and layout.reactions[ancestor].followers.has(controller)
@@ -315,6 +320,21 @@ pub proof fn tests_controller(layout: Layout, at: Int) {
   claim layout.reactions[controller].control is none
     or layout.guide.sorting(controller).conditions.has(condition)
   claim every group in layout.switches[at].groups { group < layout.groups.size }
+}
+
+// A setting's answer for a value says whether each of its switches holds.
+pub proof fn reads_answer(layout: Layout, setting: Int, value: u64, at: Int) {
+  require 0 <= setting < layout.reactions.size, layout.reactions[setting].switches.has(at)
+
+  spec span = layout.reactions[setting].switches
+
+  claim at < layout.switches.size and setting < layout.answers.size
+  claim answers.says(layout.forks, layout.answers[setting].get(value), span.size(), at - span.start)
+    == layout.switches[at].condition.holds_for(value)
+
+  prove span.has(span.end - 1) and span.end <= layout.switches.size
+  conditions = span.conditions(layout.switches)
+  answers.reads(layout.answers[setting], conditions, layout.forks, value, at - span.start)
 }
 
 // A group's switches test just the conditions of each of its settings.
@@ -349,6 +369,14 @@ pub proof fn reaches_later(layout: Layout, setting: Int, at: Int) {
   } by {
     group_has_conditions(layout, follower)
   }
+}
+
+// These are some of the setting's switches.
+pub spec fn Layout.has_switches(self, setting: Int, span: Span) -> Bool {
+  @reactions.get(setting) is some(reaction)
+    and reaction.switches.start <= span.start
+    and span.end <= reaction.switches.end
+    and span.end <= @switches.size
 }
 
 // The followers of this switch's groups all come after its controller.

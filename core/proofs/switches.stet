@@ -61,18 +61,6 @@ proof fn reads_setting(state: State, setting: Int) {
   field.masks_field(place, cell.stored, cell.enabled, not state.gates().is_blocked(setting))
 }
 
-proof fn reads_switch(state: State, at: Int) {
-  require state.gates().agree()
-
-  claim if state.layout.switches.get(at) is some(switch) {
-    switch.field.read(state.effective.words) == state.visible(switch.condition.controller)
-  }
-
-  if state.layout.switches.get(at) is some(switch) {
-    reads_setting(state, switch.condition.controller)
-  }
-}
-
 // A table has a setting off just when the examples of the slots' kinds would.
 proof fn follows_table(state: State, setting: Int) {
   require state.is_tracking(),

@@ -1,0 +1,157 @@
+// Why flipping the switches that differ between two answers is as good as testing them all.
+
+part of state
+
+// Each switch is as its condition was for the value that was last tested, if any has been.
+spec fn are_tested(planned: Layout, tested: [Tested], is_holding: [Bool]) -> Bool {
+  opaque
+
+  tested.size == planned.answers.size
+    and (every setting, last in tested {
+      last.answer == if last.value is some(value) { planned.answers[setting].get(value) } else { 0 }
+    })
+    and every at, switch in planned.switches {
+      tested.get(switch.condition.controller) is some(last)
+        and is_holding.get(at) == (last.value is some(value) and switch.condition.holds_for(value))
+    }
+}
+
+spec fn State.says(self, answer: u64, span: Span, at: Int) -> Bool? {
+  answers.says(@layout.forks, answer, span.size(), at - span.start)
+}
+
+spec fn State.is_answer(self, answer: u64, span: Span) -> Bool {
+  every at in span.start..span.end { @says(answer, span, at) is not none }
+}
+
+// These switches are holding just where the answer says.
+spec fn State.follows_answer(self, answer: u64, span: Span) -> Bool {
+  span.end <= @is_holding.size
+    and every at in span.start..span.end { @says(answer, span, at) == @is_holding[at] }
+}
+
+// The differences are the switches that have yet to be made like the bits.
+spec fn State.differs_from_bits(self, bits: u64, differences: u64, span: Span) -> Bool {
+  span.end <= @is_holding.size and every bit in 0..64 {
+    has_bit(differences, bit)
+      == (bit < span.size() and @is_holding[span.start + bit] != has_bit(bits, bit))
+  }
+}
+
+// Some of these switches have flipped, and the settings that they reach have been noted.
+spec fn State.has_flipped(self, before: State, span: Span, setting: Int) -> Bool {
+  identical(@layout, before.layout)
+    and @tracks_changes_from(before)
+    and @stores_same_as(before)
+    and @is_counting()
+    and @slots == before.slots
+    and @cursors == before.cursors
+    and @tested == before.tested
+    and @notes_stale_from(before)
+    and @stale.adds_only_after(before.stale, setting)
+    and every at, holds in @is_holding { span.has(at) or before.is_holding.get(at) == holds }
+}
+
+proof fn starts_untested(state: State) {
+  require state.is_holding.size == state.layout.switches.size
+  require every holds in state.is_holding { not holds }
+  require state.tested.size == state.slots.size
+  require every last in state.tested { last.value is none and last.answer == 0 }
+
+  claim are_tested(state.layout, state.tested, state.is_holding)
+}
+
+proof fn is_tested_already(state: State, setting: Int) {
+  require state.is_tracking(), 0 <= setting < state.slots.size, setting < state.tested.size
+
+  spec span = state.layout.reactions[setting].switches
+
+  require span.is_empty() or state.tested[setting].value == state.visible(setting)
+
+  claim every at in span.start..span.end { state.is_current(at) } by {
+    layout.reaches_later(state.layout, setting, at)
+  }
+}
+
+proof fn starts_test(state: State, setting: Int, value: u64) {
+  require state.is_tracking(), 0 <= setting < state.slots.size, setting < state.tested.size
+
+  spec span = state.layout.reactions[setting].switches
+  spec last = state.tested[setting]
+
+  require not span.is_empty()
+
+  claim state.layout.has_switches(setting, span) and state.follows_answer(last.answer, span)
+  claim state.is_answer(state.layout.answers[setting].get(value), span)
+
+  layout.reaches_later(state.layout, setting, span.end - 1)
+  prove every at in span.start..span.end {
+    state.says(last.answer, span, at) == state.is_holding[at]
+      and state.says(state.layout.answers[setting].get(value), span, at) is not none
+  } by {
+    layout.reaches_later(state.layout, setting, at)
+    layout.reads_answer(state.layout, setting, value, at)
+    layout.reads_answer(state.layout, setting, last.value else 0, at)
+    answers.zero_says_no(state.layout.forks, span.size(), at - span.start)
+  }
+}
+
+proof fn ends_test(before: State, after: State, setting: Int, value: u64) {
+  require before.is_tracking(), 0 <= setting < before.slots.size, setting < before.tested.size
+  require identical(after.layout, before.layout), after.is_holding.size == before.is_holding.size
+
+  spec span = before.layout.reactions[setting].switches
+  spec answer = before.layout.answers[setting].get(value)
+
+  require after.follows_answer(answer, span)
+  require every at, holds in after.is_holding { span.has(at) or before.is_holding.get(at) == holds }
+  require after.tested == before.tested.with_item_at(setting, Tested { value, answer })
+
+  claim are_tested(after.layout, after.tested, after.is_holding)
+  claim every at, switch in after.layout.switches {
+    span.has(at) == (switch.condition.controller == setting)
+      and (not span.has(at) or after.is_holding[at] == switch.condition.holds_for(value))
+  }
+
+  prove every at, switch in after.layout.switches {
+    span.has(at) == (switch.condition.controller == setting)
+      and (not span.has(at) or after.is_holding[at] == switch.condition.holds_for(value))
+  } by {
+    layout.tests_controller(before.layout, at)
+    if span.has(at) {
+      layout.reaches_later(before.layout, setting, at)
+      layout.reads_answer(before.layout, setting, value, at)
+    }
+  }
+}
+
+proof fn starts_bits(state: State, from: u64, to: u64, span: Span) {
+  require 0 < span.size() <= 64, state.follows_answer(from, span), state.is_answer(to, span)
+
+  claim state.differs_from_bits(to, from ^ to, span)
+
+  prove state.says(from, span, span.start) is not none
+  prove state.says(to, span, span.start) is not none
+  prove every bit in 0..64 {
+    has_bit(from ^ to, bit)
+      == (bit < span.size() and state.is_holding[span.start + bit] != has_bit(to, bit))
+  } by {
+    prove has_bit(from ^ to, bit) == (has_bit(from, bit) != has_bit(to, bit))
+    if bit < span.size() {
+      prove state.says(from, span, span.start + bit) == state.is_holding[span.start + bit]
+    }
+  }
+}
+
+proof fn splits_answer(state: State, answer: u64, span: Span, low: Span, high: Span) {
+  require span.size() > 64, answer < state.layout.forks.size
+  require low.start == span.start, low.size() == answers.low_half(span.size())
+  require high.start == low.end, high.end == span.end
+
+  spec fork = state.layout.forks[answer]
+
+  claim every at in span.start..span.end {
+    state.says(answer, span, at)
+      == if at < low.end { state.says(fork.low, low, at) } else { state.says(fork.high, high, at) }
+  }
+}
