@@ -1,0 +1,114 @@
+// Loading should take time that goes with the device and with the bytes, and not with their
+// product. Only the built program shows that, since the answers are the same either way.
+import gfxstate { Condition, Device, Interned, Interner, Setting }
+import /bench/game/gpu { Gpu }
+import /bench/game/scene { Frame, Game }
+import /core/fingerprint
+import /core/piece { Header }
+
+const max_slowdown = 3
+
+data Saved { device: Device, file: List<u8>, size: Size }
+
+// As many bytes as the whole benchmark game saves. It starts a scene in every frame, which gets
+// there much sooner.
+fn saved_game() -> Saved {
+  gpu = Gpu.new()
+  (device, settings) = gpu.describe()
+  var game = Game.new(gpu.maxes(), seed: 1), frame = Frame { changes: [], draws: [] }
+  var state = Interner.new(device), file = List<u8>()
+  while file.size < 9_900_000 {
+    game.start_scene(scene.full_scene)
+    game.record(edit frame)
+    saved = state.size()
+    var next = 0
+    for count in frame.draws {
+      for change in frame.changes[next..next + count] {
+        state.set(settings[change.setting], change.value)
+      }
+
+      next += count
+      _ = state.intern()
+    }
+
+    file.extend(state.save(saved))
+  }
+
+  Saved { device, file, size: state.size() }
+}
+
+// Counts in the first fifteen flags.
+fn count_to(size: Size, take device: Device, flags: [Setting]) -> Saved {
+  var state = Interner.new(device)
+  for number in 0..size {
+    for bit, flag in flags[..15] { state.set(flag, u64((number >> bit) & 1)) }
+    interned = state.intern()
+    if interned != Interned { number: u32(number), is_new: true } {
+      panic("configuration {number} came back as {interned}")
+    }
+  }
+
+  Saved { device, file: state.save(), size }
+}
+
+fn ten_controllers_each() -> Saved {
+  var device = Device.new(), controllers = List<Setting>(), flags = List<Setting>()
+  for _ in 0..40 { controllers.push(device.add("controller", max: 1)) }
+  for flag in 0..4000 {
+    off_when = List.filled_by(10, at => controllers[(7 * (flag / 64) + 3 * at) % 40].equals(1))
+    flags.push(device.add("flag", max: 1, initial: 1, off_when))
+  }
+
+  count_to(20_000, device, flags)
+}
+
+fn Saved.time_load(self) -> Int {
+  start = FineClock.nanos()
+  loaded = Interner.load(@device, @file)
+  time = FineClock.nanos() - start
+  if loaded.reason != :complete or loaded.interner.size() != @size {
+    panic("loading stopped after {loaded.interner.size()} of {@size}: {loaded.reason}")
+  }
+
+  time
+}
+
+// The two take turns, and each counts its best, so that a busy machine slows them alike.
+fn compare(name: Str, game: Saved, other: Saved) {
+  var plain = Int.max_value(), time = Int.max_value()
+  for _ in 0..5 {
+    plain = min(plain, game.time_load())
+    time = min(time, other.time_load())
+  }
+
+  if time > plain * max_slowdown {
+    panic("{name} took {time} ns to load, and the game {plain} ns")
+  }
+}
+
+// The last configuration has the first controller at 1, with its flags still on.
+fn forgery_is_refused(saved: Saved) {
+  width = 64
+  var words = List.filled_by(saved.size * width, at => saved.file.load_le64(48 + at * 8))
+  header = Header {
+    first: 0,
+    count: u32(saved.size),
+    width: u64(width),
+    fingerprint: fingerprint.of(saved.device),
+  }
+
+  if piece.write(header, words) != saved.file { panic("the piece has another layout") }
+  words[words.size - width] |= 1
+  loaded = Interner.load(saved.device, piece.write(header, words))
+  if (loaded.interner.size(), loaded.used, loaded.reason) != (0, 0, :damaged) {
+    panic("a forged piece loaded {loaded.used} bytes: {loaded.reason}")
+  }
+}
+
+fn main() {
+  game = saved_game()
+  flags = ten_controllers_each()
+  if flags.file.size != 10_240_057 { panic("the flags took {flags.file.size} bytes") }
+  forgery_is_refused(flags)
+  compare("ten controllers each", game, flags)
+}
