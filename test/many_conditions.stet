@@ -1,6 +1,7 @@
 // Loading should take time that goes with the device and with the bytes, and not with their
 // product. Only the built program shows that, since the answers are the same either way.
 import gfxstate { Condition, Device, Interned, Interner, Setting }
+import random
 import /bench/game/gpu { Gpu }
 import /bench/game/scene { Frame, Game }
 import /core/fingerprint
@@ -62,6 +63,29 @@ fn ten_controllers_each() -> Saved {
   count_to(20_000, device, flags)
 }
 
+// Each flag has conditions on any of the controllers, and is on for the values that they keep. Now
+// and then, one is off instead.
+fn drawn_device(seed: u32, controller_count: Size, conditions: Size) -> Saved {
+  var rng = random.new(seed), device = Device.new(), flags = List<Setting>()
+  var controllers = List<Setting>()
+  for _ in 0..controller_count { controllers.push(device.add("controller", max: 3)) }
+  for flag in 0..5000 {
+    var off_when = List<Condition>()
+    for _ in 0..conditions {
+      controller = controllers[rng.below(controller_count)]
+      other = u64(rng.below(3)) + 1
+      off_when.push(
+        if rng.chance(0.5) { controller.equals(other) } else { controller.is_none_of([0, other]) }
+      )
+    }
+
+    if flag >= 15 and rng.chance(0.01) { off_when.push(controllers[0].equals(0)) }
+    flags.push(device.add("flag", max: [u64(1), 1, 2, 0xff][rng.below(4)], initial: 1, off_when))
+  }
+
+  count_to(5000, device, flags)
+}
+
 fn Saved.time_load(self) -> Int {
   start = FineClock.nanos()
   loaded = Interner.load(@device, @file)
@@ -111,4 +135,12 @@ fn main() {
   if flags.file.size != 10_240_057 { panic("the flags took {flags.file.size} bytes") }
   forgery_is_refused(flags)
   compare("ten controllers each", game, flags)
+
+  // These are about 10 MB too.
+  for controllers in [1, 40, 400] {
+    for conditions in [1, 10] {
+      name = "{conditions} conditions each on {controllers} controllers"
+      compare(name, game, drawn_device(u32(controllers + conditions), controllers, conditions))
+    }
+  }
 }
