@@ -209,8 +209,14 @@ a slower machine, so multiply those above by about 1.5 to compare them.
 | 100,000 | 440 ns | 47 ms |
 
 On that slower machine, saving the 3,100 configurations of a scene's first frame takes under 0.2 ms,
-however many came before. Loading all 199,477 from 5,000 pieces, which are 9.9 MB, takes 0.2 s. It
-tests each configuration once for each setting, and once for each of a setting's controllers.
+however many came before. Loading all 199,477 from 5,000 pieces, which are 9.9 MB, takes under 0.1 s.
+So does loading 10 MB for a device with 40,000 conditions.
+
+Loading costs what `Interner.new` does, and then tests each configuration a word at a time. It skips
+the controllers whose words are as they were in the configuration before, and those whose values
+switch nothing off. **Each other controller costs 2 to 10 ns for each word that it reaches.** That's
+the limit: if forty controllers each switch something off in half of 64 words, 10 MB take 0.2 s, and
+four hundred would take ten times as long.
 
 bench/going_back.stet goes back to configurations of the game's device, without drawing. By hand is
 `set` and `effective_in` for every setting.
@@ -280,7 +286,8 @@ These are only tested:
   settings that were added in between (test/switch_cost.stet), and little longer for long lists of
   values (test/listed_values.stet). Nothing is proved about time or memory.
 - That a save takes no longer after many configurations, and that a load isn't slowed much by many
-  pieces or long conditions (test/saving.stet), or at all by a false count (tests/forged_pieces.tests).
+  pieces or long conditions (test/saving.stet), or by many conditions (test/many_conditions.stet), or
+  at all by a false count (tests/forged_pieces.tests).
 - That going back on the game's device is quicker than doing it by hand (test/going_back.stet).
 - That pieces saved by an earlier version still load, and that a piece's bytes depend on nothing but
   the device, its first number and its configurations (tests/saved_pieces.tests). The proofs are about

@@ -79,7 +79,8 @@ fn add_rows(edit table: FlatTable, from: Piece, check: RowCheck) -> Bool {
 
     row = from.row(at)
     hash = hash_of(row)
-    if not check.accepts(row) or table.find(row, hash) is not none { return false }
+    last = if table.size > 0 { table.row(u32(table.size - 1)) } else { none }
+    if not check.accepts(row, good: last) or table.find(row, hash) is not none { return false }
 
     // No table that was saved had more rows than there are numbers.
     _ = table.add(row, hash, hash_of) catch _ { return false }

@@ -6,7 +6,7 @@ import ./device { Condition, Device }
 import ./field { Field }
 
 // The values of one controller that leave one setting on: either just those that are listed, or all
-// the others. Merging the conditions into a set makes a row's test as quick for many as for one.
+// the others.
 type Permit { listed: Set<u64> = Set(), is_only_listed: Bool = false }
 
 fn Permit.allows(self, value: u64) -> Bool { @listed.has(value) == @is_only_listed }
@@ -27,31 +27,156 @@ fn Permit.restrict(edit self, condition: Condition) {
   }
 }
 
+// The bits of one word that one controller can switch off.
+type Gate {
+  reach: u64 = 0,
+  usual: u64 = 0,                     // Those that are off for a value that no permit lists.
+  exceptions: Map<u64, u64> = Map(),  // Those that differ from that, for each value that one does.
+}
+  claim every value: u64 { (@usual ^ (@exceptions.get(value) else 0)) & ~@reach == 0 }
+
+fn Gate.off_bits(self, value: u64) -> u64 { @usual ^ (@exceptions.get(value) else 0) }
+
+fn Gate.add(edit self, bits: u64, permit: Permit) {
+  claim @reach == old @reach | bits
+  claim every value: u64 {
+    @off_bits(value) == (old self).off_bits(value) ^ if permit.allows(value) { 0 } else { bits }
+  }
+
+  spec before = self
+  @reach |= bits
+  if permit.is_only_listed { @usual ^= bits }
+  toggle_all(edit @exceptions, permit.listed, bits)
+  prove every value: u64 {
+    off = @usual ^ (@exceptions.get(value) else 0)
+    off & ~@reach == 0
+      and off == before.off_bits(value) ^ if permit.allows(value) { 0 } else { bits }
+  } by {
+    toggles_twice(before.usual, before.exceptions.get(value) else 0, bits)
+    stays_in_reach(before.off_bits(value), before.reach, bits)
+  }
+}
+
+fn toggle_all(edit exceptions: Map<u64, u64>, values: Set<u64>, bits: u64) {
+  claim every value: u64 {
+    before = (old exceptions).get(value) else 0
+    (exceptions.get(value) else 0) == if values.has(value) { before ^ bits } else { before }
+  }
+
+  spec start = exceptions
+  for value in values {
+    invariant every other: u64 {
+      before = start.get(other) else 0
+      is_done = values.has(other) and not _rest.has(other)
+      (exceptions.get(other) else 0) == if is_done { before ^ bits } else { before }
+    }
+
+    exceptions.get_or_insert(value, 0) ^= bits
+  }
+}
+
+// All the conditions on one setting, so that a row can be tested a word at a time.
+type Controller {
+  harmless: Permit = Permit {},    // The values that switch nothing off.
+  gates: Map<Size, Gate> = Map(),  // By word.
+}
+  claim every _, gate in @gates {
+    every value: u64 { gate.off_bits(value) == 0 or not @harmless.allows(value) }
+  }
+
+fn Controller.add(edit self, index: Size, place: Field, permit: Permit) {
+  claim every word, _ in @gates { word == place.word or (old @gates).has(word) }
+  claim every word: Size {
+    every value: u64 {
+      is_changed = word == place.word and not permit.allows(value)
+      @off_bits(word, value)
+        == (old self).off_bits(word, value) ^ if is_changed { place.mask() } else { 0 }
+    }
+  }
+
+  values = permit.listed.keys()
+  @harmless.restrict(Condition { controller: index, values, is_negated: permit.is_only_listed })
+  @gates.get_or_insert(place.word, Gate {}).add(place.mask(), permit)
+}
+
+// Everything that this value switches off is 0 in the row.
+inline fn Controller.accepts(self, value: u64, row: [u64]) -> Bool {
+  proved require every word, _ in @gates { word < row.size }
+
+  claim result == every word, bits in row { bits & @off_bits(word, value) == 0 }
+
+  prove every word, gate in @gates {
+    row[word] & gate.reach != 0 or row[word] & gate.off_bits(value) == 0
+  } by {
+    misses_reach(gate.off_bits(value), gate.reach, row[word])
+  }
+
+  // One gate is quicker to test than to skip.
+  if @gates.size > 1 and @harmless.allows(value) { return true }
+  for word, gate in @gates {
+    if row[word] & gate.reach != 0 and row[word] & gate.off_bits(value) != 0 { return false }
+  }
+
+  true
+}
+
+// The controllers in one word, and all the words that it takes to test them.
+type Bank { controllers: List<Size> = [], words: Set<Size> = Set() }
+
 pub type RowCheck {
   pub readonly fields: List<Field>,
-  maxes: List<u64>,
-  pub readonly used_bits: List<u64>,   // For each word, the bits that belong to some setting.
-  permits: Map<(Size, Size), Permit>,  // By setting and controller.
+  pub readonly used_bits: List<u64>,  // For each word, the bits that belong to some setting.
+  maxes: Map<Size, u64>,              // Only of the settings whose fields could hold more.
+  controllers: List<Controller>,      // One for each setting.
+  banks: List<Bank>,                  // One for each word.
   pub readonly device: ProofOnly<Device>,
 }
-  claim @maxes.size == @fields.size and @fields.size == @device.settings.size
-  claim every at, setting in @device.settings { @maxes[at] == setting.max }
+  claim @device.is_packed_in(@fields) and are_maxes(@maxes, @device, @fields)
   claim every place in @fields { place.word < @used_bits.size }
   claim every at, bits in @used_bits { bits == field.bits_in_use(@fields, at, @fields.size) }
-  claim are_permits(@permits, @device, @fields.size, 0)
+  claim stay_inside(@controllers, @fields.size, @used_bits.size)
+  claim are_controllers(@controllers, @device, @fields)
+  claim are_banks(@banks, @controllers, @fields, @fields.size) and @banks.size == @used_bits.size
 
 pub fn RowCheck.new(device: Device) -> RowCheck {
   claim identical(result.device, device) and result.fields == field.pack(device.maxes())
   claim result.used_bits.size == field.word_count(result.fields)
 
-  maxes = device.maxes()
-  fields = field.pack(maxes)
+  fields = field.pack(device.maxes())
   var used_bits = List.filled(field.word_count(fields), u64(0))
   for done, place in fields {
     invariant every at, bits in used_bits { bits == field.bits_in_use(fields, at, done) }
 
     used_bits[place.word] |= place.mask()
   }
+
+  controllers = controllers_of(device, fields, proof_only(used_bits.size))
+  RowCheck {
+    maxes: maxes_of(device, fields),
+    banks: banks_of(controllers, fields, used_bits.size),
+    controllers,
+    fields,
+    used_bits,
+    device: proof_only(device),
+  }
+}
+
+fn maxes_of(device: Device, fields: [Field]) -> Map<Size, u64> {
+  proved require fields.size == device.settings.size
+
+  claim are_maxes(result, device, fields)
+
+  var maxes = Map<Size, u64>()
+  for index, setting in device.settings {
+    if setting.max < fields[index].extract(u64.max_value()) { maxes[index] = setting.max }
+  }
+
+  maxes
+}
+
+// By setting and controller.
+fn permits_of(device: Device) -> Map<(Size, Size), Permit> {
+  claim are_permits(result, device, device.settings.size, 0)
 
   var permits = Map<(Size, Size), Permit>()
   for index, setting in device.settings {
@@ -62,12 +187,67 @@ pub fn RowCheck.new(device: Device) -> RowCheck {
     }
   }
 
-  RowCheck { fields, maxes, used_bits, permits, device: proof_only(device) }
+  permits
+}
+
+fn controllers_of(device: Device, fields: [Field], width: ProofOnly<Int>) -> List<Controller> {
+  proved require device.is_packed_in(fields) and every place in fields { place.word < width }
+
+  claim stay_inside(result, fields.size, width) and are_controllers(result, device, fields)
+
+  permits = permits_of(device)
+  var controllers = List.filled(fields.size, Controller {})
+  spec var added = List<(Size, Size)>()
+  proof starts_empty(controllers, device, fields)
+  for (setting, index), permit in permits {
+    invariant stay_inside(controllers, fields.size, width)
+    invariant every key: (Size, Size) {
+      added.has(key) == (permits.has(key) and not _rest.has(key))
+    }
+
+    invariant have_added(controllers, device, fields, added)
+
+    spec before = controllers
+    controllers[index].add(index, fields[setting], permit)
+    prove every value: u64 {
+      permit.allows(value) != is_off_by(device, setting, index, value)
+    }
+
+    proof adds_permit(before, controllers, device, fields, added, setting, index)
+    spec added = added + [(setting, index)]
+  }
+
+  proof adds_all(controllers, device, fields, added)
+  controllers
+}
+
+fn banks_of(controllers: [Controller], fields: [Field], width: Size) -> List<Bank> {
+  proved require stay_inside(controllers, fields.size, width)
+
+  claim are_banks(result, controllers, fields, fields.size) and result.size == width
+
+  var banks = List.filled(width, Bank {})
+  for index, controller in controllers {
+    invariant are_banks(banks, controllers, fields, index) and banks.size == width
+
+    if controller.gates.is_empty() { continue }
+    own = fields[index].word
+    edit bank = banks[own]
+    bank.controllers.push(index)
+    bank.words.add(own)
+    bank.words.extend(controller.gates.keys())
+  }
+
+  banks
 }
 
 // No bit is set outside the fields, no value is over its maximum, and a setting that's off is 0.
-pub fn RowCheck.accepts(self, row: [u64]) -> Bool {
+// It's quicker if the row is much like one that's known to be good.
+pub fn RowCheck.accepts(self, row: [u64], good: [u64]? = none) -> Bool {
   require row.size == @used_bits.size
+  proved require if good is some(known) {
+    known.size == row.size and is_configuration(@device, @fields, known)
+  }
 
   claim result == is_configuration(@device, @fields, row)
 
@@ -79,17 +259,26 @@ pub fn RowCheck.accepts(self, row: [u64]) -> Bool {
     if word & ~@used_bits[at] != 0 { return false }
   }
 
-  for setting, max in @maxes {
-    if @value_in(row, setting) > max { return false }
+  proof maxes_decide(self, row)
+  proof controllers_decide(self, row)
+  @maxes.all((setting, max) => @value_in(row, setting) <= max)
+    and @banks.all(bank => @passes(bank, row, good))
+}
+
+inline fn RowCheck.passes(self, bank: Bank, row: [u64], good: [u64]?) -> Bool {
+  proved require row.size == @used_bits.size and bank.is_whole(@controllers, @fields, row.size)
+  proved require if good is some(known) {
+    known.size == row.size and is_configuration(@device, @fields, known)
   }
 
-  for (setting, controller), permit in @permits {
-    if @value_in(row, setting) != 0 and not permit.allows(@value_in(row, controller)) {
-      return false
-    }
+  claim result == every index in bank.controllers { @is_obeyed(row, index) }
+
+  if good is some(known) and bank.words.all(word => row[word] == known[word]) {
+    proof obeys_alike(self, bank, row, known)
+    return true
   }
 
-  true
+  bank.controllers.all(index => @controllers[index].accepts(@value_in(row, index), row))
 }
 
 inline fn RowCheck.value_in(self, row: [u64], setting: Size) -> u64 {

@@ -86,6 +86,19 @@ fn drawn_device(seed: u32, controller_count: Size, conditions: Size) -> Saved {
   count_to(5000, device, flags)
 }
 
+// Nearly every setting is a controller.
+fn chain() -> Saved {
+  var device = Device.new(), flags = List<Setting>()
+  for _ in 0..15 { flags.push(device.add("flag", max: 1)) }
+
+  var last = device.add("head", max: 1, initial: 1)
+  for _ in 0..5000 {
+    last = device.add("link", max: 1, initial: 1, off_when: [last.equals(0)])
+  }
+
+  count_to(16_000, device, flags)
+}
+
 fn Saved.time_load(self) -> Int {
   start = FineClock.nanos()
   loaded = Interner.load(@device, @file)
@@ -137,6 +150,7 @@ fn main() {
   compare("ten controllers each", game, flags)
 
   // These are about 10 MB too.
+  compare("a chain", game, chain())
   for controllers in [1, 40, 400] {
     for conditions in [1, 10] {
       name = "{conditions} conditions each on {controllers} controllers"

@@ -166,3 +166,35 @@ pub proof fn merges_field(field: Field, stored: u64, enabled: u64, word: u64, is
   bits_of_value(field, word, 0)
   prove merged & field.mask() == source & field.mask()
 }
+
+pub proof fn fits_field(field: Field, word: u64) { claim field.extract(word) <= field.largest() }
+
+pub proof fn misses_bits_in_use(fields: [Field], bits: u64, word: Int, count: Int) {
+  require 0 <= count <= fields.size
+  require every field in fields { field.word != word or bits & field.mask() == 0 }
+
+  claim bits & bits_in_use(fields, word, count) == 0
+
+  if count > 0 { misses_bits_in_use(fields, bits, word, count - 1) }
+}
+
+pub proof fn toggles_one(fields: [Field], bits: u64, at: Int, other: Int) {
+  require is_packing(fields), 0 <= at < fields.size, 0 <= other < fields.size
+  require fields[other].word == fields[at].word
+
+  spec mask = fields[other].mask()
+  spec toggled = bits ^ fields[at].mask()
+
+  claim if other == at {
+    bits & mask != 0 or toggled & mask == mask
+  } else {
+    toggled & mask == bits & mask
+  }
+
+  toggles_bits(bits, fields[at].mask(), mask)
+}
+
+proof fn toggles_bits(bits: u64, toggled: u64, mask: u64) {
+  claim bits & mask != 0 or (bits ^ mask) & mask == mask
+  claim toggled & mask != 0 or (bits ^ toggled) & mask == bits & mask
+}
