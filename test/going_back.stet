@@ -1,5 +1,6 @@
-// Goes back to the game's configurations, and compares times that only the built program shows.
-import gfxstate { Interned, Interner, Setting }
+// Goes back to the game's configurations and to those of long chains, and compares times that only
+// the built program shows.
+import gfxstate { Device, Interned, Interner, Setting }
 import /bench/game/gpu { Gpu }
 import /bench/game/scene { Frame, Game }
 
@@ -32,11 +33,7 @@ fn play(edit state: Interner, gpu: Gpu, settings: [Setting]) -> List<u64> {
 fn each_number_comes_back(edit state: Interner, hashes: [u64]) {
   for number in reverse 0..state.size() {
     state.go_back_to(number)
-    interned = state.intern()
-    if interned != Interned { number: u32(number), is_new: false } {
-      panic("configuration {number} came back as {interned}")
-    }
-
+    expect_known(edit state, number)
     if state.hash() != hashes[number] { panic("configuration {number} has another hash") }
   }
 }
@@ -62,7 +59,46 @@ fn beats_doing_it_by_hand(edit state: Interner, settings: [Setting]) {
   }
 }
 
+fn expect_known(edit state: Interner, number: Int) {
+  interned = state.intern()
+  if interned != Interned { number: u32(number), is_new: false } {
+    panic("configuration {number} came back as {interned}")
+  }
+}
+
+// Each flag is off when the one before is 1, so changing one can flip all the later ones.
+fn chain_comes_back(size: Int, limit: Duration) {
+  var device = Device.new()
+  var flags: List<Setting> = [device.add("flag", max: 1)]
+  for before in 0..size - 1 {
+    flags.push(device.add("flag", max: 1, off_when: [flags[before].equals(1)]))
+  }
+
+  var state = Interner.new(device)
+  _ = state.intern()
+  for flag in flags { state.set(flag, 1) }
+  _ = state.intern()
+
+  for number in 0..2 {
+    start = FineClock.nanos()
+    state.go_back_to(number)
+    time = FineClock.nanos() - start
+    if time > limit.micros() * 1000 { panic("going back on {size} flags took {time} ns") }
+    for at, flag in flags {
+      is_on = number == 0 or at % 2 == 0
+      if state.is_enabled(flag) != is_on or state.get(flag) != u64(if is_on { number } else { 0 }) {
+        panic("flag {at} is wrong after going back to {number}")
+      }
+    }
+
+    expect_known(edit state, number)
+  }
+}
+
 fn main() {
+  chain_comes_back(30_000, limit: 100ms)
+  chain_comes_back(100_000, limit: 500ms)
+
   gpu = Gpu.new()
   (device, settings) = gpu.describe()
   var state = Interner.new(device)
