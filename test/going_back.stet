@@ -1,6 +1,7 @@
 // Goes back to the game's configurations and to those of long chains, and compares times that only
 // the built program shows.
-import gfxstate { Device, Interned, Interner, Setting }
+import gfxstate { Condition, Device, Interned, Interner, Setting }
+import random
 import /bench/game/gpu { Gpu }
 import /bench/game/scene { Frame, Game }
 
@@ -59,6 +60,23 @@ fn beats_doing_it_by_hand(edit state: Interner, settings: [Setting]) {
   }
 }
 
+// The best time seen for going back to 0 and to 1, whichever is longer, in nanoseconds.
+fn time_both_ways(edit state: Interner, settings: [Setting]) -> Int {
+  var best = [Int.max_value(); 2]
+  for _ in 0..3 {
+    // This way, each setting that comes on switches others off, until it's given its own value.
+    for setting in settings { state.set(setting, 1) }
+    for number in 0..2 {
+      start = FineClock.nanos()
+      state.go_back_to(number)
+      best[number] = min(best[number], FineClock.nanos() - start)
+      expect_known(edit state, number)
+    }
+  }
+
+  max(best[0], best[1])
+}
+
 fn expect_known(edit state: Interner, number: Int) {
   interned = state.intern()
   if interned != Interned { number: u32(number), is_new: false } {
@@ -95,7 +113,44 @@ fn chain_comes_back(size: Int, limit: Duration) {
   }
 }
 
+// Making an interner takes time in step with the device, and going back should take no more,
+// however the changes reach each other. Each setting has conditions on the last few, and some on
+// the first.
+fn keeps_in_step(seed: u32, size: Int) {
+  var rng = random.new(seed), device = Device.new(), settings = List<Setting>()
+  reach = 1 + rng.below(3)
+  for index in 0..size {
+    var off_when = List<Condition>()
+    for _ in 0..min(index, 1 + Int(rng.chance(0.1))) {
+      before = settings[index - 1 - rng.below(min(index, reach))]
+      off_when.push(if rng.chance(0.5) { before.equals(1) } else { before.is_none_of([0]) })
+    }
+
+    if index > 0 and rng.chance(0.1) { off_when.push(settings[0].equals(2)) }
+    settings.push(
+      device.add("setting", max: 1 + u64(Int(index == 0 or rng.chance(0.1))), off_when: off_when)
+    )
+  }
+
+  start = FineClock.nanos()
+  var state = Interner.new(device)
+  making = FineClock.nanos() - start
+  _ = state.intern()
+
+  for setting in settings { state.set(setting, 1) }
+  _ = state.intern()
+  time = time_both_ways(edit state, settings)
+  if time > making {
+    panic("going back took {time} ns on device {seed}, and making it {making} ns")
+  }
+}
+
 fn main() {
+  // The first size has tables, and the second doesn't.
+  for size in [3000, 20_000] {
+    for seed in 0..10 { keeps_in_step(u32(seed), size) }
+  }
+
   chain_comes_back(30_000, limit: 100ms)
   chain_comes_back(100_000, limit: 500ms)
 
