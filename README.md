@@ -174,7 +174,7 @@ kind of value costs 2 or 3 ns for each one that the controller reaches, whether 
 goes on or off. A word usually has one table, or one for every ten or so of its controllers.
 
 `go_back_to` sets, in order, those settings that conditions name and that differ, and then copies
-the rest a word at a time.
+the rest a word at a time. It visits each condition at most once.
 
 A transition slot takes 4 or 5 bytes, and `Interner.new` allocates them all at once. A configuration
 takes its packed words and 5 to 9 bytes of index, and is never removed.
@@ -227,9 +227,8 @@ bench/going_back.stet goes back to configurations of the game's device, without 
 | A frame's, in no order | 107 ns | 352 ns |
 | With every value random | 231 ns | 472 ns |
 
-Each controller that differs costs what `set` would, as it does by hand. So a long chain in which
-every change flips all the later settings takes quadratic time: 12 ms for 1,000 settings, 1.7 s for
-10,000, and nearly four minutes for 100,000.
+At worst, going back takes time in step with the size of the device. On a chain of 100,000 settings,
+where any change can flip all the later ones, it takes about 5 ms.
 
 ## What's proved, and what's tested
 
@@ -288,7 +287,8 @@ These are only tested:
 - That a save takes no longer after many configurations, and that a load isn't slowed much by many
   pieces or long conditions (test/saving.stet), or by many conditions (test/many_conditions.stet), or
   at all by a false count (tests/forged_pieces.tests).
-- That going back on the game's device is quicker than doing it by hand (test/going_back.stet).
+- That going back on the game's device is quicker than doing it by hand, and on long chains is quicker
+  than making the interner (test/going_back.stet).
 - That pieces saved by an earlier version still load, and that a piece's bytes depend on nothing but
   the device, its first number and its configurations (tests/saved_pieces.tests). The proofs are about
   saving and loading with the same version.

@@ -2,6 +2,7 @@
 
 part proofs/state, proofs/gates, proofs/switches, proofs/tested, proofs/restore
 
+import hint
 import masks
 import ./answers
 import ./device { Device }
@@ -227,7 +228,9 @@ pub fn State.restore(edit self, row: [u64]) {
   claim never allocates
   claim terminates
 
-  @restore_controllers(row)
+  // Conditions are about earlier settings, so by its turn a controller is on or off as it is in the
+  // row. One that's off is 0 in both, and so isn't given a value.
+  if @layout.switches.is_empty() { @set_controllers(row) } else { @write_controllers(row) }
   spec before = self
 
   // Nothing more can go on or off, so the rest is copied a word at a time.
@@ -241,19 +244,15 @@ pub fn State.restore(edit self, row: [u64]) {
   proof merges_row(before, self, row)
 }
 
-// Conditions are about earlier settings, so by its turn a controller is on or off as it is in the
-// row. One that's off is 0 in both, and so isn't set.
-fn State.restore_controllers(edit self, row: [u64]) {
-  proved require @is_sound() and @can_be_in(row)
+// Where tables cover every setting, `set` has nothing to follow, and is the quickest way.
+fn State.set_controllers(edit self, row: [u64]) {
+  proved require @is_sound() and @can_be_in(row) and @layout.switches.is_empty()
 
-  claim @is_sound() and @tracks_changes_from(old self) and @keeps_disabled(old self, row)
-  claim @has_controllers_of(row, @layout.controllers.size)
+  claim @is_sound() and @has_restored(old self, row, @layout.controllers.size)
 
   spec start = self
   for at in 0..@layout.controllers.size {
-    // Each change is followed all the way through before the next controller is read.
-    invariant identical(@layout, start.layout) and @is_sound() and @tracks_changes_from(start)
-    invariant @keeps_disabled(start, row) and @has_controllers_of(row, at)
+    invariant @is_sound() and @has_restored(start, row, at)
 
     spec before = self
     setting = @layout.controllers[at]
@@ -265,18 +264,73 @@ fn State.restore_controllers(edit self, row: [u64]) {
   }
 }
 
+// Tests each controller's switches just once, in its turn. If each change were followed through, a
+// later controller could go on and off once for every earlier one.
+fn State.write_controllers(edit self, row: [u64]) {
+  proved require @is_sound() and @can_be_in(row)
+
+  claim @is_sound() and @has_restored(old self, row, @layout.controllers.size)
+
+  spec start = self
+  for at in 0..@layout.controllers.size {
+    invariant @is_steady() and @has_restored(start, row, at)
+
+    setting = @layout.controllers[at]
+    field = @slots[setting].field
+    value = field.extract(row[field.word])
+    is_ready = value == @effective_value(setting) and value == @tested[setting].value
+    proof if is_ready { skips_controller(self, row, at) }
+    if not is_ready { @write_controller(row, at, proof_only(start)) }
+  }
+
+  @stale.clear()  // They've all had their turn.
+  proof ends_settled(self, row)
+}
+
+fn State.write_controller(edit self, row: [u64], at: Size, start: ProofOnly<State>) {
+  proved require @is_steady() and @can_be_in(row) and @has_restored(start, row, at)
+  proved require at < @layout.controllers.size
+
+  claim @is_steady() and @has_restored(start, row, at + 1)
+
+  hint.no_inline()  // Most controllers are skipped, and this would slow that loop down.
+  spec before = self
+  setting = @layout.controllers[at]
+  proof is_gated_as_row(self, row, at, setting)
+  field = @slots[setting].field
+  value = field.extract(row[field.word])
+  if value != @effective_value(setting) { @write(setting, value) }
+  proof restores_controller(start, before, self, row, at)
+
+  spec written = self
+  prove @is_steady()
+  proof is_gated_as_row(self, row, at, setting)
+  @test_switches(setting)
+  proof restores_switches(start, written, self, row, at)
+}
+
 // Sets a value that may switch others on or off, or whose change has to be noted. This isn't
 // inline, since it would push the usual case's values out of their registers.
 fn State.react(edit self, setting: Size, value: u64) {
   require setting < @slots.size and value <= @slots[setting].max
   proved require @is_tracking()
 
-  claim @is_tracking() and @has_kind(setting)
-  claim every other, slot in @slots { other == setting or slot.kind == (old @slots)[other].kind }
+  claim @has_written(setting, value, old self)
   claim if (old self).is_settled() { @is_settled() }
-  claim @tracks_changes_from(old self)
-  claim @stores_only((old @slots)[setting].field, value, old self)
-  claim @has_set(setting, value, old self)
+
+  spec before = self
+  @write(setting, value)
+  proof unsettles_followers(before, self, setting, value)
+  if @layout.reactions[setting].has_tests() { @follow_switches(setting) }
+  proof sets_one(before, self, setting, value)
+}
+
+// Stores a value and turns its tables, but tests no switch.
+inline fn State.write(edit self, setting: Size, value: u64) {
+  proved require setting < @slots.size and value <= @slots[setting].max and @is_tracking()
+
+  claim @has_written(setting, value, old self)
+  claim @is_holding == old @is_holding and @blockers == old @blockers
 
   spec before = self
   field = @slots[setting].field
@@ -325,9 +379,6 @@ fn State.react(edit self, setting: Size, value: u64) {
     prove @effective.enabled() == before.effective.enabled()
   }
 
-  proof sets_one(before, self, setting, value)
-  proof unsettles_followers(before, self, setting, value)
-  if @layout.reactions[setting].has_tests() { @follow_switches(setting) }
   proof sets_one(before, self, setting, value)
 }
 
@@ -378,6 +429,7 @@ inline fn State.test_switches(edit self, setting: Size) {
   claim @is_tracking() and @slots == old @slots
   claim if (old self).is_noted_outside(span.start, span.end) { @is_noted_outside(0, 0) }
   claim setting < @slots.size and @stale.adds_only_after(old @stale, setting)
+  claim @has_tested(setting, (old self).visible(setting), old self)
 
   switches = @layout.reactions[setting].switches
   value = @effective_value(setting)
@@ -554,11 +606,24 @@ pub spec fn State.is_packed(self) -> Bool {
   field.has_no_stray_bits(@layout.fields, @effective.stored())
 }
 
+// The value is stored, its tables have been told, and the other settings' are as they were.
+spec fn State.has_written(self, setting: Size, value: u64, before: State) -> Bool {
+  setting < before.slots.size
+    and @is_tracking()
+    and @tracks_changes_from(before)
+    and @stores_only(before.slots[setting].field, value, before)
+    and @has_set(setting, value, before)
+    and @has_kind(setting)
+    and every other, slot in @slots { other == setting or slot.kind == before.slots[other].kind }
+}
+
 // What's true between calls, though not while a change is being followed through.
-pub spec fn State.is_sound(self) -> Bool {
+pub spec fn State.is_sound(self) -> Bool { @is_steady() and @is_settled() }
+
+// All of that, except that some switches may have yet to be tested.
+spec fn State.is_steady(self) -> Bool {
   @is_packed()
     and @is_tracking()
-    and @is_settled()
     and every setting, slot in @slots { @stored_value(setting) <= slot.max and @has_kind(setting) }
 }
 

@@ -45,6 +45,8 @@ pub inline fn Worklist.add_all(edit self, numbers: [Size]) {
   for number in numbers { @add(number) }
 }
 
+pub fn Worklist.clear(edit self) { @words.fill(0) }
+
 // Removes the smallest number.
 pub inline fn Worklist.pop(edit self) -> Size? {
   claim terminates

@@ -19,6 +19,14 @@ test "it agrees with a set that's searched for its smallest number" (seed: u32) 
   expect list.pop() is none
 }
 
+test "clearing forgets every number" {
+  var list = Worklist.new(5000)
+  list.add_all([0, 70, 4999])
+  list.clear()
+  list.add(71)
+  expect list.pop() == 71 and list.pop() is none
+}
+
 test "a list with no room is empty" {
   var list = Worklist.new(0)
   expect list.pop() is none

@@ -25,8 +25,26 @@ spec fn State.has_value_of(self, row: [u64], setting: Int) -> Bool {
       or @stored_value(setting) == @unpack(row)[setting])
 }
 
+// The setting's switches are as they should be for the row's value.
+spec fn State.has_switches_of(self, row: [u64], setting: Int) -> Bool {
+  every at, switch in @layout.switches {
+    switch.condition.controller != setting
+      or @is_holding.get(at) == switch.condition.holds_for(@unpack(row).get(setting) else 0)
+  }
+}
+
 spec fn State.has_controllers_of(self, row: [u64], count: Int) -> Bool {
-  every at, setting in @layout.controllers { at >= count or @has_value_of(row, setting) }
+  every at, setting in @layout.controllers {
+    at >= count or (@has_value_of(row, setting) and @has_switches_of(row, setting))
+  }
+}
+
+// The first few controllers have had their turn, and no value or change has been lost.
+spec fn State.has_restored(self, start: State, row: [u64], count: Int) -> Bool {
+  identical(@layout, start.layout)
+    and @tracks_changes_from(start)
+    and @keeps_disabled(start, row)
+    and @has_controllers_of(row, count)
 }
 
 // Only the stored bits of the first few words have changed, and the enabled ones are the row's.
@@ -43,7 +61,7 @@ spec fn State.has_merged(self, before: State, row: [u64], count: Int) -> Bool {
 
 // A setting is on or off as it is in the row, once the controllers before it have been restored.
 proof fn is_gated_as_row(state: State, row: [u64], count: Int, setting: Int) {
-  require state.is_sound(), state.can_be_in(row), state.has_controllers_of(row, count)
+  require state.is_steady(), state.can_be_in(row), state.has_controllers_of(row, count)
   require 0 <= setting < state.slots.size
   require every at, controller in state.layout.controllers { at < count or controller >= setting }
 
@@ -60,7 +78,20 @@ proof fn is_gated_as_row(state: State, row: [u64], count: Int, setting: Int) {
     state.unpack(row),
     setting,
   )
-  follows_rule(state)
+  layout.has_owner(state.layout, setting)
+  if state.layout.guide.table(setting) >= 0 { blocks_by_table(state, setting) }
+  if state.layout.wiring.group(setting) >= 0 {
+    prove every at, switch in state.layout.switches {
+      controller = switch.condition.controller
+      controller >= setting or state.has_switches_of(row, controller)
+    } by {
+      layout.tests_controller(state.layout, at)
+      prove state.layout.controllers.has(switch.condition.controller)
+    }
+
+    blocks_by_group(state, setting, state.unpack(row))
+  }
+
   reads_setting(state, setting)
 }
 
@@ -75,8 +106,66 @@ proof fn restores_controller(start: State, before: State, after: State, row: [u6
   spec value = if is_off { before.stored_value(setting) } else { start.unpack(row)[setting] }
 
   require after.has_set(setting, value, before)
+  require after.is_holding == before.is_holding or start.layout.switches.is_empty()
 
-  claim after.keeps_disabled(start, row) and after.has_controllers_of(row, at + 1)
+  claim after.keeps_disabled(start, row) and after.has_controllers_of(row, at)
+  claim after.has_value_of(row, setting)
+}
+
+// Then its switches are tested.
+proof fn restores_switches(start: State, before: State, after: State, row: [u64], at: Int) {
+  require identical(before.layout, start.layout), identical(after.layout, start.layout)
+  require 0 <= at < start.layout.controllers.size
+
+  spec setting = start.layout.controllers[at]
+
+  require before.is_steady(), before.keeps_disabled(start, row), before.has_controllers_of(row, at)
+  require before.has_value_of(row, setting)
+  require after.is_tracking(), after.stores_same_as(before), after.slots == before.slots
+  require after.has_tested(setting, start.unpack(row)[setting], before)
+
+  claim after.is_steady() and after.keeps_disabled(start, row)
+  claim after.has_controllers_of(row, at + 1)
+
+  prove after.effective.stored() == before.effective.stored()
+  prove every other in 0..after.slots.size {
+    after.stored_value(other) == before.stored_value(other)
+  }
+}
+
+// The next controller already has the row's value, and has been tested with it.
+proof fn skips_controller(state: State, row: [u64], at: Int) {
+  require state.is_steady(), state.can_be_in(row), state.has_controllers_of(row, at)
+  require 0 <= at < state.layout.controllers.size
+
+  spec setting = state.layout.controllers[at]
+  spec value = state.unpack(row)[setting]
+
+  require state.effective_value(setting) == value
+  require state.tested.get(setting) is some(last) and last.value == value
+
+  claim state.has_controllers_of(row, at + 1)
+
+  is_gated_as_row(state, row, at, setting)
+  is_tested_already(state, setting)
+  prove state.has_value_of(row, setting) and state.has_switches_of(row, setting)
+}
+
+// Every controller has had its turn, so no switch is left stale.
+proof fn ends_settled(state: State, row: [u64]) {
+  require state.is_steady(), state.can_be_in(row)
+  require state.has_controllers_of(row, state.layout.controllers.size)
+
+  claim state.is_settled()
+
+  prove every at, switch in state.layout.switches { state.is_current(at) } by {
+    controller = switch.condition.controller
+    layout.tests_controller(state.layout, at)
+    prove state.layout.controllers.has(controller)
+    prove state.has_value_of(row, controller) and state.has_switches_of(row, controller)
+    is_gated_as_row(state, row, state.layout.controllers.size, controller)
+    prove state.visible(controller) == state.unpack(row)[controller]
+  }
 }
 
 proof fn merges_setting(before: State, after: State, row: [u64], setting: Int) {

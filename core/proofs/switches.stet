@@ -187,7 +187,7 @@ proof fn blocks_up_to(state: State, count: Int) {
 }
 
 proof fn blocks_by_table(state: State, setting: Int) {
-  require state.is_sound(), 0 <= setting < state.slots.size, state.layout.guide.table(setting) >= 0
+  require state.is_steady(), 0 <= setting < state.slots.size, state.layout.guide.table(setting) >= 0
 
   claim state.gates().is_blocked(setting)
     == state.layout.device.is_off(setting, state.layout.device.effective(state.values()))
@@ -202,9 +202,13 @@ proof fn blocks_by_table(state: State, setting: Int) {
 }
 
 proof fn blocks_by_group(state: State, setting: Int, effective: [u64]) {
-  require state.counts_agree(), state.is_settled()
+  require state.counts_agree()
   require 0 <= setting < state.slots.size, state.layout.wiring.group(setting) >= 0
-  require every earlier in 0..setting { effective.get(earlier) == state.visible(earlier) }
+  require every at, switch in state.layout.switches {
+    controller = switch.condition.controller
+    controller >= setting
+      or state.is_holding[at] == switch.condition.holds_for(effective.get(controller) else 0)
+  }
 
   claim state.gates().is_blocked(setting) == state.layout.device.is_off(setting, effective)
 

@@ -52,6 +52,18 @@ spec fn State.has_flipped(self, before: State, span: Span, setting: Int) -> Bool
     and every at, holds in @is_holding { span.has(at) or before.is_holding.get(at) == holds }
 }
 
+// This setting's switches are as they should be for this value, and the others are as they were.
+spec fn State.has_tested(self, setting: Int, value: u64, before: State) -> Bool {
+  every at, switch in @layout.switches {
+    @is_holding.get(at)
+      == if switch.condition.controller == setting {
+        switch.condition.holds_for(value)
+      } else {
+        before.is_holding.get(at)
+      }
+  }
+}
+
 proof fn starts_untested(state: State) {
   require state.is_holding.size == state.layout.switches.size
   require every holds in state.is_holding { not holds }
@@ -71,6 +83,8 @@ proof fn is_tested_already(state: State, setting: Int) {
   claim every at in span.start..span.end { state.is_current(at) } by {
     layout.reaches_later(state.layout, setting, at)
   }
+
+  claim state.has_tested(setting, state.visible(setting), state)
 }
 
 proof fn starts_test(state: State, setting: Int, value: u64) {
