@@ -133,6 +133,7 @@ pub proof fn adds_field(fields: [Field], bits: u64, at: Int) {
         == if other == at { field.mask() } else { bits & field.mask() }
     }
   } by {
+    // Without this step, the proof isn't found in a driver's release.
     adds_bits(bits, fields[at].mask(), field.mask())
   }
 }
