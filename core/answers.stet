@@ -55,11 +55,8 @@ pub fn Forks.answer(edit self, conditions: [Condition]) -> Answers {
   low = @answer(conditions[..half])
   spec earlier = @all
   high = @answer(conditions[half..])
-  spec halved = @all
   answers = @join(low, high)
   proof stay_right(low, conditions[..half], earlier, @all)
-  proof stay_right(high, conditions[half..], halved, @all)
-  proof join_halves(answers, low, high, conditions, @all)
   answers
 }
 
@@ -111,9 +108,7 @@ pub fn of(conditions: Set<Condition>) -> Answers {
   claim result.tell_apart(conditions)
 
   var forks = Forks.new()
-  answers = forks.answer(conditions.keys())
-  proof sort_values(answers, conditions, forks.all)
-  answers
+  forks.answer(conditions.keys())
 }
 
 // Only values that are alike have the same answer.

@@ -72,9 +72,7 @@ pub fn Layout.new(device: Device, fields: [Field], has_tables: Bool) -> Layout {
   spec made = tabled
   var switches = List<Switch>(), switch_of = Map<Condition, Size>()
   spans = add_switches(edit switches, edit switch_of, device, tabled.ancestors)
-  spec unwired = switches
   (groups, wiring) = add_groups(edit switches, device, fields, tabled.ancestors, spans, switch_of)
-  proof keep_their_controllers(unwired, switches, device, spans)
   (found, forks) = answer_switches(switches, spans)
   followers = followers_by_table(tabled.ancestors, spans)
 
@@ -96,7 +94,6 @@ pub fn Layout.new(device: Device, fields: [Field], has_tables: Bool) -> Layout {
     })
   }
 
-  prove reactions.map(reaction => reaction.switches) == spans
   Layout {
     controllers: controllers_in(reactions),
     reactions,
@@ -198,7 +195,6 @@ fn answer_switches(switches: [Switch], spans: [Span]) -> (List<Answers>, List<Fo
 
     spec before = forks.all
     conditions = switches[span.start..span.end].map(switch => switch.condition)
-    prove conditions == span.conditions(switches)
     found.push(forks.answer(conditions))
     prove every at in 0..done { found[at].are_for(spans[at].conditions(switches), forks.all) } by {
       answers.stay_right(found[at], spans[at].conditions(switches), before, forks.all)

@@ -303,7 +303,6 @@ fn State.write_controller(edit self, row: [u64], at: Size, start: ProofOnly<Stat
   proof restores_controller(start, before, self, row, at)
 
   spec written = self
-  prove @is_steady()
   proof is_gated_as_row(self, row, at, setting)
   @test_switches(setting)
   proof restores_switches(start, written, self, row, at)
@@ -480,7 +479,6 @@ fn State.flip_differences(edit self, from: u64, to: u64, span: Span, setting: Pr
   proof splits_answer(self, to, span, low, high)
   if before.low != after.low { @flip_differences(before.low, after.low, low, setting) }
   if before.high != after.high { @flip_differences(before.high, after.high, high, setting) }
-  proof splits_answer(self, to, span, low, high)
 }
 
 fn State.flip_bits(edit self, from: u64, to: u64, span: Span, setting: ProofOnly<Int>) {

@@ -53,45 +53,6 @@ pub proof fn stay_right(answers: Answers, conditions: [Condition], forks: [Fork]
   }
 }
 
-proof fn join_halves(
-  joined: Answers,
-  low: Answers,
-  high: Answers,
-  conditions: [Condition],
-  forks: [Fork],
-) {
-  require 64 < conditions.size <= Size.max_items()
-
-  spec half = low_half(conditions.size)
-
-  require low.are_for(conditions[..half], forks), high.are_for(conditions[half..], forks)
-  require every value: u64 {
-    is_fork(forks, joined.get(value), low.get(value), high.get(value))
-  }
-
-  claim joined.are_for(conditions, forks)
-
-  prove every value: u64 {
-    every at, condition in conditions {
-      says(forks, joined.get(value), conditions.size, at) == condition.holds_for(value)
-    }
-  } by {
-    prove is_fork(forks, joined.get(value), low.get(value), high.get(value))
-    if at < half {
-      reads(low, conditions[..half], forks, value, at)
-    } else {
-      reads(high, conditions[half..], forks, value, at - half)
-    }
-  }
-}
-
-pub proof fn reads(answers: Answers, conditions: [Condition], forks: [Fork], value: u64, at: Int) {
-  require answers.are_for(conditions, forks), 0 <= at < conditions.size
-
-  claim conditions.size <= Size.max_items()
-    and says(forks, answers.get(value), conditions.size, at) == conditions[at].holds_for(value)
-}
-
 pub proof fn zero_says_no(forks: [Fork], count: Size, at: Int) {
   require has_zero(forks)
   decreases count
@@ -105,10 +66,4 @@ pub proof fn zero_says_no(forks: [Fork], count: Size, at: Int) {
   } else {
     zero_says_no(forks, count - half, at - half)
   }
-}
-
-proof fn sort_values(answers: Answers, conditions: Set<Condition>, forks: [Fork]) {
-  require answers.are_for(conditions.keys(), forks)
-
-  claim answers.tell_apart(conditions)
 }

@@ -168,8 +168,6 @@ pub proof fn merges_field(field: Field, stored: u64, enabled: u64, word: u64, is
   prove merged & field.mask() == source & field.mask()
 }
 
-pub proof fn fits_field(field: Field, word: u64) { claim field.extract(word) <= field.largest() }
-
 pub proof fn misses_bits_in_use(fields: [Field], bits: u64, word: Int, count: Int) {
   require 0 <= count <= fields.size
   require every field in fields { field.word != word or bits & field.mask() == 0 }
@@ -191,11 +189,4 @@ pub proof fn toggles_one(fields: [Field], bits: u64, at: Int, other: Int) {
   } else {
     toggled & mask == bits & mask
   }
-
-  toggles_bits(bits, fields[at].mask(), mask)
-}
-
-proof fn toggles_bits(bits: u64, toggled: u64, mask: u64) {
-  claim bits & mask != 0 or (bits ^ mask) & mask == mask
-  claim toggled & mask != 0 or (bits ^ toggled) & mask == bits & mask
 }

@@ -305,8 +305,6 @@ proof fn stays_put(turn: Turn, gates: Gates) {
   require turn.has_reached(gates, 0), turn.from.get(turn.setting) == turn.kind
 
   claim turn.has_reached(gates, turn.control.links.size)
-
-  prove turn.to() == turn.from
 }
 
 proof fn ends_turn(turn: Turn, gates: Gates) {

@@ -83,7 +83,6 @@ pub proof fn reloads(saver: Interner, file: [u8], rest: [u8], loaded: Loaded) {
 
   reader = loaded.interner.reader()
   prove saver.device.maxes() == reader.device.maxes()
-  prove saver.reader().fields == reader.fields
   fingerprint.ignores_initial_values(
     saver.device, reader.device, saver.fingerprint, loaded.interner.fingerprint,
   )

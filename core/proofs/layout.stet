@@ -163,13 +163,6 @@ spec fn have_gained(after: [Switch], before: [Switch], holders: [Size], added: S
   }
 }
 
-proof fn keep_their_controllers(before: [Switch], after: [Switch], device: Device, spans: [Span]) {
-  require has_same_tests(after, before)
-  require are_used(before, device), are_spanned(before, spans)
-
-  claim are_used(after, device) and are_spanned(after, spans)
-}
-
 proof fn adds_group(
   wiring: Wiring,
   device: Device,
@@ -331,10 +324,6 @@ pub proof fn reads_answer(layout: Layout, setting: Int, value: u64, at: Int) {
   claim at < layout.switches.size and setting < layout.answers.size
   claim answers.says(layout.forks, layout.answers[setting].get(value), span.size(), at - span.start)
     == layout.switches[at].condition.holds_for(value)
-
-  prove span.has(span.end - 1) and span.end <= layout.switches.size
-  conditions = span.conditions(layout.switches)
-  answers.reads(layout.answers[setting], conditions, layout.forks, value, at - span.start)
 }
 
 // A group's switches test just the conditions of each of its settings.

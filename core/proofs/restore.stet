@@ -148,7 +148,6 @@ proof fn skips_controller(state: State, row: [u64], at: Int) {
 
   is_gated_as_row(state, row, at, setting)
   is_tested_already(state, setting)
-  prove state.has_value_of(row, setting) and state.has_switches_of(row, setting)
 }
 
 // Every controller has had its turn, so no switch is left stale.
@@ -160,11 +159,8 @@ proof fn ends_settled(state: State, row: [u64]) {
 
   prove every at, switch in state.layout.switches { state.is_current(at) } by {
     controller = switch.condition.controller
-    layout.tests_controller(state.layout, at)
     prove state.layout.controllers.has(controller)
-    prove state.has_value_of(row, controller) and state.has_switches_of(row, controller)
     is_gated_as_row(state, row, state.layout.controllers.size, controller)
-    prove state.visible(controller) == state.unpack(row)[controller]
   }
 }
 

@@ -190,7 +190,6 @@ proof fn adds_permit(
     prove later == if is_changed { earlier ^ fields[member].mask() } else { earlier }
     if is_changed { field.toggles_one(fields, earlier, member, setting) }
     if setting == member and index == owner {
-      prove not was_added
       prove place.is_filled(later, is_off)
     } else {
       prove later & place.mask() == earlier & place.mask()
@@ -217,10 +216,6 @@ proof fn maxes_decide(check: RowCheck, row: [u64]) {
     == every setting, place in check.fields {
       place.read(row) <= check.device.settings[setting].max
     }
-
-  prove every place in check.fields { place.read(row) <= place.largest() } by {
-    field.fits_field(place, row.get(place.word) else 0)
-  }
 }
 
 // The row has none of the bits that this setting's value in it switches off.
@@ -276,8 +271,6 @@ proof fn reads_off_bits(check: RowCheck, row: [u64], setting: Int, index: Size) 
   claim (row[place.word] & off & place.mask() == 0)
     == (place.read(row) == 0 or not is_off_by(check.device, setting, index, value))
 
-  prove place.is_filled(off, is_off_by(check.device, setting, index, value))
-  field.bits_of_value(place, row[place.word], 0)
   field.masks_field(place, row[place.word], off, is_off_by(check.device, setting, index, value))
   field.bits_of_value(place, row[place.word] & off, 0)
 }

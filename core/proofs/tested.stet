@@ -80,9 +80,7 @@ proof fn is_tested_already(state: State, setting: Int) {
 
   require span.is_empty() or state.tested[setting].value == state.visible(setting)
 
-  claim every at in span.start..span.end { state.is_current(at) } by {
-    layout.reaches_later(state.layout, setting, at)
-  }
+  claim every at in span.start..span.end { state.is_current(at) }
 
   claim state.has_tested(setting, state.visible(setting), state)
 }
@@ -103,7 +101,6 @@ proof fn starts_test(state: State, setting: Int, value: u64) {
     state.says(last.answer, span, at) == state.is_holding[at]
       and state.says(state.layout.answers[setting].get(value), span, at) is not none
   } by {
-    layout.reaches_later(state.layout, setting, at)
     layout.reads_answer(state.layout, setting, value, at)
     layout.reads_answer(state.layout, setting, last.value else 0, at)
     answers.zero_says_no(state.layout.forks, span.size(), at - span.start)
@@ -131,11 +128,7 @@ proof fn ends_test(before: State, after: State, setting: Int, value: u64) {
     span.has(at) == (switch.condition.controller == setting)
       and (not span.has(at) or after.is_holding[at] == switch.condition.holds_for(value))
   } by {
-    layout.tests_controller(before.layout, at)
-    if span.has(at) {
-      layout.reaches_later(before.layout, setting, at)
-      layout.reads_answer(before.layout, setting, value, at)
-    }
+    if span.has(at) { layout.reads_answer(before.layout, setting, value, at) }
   }
 }
 
@@ -143,18 +136,6 @@ proof fn starts_bits(state: State, from: u64, to: u64, span: Span) {
   require 0 < span.size() <= 64, state.follows_answer(from, span), state.is_answer(to, span)
 
   claim state.differs_from_bits(to, from ^ to, span)
-
-  prove state.says(from, span, span.start) is not none
-  prove state.says(to, span, span.start) is not none
-  prove every bit in 0..64 {
-    has_bit(from ^ to, bit)
-      == (bit < span.size() and state.is_holding[span.start + bit] != has_bit(to, bit))
-  } by {
-    prove has_bit(from ^ to, bit) == (has_bit(from, bit) != has_bit(to, bit))
-    if bit < span.size() {
-      prove state.says(from, span, span.start + bit) == state.is_holding[span.start + bit]
-    }
-  }
 }
 
 proof fn splits_answer(state: State, answer: u64, span: Span, low: Span, high: Span) {
