@@ -28,6 +28,10 @@ None.
     of its own.
 16. The saving example never changes a file in which it meets another device's piece, even after
     pieces of its own.
+17. A change's time goes with the settings that it switches on or off, however many values are listed.
+    Loading's goes with the size of the device and of the bytes, and not with their product. README.md
+    gives the limits of both.
+18. Going back takes at worst time in step with the size of the device.
 
 ## Other rules
 - A configuration gets a number only when it's interned, so the steps between two draws use none.

@@ -1,7 +1,7 @@
 #!/bin/sh
 # Releases drivers from projects of their own, which add the package as README.md says. A driver's
 # release proves the package's claims again, without proofs/, so it can fail where this project's
-# passes. It takes a few minutes, so run it by hand after changing a claim or a proof.
+# passes. It takes some minutes, so run it by hand after changing a claim or a proof.
 set -eu
 
 package=$(cd "$(dirname "$0")/.." && pwd)
@@ -24,7 +24,7 @@ release() {
   cat > src/main.stet
   stet add "$package" local/gfxstate
   if grep -q '^import io' src/main.stet; then stet needs src/main.stet --fix; fi  # For its own file.
-  stet release
+  stet release --fresh  # A driver's machine has none of this one's proofs in its cache.
   out/main > printed
   printf '%s\n' "$@" | diff - printed
 }
