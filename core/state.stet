@@ -2,7 +2,6 @@
 
 part proofs/state, proofs/gates, proofs/switches, proofs/tested, proofs/restore
 
-import hint
 import masks
 import ./answers
 import ./device { Device }
@@ -272,40 +271,48 @@ fn State.write_controllers(edit self, row: [u64]) {
   claim @is_sound() and @has_restored(old self, row, @layout.controllers.size)
 
   spec start = self
-  for at in 0..@layout.controllers.size {
+  var at: Size = @skip_ready(row, 0)
+  while at < @layout.controllers.size {
     invariant @is_steady() and @has_restored(start, row, at)
+    decreases start.layout.controllers.size - at
 
+    spec before = self
     setting = @layout.controllers[at]
+    proof is_gated_as_row(self, row, at, setting)
     field = @slots[setting].field
     value = field.extract(row[field.word])
-    is_ready = value == @effective_value(setting) and value == @tested[setting].value
-    proof if is_ready { skips_controller(self, row, at) }
-    if not is_ready { @write_controller(row, at, proof_only(start)) }
+    if value != @effective_value(setting) { @write(setting, value) }
+    proof restores_controller(start, before, self, row, at)
+
+    spec written = self
+    proof is_gated_as_row(self, row, at, setting)
+    @test_switches(setting)
+    proof restores_switches(start, written, self, row, at)
+    at = @skip_ready(row, at + 1)
   }
 
   @stale.clear()  // They've all had their turn.
   proof ends_settled(self, row)
 }
 
-fn State.write_controller(edit self, row: [u64], at: Size, start: ProofOnly<State>) {
-  proved require @is_steady() and @can_be_in(row) and @has_restored(start, row, at)
-  proved require at < @layout.controllers.size
+// Passes the controllers that have the row's value, and have been tested with it, as most have.
+fn State.skip_ready(self, row: [u64], from: Size) -> Size {
+  proved require @is_steady() and @can_be_in(row) and @has_controllers_of(row, from)
+  proved require from <= @layout.controllers.size
 
-  claim @is_steady() and @has_restored(start, row, at + 1)
+  claim from <= result <= @layout.controllers.size and @has_controllers_of(row, result)
 
-  hint.no_inline()  // Most controllers are skipped, and this would slow that loop down.
-  spec before = self
-  setting = @layout.controllers[at]
-  proof is_gated_as_row(self, row, at, setting)
-  field = @slots[setting].field
-  value = field.extract(row[field.word])
-  if value != @effective_value(setting) { @write(setting, value) }
-  proof restores_controller(start, before, self, row, at)
+  for at in from..@layout.controllers.size {
+    invariant @has_controllers_of(row, at)
 
-  spec written = self
-  proof is_gated_as_row(self, row, at, setting)
-  @test_switches(setting)
-  proof restores_switches(start, written, self, row, at)
+    setting = @layout.controllers[at]
+    field = @slots[setting].field
+    value = field.extract(row[field.word])
+    if value != @effective_value(setting) or value != @tested[setting].value { return at }
+    proof skips_controller(self, row, at)
+  }
+
+  @layout.controllers.size
 }
 
 // Sets a value that may switch others on or off, or whose change has to be noted. This isn't
