@@ -187,7 +187,7 @@ its changes, on one core of a shared Xeon, where other runs took up to twice as 
 bench/game/main.stet replays 5,000 frames of 20,000 draws on a device of 100 settings, with about
 three calls of `set` for each draw. A scene uses about 5,000 configurations, and there are 199,477 in
 the end. A draw takes **33 ns**, of which about 8 ns is the driver's own loop. The program peaks at
-13.4 MB, of which the packed configurations are 9.6 MB.
+13.6 MB, of which the packed configurations are 9.6 MB.
 
 bench/main.stet makes one or two random changes before each draw, and repeats its frame exactly.
 
@@ -208,15 +208,19 @@ a slower machine, so multiply those above by about 1.5 to compare them.
 | 2,000 | 55 ns | 0.5 ms |
 | 100,000 | 440 ns | 47 ms |
 
+With one option for each shader, a draw that changes the shader takes about 30 ns for 64 or 65 shaders,
+90 ns for 1,000 and 180 ns for 5,000. `Interner.new` pays for that, with up to 1 µs for each value
+that the conditions list, so four million of them take nearly 3 s.
+
 On that slower machine, saving the 3,100 configurations of a scene's first frame takes under 0.2 ms,
 however many came before. Loading all 199,477 from 5,000 pieces, which are 9.9 MB, takes under 0.1 s.
 So does loading 10 MB for a device with 40,000 conditions.
 
 Loading costs what `Interner.new` does, and then tests each configuration a word at a time. It skips
-the controllers whose words are as they were in the configuration before, and those whose values
-switch nothing off. **Each other controller costs 2 to 10 ns for each word that it reaches.** That's
-the limit: if forty controllers each switch something off in half of 64 words, 10 MB take 0.2 s, and
-four hundred would take ten times as long.
+a word's controllers if neither it nor any word that they reach differs from the configuration
+before. It also skips those whose values switch nothing off. **Each other controller costs 2 to 10 ns
+for each word that it reaches.** That's the limit: if forty controllers each switch something off in
+half of 64 words, 10 MB take 0.2 s, and four hundred would take ten times as long.
 
 bench/going_back.stet goes back to configurations of the game's device, without drawing. By hand is
 `set` and `effective_in` for every setting.
@@ -279,8 +283,8 @@ run time, and so is the use of a number or a setting's position that doesn't exi
 `Setting` from another device if this one has a setting in the same position.
 
 These are only tested:
-- That a program which adds the package can be released. slow/release.sh tries the two above, and
-  one that makes every call. It takes minutes, so run it by hand after changing a claim or a proof.
+- That a program which adds the package can be released. slow/release.sh tries the two programs
+  above, and one that makes every call. It takes minutes, so run it by hand after changing a proof.
 - That valid calls otherwise don't panic or hang, and that a change takes no longer for unrelated
   settings that were added in between (test/switch_cost.stet), and little longer for long lists of
   values (test/listed_values.stet). Nothing is proved about time or memory.
