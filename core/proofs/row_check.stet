@@ -189,11 +189,7 @@ proof fn adds_permit(
       and is_off_by(device, member, owner, value)
     prove later == if is_changed { earlier ^ fields[member].mask() } else { earlier }
     if is_changed { field.toggles_one(fields, earlier, member, setting) }
-    if setting == member and index == owner {
-      prove place.is_filled(later, is_off)
-    } else {
-      prove later & place.mask() == earlier & place.mask()
-    }
+    if setting == member and index == owner { prove place.is_filled(later, is_off) }
   }
 }
 
