@@ -1,9 +1,7 @@
 import sim
 import tasks
 import ./core/hashed_words { salt }
-
-fn fresh(number: u32) -> Interned { Interned { number, is_new: true } }
-fn known(number: u32) -> Interned { Interned { number, is_new: false } }
+import ./support/draws { fresh, known }
 
 // Small and large devices remember transitions in different ways. After two words, the padding adds
 // nothing to the hash.
@@ -117,7 +115,7 @@ test "a remembered transition isn't followed if something else has changed too" 
     for shader in shaders { interner.set(shader, 0) }
     expect interner.intern().number == 0
     for shader in shaders[..changed] { interner.set(shader, 1) }
-    expect interner.intern() == fresh(u32(changed))
+    expect interner.intern() == fresh(changed)
   }
 }
 

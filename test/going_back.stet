@@ -1,9 +1,10 @@
 // Goes back to the game's configurations and to those of long chains, and compares times that only
 // the built program shows.
-import gfxstate { Condition, Device, Interned, Interner, Setting }
+import gfxstate { Condition, Device, Interner, Setting }
 import random
 import /bench/game/gpu { Gpu }
 import /bench/game/scene { Frame, Game }
+import /support/draws { check_draw, known }
 
 // Plays the game's first 300 frames, and returns the hash at each number's first draw.
 fn play(edit state: Interner, gpu: Gpu, settings: [Setting]) -> List<u64> {
@@ -34,7 +35,7 @@ fn play(edit state: Interner, gpu: Gpu, settings: [Setting]) -> List<u64> {
 fn each_number_comes_back(edit state: Interner, hashes: [u64]) {
   for number in reverse 0..state.size() {
     state.go_back_to(number)
-    expect_known(edit state, number)
+    check_draw(edit state, known(number))
     if state.hash() != hashes[number] { panic("configuration {number} has another hash") }
   }
 }
@@ -70,18 +71,11 @@ fn time_both_ways(edit state: Interner, settings: [Setting]) -> Int {
       start = FineClock.nanos()
       state.go_back_to(number)
       best[number] = min(best[number], FineClock.nanos() - start)
-      expect_known(edit state, number)
+      check_draw(edit state, known(number))
     }
   }
 
   max(best[0], best[1])
-}
-
-fn expect_known(edit state: Interner, number: Int) {
-  interned = state.intern()
-  if interned != Interned { number: u32(number), is_new: false } {
-    panic("configuration {number} came back as {interned}")
-  }
 }
 
 // Each flag is off when the one before is 1, so changing one can flip all the later ones.
@@ -109,7 +103,7 @@ fn chain_comes_back(size: Int, limit: Duration) {
       }
     }
 
-    expect_known(edit state, number)
+    check_draw(edit state, known(number))
   }
 }
 

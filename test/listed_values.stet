@@ -2,6 +2,7 @@
 // the built program shows that, since the answers are the same either way.
 import gfxstate { Device, Interned, Interner, Setting }
 import random
+import /support/draws { check_draw, fresh, known }
 
 type Driver {
   state: Interner,
@@ -35,25 +36,22 @@ fn twenty_options(shaders: Int, listed: Int) -> Driver {
   )
 }
 
-fn Driver.draw(edit self, shader: Int, number: Int, is_new: Bool) {
+fn Driver.draw(edit self, shader: Int, expected: Interned) {
   @state.set(@shader, u64(shader))
-  interned = @state.intern()
-  if interned != Interned { number: u32(number), is_new } {
-    panic("configuration {number} of {@shaders} shaders came back as {interned}")
-  }
+  check_draw(edit @state, expected)
 }
 
 fn only_the_shaders_option_counts(shaders: Int) {
   var driver = option_for_each(shaders)
-  for shader in 0..shaders { driver.draw(shader, shader, is_new: true) }
+  for shader in 0..shaders { driver.draw(shader, fresh(shader)) }
   driver.state.set(driver.shader, 3)
   driver.state.set(driver.options[4], 0)
-  driver.draw(3, 3, is_new: false)
-  driver.draw(4, shaders, is_new: true)
+  driver.draw(3, known(3))
+  driver.draw(4, fresh(shaders))
   driver.state.set(driver.shader, 60_000)
   driver.state.set(driver.options[4], 1)
-  driver.draw(60_000, shaders + 1, is_new: true)
-  driver.draw(4, 4, is_new: false)
+  driver.draw(60_000, fresh(shaders + 1))
+  driver.draw(4, known(4))
 }
 
 fn shader_ten_enables(shaders: Int, listed: Int, expected: [Int]) {

@@ -1,11 +1,12 @@
 // Loading should take time that goes with the device and with the bytes, and not with their
 // product. Only the built program shows that, since the answers are the same either way.
-import gfxstate { Condition, Device, Interned, Interner, Setting }
+import gfxstate { Condition, Device, Interner, Setting }
 import random
 import /bench/game/gpu { Gpu }
 import /bench/game/scene { Frame, Game }
 import /core/fingerprint
 import /core/piece { Header }
+import /support/draws { check_draw, fresh }
 
 const max_slowdown = 3
 
@@ -43,10 +44,7 @@ fn count_to(size: Size, take device: Device, flags: [Setting]) -> Saved {
   var state = Interner.new(device)
   for number in 0..size {
     for bit, flag in flags[..15] { state.set(flag, u64((number >> bit) & 1)) }
-    interned = state.intern()
-    if interned != Interned { number: u32(number), is_new: true } {
-      panic("configuration {number} came back as {interned}")
-    }
+    check_draw(edit state, fresh(number))
   }
 
   Saved { device, file: state.save(), size }

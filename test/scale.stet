@@ -1,12 +1,6 @@
 // Runs the package at sizes that are too large for its ordinary tests.
-import gfxstate { Device, Interned, Interner, Setting }
-
-fn draw(edit state: Interner, number: Int, is_new: Bool) {
-  interned = state.intern()
-  if interned != Interned { number: u32(number), is_new } {
-    panic("configuration {number} came back as {interned}")
-  }
-}
+import gfxstate { Device, Interner, Setting }
+import /support/draws { check_draw, fresh, known }
 
 // Counts to a million in twenty of a hundred settings, and then back down. Then it goes back to
 // each number.
@@ -26,13 +20,13 @@ fn many_configurations() {
     for step in 0..1_000_000 {
       number = if is_new { step } else { 999_999 - step }
       for bit, digit in digits { state.set(digit, u64((number >> bit) & 1)) }
-      draw(edit state, number, is_new)
+      check_draw(edit state, if is_new { fresh(number) } else { known(number) })
     }
   }
 
   for number in 0..1_000_000 {
     state.go_back_to(number)
-    draw(edit state, number, is_new: false)
+    check_draw(edit state, known(number))
   }
 }
 
@@ -45,20 +39,20 @@ fn many_settings() {
   }
 
   var state = Interner.new(device)
-  draw(edit state, 0, is_new: true)
+  check_draw(edit state, fresh(0))
   for cut in 1..=100 {
     state.set(chain[chain.size - cut * 1000], 0)
-    draw(edit state, cut, is_new: true)
+    check_draw(edit state, fresh(cut))
   }
 
   for cut in reverse 1..101 {
     state.set(chain[chain.size - cut * 1000], 1)
-    draw(edit state, cut - 1, is_new: false)
+    check_draw(edit state, known(cut - 1))
   }
 
   for cut in reverse 0..101 {
     state.go_back_to(cut)
-    draw(edit state, cut, is_new: false)
+    check_draw(edit state, known(cut))
   }
 }
 

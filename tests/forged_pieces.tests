@@ -1,17 +1,11 @@
 // Pieces that pass their checksums, but that no interner would have saved.
 
 import crc
-import gfxstate { Device, Interned, Interner }
+import gfxstate { Device, Interner }
 import /core/fingerprint
 import /core/piece { Header }
-
-fn blending() -> Device {
-  var device = Device.new()
-  blend = device.add("blend", max: 1)
-  _ = device.add("factor", max: 18, initial: 1, off_when: [blend.equals(0)])
-  _ = device.add("shader", max: 65_535)
-  device
-}
+import /support/draws { fresh }
+import ./blending { Blending }
 
 fn packed(blend: u64, factor: u64, shader: u64) -> u64 { blend | (factor << 1) | (shader << 6) }
 
@@ -31,7 +25,7 @@ const fourth = packed(1, 6, 7)
 
 // Nothing of the bad piece may be left behind, so the fourth configuration can still be added.
 fn expect_refused(bad: [u8]) {
-  device = blending()
+  device = Blending.new().device
   a = forge(device, 0, 3, first_three)
   b = forge(device, 3, 1, [fourth])
   var loaded = Interner.load(device, concat([a, bad, b]))
@@ -41,22 +35,22 @@ fn expect_refused(bad: [u8]) {
   // These settings are in the positions of blend, factor and shader.
   var same = Device.new()
   for value in [1, 6, 7] { loaded.interner.set(same.add("like", max: 1), u64(value)) }
-  expect loaded.interner.intern() == Interned { number: 3, is_new: true }
+  expect loaded.interner.intern() == fresh(3)
   expect loaded.interner.save(3) == b
 }
 
 test "a piece is refused whole if it repeats a configuration, or has an impossible one" {
   bad = each(fourth, first_three[1], packed(1, 19, 0), packed(0, 6, 0), 1 << 22, 1 << 63)
-  expect_refused(forge(blending(), 3, 2, [fourth, bad]))
+  expect_refused(forge(Blending.new().device, 3, 2, [fourth, bad]))
 }
 
 test "a piece is refused if its rows aren't as wide as the device's" {
-  expect_refused(forge(blending(), 3, 1, [fourth, 0], width: 2))
-  expect_refused(forge(blending(), 3, 1, [], width: 0))
+  expect_refused(forge(Blending.new().device, 3, 1, [fourth, 0], width: 2))
+  expect_refused(forge(Blending.new().device, 3, 1, [], width: 0))
 }
 
 test "a piece that claims four billion configurations is refused at once" {
-  var bad = forge(blending(), 3, 1, [fourth])
+  var bad = forge(Blending.new().device, 3, 1, [fourth])
   bad.store_le32(8, 4_000_000_000)
   bad.store_le32(44, crc.crc32(0, bad[..44]))
   bad.store_le64(56, crc.crc64(0, bad[..56]))
@@ -68,8 +62,8 @@ test "a piece that claims four billion configurations is refused at once" {
 }
 
 test "what a piece holds is looked at only if it's in sequence and for this device" {
-  bad = forge(blending(), 1, 2, [1 << 63, 1 << 63])
-  expect Interner.load(blending(), bad).reason == :out_of_sequence
+  bad = forge(Blending.new().device, 1, 2, [1 << 63, 1 << 63])
+  expect Interner.load(Blending.new().device, bad).reason == :out_of_sequence
   expect Interner.load(Device.new(), bad).reason == :another_device
 }
 
@@ -78,7 +72,7 @@ type Few = u64 where it <= 2
 test "any pieces are kept for just as long as their rows are possible and new" (
   pieces: List<List<(Few, Few, Few)>>,
 ) {
-  device = blending()
+  device = Blending.new().device
   var bytes = List<u8>(), kept = List<u64>(), used = 0, first = 0, is_good = true
   for drawn in pieces {
     values =

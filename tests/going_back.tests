@@ -1,22 +1,23 @@
 // Going back to a configuration by its number, from a driver's side.
 
 import gfxstate { Device, Hits, Interner, NotInterned, Setting }
-import ./saving { Gpu, fresh, known }
+import /support/draws { fresh, known }
+import ./blending { Blending }
 
 // Blend, factor and shader are 0, 0, 0 in number 0, and then 1, 1, 0 and 1, 6, 0 and 1, 6, 7.
-fn after_four_draws(gpu: Gpu) -> Interner {
+fn after_four_draws(gpu: Blending) -> Interner {
   var state = gpu.after_three_draws()
   state.set(gpu.shader, 7)
   expect state.intern() == fresh(3)
   state
 }
 
-fn effective(gpu: Gpu, state: Interner) -> List<u64> {
+fn effective(gpu: Blending, state: Interner) -> List<u64> {
   [gpu.blend, gpu.factor, gpu.shader].map(setting => state.effective(setting))
 }
 
 test "going back restores the settings and the hash, and isn't a draw" {
-  gpu = Gpu.new()
+  gpu = Blending.new()
   var early = Interner.new(gpu.device)
   expect early.intern() == fresh(0)
   early.set(gpu.blend, 1)
@@ -31,7 +32,7 @@ test "going back restores the settings and the hash, and isn't a draw" {
 }
 
 test "changes and draws go on from the configuration that was gone back to" {
-  gpu = Gpu.new()
+  gpu = Blending.new()
   var state = after_four_draws(gpu)
   state.go_back_to(2)
   state.set(gpu.shader, 7)
@@ -42,7 +43,7 @@ test "changes and draws go on from the configuration that was gone back to" {
 }
 
 test "going back to the last number undoes changes that weren't drawn" {
-  gpu = Gpu.new()
+  gpu = Blending.new()
   var state = after_four_draws(gpu)
   state.set(gpu.shader, 9)
   state.go_back_to(3)
@@ -52,7 +53,7 @@ test "going back to the last number undoes changes that weren't drawn" {
 }
 
 test "a number that hasn't been given out is refused, and nothing changes" {
-  gpu = Gpu.new()
+  gpu = Blending.new()
   var state = after_four_draws(gpu)
   state.set(gpu.shader, 9)
   for number in [4, 4_294_967_295, 1 << 32, -1] {
@@ -71,7 +72,7 @@ expect "{NotInterned { number: 5, size: 4 }}"
   == "can't go back to number 5 of a table whose size is 4"
 
 test "a number that was loaded will do, before any draw" {
-  gpu = Gpu.new()
+  gpu = Blending.new()
   piece = after_four_draws(gpu).save(0)
   var state = Interner.load(gpu.device, piece).interner
   state.go_back_to(3)
@@ -81,7 +82,7 @@ test "a number that was loaded will do, before any draw" {
 }
 
 test "a setting that's disabled after going back keeps the last value that it was given" {
-  gpu = Gpu.new()
+  gpu = Blending.new()
   var state = after_four_draws(gpu)
   state.go_back_to(0)
   expect effective(gpu, state) == [0, 0, 0] and state.get(gpu.factor) == 6
@@ -98,7 +99,7 @@ test "a setting that's disabled after going back keeps the last value that it wa
 
 // Its effective value is 0 before and after, but it mustn't come on with its stored one.
 test "a setting that going back enables takes the number's value, even if that's 0" {
-  gpu = Gpu.new()
+  gpu = Blending.new()
   var state = after_four_draws(gpu)
   state.set(gpu.factor, 0)
   expect state.intern() == fresh(4)
@@ -122,7 +123,7 @@ test "a device of 200 words goes on from the configuration that was gone back to
   var state = Interner.new(device, transition_slots: each(32_768, 0))
   for number, setting in settings {
     state.set(setting, u64.max_value())
-    expect state.intern() == fresh(u32(number))
+    expect state.intern() == fresh(number)
   }
 
   state.go_back_to(50)

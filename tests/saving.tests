@@ -1,36 +1,11 @@
 // Saving and loading, from a driver's side.
 
-import gfxstate { Device, Hits, Interned, Interner, Loaded, NoSuchNumber, Setting, StopReason }
-
-pub fn fresh(number: u32) -> Interned { Interned { number, is_new: true } }
-pub fn known(number: u32) -> Interned { Interned { number, is_new: false } }
-
-fn outcome(loaded: Loaded) -> (Int, Int, StopReason) {
-  (loaded.interner.size(), loaded.used, loaded.reason)
-}
-
-pub data Gpu { device: Device, blend: Setting, factor: Setting, shader: Setting }
-
-pub fn Gpu.new(initial_factor: u64 = 1) -> Gpu {
-  var device = Device.new()
-  blend = device.add("blend", max: 1)
-  factor = device.add("factor", max: 18, initial: initial_factor, off_when: [blend.equals(0)])
-  shader = device.add("shader", max: 65_535)
-  Gpu { device, blend, factor, shader }
-}
-
-pub fn Gpu.after_three_draws(self) -> Interner {
-  var state = Interner.new(@device)
-  expect state.intern() == fresh(0)
-  state.set(@blend, 1)
-  expect state.intern() == fresh(1)
-  state.set(@factor, 6)
-  expect state.intern() == fresh(2)
-  state
-}
+import gfxstate { Device, Hits, Interned, Interner, NoSuchNumber, Setting }
+import /support/draws { fresh, known }
+import ./blending { Blending, outcome }
 
 test "a piece can begin at any number up to the table's size" {
-  state = Gpu.new().after_three_draws()
+  state = Blending.new().after_three_draws()
   for from in 0..=3 { expect state.save(from).size <= (3 - from) * 8 + 64 }
   expect state.save() == state.save(0)
 
@@ -42,7 +17,7 @@ expect "{NoSuchNumber { number: 5, size: 4 }}"
   == "can't save from number 5 of a table whose size is 4"
 
 test "a piece doesn't depend on current or initial values, hits or earlier configurations" {
-  gpu = Gpu.new(initial_factor: 6)
+  gpu = Blending.new(initial_factor: 6)
   var state = Interner.new(gpu.device, transition_slots: 0)
   for shader in [1, 2, 1] {
     state.set(gpu.shader, u64(shader))
@@ -53,11 +28,11 @@ test "a piece doesn't depend on current or initial values, hits or earlier confi
   state.set(gpu.blend, 1)
   expect state.intern() == fresh(2)
   state.set(gpu.shader, 9)
-  expect state.save(2) == Gpu.new().after_three_draws().save(2)
+  expect state.save(2) == Blending.new().after_three_draws().save(2)
 }
 
 // Sets blend to 1, factor to 6 and shader to 7, and draws.
-fn Gpu.draw_fourth(self, edit state: Interner) -> Interned {
+fn Blending.draw_fourth(self, edit state: Interner) -> Interned {
   state.set(@blend, 1)
   state.set(@factor, 6)
   state.set(@shader, 7)
@@ -65,7 +40,7 @@ fn Gpu.draw_fourth(self, edit state: Interner) -> Interned {
 }
 
 // The first three configurations, and the fourth.
-fn Gpu.two_pieces(self) -> (List<u8>, List<u8>) {
+fn Blending.two_pieces(self) -> (List<u8>, List<u8>) {
   var state = @after_three_draws()
   first = state.save()
   expect @draw_fourth(edit state) == fresh(3)
@@ -73,7 +48,7 @@ fn Gpu.two_pieces(self) -> (List<u8>, List<u8>) {
 }
 
 test "a loaded interner starts afresh, but knows its configurations and can add to them" {
-  gpu = Gpu.new()
+  gpu = Blending.new()
   a = gpu.after_three_draws().save()
   loaded = Interner.load(gpu.device, a)
   expect outcome(loaded) == (3, a.size, :complete)
@@ -98,10 +73,10 @@ test "a loaded interner starts afresh, but knows its configurations and can add 
   expect again.interner.save() == state.save()
 }
 
-expect outcome(Interner.load(Gpu.new().device, [])) == (0, 0, :complete)
+expect outcome(Interner.load(Blending.new().device, [])) == (0, 0, :complete)
 
 test "a piece that's cut or changed is dropped with all that follows, and can be saved again" {
-  gpu = Gpu.new()
+  gpu = Blending.new()
   (a, b) = gpu.two_pieces()
   var spoiled = List.filled_by(b.size - 1, at => copy b[..at + 1])
   for at in 0..b.size { spoiled.push(with_changed_byte(b, at)) }
@@ -124,7 +99,7 @@ fn with_changed_byte(bytes: [u8], at: Int) -> List<u8> {
 }
 
 test "a piece that skips or repeats numbers is out of sequence, even an empty one" {
-  gpu = Gpu.new()
+  gpu = Blending.new()
   (a, b) = gpu.two_pieces()
   expect outcome(Interner.load(gpu.device, b)) == (0, 0, :out_of_sequence)
   expect outcome(Interner.load(gpu.device, a + a + b)) == (3, a.size, :out_of_sequence)
@@ -149,7 +124,7 @@ fn differing_in(difference: Difference) -> Device {
 
 test "another device's piece is refused, after looking for damage and before the sequence" {
   other = differing_in(each(Difference.all))
-  (a, b) = Gpu.new().two_pieces()
+  (a, b) = Blending.new().two_pieces()
   expect outcome(Interner.load(other, a)) == (0, 0, :another_device)
   expect outcome(Interner.load(other, b)) == (0, 0, :another_device)
   expect outcome(Interner.load(other, a[..a.size - 1])) == (0, 0, :damaged)
@@ -157,12 +132,12 @@ test "another device's piece is refused, after looking for damage and before the
 
   empty = Interner.new(other).save()
   expect outcome(Interner.load(other, empty + a)) == (0, empty.size, :another_device)
-  expect outcome(Interner.load(Gpu.new().device, a + empty)) == (3, a.size, :another_device)
+  expect outcome(Interner.load(Blending.new().device, a + empty)) == (3, a.size, :another_device)
 }
 
 test "initial values and transition slots may differ" {
-  a = Gpu.new().after_three_draws().save()
-  gpu = Gpu.new(initial_factor: 6)
+  a = Blending.new().after_three_draws().save()
+  gpu = Blending.new(initial_factor: 6)
   var loaded = Interner.load(gpu.device, a, transition_slots: 0)
   expect outcome(loaded) == (3, a.size, :complete)
   loaded.interner.set(gpu.blend, 1)

@@ -1,0 +1,29 @@
+// The device of three settings that most of the cases in this folder use.
+
+import gfxstate { Device, Interner, Loaded, Setting, StopReason }
+import /support/draws { fresh }
+
+pub data Blending { device: Device, blend: Setting, factor: Setting, shader: Setting }
+
+pub fn Blending.new(initial_factor: u64 = 1) -> Blending {
+  var device = Device.new()
+  blend = device.add("blend", max: 1)
+  factor = device.add("factor", max: 18, initial: initial_factor, off_when: [blend.equals(0)])
+  shader = device.add("shader", max: 65_535)
+  Blending { device, blend, factor, shader }
+}
+
+pub fn Blending.after_three_draws(self) -> Interner {
+  var state = Interner.new(@device)
+  expect state.intern() == fresh(0)
+  state.set(@blend, 1)
+  expect state.intern() == fresh(1)
+  state.set(@factor, 6)
+  expect state.intern() == fresh(2)
+  state
+}
+
+// The size that was loaded, the bytes that were used, and why loading stopped.
+pub fn outcome(loaded: Loaded) -> (Int, Int, StopReason) {
+  (loaded.interner.size(), loaded.used, loaded.reason)
+}
