@@ -23,6 +23,24 @@ pub fn Blending.after_three_draws(self) -> Interner {
   state
 }
 
+pub fn Blending.after_drawing(self, shaders: [u64]) -> Interner {
+  var state = Interner.new(@device)
+  for number, shader in shaders {
+    state.set(@shader, shader)
+    expect state.intern() == fresh(number)
+  }
+
+  state
+}
+
+pub fn Blending.effective(self, state: Interner) -> List<u64> {
+  [@blend, @factor, @shader].map(setting => state.effective(setting))
+}
+
+pub fn Blending.effective_in(self, state: Interner, number: u32) -> List<u64> {
+  [@blend, @factor, @shader].map(setting => state.effective_in(number, setting))
+}
+
 // The size that was loaded, the bytes that were used, and why loading stopped.
 pub fn outcome(loaded: Loaded) -> (Int, Int, StopReason) {
   (loaded.interner.size(), loaded.used, loaded.reason)

@@ -12,10 +12,6 @@ fn after_four_draws(gpu: Blending) -> Interner {
   state
 }
 
-fn effective(gpu: Blending, state: Interner) -> List<u64> {
-  [gpu.blend, gpu.factor, gpu.shader].map(setting => state.effective(setting))
-}
-
 test "going back restores the settings and the hash, and isn't a draw" {
   gpu = Blending.new()
   var early = Interner.new(gpu.device)
@@ -26,7 +22,7 @@ test "going back restores the settings and the hash, and isn't a draw" {
   var state = after_four_draws(gpu)
   piece = state.save()
   state.go_back_to(1)
-  expect effective(gpu, state) == [1, 1, 0] and state.hash() == early.hash()
+  expect gpu.effective(state) == [1, 1, 0] and state.hash() == early.hash()
   expect state.size() == 4 and state.hits == Hits {} and state.save() == piece
   expect state.intern() == known(1)
 }
@@ -50,6 +46,14 @@ test "going back to the last number undoes changes that weren't drawn" {
   state.go_back_to(3)
   expect state.effective(gpu.shader) == 7
   expect state.intern() == known(3) and state.size() == 4
+}
+
+test "going back and forth counts as no change" {
+  var state = Blending.new().after_drawing([7, 9])
+  state.go_back_to(0)
+  state.go_back_to(1)
+  expect state.hits == Hits {}
+  expect state.intern() == known(1) and state.hits == Hits { unchanged: 1 }
 }
 
 test "a number that hasn't been given out is refused, and nothing changes" {
@@ -76,7 +80,7 @@ test "a number that was loaded will do, before any draw" {
   piece = after_four_draws(gpu).save(0)
   var state = Interner.load(gpu.device, piece).interner
   state.go_back_to(3)
-  expect effective(gpu, state) == [1, 6, 7] and state.intern() == known(3)
+  expect gpu.effective(state) == [1, 6, 7] and state.intern() == known(3)
   state.go_back_to(2)
   expect state.intern() == known(2) and state.save(0) == piece
 }
@@ -85,7 +89,7 @@ test "a setting that's disabled after going back keeps the last value that it wa
   gpu = Blending.new()
   var state = after_four_draws(gpu)
   state.go_back_to(0)
-  expect effective(gpu, state) == [0, 0, 0] and state.get(gpu.factor) == 6
+  expect gpu.effective(state) == [0, 0, 0] and state.get(gpu.factor) == 6
   expect state.intern() == known(0)
   state.set(gpu.blend, 1)
   expect state.intern() == known(2)

@@ -1,6 +1,6 @@
 // Saving and loading, from a driver's side.
 
-import gfxstate { Device, Hits, Interned, Interner, NoSuchNumber, Setting }
+import gfxstate { Condition, Device, Hits, Interned, Interner, NoSuchNumber, Setting }
 import /support/draws { fresh, known }
 import ./blending { Blending, outcome }
 
@@ -68,8 +68,7 @@ test "a loaded interner starts afresh, but knows its configurations and can add 
   expect state.save(5) fails NoSuchNumber { number: 5, size: 4 }
   again = Interner.load(gpu.device, bytes)
   expect outcome(again) == (4, bytes.size, :complete)
-  expect [gpu.blend, gpu.factor, gpu.shader].map(setting => again.interner.effective_in(3, setting))
-    == [1, 6, 7]
+  expect gpu.effective_in(again.interner, 3) == [1, 6, 7]
   expect again.interner.save() == state.save()
 }
 
@@ -133,6 +132,37 @@ test "another device's piece is refused, after looking for damage and before the
   empty = Interner.new(other).save()
   expect outcome(Interner.load(other, empty + a)) == (0, empty.size, :another_device)
   expect outcome(Interner.load(Blending.new().device, a + empty)) == (3, a.size, :another_device)
+}
+
+fn with_factor_off_when(condition: fn(Setting) -> Condition) -> Device {
+  var device = Device.new()
+  blend = device.add("blend", max: 1)
+  _ = device.add("factor", max: 18, initial: 1, off_when: [condition(blend)])
+  _ = device.add("shader", max: 65_535)
+  device
+}
+
+test "a condition is saved as it's written" {
+  piece = Blending.new().after_drawing([7, 9]).save()
+  expect piece.size == 73
+
+  same = with_factor_off_when(blend => blend.is_one_of([0]))
+  repeated = with_factor_off_when(blend => blend.is_one_of([0, 0]))
+  negated = with_factor_off_when(blend => blend.is_none_of([1]))
+  expect outcome(Interner.load(same, piece)) == (2, 73, :complete)
+  expect outcome(Interner.load(repeated, piece)) == (0, 0, :another_device)
+  expect outcome(Interner.load(negated, piece)) == (0, 0, :another_device)
+}
+
+test "a piece from another interner is loaded, unless it repeats a configuration" {
+  gpu = Blending.new()
+  ours = gpu.after_drawing([1, 2]).save(0)
+  loaded = Interner.load(gpu.device, ours + gpu.after_drawing([11, 12, 13]).save(2))
+  expect outcome(loaded) == (3, 138, :complete)
+  expect loaded.interner.effective_in(2, gpu.shader) == 13
+
+  repeating = gpu.after_drawing([11, 12, 1]).save(2)
+  expect outcome(Interner.load(gpu.device, ours + repeating)) == (2, 73, :damaged)
 }
 
 test "initial values and transition slots may differ" {
