@@ -1,12 +1,10 @@
 // An invented device with a hundred settings, and frames of draws for it.
-import gfxstate { Condition, Device, Setting }
 import random
+import /support/plans { Plan, zero }
 
 // The setting is off while the one that it needs is 0 or off.
-pub data Plan { name: Text, max: u64, needs: Int? }
-
 fn plan(edit all: List<Plan>, name: Str, max: u64, needs: Int? = none) -> Int {
-  all.push(Plan { name, max, needs })
+  all.push(Plan { name, max, rules: if needs is some(needed) { [zero(needed)] } else { [] } })
   all.size - 1
 }
 
@@ -38,21 +36,6 @@ pub fn hundred_settings() -> List<Plan> {
 
 // Every setting starts at this, so they all start enabled.
 pub const initial: u64 = 1
-
-pub fn describe(plans: [Plan]) -> (Device, List<Setting>) {
-  var device = Device.new(), settings = List<Setting>()
-  for next in plans {
-    off_when: List<Condition> = if next.needs is some(needed) {
-      [settings[needed].equals(0)]
-    } else {
-      []
-    }
-
-    settings.push(device.add(next.name, next.max, initial, off_when))
-  }
-
-  (device, settings)
-}
 
 pub data Change { setting: u32, value: u64, is_drawn: Bool }
 

@@ -3,17 +3,13 @@
 // limits.
 
 import random { Rng }
-import /bench/game/gpu { Rule }
-import ./model { Model, Plan, Rig }
+import /support/plans { Plan, Rule, one_of }
+import ./model { Model, Rig }
 
 fn Model.add(edit self, max: u64, rules: [Rule] = []) -> Int {
   @plans.push(Plan { max, rules })
   @values.push(0)
   @plans.size - 1
-}
-
-fn one_of(controller: Int, values: [u64]) -> Rule {
-  Rule { controller, values, is_off_inside: true }
 }
 
 // Usually a value that a condition names, or one that's next to it or has the same low six bits.

@@ -3,10 +3,10 @@
 
 import gfxstate { Device, Interned, Interner, Setting }
 import random { Rng }
-import /bench/game/gpu { Gpu, Rule }
+import /bench/game/gpu { Gpu }
 import /bench/game/scene { Frame, Game }
+import /support/plans { Plan, Rule, describe }
 
-pub data Plan { max: u64, rules: List<Rule> }
 pub data Model { plans: List<Plan>, values: List<u64>, seen: List<List<u64?>> = [] }
 
 // Each setting's value, or none if it's disabled.
@@ -41,20 +41,7 @@ pub data Rig { model: Model, device: Device, interner: Interner, settings: List<
 
 // The model's current values become the device's initial ones.
 pub fn Rig.new(take model: Model, transition_slots: Size = 0) -> Rig {
-  var device = Device.new(), settings = List<Setting>()
-  for index, plan in model.plans {
-    off_when = plan.rules.map(rule => {
-      controller = settings[rule.controller]
-      if rule.is_off_inside {
-        controller.is_one_of(rule.values)
-      } else {
-        controller.is_none_of(rule.values)
-      }
-    })
-
-    settings.push(device.add("setting {index}", plan.max, model.values[index], off_when))
-  }
-
+  (device, settings) = describe(model.plans, at => model.values[at])
   Rig { model, interner: Interner.new(device, transition_slots), device, settings }
 }
 
@@ -88,7 +75,7 @@ pub fn Rig.compare_settings(self) {
   @compare_values()
 
   // An interner with no conditions and no history hashes the effective values from scratch.
-  plans = @model.plans.map(plan => Plan { max: plan.max, rules: [] })
+  plans = @model.plans.map(plan => Plan { ..plan, rules: [] })
   scratch = Rig.new(Model { plans, values: @model.effective().map(value => value else 0) })
   expect @interner.hash() == scratch.interner.hash()
 }
@@ -237,7 +224,7 @@ test "larger devices that are saved and loaded agree with the model" {
 
 test "a game's frames agree with the model" {
   gpu = Gpu.new()
-  plans = gpu.plans.map(plan => Plan { max: plan.max, rules: plan.rules })
+  plans = gpu.plans
   var rig = Rig.new(Model { plans, values: plans.map(_ => u64(0)) }, transition_slots: 32_768)
   var game = Game.new(gpu.maxes(), seed: 1), frame = Frame { changes: [], draws: [] }
   for at in 0..8 {

@@ -1,9 +1,7 @@
 // An invented device with a hundred settings. About two thirds of them can be switched off.
 import gfxstate { Device, Setting }
+import /support/plans { Plan, Rule, describe, none_of, one_of, zero }
 
-// The device is kept as plain data, so that the tests' model can read it too.
-pub data Rule { controller: Int, values: List<u64>, is_off_inside: Bool }
-pub data Plan { name: Text, max: u64, rules: List<Rule> }
 pub data Gpu { plans: List<Plan> }
 
 pub fn Gpu.new() -> Gpu {
@@ -17,33 +15,8 @@ pub fn Gpu.new() -> Gpu {
 
 pub fn Gpu.maxes(self) -> List<u64> { @plans.map(plan => plan.max) }
 
-pub fn Gpu.describe(self) -> (Device, List<Setting>) {
-  var device = Device.new(), settings = List<Setting>()
-  for plan in @plans {
-    off_when = plan.rules.map(rule => {
-      controller = settings[rule.controller]
-      if rule.is_off_inside {
-        controller.is_one_of(rule.values)
-      } else {
-        controller.is_none_of(rule.values)
-      }
-    })
-
-    settings.push(device.add(plan.name, plan.max, off_when: off_when))
-  }
-
-  (device, settings)
-}
-
-fn one_of(controller: Int, values: [u64]) -> Rule {
-  Rule { controller, values, is_off_inside: true }
-}
-
-fn none_of(controller: Int, values: [u64]) -> Rule {
-  Rule { controller, values, is_off_inside: false }
-}
-
-fn zero(controller: Int) -> Rule { one_of(controller, [0]) }
+// Every setting starts at 0.
+pub fn Gpu.describe(self) -> (Device, List<Setting>) { describe(@plans, _ => 0) }
 
 fn Gpu.add(edit self, name: Str, max: u64, off_when: [Rule] = []) -> Int {
   @plans.push(Plan { name, max, rules: off_when })
