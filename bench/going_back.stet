@@ -1,24 +1,15 @@
 // Times going back to the game's configurations, with the call and by hand.
 import gfxstate { Interner, Setting }
 import random
+import ./game/frame { Frame }
 import ./game/gpu { Gpu }
-import ./game/scene { Frame, Game }
+import ./game/scene { Game }
 
 // Returns the number of each draw in the game's first frame.
 fn first_frame(edit state: Interner, gpu: Gpu, settings: [Setting]) -> List<u32> {
-  var game = Game.new(gpu.maxes(), seed: 1), frame = Frame { changes: [], draws: [] }
-  game.start_scene(scene.full_scene)
-  game.record(edit frame)
-  var numbers = List<u32>(), next = 0
-  for count in frame.draws {
-    for change in frame.changes[next..next + count] {
-      state.set(settings[change.setting], change.value)
-    }
-
-    next += count
-    numbers.push(state.intern().number)
-  }
-
+  var game = Game.new(gpu.maxes(), seed: 1), frame = Frame {}, numbers = List<u32>()
+  game.record_next(edit frame)
+  frame.replay(edit state, settings, (interned, _) => numbers.push(interned.number))
   numbers
 }
 

@@ -2,31 +2,20 @@
 // the built program shows.
 import gfxstate { Condition, Device, Interner, Setting }
 import random
+import /bench/game/frame { Frame }
 import /bench/game/gpu { Gpu }
-import /bench/game/scene { Frame, Game }
+import /bench/game/scene { Game }
 import /support/draws { check_draw, known }
 
 // Plays the game's first 300 frames, and returns the hash at each number's first draw.
 fn play(edit state: Interner, gpu: Gpu, settings: [Setting]) -> List<u64> {
-  var game = Game.new(gpu.maxes(), seed: 1), frame = Frame { changes: [], draws: [] }
+  var game = Game.new(gpu.maxes(), seed: 1), frame = Frame {}
   var hashes = List<u64>()
-  for at in 0..300 {
-    if at % scene.frames_in_scene == 0 {
-      game.start_scene(scene.full_scene)
-    } else {
-      game.advance()
-    }
-
-    game.record(edit frame)
-    var next = 0
-    for count in frame.draws {
-      for change in frame.changes[next..next + count] {
-        state.set(settings[change.setting], change.value)
-      }
-
-      next += count
-      if state.intern().is_new { hashes.push(state.hash()) }
-    }
+  for _ in 0..300 {
+    game.record_next(edit frame)
+    frame.replay(edit state, settings, (interned, drawn) => {
+      if interned.is_new { hashes.push(drawn.hash()) }
+    })
   }
 
   hashes

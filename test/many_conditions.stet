@@ -2,8 +2,9 @@
 // product. Only the built program shows that, since the answers are the same either way.
 import gfxstate { Condition, Device, Interner, Setting }
 import random
+import /bench/game/frame { Frame }
 import /bench/game/gpu { Gpu }
-import /bench/game/scene { Frame, Game }
+import /bench/game/scene { Game }
 import /core/fingerprint
 import /core/piece { Header }
 import /support/draws { check_draw, fresh }
@@ -17,22 +18,12 @@ data Saved { device: Device, file: List<u8>, size: Size }
 fn saved_game() -> Saved {
   gpu = Gpu.new()
   (device, settings) = gpu.describe()
-  var game = Game.new(gpu.maxes(), seed: 1), frame = Frame { changes: [], draws: [] }
+  var game = Game.new(gpu.maxes(), seed: 1, frames_in_scene: 1), frame = Frame {}
   var state = Interner.new(device), file = List<u8>()
   while file.size < 9_900_000 {
-    game.start_scene(scene.full_scene)
-    game.record(edit frame)
+    game.record_next(edit frame)
     saved = state.size()
-    var next = 0
-    for count in frame.draws {
-      for change in frame.changes[next..next + count] {
-        state.set(settings[change.setting], change.value)
-      }
-
-      next += count
-      _ = state.intern()
-    }
-
+    frame.replay(edit state, settings, (_, _) => {})
     file.extend(state.save(saved))
   }
 

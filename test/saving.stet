@@ -1,8 +1,9 @@
 // Saves and loads at sizes that are too large for the ordinary tests, and compares times that only
 // the built program shows.
 import gfxstate { Device, Interned, Interner, Setting }
+import /bench/game/frame { Frame }
 import /bench/game/gpu { Gpu }
-import /bench/game/scene { Frame, Game }
+import /bench/game/scene { Game }
 import /core/fingerprint
 import /core/piece { Header }
 
@@ -18,20 +19,6 @@ fn load_all(device: Device, file: [u8]) -> Interner {
   take loaded.interner
 }
 
-fn play(edit state: Interner, settings: [Setting], frame: Frame) -> List<Interned> {
-  var answers = List<Interned>(), next = 0
-  for count in frame.draws {
-    for change in frame.changes[next..next + count] {
-      state.set(settings[change.setting], change.value)
-    }
-
-    next += count
-    answers.push(state.intern())
-  }
-
-  answers
-}
-
 // Plays the game's first 300 frames twice. The first run appends a piece after each frame, and the
 // second starts by loading them.
 fn game_keeps_its_numbers() {
@@ -39,18 +26,13 @@ fn game_keeps_its_numbers() {
   (device, settings) = gpu.describe()
   var file = List<u8>(), numbers = List<List<u32>>()
   for is_first_run in [true, false] {
-    var game = Game.new(gpu.maxes(), seed: 1), frame = Frame { changes: [], draws: [] }
+    var game = Game.new(gpu.maxes(), seed: 1), frame = Frame {}
     var state = load_all(device, file)
     for at in 0..300 {
-      if at % scene.frames_in_scene == 0 {
-        game.start_scene(scene.full_scene)
-      } else {
-        game.advance()
-      }
-
-      game.record(edit frame)
+      game.record_next(edit frame)
       saved = state.size()
-      answers = play(edit state, settings, frame)
+      var answers = List<Interned>()
+      frame.replay(edit state, settings, (interned, _) => answers.push(interned))
       if is_first_run {
         numbers.push(answers.map(answer => answer.number))
         file.extend(state.save(saved))

@@ -3,8 +3,9 @@
 
 import gfxstate { Device, Interned, Interner, Setting }
 import random { Rng }
+import /bench/game/frame { Frame }
 import /bench/game/gpu { Gpu }
-import /bench/game/scene { Frame, Game }
+import /bench/game/scene { Game }
 import /support/plans { Plan, Rule, describe }
 
 pub data Model { plans: List<Plan>, values: List<u64>, seen: List<List<u64?>> = [] }
@@ -226,17 +227,14 @@ test "a game's frames agree with the model" {
   gpu = Gpu.new()
   plans = gpu.plans
   var rig = Rig.new(Model { plans, values: plans.map(_ => u64(0)) }, transition_slots: 32_768)
-  var game = Game.new(gpu.maxes(), seed: 1), frame = Frame { changes: [], draws: [] }
-  for at in 0..8 {
-    if at % 4 == 0 { game.start_scene(batches: 40) } else { game.advance() }
-    game.record(edit frame)
-    var next = 0
-    for count in frame.draws {
-      for change in frame.changes[next..next + count] { rig.set(change.setting, change.value) }
-
-      next += count
+  var game = Game.new(gpu.maxes(), seed: 1, batches_in_scene: 40, frames_in_scene: 4)
+  var frame = Frame {}
+  for _ in 0..8 {
+    game.record_next(edit frame)
+    frame.for_each_draw(changes => {
+      for change in changes { rig.set(change.setting, change.value) }
       rig.draw()
-    }
+    })
 
     rig.compare_settings()
   }

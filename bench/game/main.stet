@@ -1,20 +1,15 @@
 // Times a driver that replays a game's frames through one interner. Recording them isn't timed.
 import gfxstate { Interner, Setting }
+import ./frame { Frame }
 import ./gpu { Gpu }
-import ./scene { Frame, Game }
+import ./scene { Game }
 
 // Returns a checksum of the frame's answers.
 fn replay(edit state: Interner, settings: [Setting], frame: Frame) -> u64 {
-  var checksum: u64 = 0, next = 0
-  for count in frame.draws {
-    for change in frame.changes[next..next + count] {
-      state.set(settings[change.setting], change.value)
-    }
-
-    next += count
-    interned = state.intern()
+  var checksum: u64 = 0
+  frame.replay(edit state, settings, (interned, _) => {
     checksum = checksum *% 31 +% u64(interned.number) +% u64(Int(interned.is_new))
-  }
+  })
 
   checksum
 }
@@ -23,16 +18,10 @@ fn main() {
   frames = if Env.args() is [count] { count.to_int() else panic("a count of frames") } else { 5000 }
   gpu = Gpu.new()
   (device, settings) = gpu.describe()
-  var game = Game.new(gpu.maxes(), seed: 1), frame = Frame { changes: [], draws: [] }
+  var game = Game.new(gpu.maxes(), seed: 1), frame = Frame {}
   var state = Interner.new(device), checksum: u64 = 0, nanos = 0, draws = 0
-  for at in 0..frames {
-    if at % scene.frames_in_scene == 0 {
-      game.start_scene(scene.full_scene)
-    } else {
-      game.advance()
-    }
-
-    game.record(edit frame)
+  for _ in 0..frames {
+    game.record_next(edit frame)
     start = FineClock.nanos()
     answers = replay(edit state, settings, frame)
     nanos += FineClock.nanos() - start

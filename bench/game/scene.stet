@@ -1,17 +1,9 @@
 // An invented game, which records the commands that a driver gets for each frame. Settings are
 // known here by their positions.
 import random { Rng }
+import ./frame { Change, Frame }
 
-pub const frames_in_scene = 100
-
-// A scene's size is in batches of about ten draws. Each binds a material, and then varies it.
-pub const full_scene = 2000
 const bound_settings = 29
-
-pub data Change { setting: u32, value: u32 }
-
-// Each draw has the number of changes that come before it.
-pub data Frame { changes: List<Change>, draws: List<u8> }
 
 // A material's values for every setting, how many a binding sets, and the ways that it's varied.
 data Material { values: List<u32>, size: Int, variants: List<Change> }
@@ -27,16 +19,38 @@ pub type Game {
   materials: List<Material> = [],
   batches: List<Batch> = [],
   current: List<u32>,
+  batches_in_scene: Int,
+  frames_in_scene: Int,
+  frames_recorded: Int = 0,
 }
 
-pub fn Game.new(maxes: [u64], seed: Int) -> Game {
+// A scene's size is in batches of about ten draws. Each binds a material, and then varies it.
+pub fn Game.new(
+  maxes: [u64],
+  seed: Int,
+  batches_in_scene: Int = 2000,
+  frames_in_scene: Int = 100,
+) -> Game {
   var rng = random.new(seed)
   defaults = maxes.map(max => if rng.chance(0.1) { u32(0) } else { other(edit rng, max, 0) })
   var bound = List.filled_by(maxes.size, at => at)
   rng.shuffle(edit bound)
   bound.sort_by(at => maxes[at] < 0xffff_ffff)  // Shaders are always among them.
   bound.truncate(bound_settings)
-  Game { rng, maxes, defaults, bound, current: List.filled(maxes.size, u32(0)) }
+  current = List.filled(maxes.size, u32(0))
+  Game { rng, maxes, defaults, bound, current, batches_in_scene, frames_in_scene }
+}
+
+// Records the next frame over the one that's given, so that its memory is used again.
+pub fn Game.record_next(edit self, edit frame: Frame) {
+  if @frames_recorded % @frames_in_scene == 0 {
+    @start_scene(@batches_in_scene)
+  } else {
+    @advance()
+  }
+
+  @record(edit frame)
+  @frames_recorded += 1
 }
 
 // Any value but the given one.
@@ -67,7 +81,7 @@ fn Game.new_material(edit self) -> Material {
 }
 
 // Keeps a fifth of the materials. A few of them take most of the batches.
-pub fn Game.start_scene(edit self, batches: Int) {
+fn Game.start_scene(edit self, batches: Int) {
   common = batches / 40 + 1
   count = common + batches * 7 / 20
   while @materials.size < count { @materials.push(@new_material()) }
@@ -90,7 +104,7 @@ pub fn Game.start_scene(edit self, batches: Int) {
 }
 
 // Moves or replaces about three draws in a hundred.
-pub fn Game.advance(edit self) {
+fn Game.advance(edit self) {
   for _ in 0..@batches.size / 200 {
     @batches.swap(@rng.below(@batches.size), @rng.below(@batches.size))
   }
@@ -107,7 +121,7 @@ pub fn Game.advance(edit self) {
   }
 }
 
-pub fn Game.record(edit self, edit frame: Frame) {
+fn Game.record(edit self, edit frame: Frame) {
   frame.changes.clear()
   frame.draws.clear()
   for batch in @batches {
