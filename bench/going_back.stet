@@ -4,6 +4,7 @@ import random
 import ./game/frame { Frame }
 import ./game/gpu { Gpu }
 import ./game/scene { Game }
+import /support/timing { best_time }
 
 // Returns the number of each draw in the game's first frame.
 fn first_frame(edit state: Interner, gpu: Gpu, settings: [Setting]) -> List<u32> {
@@ -14,20 +15,17 @@ fn first_frame(edit state: Interner, gpu: Gpu, settings: [Setting]) -> List<u32>
 }
 
 // The best time seen for going back to one number, in nanoseconds.
-fn best_time<E>(numbers: [u32], go_back: fn(u32) fails E) -> Int {
-  var best = Int.max_value()
-  for _ in 0..50 {
-    start = FineClock.nanos()
+fn time_each<E>(numbers: [u32], go_back: fn(u32) fails E) -> Int {
+  total = best_time(50, () => {
     for number in numbers { go_back(number) }
-    best = min(best, FineClock.nanos() - start)
-  }
+  })
 
-  best / numbers.size
+  total / numbers.size
 }
 
 fn report(name: Str, edit state: Interner, settings: [Setting], numbers: [u32]) {
-  by_call = best_time(numbers, number => state.go_back_to(number))
-  by_hand = best_time(numbers, number => {
+  by_call = time_each(numbers, number => state.go_back_to(number))
+  by_hand = time_each(numbers, number => {
     for setting in settings { state.set(setting, state.effective_in(number, setting)) }
   })
 

@@ -6,6 +6,7 @@ import /bench/game/frame { Frame }
 import /bench/game/gpu { Gpu }
 import /bench/game/scene { Game }
 import /support/draws { check_draw, known }
+import /support/timing { compare, time_of }
 
 // Plays the game's first 300 frames, and returns the hash at each number's first draw.
 fn play(edit state: Interner, gpu: Gpu, settings: [Setting]) -> List<u64> {
@@ -29,24 +30,25 @@ fn each_number_comes_back(edit state: Interner, hashes: [u64]) {
   }
 }
 
-// The call takes about a quarter of the time. The two take turns, and each counts its best, so that
-// a busy machine slows them alike.
+// The call takes about a quarter of the time.
 fn beats_doing_it_by_hand(edit state: Interner, settings: [Setting]) {
-  var by_call = Int.max_value(), by_hand = Int.max_value()
-  for _ in 0..30 {
-    start = FineClock.nanos()
-    for number in 0..state.size() { state.go_back_to(number) }
-    middle = FineClock.nanos()
-    for number in 0..state.size() {
-      for setting in settings { state.set(setting, state.effective_in(u32(number), setting)) }
-    }
+  var by_hand = copy state
+  compare(
+    "going back",
+    max_slowdown: 1,
+    turns: 30,
+    usual: () => time_of(() => visit_each_by_hand(edit by_hand, settings)),
+    other: () => time_of(() => visit_each(edit state)),
+  )
+}
 
-    by_call = min(by_call, middle - start)
-    by_hand = min(by_hand, FineClock.nanos() - middle)
-  }
+fn visit_each(edit state: Interner) {
+  for number in 0..state.size() { state.go_back_to(number) }
+}
 
-  if by_call >= by_hand {
-    panic("going back took {by_call} ns, and {by_hand} ns by hand")
+fn visit_each_by_hand(edit state: Interner, settings: [Setting]) {
+  for number in 0..state.size() {
+    for setting in settings { state.set(setting, state.effective_in(u32(number), setting)) }
   }
 }
 
@@ -57,9 +59,7 @@ fn time_both_ways(edit state: Interner, settings: [Setting]) -> Int {
     // This way, each setting that comes on switches others off, until it's given its own value.
     for setting in settings { state.set(setting, 1) }
     for number in 0..2 {
-      start = FineClock.nanos()
-      state.go_back_to(number)
-      best[number] = min(best[number], FineClock.nanos() - start)
+      best[number] = min(best[number], time_of(() => state.go_back_to(number)))
       check_draw(edit state, known(number))
     }
   }
@@ -81,9 +81,7 @@ fn chain_comes_back(size: Int, limit: Duration) {
   _ = state.intern()
 
   for number in 0..2 {
-    start = FineClock.nanos()
-    state.go_back_to(number)
-    time = FineClock.nanos() - start
+    time = time_of(() => state.go_back_to(number))
     if time > limit.micros() * 1000 { panic("going back on {size} flags took {time} ns") }
     for at, flag in flags {
       is_on = number == 0 or at % 2 == 0

@@ -3,6 +3,7 @@
 import gfxstate { Device, Interned, Interner, Setting }
 import random
 import /support/draws { check_draw, fresh, known }
+import /support/timing { compare, time_of }
 
 type Driver {
   state: Interner,
@@ -67,27 +68,23 @@ fn shader_ten_enables(shaders: Int, listed: Int, expected: [Int]) {
 fn Driver.time_frame(edit self, step: Int) -> Int {
   first = if step == 0 { 3 } else { 0 }
   shaders = List.filled_by(2000, draw => u64((first + step * draw) % @shaders))
-  start = FineClock.nanos()
-  for draw, shader in shaders {
-    @state.set(@shader, shader)
-    @state.set(@depth, u64(draw % 4))
-    _ = @state.intern()
-  }
-
-  FineClock.nanos() - start
+  time_of(() => {
+    for draw, shader in shaders {
+      @state.set(@shader, shader)
+      @state.set(@depth, u64(draw % 4))
+      _ = @state.intern()
+    }
+  })
 }
 
-// The two take turns, and each counts its best, so that a busy machine slows them alike.
-fn compare(name: Str, take usual: Driver, take other: Driver, step: Int, max_slowdown: Int) {
-  var plain = Int.max_value(), time = Int.max_value()
-  for _ in 0..200 {
-    plain = min(plain, usual.time_frame(step))
-    time = min(time, other.time_frame(step))
-  }
-
-  if time > plain * max_slowdown {
-    panic("a frame took {time} ns with {name} and steps of {step}, where {plain} ns is usual")
-  }
+fn compare_frames(name: Str, take usual: Driver, take other: Driver, step: Int, max_slowdown: Int) {
+  compare(
+    "a frame with {name} and steps of {step}",
+    max_slowdown,
+    turns: 200,
+    usual: () => usual.time_frame(step),
+    other: () => other.time_frame(step),
+  )
 }
 
 // Frames use eight shaders, which switch eight options. The idle options list all of those shaders
@@ -108,7 +105,7 @@ fn idle_lists_cost_little(seed: u32, idle_options: Int, idle_values: Int) {
   rng.shuffle(edit long)
   name = "seed {seed}, {idle_options} idle options and {idle_values} idle values"
   for step in [3, 0] {
-    compare(name, Driver.new(8, lists), Driver.new(8, long), step, max_slowdown: 10)
+    compare_frames(name, Driver.new(8, lists), Driver.new(8, long), step, max_slowdown: 10)
   }
 }
 
@@ -126,7 +123,7 @@ fn main() {
 
   for step in [37, 0] {
     for (shaders, max_slowdown) in [(65, 2), (1000, 10), (5000, 10)] {
-      compare(
+      compare_frames(
         "{shaders} shaders",
         option_for_each(64),
         option_for_each(shaders),
@@ -137,6 +134,12 @@ fn main() {
   }
 
   for (shaders, listed) in [(64, 32), (200, 100)] {
-    compare("lists of {listed}", twenty_options(64, 2), twenty_options(shaders, listed), 37, 4)
+    compare_frames(
+      "lists of {listed}",
+      twenty_options(64, 2),
+      twenty_options(shaders, listed),
+      37,
+      4,
+    )
   }
 }

@@ -8,6 +8,7 @@ import /bench/game/scene { Game }
 import /core/fingerprint
 import /core/piece { Header }
 import /support/draws { check_draw, fresh }
+import /support/timing { compare }
 
 const max_slowdown = 3
 
@@ -99,17 +100,14 @@ fn Saved.time_load(self) -> Int {
   time
 }
 
-// The two take turns, and each counts its best, so that a busy machine slows them alike.
-fn compare(name: Str, game: Saved, other: Saved) {
-  var plain = Int.max_value(), time = Int.max_value()
-  for _ in 0..5 {
-    plain = min(plain, game.time_load())
-    time = min(time, other.time_load())
-  }
-
-  if time > plain * max_slowdown {
-    panic("{name} took {time} ns to load, and the game {plain} ns")
-  }
+fn compare_loads(name: Str, game: Saved, other: Saved) {
+  compare(
+    "loading {name}",
+    max_slowdown,
+    turns: 5,
+    usual: () => game.time_load(),
+    other: () => other.time_load(),
+  )
 }
 
 // The last configuration has the first controller at 1, with its flags still on.
@@ -136,14 +134,18 @@ fn main() {
   flags = ten_controllers_each()
   if flags.file.size != 10_240_057 { panic("the flags took {flags.file.size} bytes") }
   forgery_is_refused(flags)
-  compare("ten controllers each", game, flags)
+  compare_loads("ten controllers each", game, flags)
 
   // These are about 10 MB too.
-  compare("a chain", game, chain())
+  compare_loads("a chain", game, chain())
   for controllers in [1, 40, 400] {
     for conditions in [1, 10] {
       name = "{conditions} conditions each on {controllers} controllers"
-      compare(name, game, drawn_device(u32(controllers + conditions), controllers, conditions))
+      compare_loads(
+        name,
+        game,
+        drawn_device(u32(controllers + conditions), controllers, conditions),
+      )
     }
   }
 }

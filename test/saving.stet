@@ -6,9 +6,11 @@ import /bench/game/gpu { Gpu }
 import /bench/game/scene { Game }
 import /core/fingerprint
 import /core/piece { Header }
+import /support/timing { compare, time_of }
 
 // The times should be about equal, and this leaves room for a busy machine.
 const max_slowdown = 10
+const turns = 5
 
 fn load_all(device: Device, file: [u8]) -> Interner {
   loaded = Interner.load(device, file)
@@ -43,22 +45,6 @@ fn game_keeps_its_numbers() {
   }
 }
 
-// The best time seen, in nanoseconds.
-fn best_time<E>(job: fn() -> Int fails E) -> Int {
-  var best = Int.max_value()
-  for _ in 0..5 {
-    start = FineClock.nanos()
-    if job() == 0 { panic("nothing was saved or loaded") }
-    best = min(best, FineClock.nanos() - start)
-  }
-
-  best
-}
-
-fn compare(name: Str, plain: Int, other: Int) {
-  if other > plain * max_slowdown { panic("{name} took {other} ns, where {plain} ns is usual") }
-}
-
 // Draws with a different shader each time.
 fn fill(device: Device, shader: Setting, count: Int) -> Interner {
   var state = Interner.new(device)
@@ -71,14 +57,28 @@ fn fill(device: Device, shader: Setting, count: Int) -> Interner {
 }
 
 fn time_last_rows(state: Interner) -> Int {
-  best_time(() => {
-    var bytes = 0
-    for rows in 0..1000 { bytes += state.save(state.size() - rows % 10).size }
-    bytes
+  time_of(() => {
+    for rows in 0..1000 {
+      if state.save(state.size() - rows % 10).is_empty() { panic("nothing was saved") }
+    }
   })
 }
 
-fn time_load(device: Device, file: [u8]) -> Int { best_time(() => load_all(device, file).size()) }
+fn compare_saves(name: Str, usual: Interner, other: Interner) {
+  compare(
+    name,
+    max_slowdown,
+    turns,
+    usual: () => time_last_rows(usual),
+    other: () => time_last_rows(other),
+  )
+}
+
+fn time_load(device: Device, file: [u8]) -> Int {
+  time_of(() => {
+    if load_all(device, file).size() != 1_000_000 { panic("a million weren't loaded") }
+  })
+}
 
 fn times_go_with_the_bytes() {
   var plain = Device.new()
@@ -92,11 +92,11 @@ fn times_go_with_the_bytes() {
   _ = fussy.add("option", max: 1, initial: 1, off_when: values.map(value => shader.equals(value)))
 
   large = fill(plain, shader, 1_000_000)
-  saving = time_last_rows(fill(plain, shader, 10))
-  compare("saving after a million configurations", saving, time_last_rows(large))
-  compare("saving with many conditions", saving, time_last_rows(fill(fussy, shader, 10)))
+  small = fill(plain, shader, 10)
+  compare_saves("saving after a million configurations", small, large)
+  compare_saves("saving with many conditions", small, fill(fussy, shader, 10))
 
-  loading = time_load(plain, large.save())
+  whole = large.save()
   var state = Interner.new(plain), pieces = List<u8>()
   for value in 0..1_000_000 {
     state.set(shader, u64(value))
@@ -104,12 +104,24 @@ fn times_go_with_the_bytes() {
     if value % 4 == 3 { pieces.extend(state.save(value - 3)) }
   }
 
-  compare("loading from many pieces", loading, time_load(plain, pieces))
+  compare(
+    "loading from many pieces",
+    max_slowdown,
+    turns,
+    usual: () => time_load(plain, whole),
+    other: () => time_load(plain, pieces),
+  )
 
   // Drawing these on the other device would take minutes, so they're given its fingerprint.
   header = Header { first: 0, count: 1_000_000, width: 1, fingerprint: fingerprint.of(fussy) }
   file = piece.write(header, List.filled_by(1_000_000, value => u64(value) | (3 << 32)))
-  compare("loading with many conditions", loading, time_load(fussy, file))
+  compare(
+    "loading with many conditions",
+    max_slowdown,
+    turns,
+    usual: () => time_load(plain, whole),
+    other: () => time_load(fussy, file),
+  )
 }
 
 fn main() {

@@ -2,6 +2,7 @@
 // the built program shows that, since the answers are the same either way.
 import gfxstate { Condition, Device, Interner, Setting }
 import random
+import /support/timing { compare, time_of }
 
 // The times should be about equal, and this leaves room for a busy machine.
 const max_slowdown = 10
@@ -14,25 +15,29 @@ fn add_unrelated(edit device: Device, count: Int) {
   }
 }
 
-// The best time seen, in nanoseconds, for clearing a setting and restoring it twenty times.
-fn time_changes(edit state: Interner, setting: Setting) -> Int {
-  var best = Int.max_value()
-  for _ in 0..10 {
-    start = FineClock.nanos()
-    for step in 0..40 { state.set(setting, u64(step % 2)) }
-    best = min(best, FineClock.nanos() - start)
-  }
+// An interner, and the settings whose changes are timed.
+type Driver { state: Interner, settings: List<Setting> }
 
-  best
+// Clears each setting and restores it, twenty times.
+fn Driver.time_changes(edit self) -> Int {
+  time_of(() => {
+    for setting in @settings {
+      for step in 0..40 { @state.set(setting, u64(step % 2)) }
+    }
+  })
 }
 
-fn compare(name: Str, together: Int, apart: Int) {
-  if apart > together * max_slowdown {
-    panic("{name} took {apart} ns with unrelated settings in between, and {together} ns without")
-  }
+fn compare_changes(name: Str, take together: Driver, take apart: Driver) {
+  compare(
+    "{name}, with unrelated settings in between,",
+    max_slowdown,
+    turns: 10,
+    usual: () => together.time_changes(),
+    other: () => apart.time_changes(),
+  )
 }
 
-fn time_discard(is_apart: Bool) -> Int {
+fn with_discard(is_apart: Bool) -> Driver {
   var device = Device.new()
   discard = device.add("discard", max: 1)
   if is_apart { add_unrelated(edit device, 100_000) }
@@ -40,13 +45,12 @@ fn time_discard(is_apart: Bool) -> Int {
   _ = device.add("factor", max: 18, initial: 1, off_when: [blend.equals(0)])
   if not is_apart { add_unrelated(edit device, 100_000) }
 
-  var state = Interner.new(device)
-  time_changes(edit state, discard)
+  Driver { state: Interner.new(device), settings: [discard] }
 }
 
-// Times changes to twenty settings, most of which depend on one or two of the last few. Each fills
+// There are twenty settings, most of which depend on one or two of the last few. Each fills
 // a word, so the gaps don't change how many words a switch reaches.
-fn time_drawn_device(seed: u32, gap: Int, is_apart: Bool) -> Int {
+fn drawn_device(seed: u32, gap: Int, is_apart: Bool) -> Driver {
   var rng = random.new(seed), device = Device.new(), settings = List<Setting>()
   for index in 0..20 {
     var off_when = List<Condition>()
@@ -69,23 +73,23 @@ fn time_drawn_device(seed: u32, gap: Int, is_apart: Bool) -> Int {
     for _ in settings { add_unrelated(edit device, gap) }
   }
 
-  var state = Interner.new(device)
-  var total = 0
-  for setting in settings { total += time_changes(edit state, setting) }
-
-  total
+  Driver { state: Interner.new(device), settings }
 }
 
 fn main() {
-  compare("discard", together: time_discard(is_apart: false), apart: time_discard(is_apart: true))
+  compare_changes(
+    "discard",
+    together: with_discard(is_apart: false),
+    apart: with_discard(is_apart: true),
+  )
 
   // The first gap makes a device of 60 words, which has mask tables, and the second a large one.
   for gap in [128, 2048] {
     for seed in 0..40 {
-      compare(
+      compare_changes(
         "device {seed} with gaps of {gap}",
-        together: time_drawn_device(u32(seed), gap, is_apart: false),
-        apart: time_drawn_device(u32(seed), gap, is_apart: true),
+        together: drawn_device(u32(seed), gap, is_apart: false),
+        apart: drawn_device(u32(seed), gap, is_apart: true),
       )
     }
   }
