@@ -43,14 +43,15 @@ test "a value that fits a field's bits is still refused if it's over the limit" 
   expect not state.set(cull, 3) and state.stored_value(cull) == 1
 }
 
-test "a condition can name any number of values" {
+// A value's kind is looked up in one way below a maximum of 64, and in another from there on.
+test "named values are told from the rest, on either side of a maximum of 64" {
   var device = Device.new()
-  count = each(63, 64, 65, 500)
-  shader = device.add("shader", max: 0xffff)
+  (max, count) = each((63, 63), (64, 64), (65, 65), (0xffff, 63), (0xffff, 64), (0xffff, 500))
+  shader = device.add("shader", u64(max))
   named = List.filled_by(count, value => u64(value))
   option = device.add("option", max: 1, off_when: [shader.is_one_of(named)]).index
   var state = State.new(device)
-  for value in [0, count, count - 1, count + 63, 1, 0xffff] {
+  for value in [0, count, count - 1, min(count + 63, max), 1, max] {
     expect state.set(shader.index, u64(value)) and state.is_enabled(option) == (value >= count)
   }
 }

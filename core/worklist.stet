@@ -1,5 +1,5 @@
 // A set of numbers below a fixed limit that gives them back smallest first. It never allocates, and
-// a call touches only a few words, however far apart the numbers are.
+// adding or popping a number touches only a few words, however far apart the numbers are.
 
 // The words are a tree with 64 children to a node, and word 0 is its root. Counting through all of
 // their bits, bit n is set while word n isn't 0. The numbers' own bits start at `first`, which is
@@ -45,6 +45,7 @@ pub inline fn Worklist.add_all(edit self, numbers: [Size]) {
   for number in numbers { @add(number) }
 }
 
+// This touches every word, so its time goes with the limit.
 pub fn Worklist.clear(edit self) { @words.fill(0) }
 
 // Removes the smallest number.

@@ -4,8 +4,6 @@ import gfxstate { Device, Interned, Interner, Setting }
 import /bench/game/frame { Frame }
 import /bench/game/gpu { Gpu }
 import /bench/game/scene { Game }
-import /core/fingerprint
-import /core/piece { Header }
 import /support/timing { compare, time_of }
 
 // The times should be about equal, and this leaves room for a busy machine.
@@ -112,9 +110,7 @@ fn times_go_with_the_bytes() {
     other: () => time_load(plain, pieces),
   )
 
-  // Drawing these on the other device would take minutes, so they're given its fingerprint.
-  header = Header { first: 0, count: 1_000_000, width: 1, fingerprint: fingerprint.of(fussy) }
-  file = piece.write(header, List.filled_by(1_000_000, value => u64(value) | (3 << 32)))
+  file = fill(fussy, shader, 1_000_000).save()
   compare(
     "loading with many conditions",
     max_slowdown,

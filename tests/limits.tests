@@ -1,6 +1,6 @@
-// Compares the package with the plain model at the limits where it changes its method: 64 words, 64
-// values, 256 kinds and 1,024 table entries. The tests in core/ check that these are still the
-// limits.
+// Compares the package with the plain model at the limits where it changes its method: 64 words, a
+// maximum of 64, 64 conditions, 256 kinds and 1,024 table entries. The tests in core/ check that
+// these are still the limits.
 
 import random { Rng }
 import /support/plans { Plan, Rule, one_of }
@@ -86,8 +86,9 @@ fn name_values(seed: u32, count: Int, max: u64) {
   roam(edit rng, model, [gate, shader, shader, shader, left, right, below, lowest], draws: 60)
 }
 
-test "a controller with about 64 named values agrees with the model" (seed: u32) {
-  name_values(seed, count: each(63, 64, 65), max: each(u64(63), u64(64), u64(65), u64.max_value()))
+// The conditions name a few values, or as many as a small controller has.
+test "a controller whose maximum is about 64, or far more, agrees with the model" (seed: u32) {
+  name_values(seed, count: each(3, 63, 66), max: each(u64(63), u64(64), u64(65), u64.max_value()))
 }
 
 // Each option has a value of the shader to itself, and shares another. One device is small, and has
