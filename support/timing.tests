@@ -8,9 +8,8 @@ fn compare_with_100(times: [Int]) {
   })
 }
 
-test "a comparison goes by the best turn" { compare_with_100([900, 199, 900]) }
-
-test "a comparison panics if every turn is too slow" {
+test "a comparison panics only if every turn is too slow" {
+  compare_with_100([900, 199, 900])
   sim.allow_panics(1)
   expect tasks.isolated(() => compare_with_100([900, 200, 900])) fails tasks.StopReport { .. }
 }
