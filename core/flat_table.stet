@@ -1,5 +1,7 @@
 // Numbers rows of words in the order that they're first seen.
 
+import ./hashed_words { golden_multiplier }
+
 // A slot has 32 bits for its row's number plus one.
 const max_rows = 0xffff_ffff
 const empty: u32 = 0
@@ -259,7 +261,7 @@ fn Index.tag(self, hash: u64) -> u32 { u32.wrap(hash) & @tag_bits }
 fn home(hash: u64, slot_count: Size) -> Int {
   claim if slot_count > 0 { 0 <= result < slot_count }
 
-  Int((hash *% 0x9e37_79b9_7f4a_7c15).mul_high(u64(slot_count)))
+  Int((hash *% golden_multiplier).mul_high(u64(slot_count)))
 }
 
 fn next(at: Int, slot_count: Size) -> Int {

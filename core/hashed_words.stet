@@ -1,6 +1,10 @@
 // A fixed number of words, some of whose bits are masked out, with a hash of the rest that's kept
 // up to date in constant time for each change.
 
+// 2^64 divided by the golden ratio. Multiplying by it carries each bit of a number into the top
+// ones. Callers may have saved hashes, which depend on it.
+pub const golden_multiplier: u64 = 0x9e37_79b9_7f4a_7c15
+
 // What an effective word is made from, and its part of the hash.
 pub data Cell { stored: u64, enabled: u64, salt: u64, term: u64 }
 
@@ -35,6 +39,7 @@ pub fn HashedWords.new(take words: List<u64>) -> HashedWords {
 
 pub fn HashedWords.hash(self) -> u64 { finish(@terms) }
 
+// Replaces a word's stored bits and its enabled ones, and hashes it just once.
 pub inline fn HashedWords.put(edit self, at: Size, stored: u64, enabled: u64) {
   require at < @cells.size
 
@@ -43,6 +48,8 @@ pub inline fn HashedWords.put(edit self, at: Size, stored: u64, enabled: u64) {
   @write(at, stored, enabled)
 }
 
+// Replaces just the stored bits, as most changes do. `put` would cost each of those one more
+// instruction, to write back the enabled bits that are already there.
 pub inline fn HashedWords.store(edit self, at: Size, stored: u64) {
   require at < @cells.size
 
@@ -51,7 +58,10 @@ pub inline fn HashedWords.store(edit self, at: Size, stored: u64) {
   @write(at, stored, none)
 }
 
-// Doesn't test whether the word has changed, since that's harder to predict than to hash it again.
+// The body of both, which is inlined so that `enabled` is never tested at run time. `put` can't set
+// the enabled bits and then call `store`, since the type's claims have to hold at every call.
+//
+// It doesn't test whether the word has changed, which is harder to predict than to hash it again.
 inline fn HashedWords.write(edit self, at: Size, stored: u64, enabled: u64?) {
   require at < @cells.size
 
@@ -104,7 +114,7 @@ fn term(salted_by: u64, word: u64) -> u64 {
 fn finish(terms: u64) -> u64 { terms ^ (terms >> 31) }
 
 // Spreads a small number over 64 bits.
-pub fn salt(number: Size) -> u64 { (u64(number) + 1) *% 0x9e37_79b9_7f4a_7c15 }
+pub fn salt(number: Size) -> u64 { (u64(number) + 1) *% golden_multiplier }
 
 pub spec fn HashedWords.stored(self) -> [u64] { @cells.map(cell => cell.stored) }
 

@@ -29,6 +29,9 @@ pub data Loaded { interner: Interner, used: Size, reason: StopReason }
 
 const default_transition_slots = 32_768
 
+// A guess takes 4 bytes and one slot. An exact transition takes 40, so this makes its slots 5 each.
+const slots_per_exact_transition = 8
+
 // A piece can begin at any number from 0 to the table's size, and this isn't one of them.
 pub data NoSuchNumber { number: Int, size: Size }
 
@@ -121,8 +124,9 @@ pub fn Interner.new(
     device,
     configurations: FlatTable.new(state.effective.words.size),
     guesses: Guesses.new(if state.is_small() { transition_slots } else { 0 }),
-    // An exact transition is ten times the size of a guess.
-    transitions: Transitions.new(if state.is_small() { 0 } else { transition_slots.ceil_div(8) }),
+    transitions: Transitions.new(
+      if state.is_small() { 0 } else { transition_slots.ceil_div(slots_per_exact_transition) }
+    ),
     state,
   }
 }
