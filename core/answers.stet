@@ -5,6 +5,7 @@ part proofs/answers
 
 import masks
 import ./device { Condition, are_alike }
+import ./lookup { Lookup }
 
 // An answer says which of some conditions hold. For up to 64 of them, it has a bit for each. For
 // more, it's the number of a fork, which has an answer for each half. If none holds, it's 0.
@@ -17,10 +18,7 @@ pub fn low_half(count: Size) -> Size {
   count.ceil_div(128) * 64
 }
 
-// The answer for each value that a condition lists, and the one for all the others.
-pub data Answers { listed: Map<u64, u64> = Map(), usual: u64 = 0 }
-
-pub inline fn Answers.get(self, value: u64) -> u64 { @listed.get(value) else @usual }
+pub type Answers = Lookup<u64>
 
 // No fork is here twice, so halves that agree have equal answers, and needn't be looked into.
 pub type Forks { pub readonly all: List<Fork>, numbers: Map<Fork, u64> }
@@ -47,7 +45,7 @@ fn Forks.number(edit self, low: u64, high: u64) -> u64 {
 pub fn Forks.answer(edit self, conditions: [Condition]) -> Answers {
   decreases conditions.size
 
-  claim (old @all).is_prefix_of(@all) and result.are_for(conditions, @all)
+  claim (old @all).is_prefix_of(@all) and are_for(result, conditions, @all)
 
   if conditions.size <= 64 { return answer_in_bits(conditions, proof_only(@all)) }
 
@@ -85,14 +83,14 @@ fn Forks.join(edit self, low: Answers, high: Answers) -> Answers {
 fn answer_in_bits(conditions: [Condition], forks: ProofOnly<List<Fork>>) -> Answers {
   require conditions.size <= 64
 
-  claim result.are_for(conditions, forks)
+  claim are_for(result, conditions, forks)
 
   // A value's bit differs from the usual one just where the condition lists it.
   usual = masks.bitmask_x64(at => at < conditions.size and conditions[at].is_negated)
   var answers = Answers { usual }
   for at, condition in conditions {
     for done, value in condition.values {
-      invariant answers.usual == usual and answers.have_noted(conditions, at, done)
+      invariant answers.usual == usual and have_noted(answers, conditions, at, done)
 
       bit = u64(1) << at
       edit answer = answers.listed.get_or_insert(value, usual)
@@ -105,28 +103,28 @@ fn answer_in_bits(conditions: [Condition], forks: ProofOnly<List<Fork>>) -> Answ
 
 // For a caller that only needs to know which values the conditions can't tell apart.
 pub fn of(conditions: Set<Condition>) -> Answers {
-  claim result.tell_apart(conditions)
+  claim tell_apart(result, conditions)
 
   var forks = Forks.new()
   forks.answer(conditions.keys())
 }
 
 // Only values that are alike have the same answer.
-pub spec fn Answers.tell_apart(self, conditions: Set<Condition>) -> Bool {
+pub spec fn tell_apart(answers: Answers, conditions: Set<Condition>) -> Bool {
   every left: u64 {
     every right: u64 {
-      @get(left) != @get(right) or are_alike(conditions, left, right)
+      answers.get(left) != answers.get(right) or are_alike(conditions, left, right)
     }
   }
 }
 
 // Each value's answer says which of the conditions hold for it.
-pub spec fn Answers.are_for(self, conditions: [Condition], forks: [Fork]) -> Bool {
+pub spec fn are_for(answers: Answers, conditions: [Condition], forks: [Fork]) -> Bool {
   opaque
 
   conditions.size <= Size.max_items() and every value: u64 {
     every at, condition in conditions {
-      says(forks, @get(value), conditions.size, at) == condition.holds_for(value)
+      says(forks, answers.get(value), conditions.size, at) == condition.holds_for(value)
     }
   }
 }

@@ -77,6 +77,7 @@ pub fn Layout.new(device: Device, fields: [Field], has_tables: Bool) -> Layout {
   followers = followers_by_table(tabled.ancestors, spans)
 
   var reactions = List<Reaction>(), controls = take tabled.controls
+  reactions.reserve(spans.size)
   for index, span in spans {
     invariant reactions.size == index
     invariant every at, reaction in reactions {
@@ -196,7 +197,9 @@ fn answer_switches(switches: [Switch], spans: [Span]) -> (List<Answers>, List<Fo
     spec before = forks.all
     conditions = switches[span.start..span.end].map(switch => switch.condition)
     found.push(forks.answer(conditions))
-    prove every at in 0..done { found[at].are_for(spans[at].conditions(switches), forks.all) } by {
+    prove every at in 0..done {
+      answers.are_for(found[at], spans[at].conditions(switches), forks.all)
+    } by {
       answers.stay_right(found[at], spans[at].conditions(switches), before, forks.all)
     }
   }

@@ -2,147 +2,24 @@
 // them can be set. A switch then costs one lookup for each word that it reaches, however deep that
 // is.
 
-part proofs/kinds, proofs/blocks, proofs/masks, proofs/links
+part proofs/blocks, proofs/masks, proofs/links
 
-import ./answers { Answers }
 import ./device { Condition, Device, are_alike }
 import ./field { Field }
+import ./kinds { Kinds, Sorting }
 
-// These only decide what's worth a table. State tests the other conditions as it goes.
+// This only decides what's worth a table. State tests the other conditions as it goes.
 const max_entries = 1024
-const max_kinds = 256
-
-// Values that a controller's conditions can't tell apart are of one kind. Bit n of `quiet` is set
-// only if every value that leaves n when it's divided by 64 is of this kind.
-pub data Kind { number: u8, quiet: u64 }
 
 // A table's index has one digit for each controller above it, which is the kind of its stored
 // value.
 pub data Link { table: u32, word: u32, stride: u16 }
 
-// What a setting does to the tables. It has a kind for each of its values if there are at most 64.
-// Otherwise it has one for each value that its conditions name, and last one for the rest.
+// What a setting does to the tables.
 pub data Control {
-  kinds: List<Kind>,
-  positions: Map<u64, Size>,  // Where a named value's kind is.
-  own: Link? = none,          // One for the setting's own word, which is being hashed anyway.
-  links: List<Link> = [],     // The rest.
-}
-
-pub inline fn Control.kind_of(self, value: u64, max: u64) -> Kind {
-  claim @has_kind(value, max, result)
-
-  @kinds[if max < 64 { Int(value) } else { @positions.get(value) else @kinds.size - 1 }]
-}
-
-// Also returns one value of each kind. Kinds are numbered in the order that they first appear.
-fn Control.new(max: u64, conditions: Set<Condition>) -> (Control, List<u64>)? {
-  claim if result is some((control, examples)) {
-    control.own is none
-      and control.links.is_empty()
-      and not examples.is_empty()
-      and sorts_values(control.positions, control.kinds, Sorting { max, conditions, examples })
-  }
-
-  found = answers.of(conditions)
-  named = found.listed.keys()
-  positions = positions_of(if max < 64 { [] } else { named[..] })
-  samples = if max < 64 {
-    List.filled_by(Int(max) + 1, value => u64(value))
-  } else {
-    candidates = List.filled_by(named.size + 1, value => u64(value))
-    named + [candidates.first_where(value => not positions.has(value)) else panic("one is spare")]
-  }
-
-  (numbers, examples) = try number_kinds(samples, found, proof_only(conditions))
-  quiet = if max < 64 {
-    quiet_when_sampled(numbers, examples.size)
-  } else {
-    List.filled_by(examples.size, number => if number == numbers[named.size] {
-      unnamed_bits(named)
-    } else {
-      0
-    })
-  }
-
-  kinds = numbers.map(number => Kind { number, quiet: quiet[number] })
-  spec sorting = Sorting { max, conditions, examples }
-  proof if max < 64 {
-    sorts_few_values(positions, kinds, sorting)
-  } else {
-    sorts_many_values(found, samples, positions, kinds, sorting)
-  }
-
-  (Control { kinds, positions }, examples)
-}
-
-fn positions_of(values: [u64]) -> Map<u64, Size> {
-  claim every value in values { result.has(value) }
-  claim every value, at in result { values.get(at) == value }
-
-  var positions = Map<u64, Size>()
-  for at, value in values { positions[value] = at }
-
-  positions
-}
-
-// Returns each sample's kind, and one sample of each kind, unless there are too many kinds.
-fn number_kinds(
-  samples: [u64],
-  found: Answers,
-  conditions: ProofOnly<Set<Condition>>,
-) -> (List<u8>, List<u64>)? {
-  proved require found.tell_apart(conditions)
-
-  claim if result is some((numbers, examples)) {
-    numbers.size == samples.size and every at, number in numbers {
-      number < examples.size and are_alike(conditions, samples[at], examples[number])
-    }
-  }
-
-  var number_of = Map<u64, u8>(), numbers = List<u8>(), examples = List<u64>()
-  for done, sample in samples {
-    invariant numbers.size == done
-    invariant every answer, number in number_of {
-      number < examples.size and answer == found.get(examples[number])
-    }
-
-    answer = found.get(sample)
-    if not number_of.has(answer) {
-      if examples.size == max_kinds { return none }
-      number_of[answer] = u8(examples.size)
-      examples.push(sample)
-    }
-
-    numbers.push(number_of[answer])
-  }
-
-  (numbers, examples)
-}
-
-// For each kind, a bit for each of its values, given the kind of every value.
-fn quiet_when_sampled(numbers: [u8], kind_count: Size) -> List<u64> {
-  require numbers.size <= 64
-
-  claim result.size == kind_count
-  claim every number, bits in result {
-    every value in 0..numbers.size { not has_bit(bits, value) or numbers[value] == number }
-  }
-
-  var quiet = List.filled(kind_count, u64(0))
-  for value, number in numbers { quiet[number] |= u64(1) << value }
-
-  quiet
-}
-
-// A bit for each remainder that no named value leaves when it's divided by 64.
-fn unnamed_bits(named: [u64]) -> u64 {
-  claim every value in named { not has_bit(result, Int(value % 64)) }
-
-  var bits: u64 = 0
-  for value in named { bits |= u64(1) << Int(value % 64) }
-
-  ~bits
+  kinds: Kinds,
+  own: Link? = none,       // One for the setting's own word, which is being hashed anyway.
+  links: List<Link> = [],  // The rest.
 }
 
 // A table's word, and where its entries begin in MaskTables.masks.
@@ -190,7 +67,7 @@ pub fn MaskTables.new(device: Device, fields: [Field], conditions: [Set<Conditio
       at < index
         and control.own is none
         and control.links.is_empty()
-        and sorts_values(control.positions, control.kinds, Sorting {
+        and control.kinds.follow(Sorting {
           max: device.settings[at].max,
           conditions: conditions[at],
           examples: examples[at],
@@ -210,9 +87,9 @@ pub fn MaskTables.new(device: Device, fields: [Field], conditions: [Set<Conditio
       }
 
       if conditions[index].is_empty() { continue }
-      (control, one_of_each) = Control.new(setting.max, conditions[index]) else continue
+      (kinds, one_of_each) = Kinds.new(setting.max, conditions[index]) else continue
       examples[index] = one_of_each
-      controls[index] = control
+      controls[index] = Control { kinds }
     } else {
       ancestors.push(none)
       spec table_of = table_of + [-1]

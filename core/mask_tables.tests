@@ -1,4 +1,3 @@
-import ./device { Setting }
 import ./field { pack }
 
 fn tables_of(device: Device) -> MaskTables {
@@ -16,21 +15,6 @@ test "a table has a mask for each way that its controllers can be set" {
   blend = device.add("blend", max: 1, off_when: [format.is_one_of([0, 3])])
   _ = device.add("factor", max: 3, off_when: [blend.equals(0)])
   expect tables_of(device).masks == [0b11_1_00, 0b11_1_00, 0b11_0_00, 0]
-}
-
-test "a value is quiet only for the kind that it belongs to" {
-  max = each(u64(5), u64(63), u64(64), u64(200))
-  setting = Setting { index: 0 }
-  conditions = [setting.is_one_of([1, max]), setting.is_none_of([0, 1, max / 2])]
-  (control, _) = Control.new(max, Set.of(conditions)) else panic("few values are named")
-  for before in 0..=Int(max) {
-    kind = control.kind_of(u64(before), max)
-    for after in 0..=Int(max) {
-      is_alike = conditions.all(test => test.holds_for(u64(before)) == test.holds_for(u64(after)))
-      expect (control.kind_of(u64(after), max).number == kind.number) == is_alike
-      expect is_alike or (kind.quiet >> (after % 64)) & 1 == 0
-    }
-  }
 }
 
 test "a word takes a second table when one would be too large" {

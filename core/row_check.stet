@@ -27,7 +27,9 @@ fn Permit.restrict(edit self, condition: Condition) {
   }
 }
 
-// The bits of one word that one controller can switch off.
+// The bits of one word that one controller can switch off. Unlike a Lookup, it keeps how each
+// listed value differs from the usual. It's built a setting at a time, and each may change `usual`,
+// which in a Lookup would mean rewriting all the values that the earlier settings had listed.
 type Gate {
   reach: u64 = 0,
   usual: u64 = 0,                     // Those that are off for a value that no permit lists.

@@ -7,8 +7,9 @@ import ./answers
 import ./device { Device }
 import ./field { Field }
 import ./hashed_words { HashedWords }
+import ./kinds { Kind }
 import ./layout { Layout, Span }
-import ./mask_tables { Control, Kind, Link }
+import ./mask_tables { Control, Link }
 import ./row_check
 import ./worklist { Worklist }
 
@@ -344,7 +345,7 @@ inline fn State.write(edit self, setting: Size, value: u64) {
   stored = field.insert(cell.stored, value)
   if @layout.reactions[setting].control is some(control) {
     edit slot = @slots[setting]
-    kind = control.kind_of(value, slot.max)
+    kind = control.kinds.get(value)
     step = Int(kind.number) - slot.kind
     (slot.quiet, slot.kind) = (kind.quiet, kind.number)
 

@@ -7,10 +7,10 @@ spec fn is_fork(forks: [Fork], number: u64, low: u64, high: u64) -> Bool {
 }
 
 // The bits are right for the conditions before this one, and for its first few values.
-spec fn Answers.have_noted(self, conditions: [Condition], last: Int, done: Int) -> Bool {
+spec fn have_noted(answers: Answers, conditions: [Condition], last: Int, done: Int) -> Bool {
   every value: u64 {
     every at in 0..64 {
-      has_bit(@get(value), at)
+      has_bit(answers.get(value), at)
         == if conditions.get(at) is some(condition) {
           is_noted = at < last
             or (at == last
@@ -40,9 +40,9 @@ proof fn says_the_same(forks: [Fork], more: [Fork], answer: u64, count: Size, at
 
 // More forks make no difference to the answers that there are.
 pub proof fn stay_right(answers: Answers, conditions: [Condition], forks: [Fork], more: [Fork]) {
-  require answers.are_for(conditions, forks), forks.is_prefix_of(more)
+  require are_for(answers, conditions, forks), forks.is_prefix_of(more)
 
-  claim answers.are_for(conditions, more)
+  claim are_for(answers, conditions, more)
 
   prove every value: u64 {
     every at, condition in conditions {

@@ -217,14 +217,14 @@ proof fn starts_turn(state: State, turn: Turn, value: u64, kind: Kind) {
   require state.is_tracking(), identical(turn.layout, state.layout), turn.from == state.kinds()
   require 0 <= turn.setting < state.slots.size, value <= state.slots[turn.setting].max
   require state.layout.reactions[turn.setting].control == turn.control, turn.kind == kind.number
-  require turn.control.has_kind(value, state.slots[turn.setting].max, kind)
+  require turn.control.kinds.get(value) == kind
 
   spec sorting = state.layout.guide.sorting(turn.setting)
 
   claim turn.is_sound()
   claim sorting.is_of_kind(value, kind.number) and sorting.is_quiet_for(kind.quiet, kind.number)
 
-  mask_tables.finds_kind(turn.control, sorting, value, kind)
+  kinds.finds_kind(turn.control.kinds, sorting, value, kind)
 }
 
 proof fn moves_entry(turn: Turn, table: Int) {

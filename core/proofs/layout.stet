@@ -54,9 +54,9 @@ pub spec fn are_answers(
   switches: [Switch],
   spans: [Span],
 ) -> Bool {
-  answers.has_zero(forks)
-    and found.size == spans.size
-    and every setting, span in spans { found[setting].are_for(span.conditions(switches), forks) }
+  answers.has_zero(forks) and found.size == spans.size and every setting, span in spans {
+    answers.are_for(found[setting], span.conditions(switches), forks)
+  }
 }
 
 // Each switch is in the span of its controller, and in no other.

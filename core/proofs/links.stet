@@ -53,7 +53,7 @@ pub spec fn Guide.is_control(
 ) -> Bool {
   0 <= setting < @fields.size
     and not @examples_of(setting).is_empty()
-    and sorts_values(control.positions, control.kinds, @sorting(setting))
+    and control.kinds.follow(@sorting(setting))
     and control.has_links(setting, @fields[setting].word, tables, strides)
 }
 
@@ -94,7 +94,7 @@ spec fn Control.is_linked(
   stride: u16,
   field: Field,
 ) -> Bool {
-  if not identical(@positions, before.positions) or @kinds != before.kinds { return false }
+  if not identical(@kinds, before.kinds) { return false }
   if @own == before.own and @links == before.links { return stride == 0 }
   link = (if @own == before.own { @links.last() } else { @own }) else return false
   link.table == table
