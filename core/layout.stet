@@ -5,7 +5,7 @@ part proofs/layout
 import ./answers { Answers, Fork, Forks }
 import ./device { Condition, Device }
 import ./field { Field }
-import ./mask_tables { Control, Guide, MaskTables, Table }
+import ./mask_tables { Linkage, Guide, MaskTables, Table }
 
 // A range of Layout.switches.
 pub data Span { start: Size, end: Size } where start <= end
@@ -17,11 +17,11 @@ pub fn Span.is_empty(self) -> Bool { @start == @end }
 // What has to follow a change to one setting: lookups in the tables that it controls, and then
 // tests of its own switches and its followers'. Those are the settings that have switches, and that
 // its tables can turn on or off.
-pub data Reaction { control: Control?, switches: Span, followers: List<Size> }
+pub data Reaction { linkage: Linkage?, switches: Span, followers: List<Size> }
 
 pub fn Reaction.has_tests(self) -> Bool { not (@switches.is_empty() and @followers.is_empty()) }
 
-pub fn Reaction.is_inert(self) -> Bool { @control is none and not @has_tests() }
+pub fn Reaction.is_inert(self) -> Bool { @linkage is none and not @has_tests() }
 
 // The settings in one word that have the same conditions, and so go on and off together. Its
 // followers are those of them that have switches of their own.
@@ -61,7 +61,7 @@ pub fn Layout.new(device: Device, fields: [Field], has_tables: Bool) -> Layout {
   proved require device.is_packed_in(fields)
 
   claim identical(result.device, device) and result.fields == fields
-  claim has_tables or result.has_no_controls()
+  claim has_tables or result.has_no_linkages()
 
   var tabled = if has_tables {
     MaskTables.new(device, fields, conditions_by_controller(device, _ => true))
@@ -76,20 +76,20 @@ pub fn Layout.new(device: Device, fields: [Field], has_tables: Bool) -> Layout {
   (found, forks) = answer_switches(switches, spans)
   followers = followers_by_table(tabled.ancestors, spans)
 
-  var reactions = List<Reaction>(), controls = take tabled.controls
+  var reactions = List<Reaction>(), linkages = take tabled.linkages
   reactions.reserve(spans.size)
   for index, span in spans {
     invariant reactions.size == index
     invariant every at, reaction in reactions {
       reaction.switches == spans[at]
         and reaction.followers == followers[at]
-        and reaction.control == made.controls.get(at)
+        and reaction.linkage == made.linkages.get(at)
     }
 
-    invariant every at in index..spans.size { controls.get(at) == made.controls.get(at) }
+    invariant every at in index..spans.size { linkages.get(at) == made.linkages.get(at) }
 
     reactions.push(Reaction {
-      control: controls.swap_remove(index),
+      linkage: linkages.swap_remove(index),
       switches: span,
       followers: followers[index],
     })
@@ -305,6 +305,6 @@ fn hold(edit switches: [Switch], holders: [Size], group: Size) {
   for at in holders { switches[at].groups.push(group) }
 }
 
-pub spec fn Layout.has_no_controls(self) -> Bool {
-  every reaction in @reactions { reaction.control is none }
+pub spec fn Layout.has_no_linkages(self) -> Bool {
+  every reaction in @reactions { reaction.linkage is none }
 }

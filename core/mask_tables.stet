@@ -15,8 +15,8 @@ const max_entries = 1024
 // value.
 pub data Link { table: u32, word: u32, stride: u16 }
 
-// What a setting does to the tables.
-pub data Control {
+// How a controller is linked to the tables that have it in their index.
+pub data Linkage {
   kinds: Kinds,
   own: Link? = none,       // One for the setting's own word, which is being hashed anyway.
   links: List<Link> = [],  // The rest.
@@ -28,7 +28,7 @@ pub data Table { word: Size, start: Size }
 pub data MaskTables {
   // For each setting, the controllers above it, in order. It's none if no table covers the setting.
   ancestors: List<List<Size>?> = [],
-  controls: Map<Size, Control> = Map(),
+  linkages: Map<Size, Linkage> = Map(),
   tables: List<Table> = [],
   masks: List<u64> = [],
   guide: ProofOnly<Guide>,
@@ -43,7 +43,7 @@ data Block { word: Size, members: List<Size>, inputs: List<Size> }
 // No table covers any setting.
 pub fn MaskTables.empty(device: Device, fields: [Field]) -> MaskTables {
   claim result.is_for(device, fields) and result.guide.has_tables(result.tables)
-  claim result.controls.is_empty()
+  claim result.linkages.is_empty()
 
   MaskTables { guide: proof_only(Guide { device, fields }) }
 }
@@ -53,7 +53,7 @@ pub fn MaskTables.new(device: Device, fields: [Field], conditions: [Set<Conditio
 
   claim result.is_for(device, fields) and result.guide.has_tables(result.tables)
 
-  var ancestors = List<List<Size>?>(), controls = Map<Size, Control>(), blocks = List<Block>()
+  var ancestors = List<List<Size>?>(), linkages = Map<Size, Linkage>(), blocks = List<Block>()
   var examples = List.filled(device.settings.size, List<u64>())
   spec var table_of = List<Int>()
   for index, setting in device.settings {
@@ -62,19 +62,19 @@ pub fn MaskTables.new(device: Device, fields: [Field], conditions: [Set<Conditio
       and examples.size == device.settings.size
     invariant are_ancestors(device, ancestors) and are_covered(device, ancestors, table_of)
     invariant are_blocks(device, fields, table_of, blocks) and have_examples(ancestors, examples)
-    invariant every at, each in examples { each.is_empty() != controls.has(at) }
-    invariant every at, control in controls {
+    invariant every at, each in examples { each.is_empty() != linkages.has(at) }
+    invariant every at, linkage in linkages {
       at < index
-        and control.own is none
-        and control.links.is_empty()
-        and control.kinds.follow(Sorting {
+        and linkage.own is none
+        and linkage.links.is_empty()
+        and linkage.kinds.follow(Sorting {
           max: device.settings[at].max,
           conditions: conditions[at],
           examples: examples[at],
         })
     }
 
-    found = ancestors_through(device, index, ancestors, controls)
+    found = ancestors_through(device, index, ancestors, linkages)
     if found is some(inputs) and fits(inputs, examples) {
       ancestors.push(inputs)
       if inputs.is_empty() {
@@ -89,7 +89,7 @@ pub fn MaskTables.new(device: Device, fields: [Field], conditions: [Set<Conditio
       if conditions[index].is_empty() { continue }
       (kinds, one_of_each) = Kinds.new(setting.max, conditions[index]) else continue
       examples[index] = one_of_each
-      controls[index] = Control { kinds }
+      linkages[index] = Linkage { kinds }
     } else {
       ancestors.push(none)
       spec table_of = table_of + [-1]
@@ -98,7 +98,7 @@ pub fn MaskTables.new(device: Device, fields: [Field], conditions: [Set<Conditio
 
   guide: ProofOnly<Guide> =
     proof_only(Guide { device, fields, conditions, examples, ancestors, table_of })
-  var made = MaskTables { ancestors, controls, guide }
+  var made = MaskTables { ancestors, linkages, guide }
   for done, block in blocks {
     invariant made.is_for(device, fields)
       and identical(made.guide, guide)
@@ -116,7 +116,7 @@ fn ancestors_through(
   device: Device,
   setting: Size,
   known: [List<Size>?],
-  controls: Map<Size, Control>,
+  linkages: Map<Size, Linkage>,
 ) -> List<Size>? {
   proved require setting < device.settings.size and are_ancestors(device, known)
 
@@ -127,7 +127,7 @@ fn ancestors_through(
   }
 
   claim if result is some(ancestors) {
-    every input in ancestors { is_listed(input, known, controls) }
+    every input in ancestors { is_listed(input, known, linkages) }
   }
 
   var ancestors = List<Size>()
@@ -136,7 +136,7 @@ fn ancestors_through(
       ancestors.has(earlier.controller)
     }
 
-    if not controls.has(condition.controller) { return none }
+    if not linkages.has(condition.controller) { return none }
     above = try known[condition.controller]
     with_above = union(ancestors, above)
     proof union_is_closed(device, with_above, ancestors, above)
@@ -234,7 +234,7 @@ fn MaskTables.add_table(
   spec before = self
   digits = digits_of(block, device, examples)
   job: ProofOnly<Job> = proof_only(Job { guide: @guide, table: @tables.size, block, digits })
-  strides = link_inputs(edit @controls, digits, @tables.size, block.word, fields)
+  strides = link_inputs(edit @linkages, digits, @tables.size, block.word, fields)
   @strides = proof_only(@strides + [strides])
   @tables.push(Table { word: block.word, start: @masks.size })
   var effective = List.filled(device.settings.size, u64(0))
@@ -250,12 +250,12 @@ fn MaskTables.add_table(
   }
 
   proof fills_table(job, @tables[job.table], strides, @masks)
-  prove every at, control in @controls { @guide.is_control(at, control, @tables, @strides) }
+  prove every at, linkage in @linkages { @guide.is_linkage(at, linkage, @tables, @strides) }
 }
 
 // Tells each digit's controller how far a change of kind moves this table's index.
 fn link_inputs(
-  edit controls: Map<Size, Control>,
+  edit linkages: Map<Size, Linkage>,
   digits: [Digit],
   table: Size,
   word: Size,
@@ -268,16 +268,16 @@ fn link_inputs(
     kinds.size != fields.size or dot(result, kinds) == offset(digits, 0, kinds)
   }
 
-  claim every digit in digits { controls.has(digit.input) }
-  claim every at: Size { controls.has(at) == (old controls).has(at) }
-  claim every at, control in controls {
+  claim every digit in digits { linkages.has(digit.input) }
+  claim every at: Size { linkages.has(at) == (old linkages).has(at) }
+  claim every at, linkage in linkages {
     if at < fields.size {
-      control.is_linked((old controls)[at], table, word, result[at], fields[at])
+      linkage.is_linked((old linkages)[at], table, word, result[at], fields[at])
     }
   }
 
   var entries = 1
-  spec before = controls
+  spec before = linkages
   spec var strides = List.filled(fields.size, u16(0))
   prove every kinds: List<u8> { dot(strides, kinds) == 0 } by {
     dot_of_zeros(strides, kinds, strides.size)
@@ -290,18 +290,18 @@ fn link_inputs(
     }
 
     invariant every later in done..digits.size { before.has(digits[later].input) }
-    invariant every at: Size { controls.has(at) == before.has(at) }
+    invariant every at: Size { linkages.has(at) == before.has(at) }
     invariant every at, stride in strides {
       stride == 0 or (done < digits.size and digits[done].input <= at)
     }
 
-    invariant every at, control in controls {
-      identical(control, before[at]) or (done < digits.size and digits[done].input <= at)
+    invariant every at, linkage in linkages {
+      identical(linkage, before[at]) or (done < digits.size and digits[done].input <= at)
     }
 
-    invariant every at, control in controls {
+    invariant every at, linkage in linkages {
       if at < fields.size {
-        control.is_linked(before[at], table, word, strides[at], fields[at])
+        linkage.is_linked(before[at], table, word, strides[at], fields[at])
       }
     }
 
@@ -313,9 +313,9 @@ fn link_inputs(
         or digits.map(each => each.input)[done + 1] == digits[done + 1].input
     }
 
-    edit control = controls.get(input) else panic("every input has a control")
+    edit linkage = linkages.get(input) else panic("every input has a linkage")
     link = Link { table: u32(table), word: u32(word), stride: u16(entries) }
-    if control.own is none and is_own_word { control.own = link } else { control.links.push(link) }
+    if linkage.own is none and is_own_word { linkage.own = link } else { linkage.links.push(link) }
 
     spec earlier = strides
     spec strides = strides.with_item_at(input, link.stride)

@@ -30,19 +30,19 @@ fn Permit.restrict(edit self, condition: Condition) {
 // The bits of one word that one controller can switch off. Unlike a Lookup, it keeps how each
 // listed value differs from the usual. It's built a setting at a time, and each may change `usual`,
 // which in a Lookup would mean rewriting all the values that the earlier settings had listed.
-type Gate {
+type OffBits {
   reach: u64 = 0,
   usual: u64 = 0,                     // Those that are off for a value that no permit lists.
   exceptions: Map<u64, u64> = Map(),  // Those that differ from that, for each value that one does.
 }
   claim every value: u64 { (@usual ^ (@exceptions.get(value) else 0)) & ~@reach == 0 }
 
-fn Gate.off_bits(self, value: u64) -> u64 { @usual ^ (@exceptions.get(value) else 0) }
+fn OffBits.for_value(self, value: u64) -> u64 { @usual ^ (@exceptions.get(value) else 0) }
 
-fn Gate.add(edit self, bits: u64, permit: Permit) {
+fn OffBits.add(edit self, bits: u64, permit: Permit) {
   claim @reach == old @reach | bits
   claim every value: u64 {
-    @off_bits(value) == (old self).off_bits(value) ^ if permit.allows(value) { 0 } else { bits }
+    @for_value(value) == (old self).for_value(value) ^ if permit.allows(value) { 0 } else { bits }
   }
 
   spec before = self
@@ -52,10 +52,10 @@ fn Gate.add(edit self, bits: u64, permit: Permit) {
   prove every value: u64 {
     off = @usual ^ (@exceptions.get(value) else 0)
     off & ~@reach == 0
-      and off == before.off_bits(value) ^ if permit.allows(value) { 0 } else { bits }
+      and off == before.for_value(value) ^ if permit.allows(value) { 0 } else { bits }
   } by {
     toggles_twice(before.usual, before.exceptions.get(value) else 0, bits)
-    stays_in_reach(before.off_bits(value), before.reach, bits)
+    stays_in_reach(before.for_value(value), before.reach, bits)
   }
 }
 
@@ -77,17 +77,17 @@ fn toggle_all(edit exceptions: Map<u64, u64>, values: Set<u64>, bits: u64) {
   }
 }
 
-// All the conditions on one setting, so that a row can be tested a word at a time.
-type Controller {
-  harmless: Permit = Permit {},    // The values that switch nothing off.
-  gates: Map<Size, Gate> = Map(),  // By word.
+// What all the conditions on one setting switch off, so that a row can be tested a word at a time.
+type Influence {
+  harmless: Permit = Permit {},  // The values that switch nothing off.
+  by_word: Map<Size, OffBits> = Map(),
 }
-  claim every _, gate in @gates {
-    every value: u64 { gate.off_bits(value) == 0 or not @harmless.allows(value) }
+  claim every _, off in @by_word {
+    every value: u64 { off.for_value(value) == 0 or not @harmless.allows(value) }
   }
 
-fn Controller.add(edit self, index: Size, place: Field, permit: Permit) {
-  claim every word, _ in @gates { word == place.word or (old @gates).has(word) }
+fn Influence.add(edit self, index: Size, place: Field, permit: Permit) {
+  claim every word, _ in @by_word { word == place.word or (old @by_word).has(word) }
   claim every word: Size {
     every value: u64 {
       is_changed = word == place.word and not permit.allows(value)
@@ -98,25 +98,25 @@ fn Controller.add(edit self, index: Size, place: Field, permit: Permit) {
 
   values = permit.listed.keys()
   @harmless.restrict(Condition { controller: index, values, is_negated: permit.is_only_listed })
-  @gates.get_or_insert(place.word, Gate {}).add(place.mask(), permit)
+  @by_word.get_or_insert(place.word, OffBits {}).add(place.mask(), permit)
 }
 
 // Everything that this value switches off is 0 in the row.
-inline fn Controller.accepts(self, value: u64, row: [u64]) -> Bool {
-  proved require every word, _ in @gates { word < row.size }
+inline fn Influence.accepts(self, value: u64, row: [u64]) -> Bool {
+  proved require every word, _ in @by_word { word < row.size }
 
   claim result == every word, bits in row { bits & @off_bits(word, value) == 0 }
 
-  prove every word, gate in @gates {
-    row[word] & gate.reach != 0 or row[word] & gate.off_bits(value) == 0
+  prove every word, off in @by_word {
+    row[word] & off.reach != 0 or row[word] & off.for_value(value) == 0
   } by {
-    misses_reach(gate.off_bits(value), gate.reach, row[word])
+    misses_reach(off.for_value(value), off.reach, row[word])
   }
 
-  // One gate is quicker to test than to skip.
-  if @gates.size > 1 and @harmless.allows(value) { return true }
-  for word, gate in @gates {
-    if row[word] & gate.reach != 0 and row[word] & gate.off_bits(value) != 0 { return false }
+  // One word is quicker to test than to skip.
+  if @by_word.size > 1 and @harmless.allows(value) { return true }
+  for word, off in @by_word {
+    if row[word] & off.reach != 0 and row[word] & off.for_value(value) != 0 { return false }
   }
 
   true
@@ -129,16 +129,16 @@ pub type RowCheck {
   pub readonly fields: List<Field>,
   pub readonly used_bits: List<u64>,  // For each word, the bits that belong to some setting.
   maxes: Map<Size, u64>,              // Only of the settings whose fields could hold more.
-  controllers: List<Controller>,      // One for each setting.
+  influences: List<Influence>,        // One for each setting.
   banks: List<Bank>,                  // One for each word.
   pub readonly device: ProofOnly<Device>,
 }
   claim @device.is_packed_in(@fields) and are_maxes(@maxes, @device, @fields)
   claim every place in @fields { place.word < @used_bits.size }
   claim every at, bits in @used_bits { bits == field.bits_in_use(@fields, at, @fields.size) }
-  claim stay_inside(@controllers, @fields.size, @used_bits.size)
-  claim are_controllers(@controllers, @device, @fields)
-  claim are_banks(@banks, @controllers, @fields, @fields.size) and @banks.size == @used_bits.size
+  claim stay_inside(@influences, @fields.size, @used_bits.size)
+  claim are_influences(@influences, @device, @fields)
+  claim are_banks(@banks, @influences, @fields, @fields.size) and @banks.size == @used_bits.size
 
 pub fn RowCheck.new(device: Device) -> RowCheck {
   claim identical(result.device, device) and result.fields == field.pack(device.maxes())
@@ -152,11 +152,11 @@ pub fn RowCheck.new(device: Device) -> RowCheck {
     used_bits[place.word] |= place.mask()
   }
 
-  controllers = controllers_of(device, fields, proof_only(used_bits.size))
+  influences = influences_of(device, fields, proof_only(used_bits.size))
   RowCheck {
     maxes: maxes_of(device, fields),
-    banks: banks_of(controllers, fields, used_bits.size),
-    controllers,
+    banks: banks_of(influences, fields, used_bits.size),
+    influences,
     fields,
     used_bits,
     device: proof_only(device),
@@ -192,52 +192,52 @@ fn permits_of(device: Device) -> Map<(Size, Size), Permit> {
   permits
 }
 
-fn controllers_of(device: Device, fields: [Field], width: ProofOnly<Int>) -> List<Controller> {
+fn influences_of(device: Device, fields: [Field], width: ProofOnly<Int>) -> List<Influence> {
   proved require device.is_packed_in(fields) and every place in fields { place.word < width }
 
-  claim stay_inside(result, fields.size, width) and are_controllers(result, device, fields)
+  claim stay_inside(result, fields.size, width) and are_influences(result, device, fields)
 
   permits = permits_of(device)
-  var controllers = List.filled(fields.size, Controller {})
+  var influences = List.filled(fields.size, Influence {})
   spec var added = List<(Size, Size)>()
-  proof starts_empty(controllers, device, fields)
+  proof starts_empty(influences, device, fields)
   for (setting, index), permit in permits {
-    invariant stay_inside(controllers, fields.size, width)
+    invariant stay_inside(influences, fields.size, width)
     invariant every key: (Size, Size) {
       added.has(key) == (permits.has(key) and not _rest.has(key))
     }
 
-    invariant have_added(controllers, device, fields, added)
+    invariant have_added(influences, device, fields, added)
 
-    spec before = controllers
-    controllers[index].add(index, fields[setting], permit)
+    spec before = influences
+    influences[index].add(index, fields[setting], permit)
     prove every value: u64 {
       permit.allows(value) != is_off_by(device, setting, index, value)
     }
 
-    proof adds_permit(before, controllers, device, fields, added, setting, index)
+    proof adds_permit(before, influences, device, fields, added, setting, index)
     spec added = added + [(setting, index)]
   }
 
-  proof adds_all(controllers, device, fields, added)
-  controllers
+  proof adds_all(influences, device, fields, added)
+  influences
 }
 
-fn banks_of(controllers: [Controller], fields: [Field], width: Size) -> List<Bank> {
-  proved require stay_inside(controllers, fields.size, width)
+fn banks_of(influences: [Influence], fields: [Field], width: Size) -> List<Bank> {
+  proved require stay_inside(influences, fields.size, width)
 
-  claim are_banks(result, controllers, fields, fields.size) and result.size == width
+  claim are_banks(result, influences, fields, fields.size) and result.size == width
 
   var banks = List.filled(width, Bank {})
-  for index, controller in controllers {
-    invariant are_banks(banks, controllers, fields, index) and banks.size == width
+  for index, influence in influences {
+    invariant are_banks(banks, influences, fields, index) and banks.size == width
 
-    if controller.gates.is_empty() { continue }
+    if influence.by_word.is_empty() { continue }
     own = fields[index].word
     edit bank = banks[own]
     bank.controllers.push(index)
     bank.words.add(own)
-    bank.words.extend(controller.gates.keys())
+    bank.words.extend(influence.by_word.keys())
   }
 
   banks
@@ -262,13 +262,13 @@ pub fn RowCheck.accepts(self, row: [u64], good: [u64]? = none) -> Bool {
   }
 
   proof maxes_decide(self, row)
-  proof controllers_decide(self, row)
+  proof influences_decide(self, row)
   @maxes.all((setting, max) => @value_in(row, setting) <= max)
     and @banks.all(bank => @passes(bank, row, good))
 }
 
 inline fn RowCheck.passes(self, bank: Bank, row: [u64], good: [u64]?) -> Bool {
-  proved require row.size == @used_bits.size and bank.is_whole(@controllers, @fields, row.size)
+  proved require row.size == @used_bits.size and bank.is_whole(@influences, @fields, row.size)
   proved require if good is some(known) {
     known.size == row.size and is_configuration(@device, @fields, known)
   }
@@ -280,7 +280,7 @@ inline fn RowCheck.passes(self, bank: Bank, row: [u64], good: [u64]?) -> Bool {
     return true
   }
 
-  bank.controllers.all(index => @controllers[index].accepts(@value_in(row, index), row))
+  bank.controllers.all(index => @influences[index].accepts(@value_in(row, index), row))
 }
 
 inline fn RowCheck.value_in(self, row: [u64], setting: Size) -> u64 {

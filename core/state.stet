@@ -9,7 +9,7 @@ import ./field { Field }
 import ./hashed_words { HashedWords }
 import ./kinds { Kind }
 import ./layout { Layout, Span }
-import ./mask_tables { Control, Link }
+import ./mask_tables { Linkage, Link }
 import ./row_check
 import ./worklist { Worklist }
 
@@ -72,7 +72,7 @@ pub type State {
   // A small state is never marked, and a large one makes no change without noting it.
   claim if @is_small() { @changes is :many }
   claim if not @is_small() {
-    @layout.has_no_controls() and every slot in @slots { slot.quiet == 0 }
+    @layout.has_no_linkages() and every slot in @slots { slot.quiet == 0 }
   }
 
 pub fn State.new(device: Device) -> State {
@@ -148,7 +148,7 @@ pub fn State.new(device: Device) -> State {
     invariant field.has_no_stray_bits(fields, state.effective.stored())
     invariant every at, each in device.settings { state.stored_value(at) == each.initial }
 
-    if state.layout.reactions[index].control is not none { state.react(index, setting.initial) }
+    if state.layout.reactions[index].linkage is not none { state.react(index, setting.initial) }
   }
 
   spec untested = state
@@ -343,17 +343,17 @@ inline fn State.write(edit self, setting: Size, value: u64) {
   field = @slots[setting].field
   cell = @effective.cells[field.word]
   stored = field.insert(cell.stored, value)
-  if @layout.reactions[setting].control is some(control) {
+  if @layout.reactions[setting].linkage is some(linkage) {
     edit slot = @slots[setting]
-    kind = control.kinds.get(value)
+    kind = linkage.kinds.get(value)
     step = Int(kind.number) - slot.kind
     (slot.quiet, slot.kind) = (kind.quiet, kind.number)
 
-    spec turn = Turn { layout: @layout, setting, control, from: before.kinds(), kind: kind.number }
+    spec turn = Turn { layout: @layout, setting, linkage, from: before.kinds(), kind: kind.number }
     proof starts_turn(before, turn, value, kind)
 
     var enabled = cell.enabled
-    if control.own is some(own) {
+    if linkage.own is some(own) {
       enabled ^= @cursors[own.table].turn(own, step, @layout.masks)
     }
 
@@ -365,7 +365,7 @@ inline fn State.write(edit self, setting: Size, value: u64) {
       proof stays_put(turn, @gates())
     } else {
       spec written = @effective.stored()
-      for done, link in control.links {
+      for done, link in linkage.links {
         invariant @effective.stored() == written and turn.has_reached(@gates(), done)
 
         spec earlier = @gates()

@@ -29,8 +29,8 @@ pub spec fn MaskTables.is_for(self, device: Device, fields: [Field]) -> Bool {
     and @guide.ancestors == @ancestors
     and @guide.is_sound()
     and @guide.are_tables(@tables, @strides, @masks)
-    and (every at, control in @controls { @guide.is_control(at, control, @tables, @strides) })
-    and every at, examples in @guide.examples { examples.is_empty() or @controls.has(at) }
+    and (every at, linkage in @linkages { @guide.is_linkage(at, linkage, @tables, @strides) })
+    and every at, examples in @guide.examples { examples.is_empty() or @linkages.has(at) }
 }
 
 spec fn is_rising(inputs: [Size]) -> Bool {
@@ -58,9 +58,9 @@ spec fn are_ancestors(device: Device, ancestors: [List<Size>?]) -> Bool {
   }
 }
 
-// It has a control, or is already known to be above some setting.
-spec fn is_listed(input: Size, ancestors: [List<Size>?], controls: Map<Size, Control>) -> Bool {
-  controls.has(input) or any found in ancestors { found is some(inputs) and inputs.has(input) }
+// It has a linkage, or is already known to be above some setting.
+spec fn is_listed(input: Size, ancestors: [List<Size>?], linkages: Map<Size, Linkage>) -> Bool {
+  linkages.has(input) or any found in ancestors { found is some(inputs) and inputs.has(input) }
 }
 
 spec fn have_examples(ancestors: [List<Size>?], examples: [List<u64>]) -> Bool {

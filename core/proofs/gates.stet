@@ -67,7 +67,7 @@ spec fn State.has_counted(self, before: State, groups: [Size], change: Int) -> B
 spec fn is_safely_quiet(planned: Layout, setting: Int, slot: Slot) -> Bool {
   reaction = planned.reactions.get(setting) else return false
   if slot.quiet == 0 { return true }
-  if reaction.control is none { return not reaction.has_tests() }
+  if reaction.linkage is none { return not reaction.has_tests() }
   planned.guide.sorting(setting).is_quiet_for(slot.quiet, slot.kind)
 }
 
@@ -170,14 +170,14 @@ proof fn opens_table(before: Gates, after: Gates, kinds: List<u8>) {
 }
 
 // A controller's change from one kind to another.
-spec data Turn { layout: Layout, setting: Int, control: Control, from: List<u8>, kind: u8 }
+spec data Turn { layout: Layout, setting: Int, linkage: Linkage, from: List<u8>, kind: u8 }
 
 spec fn Turn.to(self) -> [u8] {
   if 0 <= @setting < @from.size { @from.with_item_at(@setting, @kind) } else { @from }
 }
 
 spec fn Turn.is_sound(self) -> Bool {
-  @layout.guide.is_control(@setting, @control, @layout.tables, @layout.strides)
+  @layout.guide.is_linkage(@setting, @linkage, @layout.tables, @layout.strides)
     and @layout.guide.is_choice(@from)
     and @layout.guide.is_choice(@to())
 }
@@ -189,8 +189,8 @@ spec fn Turn.has_reached(self, gates: Gates, done: Int) -> Bool {
   gates.agree()
     and gates.cursors.size == @layout.tables.size
     and every table, cursor in gates.cursors {
-      if @control.owns(table)
-          or any at, link in @control.links { at < done and link.table == table } {
+      if @linkage.owns(table)
+          or any at, link in @linkage.links { at < done and link.table == table } {
         @layout.is_entry(table, @to(), cursor.at, cursor.mask)
       } else {
         @layout.is_entry(table, @from, cursor.at, cursor.mask)
@@ -216,15 +216,15 @@ spec fn Turn.follows(self, link: Link, before: Gates, after: Gates) -> Bool {
 proof fn starts_turn(state: State, turn: Turn, value: u64, kind: Kind) {
   require state.is_tracking(), identical(turn.layout, state.layout), turn.from == state.kinds()
   require 0 <= turn.setting < state.slots.size, value <= state.slots[turn.setting].max
-  require state.layout.reactions[turn.setting].control == turn.control, turn.kind == kind.number
-  require turn.control.kinds.get(value) == kind
+  require state.layout.reactions[turn.setting].linkage == turn.linkage, turn.kind == kind.number
+  require turn.linkage.kinds.get(value) == kind
 
   spec sorting = state.layout.guide.sorting(turn.setting)
 
   claim turn.is_sound()
   claim sorting.is_of_kind(value, kind.number) and sorting.is_quiet_for(kind.quiet, kind.number)
 
-  kinds.finds_kind(turn.control.kinds, sorting, value, kind)
+  kinds.finds_kind(turn.linkage.kinds, sorting, value, kind)
 }
 
 proof fn moves_entry(turn: Turn, table: Int) {
@@ -281,7 +281,7 @@ proof fn turns_own(turn: Turn, before: Gates, after: Gates) {
     turn.layout.is_entry(table, turn.from, cursor.at, cursor.mask)
   }
 
-  require if turn.control.own is some(own) {
+  require if turn.linkage.own is some(own) {
     turn.follows(own, before, after)
   } else {
     identical(after, before)
@@ -289,26 +289,26 @@ proof fn turns_own(turn: Turn, before: Gates, after: Gates) {
 
   claim turn.has_reached(after, 0)
 
-  if turn.control.own is some(own) { follows_link(turn, own, before, after) }
+  if turn.linkage.own is some(own) { follows_link(turn, own, before, after) }
 }
 
 proof fn turns_link(turn: Turn, before: Gates, after: Gates, done: Int) {
-  require turn.is_sound(), turn.has_reached(before, done), 0 <= done < turn.control.links.size
-  require turn.follows(turn.control.links[done], before, after)
+  require turn.is_sound(), turn.has_reached(before, done), 0 <= done < turn.linkage.links.size
+  require turn.follows(turn.linkage.links[done], before, after)
 
   claim turn.has_reached(after, done + 1)
 
-  follows_link(turn, turn.control.links[done], before, after)
+  follows_link(turn, turn.linkage.links[done], before, after)
 }
 
 proof fn stays_put(turn: Turn, gates: Gates) {
   require turn.has_reached(gates, 0), turn.from.get(turn.setting) == turn.kind
 
-  claim turn.has_reached(gates, turn.control.links.size)
+  claim turn.has_reached(gates, turn.linkage.links.size)
 }
 
 proof fn ends_turn(turn: Turn, gates: Gates) {
-  require turn.is_sound(), turn.has_reached(gates, turn.control.links.size)
+  require turn.is_sound(), turn.has_reached(gates, turn.linkage.links.size)
 
   claim gates.agree() and gates.cursors.size == turn.layout.tables.size
   claim every table, cursor in gates.cursors {

@@ -7,8 +7,8 @@ pub spec fn Layout.has_right_tables(self) -> Bool {
     and @guide.are_tables(@tables, @strides, @masks)
     and @guide.has_tables(@tables)
     and every setting, reaction in @reactions {
-      if reaction.control is some(control) {
-        @guide.is_control(setting, control, @tables, @strides)
+      if reaction.linkage is some(linkage) {
+        @guide.is_linkage(setting, linkage, @tables, @strides)
       } else {
         @guide.examples_of(setting).is_empty()
       }
@@ -310,7 +310,7 @@ pub proof fn tests_controller(layout: Layout, at: Int) {
     ancestor < layout.reactions.size and layout.reactions[ancestor].followers.has(controller)
   }
 
-  claim layout.reactions[controller].control is none
+  claim layout.reactions[controller].linkage is none
     or layout.guide.sorting(controller).conditions.has(condition)
   claim every group in layout.switches[at].groups { group < layout.groups.size }
 }

@@ -44,17 +44,17 @@ pub spec fn Guide.sorting(self, setting: Int) -> Sorting {
   }
 }
 
-pub spec fn Guide.is_control(
+pub spec fn Guide.is_linkage(
   self,
   setting: Int,
-  control: Control,
+  linkage: Linkage,
   tables: [Table],
   strides: [List<u16>],
 ) -> Bool {
   0 <= setting < @fields.size
     and not @examples_of(setting).is_empty()
-    and control.kinds.follow(@sorting(setting))
-    and control.has_links(setting, @fields[setting].word, tables, strides)
+    and linkage.kinds.follow(@sorting(setting))
+    and linkage.has_links(setting, @fields[setting].word, tables, strides)
 }
 
 pub spec fn Link.is_for(self, setting: Int, tables: [Table], strides: [List<u16>]) -> Bool {
@@ -65,7 +65,7 @@ pub spec fn Link.is_for(self, setting: Int, tables: [Table], strides: [List<u16>
 }
 
 // There's just one link to each table whose index has this setting in it.
-pub spec fn Control.has_links(
+pub spec fn Linkage.has_links(
   self,
   setting: Int,
   word: Int,
@@ -83,12 +83,12 @@ pub spec fn Control.has_links(
     }
 }
 
-pub spec fn Control.owns(self, table: Int) -> Bool { @own is some(own) and own.table == table }
+pub spec fn Linkage.owns(self, table: Int) -> Bool { @own is some(own) and own.table == table }
 
 // It has gained a link with this stride, or else the stride is 0 and it's as it was.
-spec fn Control.is_linked(
+spec fn Linkage.is_linked(
   self,
-  before: Control,
+  before: Linkage,
   table: Int,
   word: Int,
   stride: u16,

@@ -2,7 +2,7 @@
 
 part of mask_tables
 
-// A kind for each setting. It's 0 for one that has no control.
+// A kind for each setting. It's 0 for one that has no linkage.
 pub spec fn Guide.is_choice(self, kinds: [u8]) -> Bool {
   kinds.size == @fields.size
     and every setting, kind in kinds { kind == 0 or kind < @examples_of(setting).size }

@@ -36,40 +36,40 @@ spec fn are_maxes(maxes: Map<Size, u64>, device: Device, fields: [Field]) -> Boo
     }
 }
 
-spec fn stay_inside(controllers: [Controller], count: Int, width: Int) -> Bool {
-  controllers.size == count and every controller in controllers {
-    every word, _ in controller.gates { word < width }
+spec fn stay_inside(influences: [Influence], count: Int, width: Int) -> Bool {
+  influences.size == count and every influence in influences {
+    every word, _ in influence.by_word { word < width }
   }
 }
 
 // It has every word that its controllers read.
-spec fn Bank.is_whole(self, controllers: [Controller], fields: [Field], width: Int) -> Bool {
+spec fn Bank.is_whole(self, influences: [Influence], fields: [Field], width: Int) -> Bool {
   (every word in @words { word < width }) and every index in @controllers {
-    index < controllers.size
+    index < influences.size
       and index < fields.size
       and @words.has(fields[index].word)
-      and every word, _ in controllers[index].gates { @words.has(word) }
+      and every word, _ in influences[index].by_word { @words.has(word) }
   }
 }
 
-// Each of the first count settings that has a gate is in its word's bank.
-spec fn are_banks(banks: [Bank], controllers: [Controller], fields: [Field], count: Int) -> Bool {
-  (every bank in banks { bank.is_whole(controllers, fields, banks.size) })
-    and every index, controller in controllers {
+// Each of the first count settings that reaches a word is in its word's bank.
+spec fn are_banks(banks: [Bank], influences: [Influence], fields: [Field], count: Int) -> Bool {
+  (every bank in banks { bank.is_whole(influences, fields, banks.size) })
+    and every index, influence in influences {
       index >= count
-        or controller.gates.is_empty()
+        or influence.by_word.is_empty()
         or (fields.get(index) is some(place)
           and banks.get(place.word) is some(bank)
           and any member in bank.controllers { member == index })
     }
 }
 
-spec fn Controller.off_bits(self, word: Size, value: u64) -> u64 {
-  if @gates.get(word) is some(gate) { gate.off_bits(value) } else { 0 }
+spec fn Influence.off_bits(self, word: Size, value: u64) -> u64 {
+  if @by_word.get(word) is some(off) { off.for_value(value) } else { 0 }
 }
 
-spec fn off_bits(controllers: [Controller], index: Size, word: Size, value: u64) -> u64 {
-  if controllers.get(index) is some(controller) { controller.off_bits(word, value) } else { 0 }
+spec fn off_bits(influences: [Influence], index: Size, word: Size, value: u64) -> u64 {
+  if influences.get(index) is some(influence) { influence.off_bits(word, value) } else { 0 }
 }
 
 // This value of this controller switches the setting off.
@@ -80,14 +80,14 @@ spec fn is_off_by(device: Device, setting: Int, index: Int, value: u64) -> Bool 
 }
 
 // A controller's bits for a value are those of the settings that it switches off.
-spec fn are_controllers(controllers: [Controller], device: Device, fields: [Field]) -> Bool {
+spec fn are_influences(influences: [Influence], device: Device, fields: [Field]) -> Bool {
   opaque
 
   every setting, place in fields {
     every index: Size {
       every value: u64 {
         place.is_filled(
-          off_bits(controllers, index, place.word, value),
+          off_bits(influences, index, place.word, value),
           is_off_by(device, setting, index, value),
         )
       }
@@ -97,7 +97,7 @@ spec fn are_controllers(controllers: [Controller], device: Device, fields: [Fiel
 
 // The same, for just these pairs of a setting and a controller.
 spec fn have_added(
-  controllers: [Controller],
+  influences: [Influence],
   device: Device,
   fields: [Field],
   added: [(Size, Size)],
@@ -109,7 +109,7 @@ spec fn have_added(
       every value: u64 {
         is_added = any key in added { key.0 == setting and key.1 == index }
         place.is_filled(
-          off_bits(controllers, index, place.word, value),
+          off_bits(influences, index, place.word, value),
           is_added and is_off_by(device, setting, index, value),
         )
       }
@@ -135,15 +135,15 @@ proof fn misses_reach(off: u64, reach: u64, word: u64) {
   claim word & reach != 0 or word & off == 0
 }
 
-proof fn starts_empty(controllers: [Controller], device: Device, fields: [Field]) {
-  require every controller in controllers { controller.gates.is_empty() }
+proof fn starts_empty(influences: [Influence], device: Device, fields: [Field]) {
+  require every influence in influences { influence.by_word.is_empty() }
 
-  claim have_added(controllers, device, fields, [])
+  claim have_added(influences, device, fields, [])
 }
 
 proof fn adds_permit(
-  before: [Controller],
-  after: [Controller],
+  before: [Influence],
+  after: [Influence],
   device: Device,
   fields: [Field],
   added: [(Size, Size)],
@@ -193,18 +193,13 @@ proof fn adds_permit(
   }
 }
 
-proof fn adds_all(
-  controllers: [Controller],
-  device: Device,
-  fields: [Field],
-  added: [(Size, Size)],
-) {
-  require have_added(controllers, device, fields, added)
+proof fn adds_all(influences: [Influence], device: Device, fields: [Field], added: [(Size, Size)]) {
+  require have_added(influences, device, fields, added)
   require every setting, declared in device.settings {
     every condition in declared.off_when { added.has((Size(setting), condition.controller)) }
   }
 
-  claim are_controllers(controllers, device, fields)
+  claim are_influences(influences, device, fields)
 }
 
 proof fn maxes_decide(check: RowCheck, row: [u64]) {
@@ -217,7 +212,7 @@ proof fn maxes_decide(check: RowCheck, row: [u64]) {
 // The row has none of the bits that this setting's value in it switches off.
 spec fn RowCheck.is_obeyed(self, row: [u64], index: Size) -> Bool {
   index < @fields.size and every word, bits in row {
-    bits & off_bits(@controllers, index, Size(word), @fields[index].read(row)) == 0
+    bits & off_bits(@influences, index, Size(word), @fields[index].read(row)) == 0
   }
 }
 
@@ -227,7 +222,7 @@ spec fn RowCheck.are_obeyed(self, row: [u64]) -> Bool {
   }
 }
 
-proof fn controllers_decide(check: RowCheck, row: [u64]) {
+proof fn influences_decide(check: RowCheck, row: [u64]) {
   require row.size == check.used_bits.size, field.has_no_stray_bits(check.fields, row)
 
   spec values = field.unpack(check.fields, row)
@@ -262,7 +257,7 @@ proof fn reads_off_bits(check: RowCheck, row: [u64], setting: Int, index: Size) 
 
   spec place = check.fields[setting]
   spec value = check.fields[index].read(row)
-  spec off = off_bits(check.controllers, index, place.word, value)
+  spec off = off_bits(check.influences, index, place.word, value)
 
   claim (row[place.word] & off & place.mask() == 0)
     == (place.read(row) == 0 or not is_off_by(check.device, setting, index, value))
@@ -282,9 +277,9 @@ proof fn obeys(check: RowCheck, row: [u64], index: Size) {
   claim check.is_obeyed(row, index)
 
   prove every word, bits in row {
-    bits & off_bits(check.controllers, index, Size(word), values[index]) == 0
+    bits & off_bits(check.influences, index, Size(word), values[index]) == 0
   } by {
-    clash = bits & off_bits(check.controllers, index, Size(word), values[index])
+    clash = bits & off_bits(check.influences, index, Size(word), values[index])
     prove every setting, place in check.fields {
       place.word != word or clash & place.mask() == 0
     } by {
@@ -296,7 +291,7 @@ proof fn obeys(check: RowCheck, row: [u64], index: Size) {
 }
 
 proof fn obeys_alike(check: RowCheck, bank: Bank, row: [u64], good: [u64]) {
-  require row.size == check.used_bits.size, bank.is_whole(check.controllers, check.fields, row.size)
+  require row.size == check.used_bits.size, bank.is_whole(check.influences, check.fields, row.size)
   require good.size == row.size, is_configuration(check.device, check.fields, good)
   require every word in bank.words { row[word] == good[word] }
 

@@ -46,7 +46,7 @@ spec fn State.notes_stale_from(self, before: State) -> Bool {
 // The tables have been told the kind of this setting's value, if they depend on it.
 spec fn State.has_kind(self, setting: Int) -> Bool {
   0 <= setting < @slots.size
-    and (@layout.reactions[setting].control is none
+    and (@layout.reactions[setting].linkage is none
       or @layout.guide.sorting(setting).is_of_kind(@stored_value(setting), @slots[setting].kind))
 }
 
