@@ -1,9 +1,16 @@
 // A device's current settings, packed, with the running hash of their effective values.
+//
+// This file stores and reads the values. A change can also put other settings on or off, through
+// mask tables (state/tables.stet) or switches (state/switches.stet). A state is *settled* when
+// every switch has been tested with its controller's effective value, as it always is between
+// public calls.
 
+part state/tables, state/switches, state/restore
 part proofs/state, proofs/gates, proofs/switches, proofs/tested, proofs/restore
 
 import masks
 import ./answers
+import ./changes { Changes }
 import ./device { Device }
 import ./field { Field }
 import ./hashed_words { HashedWords }
@@ -13,36 +20,10 @@ import ./mask_tables { Linkage, Link }
 import ./row_check
 import ./worklist { Worklist }
 
-// Which effective words have changed since a mark, including any that have since changed back.
-pub type Changes = nothing | one(u32) | two(u32, u32) | many
-
-fn Changes.including(self, word: u32) -> Changes {
-  match self {
-    :nothing => :one(word)
-    :one(first) => if word == first { self } else { :two(min(first, word), max(first, word)) }
-    :two(first, second) => if word == first or word == second { self } else { :many }
-    :many => :many
-  }
-}
-
 // All that `set` usually reads about one setting. Bit n of `quiet` is set only if nothing goes on
 // or off when the setting is given a value that leaves n on division by 64.
 pub data Slot { field: Field, max: u64, quiet: u64, kind: u8 }
   where max <= u64.max_value() / field.unit
-
-// A table's current entry, and its position in the layout's masks.
-type Cursor { at: Int, mask: u64 }
-
-// Moves one digit of the index, and returns the bits that go on or off.
-inline fn Cursor.turn(edit self, link: Link, step: Int, masks: [u64]) -> u64 {
-  before = @mask
-  @at += step * link.stride
-  @mask = masks[@at]
-  before ^ @mask
-}
-
-// A setting's effective value when its switches were last tested, and its answer for that value.
-type Tested { value: u64? = none, answer: u64 = 0 }
 
 // A larger device's tables would take long to build, and wouldn't stay in the processor's cache.
 const max_small_words = 64
@@ -218,104 +199,6 @@ pub inline fn State.set(edit self, setting: Size, value: u64) -> Bool {
   true
 }
 
-// Makes the effective words those of a configuration. The settings that are off there keep their
-// stored values.
-pub fn State.restore(edit self, row: [u64]) {
-  proved require @is_sound() and @can_be_in(row)
-
-  claim @is_sound() and @tracks_changes_from(old self)
-  claim @effective_values() == @unpack(row) and @keeps_disabled(old self, row)
-  claim never allocates
-  claim terminates
-
-  // Conditions are about earlier settings, so by its turn a controller is on or off as it is in the
-  // row. One that's off is 0 in both, and so isn't given a value.
-  if @layout.switches.is_empty() { @set_controllers(row) } else { @write_controllers(row) }
-  spec before = self
-
-  // Nothing more can go on or off, so the rest is copied a word at a time.
-  for at, word in row {
-    invariant @has_merged(before, row, at) and @tracks_changes_from(before)
-
-    cell = @effective.cells[at]
-    @put_and_note(at, (cell.stored & ~cell.enabled) | word, cell.enabled)
-  }
-
-  proof merges_row(before, self, row)
-}
-
-// Where tables cover every setting, `set` has nothing to follow, and is the quickest way.
-fn State.set_controllers(edit self, row: [u64]) {
-  proved require @is_sound() and @can_be_in(row) and @layout.switches.is_empty()
-
-  claim @is_sound() and @has_restored(old self, row, @layout.controllers.size)
-
-  spec start = self
-  for at in 0..@layout.controllers.size {
-    invariant @is_sound() and @has_restored(start, row, at)
-
-    spec before = self
-    setting = @layout.controllers[at]
-    proof is_gated_as_row(self, row, at, setting)
-    field = @slots[setting].field
-    value = field.extract(row[field.word])
-    if value != @effective_value(setting) { _ = @set(setting, value) }
-    proof restores_controller(start, before, self, row, at)
-  }
-}
-
-// Tests each controller's switches just once, in its turn. If each change were followed through, a
-// later controller could go on and off once for every earlier one.
-fn State.write_controllers(edit self, row: [u64]) {
-  proved require @is_sound() and @can_be_in(row)
-
-  claim @is_sound() and @has_restored(old self, row, @layout.controllers.size)
-
-  spec start = self
-  var at: Size = @skip_ready(row, 0)
-  while at < @layout.controllers.size {
-    invariant @is_steady() and @has_restored(start, row, at)
-    decreases start.layout.controllers.size - at
-
-    spec before = self
-    setting = @layout.controllers[at]
-    proof is_gated_as_row(self, row, at, setting)
-    field = @slots[setting].field
-    value = field.extract(row[field.word])
-    if value != @effective_value(setting) { @write(setting, value) }
-    proof restores_controller(start, before, self, row, at)
-
-    spec written = self
-    proof is_gated_as_row(self, row, at, setting)
-    @test_switches(setting)
-    proof restores_switches(start, written, self, row, at)
-    at = @skip_ready(row, at + 1)
-  }
-
-  @stale.clear()  // They've all had their turn.
-  proof ends_settled(self, row)
-}
-
-// Passes the controllers that have the row's value, and have been tested with it, as most have.
-fn State.skip_ready(self, row: [u64], from: Size) -> Size {
-  proved require @is_steady() and @can_be_in(row) and @has_controllers_of(row, from)
-  proved require from <= @layout.controllers.size
-
-  claim from <= result <= @layout.controllers.size and @has_controllers_of(row, result)
-
-  for at in from..@layout.controllers.size {
-    invariant @has_controllers_of(row, at)
-
-    setting = @layout.controllers[at]
-    field = @slots[setting].field
-    value = field.extract(row[field.word])
-    if value != @effective_value(setting) or value != @tested[setting].value { return at }
-    proof skips_controller(self, row, at)
-  }
-
-  @layout.controllers.size
-}
-
 // Sets a value that may switch others on or off, or whose change has to be noted. This isn't
 // inline, since it would push the usual case's values out of their registers.
 fn State.react(edit self, setting: Size, value: u64) {
@@ -389,176 +272,6 @@ inline fn State.write(edit self, setting: Size, value: u64) {
   proof sets_one(before, self, setting, value)
 }
 
-// Tests the switches that a change to this setting may have affected.
-fn State.follow_switches(edit self, setting: Size) {
-  proved require @is_tracking()
-
-  claim @tracks_changes_from(old self) and @stores_same_as(old self)
-  claim @is_tracking() and @slots == old @slots
-  claim if (old self).is_settled_except(setting) { @is_settled() }
-
-  @stale.add_all(@layout.reactions[setting].followers)
-  @test_switches(setting)
-  @settle()
-}
-
-// Tests the switches of the stale settings, and of those that they affect in turn. A setting can
-// only affect later ones, so taking them in order tests each just once.
-inline fn State.settle(edit self) {
-  proved require @is_tracking()
-
-  claim @tracks_changes_from(old self) and @stores_same_as(old self)
-  claim @is_tracking() and @slots == old @slots
-  claim if (old self).is_noted_outside(0, 0) { @is_settled() }
-  claim terminates
-
-  spec start = self
-  loop {
-    invariant identical(@layout, start.layout) and @slots == start.slots and @is_tracking()
-    invariant if start.is_noted_outside(0, 0) { @is_noted_outside(0, 0) }
-
-    // Each pass takes one setting out, and puts in only later ones.
-    decreases @stale.weight(start.slots.size)
-
-    spec before = @stale
-    setting = @stale.pop() else return
-    @test_switches(setting)
-    proof worklist.gets_lighter(before, @stale, setting, start.slots.size)
-  }
-}
-
-inline fn State.test_switches(edit self, setting: Size) {
-  proved require @is_tracking()
-
-  spec span = (old @layout).reactions[setting].switches
-
-  claim @tracks_changes_from(old self) and @stores_same_as(old self)
-  claim @is_tracking() and @slots == old @slots
-  claim if (old self).is_noted_outside(span.start, span.end) { @is_noted_outside(0, 0) }
-  claim setting < @slots.size and @stale.adds_only_after(old @stale, setting)
-  claim @has_tested(setting, (old self).visible(setting), old self)
-
-  switches = @layout.reactions[setting].switches
-  value = @effective_value(setting)
-  proof reads_setting(self, setting)
-  last = @tested[setting]
-  if switches.is_empty() or last.value == value {
-    proof is_tested_already(self, setting)
-    return
-  }
-
-  spec before = self
-  answer = @layout.answers[setting].get(value)
-  proof starts_test(self, setting, value)
-
-  // Most controllers have one switch, which can be fetched without waiting for the answer.
-  if switches.size() == 1 {
-    holds = answer & 1 == 1
-    proof layout.reaches_later(@layout, setting, switches.start)
-    prove @says(last.answer, switches, switches.start) == @is_holding[switches.start]
-    prove @says(answer, switches, switches.start) == holds
-    if holds != (last.answer & 1 == 1) { @flip(switches.start, holds) }
-  } else {
-    @flip_differences(last.answer, answer, switches, proof_only(setting))
-  }
-
-  prove @has_flipped(before, switches, setting) and @follows_answer(answer, switches)
-  @tested[setting] = Tested { value, answer }
-  proof ends_test(before, self, setting, value)
-}
-
-// Flips those of a setting's switches that differ between two answers, and looks at no others.
-fn State.flip_differences(edit self, from: u64, to: u64, span: Span, setting: ProofOnly<Int>) {
-  proved require @is_counting() and @layout.has_switches(setting, span) and not span.is_empty()
-  proved require @follows_answer(from, span) and @is_answer(to, span)
-  decreases span.size()
-
-  claim @has_flipped(old self, span, setting) and @follows_answer(to, span)
-
-  if span.size() <= 64 {
-    @flip_bits(from, to, span, setting)
-    return
-  }
-
-  (before, after) = (@layout.forks[Int(from)], @layout.forks[Int(to)])
-  middle = span.start + answers.low_half(span.size())
-  (low, high) = (Span { ..span, end: middle }, Span { ..span, start: middle })
-  proof splits_answer(self, from, span, low, high)
-  proof splits_answer(self, to, span, low, high)
-  if before.low != after.low { @flip_differences(before.low, after.low, low, setting) }
-  if before.high != after.high { @flip_differences(before.high, after.high, high, setting) }
-}
-
-fn State.flip_bits(edit self, from: u64, to: u64, span: Span, setting: ProofOnly<Int>) {
-  proved require @is_counting() and @layout.has_switches(setting, span) and 0 < span.size() <= 64
-  proved require @follows_answer(from, span) and @is_answer(to, span)
-
-  claim @has_flipped(old self, span, setting) and @follows_answer(to, span)
-
-  spec start = self
-  var differences = from ^ to
-  proof starts_bits(self, from, to, span)
-  while differences != 0 {
-    invariant @has_flipped(start, span, setting) and @differs_from_bits(to, differences, span)
-    decreases differences
-
-    bit = masks.first_set_bit(differences)
-    proof layout.reaches_later(@layout, setting, span.start + bit)
-    @flip(span.start + bit, (to >> bit) & 1 == 1)
-    differences = masks.clear_first_set_bit(differences)
-  }
-}
-
-// Notes that a switch's condition has begun or ceased to hold.
-inline fn State.flip(edit self, at: Size, holds: Bool) {
-  proved require @is_counting() and at < @layout.switches.size and holds != @is_holding[at]
-
-  claim @tracks_changes_from(old self) and @stores_same_as(old self)
-  claim @is_counting() and @slots == old @slots and @cursors == old @cursors
-  claim @tested == old @tested
-  claim @is_holding == (old @is_holding).with_item_at(at, holds)
-  claim @has_counted(old self, @layout.switches[at].groups, if holds { 1 } else { -1 })
-  claim @notes_stale_from(old self)
-  claim if @layout.leads_on(at) {
-    @stale.adds_only_after(old @stale, @layout.switches[at].condition.controller)
-  }
-
-  spec before = self
-  change = if holds { 1 } else { -1 }
-  @is_holding = proof_only(@is_holding.with_item_at(at, holds))
-  for member in 0..@layout.switches[at].groups.size {
-    @count_blocker(@layout.switches[at].groups[member], change)
-  }
-
-  proof keeps_counts(before, self, at, holds)
-}
-
-fn State.count_blocker(edit self, index: Size, change: Int) {
-  proved require @gates().agree()
-
-  claim @tracks_changes_from(old self) and @stores_same_as(old self)
-  claim @slots == old @slots and @cursors == old @cursors and @is_holding == old @is_holding
-  claim @tested == old @tested
-  claim @gates().agree() and @has_counted(old self, [index], change)
-  claim @notes_stale_from(old self)
-  claim every setting: Size {
-    if @stale.has(setting) {
-      (old @stale).has(setting) or @layout.groups[index].followers.has(setting)
-    }
-  }
-
-  spec before = @gates()
-  was_off = @blockers[index] > 0
-  @blockers[index] += change
-  if was_off == (@blockers[index] > 0) { return }
-
-  word = @layout.groups[index].word
-  cell = @effective.cells[word]
-  @put_and_note(word, cell.stored, cell.enabled ^ @layout.groups[index].mask)
-  proof toggles_group(before, @gates(), index)
-  @stale.add_all(@layout.groups[index].followers)
-}
-
 fn State.put_and_note(edit self, word: Size, stored: u64, enabled: u64) {
   if stored & enabled != @effective.words[word] { @changes = @changes.including(u32(word)) }
   @effective.put(word, stored, enabled)
@@ -569,15 +282,6 @@ pub fn State.mark(edit self) {
   proved require not @is_small()
 
   @changes = :nothing
-}
-
-pub spec fn Changes.covers(self, word: Int) -> Bool {
-  match self {
-    :nothing => false
-    :one(first) => word == first
-    :two(first, second) => word == first or word == second
-    :many => true
-  }
 }
 
 spec fn State.stores_same_as(self, before: State) -> Bool {
