@@ -174,7 +174,7 @@ pub inline fn Interner.set(edit self, setting: Setting, value: u64) fails OutOfR
   claim terminates
 
   spec before = self
-  if not @state.set(setting.index, value) {
+  if not @state.set_and_settle(setting.index, value) {
     fail @device.settings[setting.index].out_of_range(value)
   }
 

@@ -22,7 +22,10 @@ test "it accepts just the rows that setting values can lead to" (rules: [List<Ru
 
   var state = State.new(device), reached = Set<u64>()
   for choice in 0..81 {
-    for setting in 0..4 { expect state.set(setting, u64(choice / 3.pow(setting) % 3)) }
+    for setting in 0..4 {
+      expect state.set_and_settle(setting, u64(choice / 3.pow(setting) % 3))
+    }
+
     reached.add(state.effective.words[0])
   }
 
@@ -57,7 +60,7 @@ test "a good row makes no difference to which others are accepted" (rules: [List
   var state = State.new(device), rows = List<List<u64>>(), reached = Set<List<u64>>()
   for choice in 0..64 {
     values = List.filled_by(6, setting => u64((choice >> setting) & 1))
-    for setting, value in values { expect state.set(setting, value) }
+    for setting, value in values { expect state.set_and_settle(setting, value) }
     reached.add(state.effective.words)
     rows.push(List.filled_by(3, word => values[word * 2] | (values[word * 2 + 1] << 32)))
   }

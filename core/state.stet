@@ -20,8 +20,8 @@ import ./mask_tables { Linkage, Link }
 import ./row_check
 import ./worklist { Worklist }
 
-// All that `set` usually reads about one setting. Bit n of `quiet` is set only if nothing goes on
-// or off when the setting is given a value that leaves n on division by 64.
+// All that a change usually reads about one setting. Bit n of `quiet` is set only if nothing goes
+// on or off when the setting is given a value that leaves n on division by 64.
 pub data Slot { field: Field, max: u64, quiet: u64, kind: u8 }
   where max <= u64.max_value() / field.unit
 
@@ -129,7 +129,9 @@ pub fn State.new(device: Device) -> State {
     invariant field.has_no_stray_bits(fields, state.effective.stored())
     invariant every at, each in device.settings { state.stored_value(at) == each.initial }
 
-    if state.layout.reactions[index].linkage is not none { state.react(index, setting.initial) }
+    if state.layout.reactions[index].linkage is not none {
+      state.store_and_settle(index, setting.initial)
+    }
   }
 
   spec untested = state
@@ -168,7 +170,7 @@ pub fn State.is_enabled(self, setting: Size) -> Bool {
 }
 
 // Returns false, and changes nothing, if the value is too large for the setting.
-pub inline fn State.set(edit self, setting: Size, value: u64) -> Bool {
+pub inline fn State.set_and_settle(edit self, setting: Size, value: u64) -> Bool {
   proved require @is_sound()
 
   claim result == (value <= @slots[setting].max)
@@ -187,7 +189,7 @@ pub inline fn State.set(edit self, setting: Size, value: u64) -> Bool {
   if value > slot.max { return false }
 
   if (slot.quiet >> Int(value % 64)) & 1 == 0 {
-    @react(setting, value)
+    @store_and_settle(setting, value)
   } else {
     word = slot.field.word
     spec before = self
@@ -199,9 +201,9 @@ pub inline fn State.set(edit self, setting: Size, value: u64) -> Bool {
   true
 }
 
-// Sets a value that may switch others on or off, or whose change has to be noted. This isn't
+// Stores a value that may switch others on or off, or whose change has to be noted. This isn't
 // inline, since it would push the usual case's values out of their registers.
-fn State.react(edit self, setting: Size, value: u64) {
+fn State.store_and_settle(edit self, setting: Size, value: u64) {
   require setting < @slots.size and value <= @slots[setting].max
   proved require @is_tracking()
 
@@ -209,66 +211,9 @@ fn State.react(edit self, setting: Size, value: u64) {
   claim if (old self).is_settled() { @is_settled() }
 
   spec before = self
-  @write(setting, value)
+  @store_unsettled(setting, value)
   proof unsettles_followers(before, self, setting, value)
   if @layout.reactions[setting].has_tests() { @follow_switches(setting) }
-  proof sets_one(before, self, setting, value)
-}
-
-// Stores a value and turns its tables, but tests no switch.
-inline fn State.write(edit self, setting: Size, value: u64) {
-  proved require setting < @slots.size and value <= @slots[setting].max and @is_tracking()
-
-  claim @has_written(setting, value, old self)
-  claim @is_holding == old @is_holding and @blockers == old @blockers
-
-  spec before = self
-  field = @slots[setting].field
-  cell = @effective.cells[field.word]
-  stored = field.insert(cell.stored, value)
-  if @layout.reactions[setting].linkage is some(linkage) {
-    edit slot = @slots[setting]
-    kind = linkage.kinds.get(value)
-    step = Int(kind.number) - slot.kind
-    (slot.quiet, slot.kind) = (kind.quiet, kind.number)
-
-    spec turn = Turn { layout: @layout, setting, linkage, from: before.kinds(), kind: kind.number }
-    proof starts_turn(before, turn, value, kind)
-
-    var enabled = cell.enabled
-    if linkage.own is some(own) {
-      enabled ^= @cursors[own.table].turn(own, step, @layout.masks)
-    }
-
-    @effective.put(field.word, stored, enabled)
-    proof turns_own(turn, before.gates(), @gates())
-
-    // A value of the same kind leaves every entry as it is.
-    if step == 0 {
-      proof stays_put(turn, @gates())
-    } else {
-      spec written = @effective.stored()
-      for done, link in linkage.links {
-        invariant @effective.stored() == written and turn.has_reached(@gates(), done)
-
-        spec earlier = @gates()
-        @effective.toggle(link.word, @cursors[link.table].turn(link, step, @layout.masks))
-
-        // Without these two steps, the proof takes a minute.
-        prove link.is_for(setting, @layout.tables, @layout.strides)
-        prove @gates()
-          .is_toggled(earlier, link.word, earlier.mask(link.table) ^ @gates().mask(link.table))
-        proof turns_link(turn, earlier, @gates(), done)
-      }
-    }
-
-    prove @kinds() == turn.to()
-    proof ends_turn(turn, @gates())
-  } else {
-    @put_and_note(field.word, stored, cell.enabled)
-    prove @effective.enabled() == before.effective.enabled()
-  }
-
   proof sets_one(before, self, setting, value)
 }
 

@@ -28,7 +28,8 @@ pub fn State.restore(edit self, row: [u64]) {
   proof merges_row(before, self, row)
 }
 
-// Where tables cover every setting, `set` has nothing to follow, and is the quickest way.
+// Where tables cover every setting, `set_and_settle` has nothing to follow, and is the quickest
+// way.
 fn State.set_controllers(edit self, row: [u64]) {
   proved require @is_sound() and @can_be_in(row) and @layout.switches.is_empty()
 
@@ -43,7 +44,7 @@ fn State.set_controllers(edit self, row: [u64]) {
     proof is_gated_as_row(self, row, at, setting)
     field = @slots[setting].field
     value = field.extract(row[field.word])
-    if value != @effective_value(setting) { _ = @set(setting, value) }
+    if value != @effective_value(setting) { _ = @set_and_settle(setting, value) }
     proof restores_controller(start, before, self, row, at)
   }
 }
@@ -66,7 +67,7 @@ fn State.write_controllers(edit self, row: [u64]) {
     proof is_gated_as_row(self, row, at, setting)
     field = @slots[setting].field
     value = field.extract(row[field.word])
-    if value != @effective_value(setting) { @write(setting, value) }
+    if value != @effective_value(setting) { @store_unsettled(setting, value) }
     proof restores_controller(start, before, self, row, at)
 
     spec written = self
