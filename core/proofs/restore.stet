@@ -106,7 +106,7 @@ proof fn restores_controller(start: State, before: State, after: State, row: [u6
   spec value = if is_off { before.stored_value(setting) } else { start.unpack(row)[setting] }
 
   require after.has_set(setting, value, before)
-  require after.is_holding == before.is_holding or start.layout.switches.is_empty()
+  require after.is_holding == before.is_holding
 
   claim after.keeps_disabled(start, row) and after.has_controllers_of(row, at)
   claim after.has_value_of(row, setting)
@@ -142,12 +142,13 @@ proof fn skips_controller(state: State, row: [u64], at: Int) {
   spec value = state.unpack(row)[setting]
 
   require state.effective_value(setting) == value
-  require state.tested.get(setting) is some(last) and last.value == value
+  require state.layout.switches.is_empty()
+    or (state.tested.get(setting) is some(last) and last.value == value)
 
   claim state.has_controllers_of(row, at + 1)
 
   is_gated_as_row(state, row, at, setting)
-  is_tested_already(state, setting)
+  if not state.layout.switches.is_empty() { is_tested_already(state, setting) }
 }
 
 // Every controller has had its turn, so no switch is left stale.

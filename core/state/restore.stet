@@ -12,9 +12,14 @@ pub fn State.restore(edit self, row: [u64]) {
   claim never allocates
   claim terminates
 
-  // Conditions are about earlier settings, so by its turn a controller is on or off as it is in the
-  // row. One that's off is 0 in both, and so isn't given a value.
-  if @layout.switches.is_empty() { @set_controllers(row) } else { @write_controllers(row) }
+  // Each case gets its own copy of the loop, so a device with only tables pays nothing for
+  // switches.
+  if @layout.switches.is_empty() {
+    @restore_controllers(row, has_switches: false)
+  } else {
+    @restore_controllers(row, has_switches: true)
+  }
+
   spec before = self
 
   // Nothing more can go on or off, so the rest is copied a word at a time.
@@ -28,36 +33,18 @@ pub fn State.restore(edit self, row: [u64]) {
   proof merges_row(before, self, row)
 }
 
-// Where tables cover every setting, `set_and_settle` has nothing to follow, and is the quickest
-// way.
-fn State.set_controllers(edit self, row: [u64]) {
-  proved require @is_sound() and @can_be_in(row) and @layout.switches.is_empty()
-
-  claim @is_sound() and @has_restored(old self, row, @layout.controllers.size)
-
-  spec start = self
-  for at in 0..@layout.controllers.size {
-    invariant @is_sound() and @has_restored(start, row, at)
-
-    spec before = self
-    setting = @layout.controllers[at]
-    proof is_gated_as_row(self, row, at, setting)
-    field = @slots[setting].field
-    value = field.extract(row[field.word])
-    if value != @effective_value(setting) { _ = @set_and_settle(setting, value) }
-    proof restores_controller(start, before, self, row, at)
-  }
-}
-
-// Tests each controller's switches just once, in its turn. If each change were followed through, a
+// Conditions are about earlier settings, so by its turn a controller is on or off as it is in the
+// row. One that's off is 0 in both, and so isn't given a value.
+//
+// Each one's switches are tested just once, in its turn. If each change were followed through, a
 // later controller could go on and off once for every earlier one.
-fn State.write_controllers(edit self, row: [u64]) {
-  proved require @is_sound() and @can_be_in(row)
+inline fn State.restore_controllers(edit self, row: [u64], has_switches: Bool) {
+  proved require @is_sound() and @can_be_in(row) and has_switches != @layout.switches.is_empty()
 
   claim @is_sound() and @has_restored(old self, row, @layout.controllers.size)
 
   spec start = self
-  var at: Size = @skip_ready(row, 0)
+  var at: Size = @skip_ready(row, 0, has_switches)
   while at < @layout.controllers.size {
     invariant @is_steady() and @has_restored(start, row, at)
     decreases start.layout.controllers.size - at
@@ -65,26 +52,26 @@ fn State.write_controllers(edit self, row: [u64]) {
     spec before = self
     setting = @layout.controllers[at]
     proof is_gated_as_row(self, row, at, setting)
-    field = @slots[setting].field
-    value = field.extract(row[field.word])
+    value = @value_in(row, setting)
     if value != @effective_value(setting) { @store_unsettled(setting, value) }
     proof restores_controller(start, before, self, row, at)
 
     spec written = self
     proof is_gated_as_row(self, row, at, setting)
-    @test_switches(setting)
+    if has_switches { @test_switches(setting) }
     proof restores_switches(start, written, self, row, at)
-    at = @skip_ready(row, at + 1)
+    at = @skip_ready(row, at + 1, has_switches)
   }
 
-  @stale.clear()  // They've all had their turn.
+  if has_switches { @stale.clear() }  // They've all had their turn.
   proof ends_settled(self, row)
 }
 
-// Passes the controllers that have the row's value, and have been tested with it, as most have.
-fn State.skip_ready(self, row: [u64], from: Size) -> Size {
+// Passes the controllers that have the row's value, and have been tested with it, as most have. In
+// its caller's loop, that would take half as long again.
+fn State.skip_ready(self, row: [u64], from: Size, has_switches: Bool) -> Size {
   proved require @is_steady() and @can_be_in(row) and @has_controllers_of(row, from)
-  proved require from <= @layout.controllers.size
+  proved require from <= @layout.controllers.size and has_switches != @layout.switches.is_empty()
 
   claim from <= result <= @layout.controllers.size and @has_controllers_of(row, result)
 
@@ -92,11 +79,16 @@ fn State.skip_ready(self, row: [u64], from: Size) -> Size {
     invariant @has_controllers_of(row, at)
 
     setting = @layout.controllers[at]
-    field = @slots[setting].field
-    value = field.extract(row[field.word])
-    if value != @effective_value(setting) or value != @tested[setting].value { return at }
+    value = @value_in(row, setting)
+    if value != @effective_value(setting) { return at }
+    if has_switches and value != @tested[setting].value { return at }
     proof skips_controller(self, row, at)
   }
 
   @layout.controllers.size
+}
+
+inline fn State.value_in(self, row: [u64], setting: Size) -> u64 {
+  field = @slots[setting].field
+  field.extract(row[field.word])
 }
