@@ -31,3 +31,30 @@ test "an answer says which conditions hold, and is the same for values that are 
     expect answer == answers.get(u64(value ^ 1))
   }
 }
+
+fn list_all(forks: List<Fork>, difference: Difference) -> List<(Size, Bool)> {
+  if difference.halves(forks) is some((low, high)) {
+    return list_all(forks, low) + list_all(forks, high)
+  }
+
+  var left = difference, found = List<(Size, Bool)>()
+  while not left.is_empty() { found.push(left.pop(proof_only(forks))) }
+
+  found
+}
+
+test "a difference gives just the conditions that tell two values apart, in order" {
+  count = each(2, 64, 65, 300)
+  var forks = Forks.new()
+  answers = forks.answer(List.filled_by(count, at => Setting { index: 0 }.equals(u64(at))))
+  difference = Difference {
+    span: Span { start: 10, end: 10 + count },
+    from: answers.get(u64(count - 1)),
+    to: answers.get(0),
+  }
+
+  expect list_all(forks.all, difference) == [(10, true), (9 + count, false)]
+
+  // tests/limits.tests aims at this limit.
+  expect (difference.halves(forks.all) is none) == (count <= 64)
+}

@@ -6,13 +6,7 @@ import ./answers { Answers, Fork, Forks }
 import ./device { Condition, Device }
 import ./field { Field }
 import ./mask_tables { Linkage, Guide, MaskTables, Table }
-
-// A range of Layout.switches.
-pub data Span { start: Size, end: Size } where start <= end
-
-pub fn Span.size(self) -> Size { @end - @start }
-
-pub fn Span.is_empty(self) -> Bool { @start == @end }
+import ./span { Span }
 
 // What has to follow a change to one setting: lookups in the tables that it controls, and then
 // tests of its own switches and its followers'. Those are the settings that have switches, and that
@@ -198,9 +192,9 @@ fn answer_switches(switches: [Switch], spans: [Span]) -> (List<Answers>, List<Fo
     conditions = switches[span.start..span.end].map(switch => switch.condition)
     found.push(forks.answer(conditions))
     prove every at in 0..done {
-      answers.are_for(found[at], spans[at].conditions(switches), forks.all)
+      answers.are_for(found[at], conditions_in(spans[at], switches), forks.all)
     } by {
-      answers.stay_right(found[at], spans[at].conditions(switches), before, forks.all)
+      answers.stay_right(found[at], conditions_in(spans[at], switches), before, forks.all)
     }
   }
 

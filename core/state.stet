@@ -8,16 +8,16 @@
 part state/tables, state/switches, state/restore
 part proofs/state, proofs/gates, proofs/switches, proofs/tested, proofs/restore
 
-import masks
-import ./answers
+import ./answers { Difference }
 import ./changes { Changes }
 import ./device { Device }
 import ./field { Field }
 import ./hashed_words { HashedWords }
 import ./kinds { Kind }
-import ./layout { Layout, Span }
+import ./layout { Layout }
 import ./mask_tables { Linkage, Link }
 import ./row_check
+import ./span { Span }
 import ./worklist { Worklist }
 
 // All that a change usually reads about one setting. Bit n of `quiet` is set only if nothing goes

@@ -34,8 +34,6 @@ pub spec fn are_controllers(controllers: [Size], reactions: [Reaction]) -> Bool 
   }) and every setting, reaction in reactions { reaction.is_inert() or controllers.has(setting) }
 }
 
-pub spec fn Span.has(self, at: Int) -> Bool { @start <= at < @end }
-
 spec fn is_used(device: Device, condition: Condition) -> Bool {
   any setting in device.settings { setting.off_when.has(condition) }
 }
@@ -44,8 +42,12 @@ spec fn are_used(switches: [Switch], device: Device) -> Bool {
   every switch in switches { is_used(device, switch.condition) }
 }
 
-spec fn Span.conditions(self, switches: [Switch]) -> [Condition] {
-  if @end > switches.size { [] } else { switches[@start..@end].map(switch => switch.condition) }
+spec fn conditions_in(span: Span, switches: [Switch]) -> [Condition] {
+  if span.end > switches.size {
+    []
+  } else {
+    switches[span.start..span.end].map(switch => switch.condition)
+  }
 }
 
 pub spec fn are_answers(
@@ -55,7 +57,7 @@ pub spec fn are_answers(
   spans: [Span],
 ) -> Bool {
   answers.has_zero(forks) and found.size == spans.size and every setting, span in spans {
-    answers.are_for(found[setting], span.conditions(switches), forks)
+    answers.are_for(found[setting], conditions_in(span, switches), forks)
   }
 }
 

@@ -30,14 +30,6 @@ spec fn State.follows_answer(self, answer: u64, span: Span) -> Bool {
     and every at in span.start..span.end { @says(answer, span, at) == @is_holding[at] }
 }
 
-// The differences are the switches that have yet to be made like the bits.
-spec fn State.differs_from_bits(self, bits: u64, differences: u64, span: Span) -> Bool {
-  span.end <= @is_holding.size and every bit in 0..64 {
-    has_bit(differences, bit)
-      == (bit < span.size() and @is_holding[span.start + bit] != has_bit(bits, bit))
-  }
-}
-
 // Some of these switches have flipped, and the settings that they reach have been noted.
 spec fn State.has_flipped(self, before: State, span: Span, setting: Int) -> Bool {
   identical(@layout, before.layout)
@@ -129,24 +121,5 @@ proof fn ends_test(before: State, after: State, setting: Int, value: u64) {
       and (not span.has(at) or after.is_holding[at] == switch.condition.holds_for(value))
   } by {
     if span.has(at) { layout.reads_answer(before.layout, setting, value, at) }
-  }
-}
-
-proof fn starts_bits(state: State, from: u64, to: u64, span: Span) {
-  require 0 < span.size() <= 64, state.follows_answer(from, span), state.is_answer(to, span)
-
-  claim state.differs_from_bits(to, from ^ to, span)
-}
-
-proof fn splits_answer(state: State, answer: u64, span: Span, low: Span, high: Span) {
-  require span.size() > 64, answer < state.layout.forks.size
-  require low.start == span.start, low.size() == answers.low_half(span.size())
-  require high.start == low.end, high.end == span.end
-
-  spec fork = state.layout.forks[answer]
-
-  claim every at in span.start..span.end {
-    state.says(answer, span, at)
-      == if at < low.end { state.says(fork.low, low, at) } else { state.says(fork.high, high, at) }
   }
 }

@@ -3,7 +3,7 @@
 part of state
 
 // A setting's effective value when its switches were last tested, and its answer for that value.
-type Tested { value: u64? = none, answer: u64 = 0 }
+type Tested { value: u64? = none, answer: u64 = answers.none_holds }
 
 // Tests the switches that a change to this setting may have affected.
 fn State.follow_switches(edit self, setting: Size) {
@@ -69,13 +69,14 @@ inline fn State.test_switches(edit self, setting: Size) {
 
   // Most controllers have one switch, which can be fetched without waiting for the answer.
   if switches.size() == 1 {
-    holds = answer & 1 == 1
+    holds = answers.sole_condition_holds(answer)
     proof layout.reaches_later(@layout, setting, switches.start)
     prove @says(last.answer, switches, switches.start) == @is_holding[switches.start]
     prove @says(answer, switches, switches.start) == holds
-    if holds != (last.answer & 1 == 1) { @flip(switches.start, holds) }
+    if holds != answers.sole_condition_holds(last.answer) { @flip(switches.start, holds) }
   } else {
-    @flip_differences(last.answer, answer, switches, proof_only(setting))
+    difference = Difference { span: switches, from: last.answer, to: answer }
+    @flip_differences(difference, proof_only(setting))
   }
 
   prove @has_flipped(before, switches, setting) and @follows_answer(answer, switches)
@@ -84,44 +85,31 @@ inline fn State.test_switches(edit self, setting: Size) {
 }
 
 // Flips those of a setting's switches that differ between two answers, and looks at no others.
-fn State.flip_differences(edit self, from: u64, to: u64, span: Span, setting: ProofOnly<Int>) {
-  proved require @is_counting() and @layout.has_switches(setting, span) and not span.is_empty()
-  proved require @follows_answer(from, span) and @is_answer(to, span)
-  decreases span.size()
+fn State.flip_differences(edit self, difference: Difference, setting: ProofOnly<Int>) {
+  spec span = difference.span
 
-  claim @has_flipped(old self, span, setting) and @follows_answer(to, span)
+  proved require @is_counting() and @layout.has_switches(setting, span)
+  proved require difference.has_answers(@layout.forks) and @follows_answer(difference.from, span)
+  decreases difference.span.size()
 
-  if span.size() <= 64 {
-    @flip_bits(from, to, span, setting)
+  claim @has_flipped(old self, span, setting) and @follows_answer(difference.to, span)
+
+  if difference.halves(@layout.forks) is some((low, high)) {
+    if not low.is_empty() { @flip_differences(low, setting) }
+    if not high.is_empty() { @flip_differences(high, setting) }
     return
   }
 
-  (before, after) = (@layout.forks[Int(from)], @layout.forks[Int(to)])
-  middle = span.start + answers.low_half(span.size())
-  (low, high) = (Span { ..span, end: middle }, Span { ..span, start: middle })
-  proof splits_answer(self, from, span, low, high)
-  proof splits_answer(self, to, span, low, high)
-  if before.low != after.low { @flip_differences(before.low, after.low, low, setting) }
-  if before.high != after.high { @flip_differences(before.high, after.high, high, setting) }
-}
-
-fn State.flip_bits(edit self, from: u64, to: u64, span: Span, setting: ProofOnly<Int>) {
-  proved require @is_counting() and @layout.has_switches(setting, span) and 0 < span.size() <= 64
-  proved require @follows_answer(from, span) and @is_answer(to, span)
-
-  claim @has_flipped(old self, span, setting) and @follows_answer(to, span)
-
   spec start = self
-  var differences = from ^ to
-  proof starts_bits(self, from, to, span)
-  while differences != 0 {
-    invariant @has_flipped(start, span, setting) and @differs_from_bits(to, differences, span)
-    decreases differences
+  var left = difference
+  while not left.is_empty() {
+    invariant left.span == span and left.to == difference.to
+    invariant @has_flipped(start, span, setting) and @follows_answer(left.from, span)
+    decreases left.weight()
 
-    bit = masks.first_set_bit(differences)
-    proof layout.reaches_later(@layout, setting, span.start + bit)
-    @flip(span.start + bit, (to >> bit) & 1 == 1)
-    differences = masks.clear_first_set_bit(differences)
+    (at, holds) = left.pop(proof_only(@layout.forks))
+    proof layout.reaches_later(@layout, setting, at)
+    @flip(at, holds)
   }
 }
 
