@@ -30,6 +30,18 @@ spec fn State.follows_answer(self, answer: u64, span: Span) -> Bool {
     and every at in span.start..span.end { @says(answer, span, at) == @is_holding[at] }
 }
 
+// The switches follow the new answer, except in the part of the difference that's left.
+spec fn State.has_only_left(self, left: Difference, whole: Difference) -> Bool {
+  whole.span.start <= left.span.start
+    and left.span.end <= whole.span.end
+    and left.has_answers(@layout.forks)
+    and @follows_answer(left.from, left.span)
+    and every at in whole.span.start..whole.span.end {
+      @says(whole.to, whole.span, at)
+        == if left.span.has(at) { @says(left.to, left.span, at) } else { @is_holding.get(at) }
+    }
+}
+
 // Some of these switches have flipped, and the settings that they reach have been noted.
 spec fn State.has_flipped(self, before: State, span: Span, setting: Int) -> Bool {
   identical(@layout, before.layout)

@@ -94,17 +94,25 @@ fn State.flip_differences(edit self, difference: Difference, setting: ProofOnly<
 
   claim @has_flipped(old self, span, setting) and @follows_answer(difference.to, span)
 
-  if difference.halves(@layout.forks) is some((low, high)) {
-    if not low.is_empty() { @flip_differences(low, setting) }
-    if not high.is_empty() { @flip_differences(high, setting) }
-    return
-  }
-
   spec start = self
   var left = difference
+
+  // Usually just one half differs, and going into it in a loop is quicker than a call.
+  while left.halves(@layout.forks) is some((low, high)) {
+    invariant @has_flipped(start, span, setting) and @has_only_left(left, difference)
+    decreases left.span.size()
+
+    if high.is_empty() {
+      left = copy low
+    } else {
+      if not low.is_empty() { @flip_differences(low, setting) }
+      left = copy high
+    }
+  }
+
   while not left.is_empty() {
-    invariant left.span == span and left.to == difference.to
-    invariant @has_flipped(start, span, setting) and @follows_answer(left.from, span)
+    invariant @has_flipped(start, span, setting) and @has_only_left(left, difference)
+    invariant left.is_in_bits()
     decreases left.weight()
 
     (at, holds) = left.pop(proof_only(@layout.forks))
