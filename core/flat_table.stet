@@ -16,6 +16,8 @@ pub type FlatTable {
   pub readonly known: ProofOnly<List<List<u64>>> = proof_only([]),  // The rows, one by one.
 } where rows.size == size * width and size <= max_size <= max_rows
   claim @known.size == @size and @index.hashes.size == @size
+
+  // Only this ties `known` to the words that are stored. The public methods' claims go by `known`.
   claim every number, row in @known { @has_row(number, row) }
 
   // No row has two numbers.
@@ -70,7 +72,7 @@ pub fn FlatTable.new(width: Size, max_size: Size = max_rows) -> FlatTable {
 pub fn FlatTable.row(self, number: u32) -> [u64] {
   require number < @size
 
-  claim @has_row(number, result) and result == @known[number]
+  claim result == @known[number]
 
   start = Int(number) * @width
   @rows[start..start + @width]
@@ -90,7 +92,6 @@ pub fn FlatTable.rows_from(self, first: Size) -> [u64] {
 
 // Takes any number, and compares every word before it decides, since it usually finds them equal.
 pub inline fn FlatTable.matches(self, number: u32, row: [u64]) -> Bool {
-  claim result == @has_row(number, row)
   claim result == (number < @size and @known[number] == row)
 
   if number >= @size or row.size != @width { return false }
@@ -121,8 +122,7 @@ inline fn same_words(left: [u64], right: [u64], count: Size) -> Bool {
 // Returns the row's number, if it has been added with this hash.
 pub fn FlatTable.find(self, row: [u64], hash: u64) -> u32? {
   // Whatever the hashes are, one row is never mistaken for another.
-  claim if result is some(number) { @has_row(number, row) }
-  claim if result is some(number) { @known[number] == row }
+  claim if result is some(number) { number < @size and @known[number] == row }
   claim if result is none {
     every number, known in @known { known != row or @index.hashes[number] != hash }
   }
@@ -167,15 +167,8 @@ pub fn FlatTable.add(edit self, row: [u64], hash: u64, hash_of: pure fn([u64]) -
   claim @known == if succeeds { old @known + [row] } else { old @known }
   claim fails == (old @size >= @max_size)
   claim if fails { identical(self, old self) }
-  claim if succeeds {
-    result == old @size and @size == old @size + 1 and @has_row(result, row)
-  }
-
-  // The earlier rows stay where they are.
+  claim if succeeds { result == old @size }
   claim @width == old @width
-  claim every number in 0..old @size {
-    every at in 0..@width { @word(number, at) == (old self).word(number, at) }
-  }
 
   if @size >= @max_size { fail Full {} }
   if @size >= @index.room { @rebuild(@size, max(@index.slots.size * 2, 16), hash_of) }
@@ -311,11 +304,9 @@ pub spec fn FlatTable.is_hashed_by(self, hash_of: pure fn([u64]) -> u64) -> Bool
 }
 
 // One word of a stored row.
-pub spec fn FlatTable.word(self, number: Int, at: Int) -> u64 {
-  @rows.get(number * @width + at) else 0
-}
+spec fn FlatTable.word(self, number: Int, at: Int) -> u64 { @rows.get(number * @width + at) else 0 }
 
-pub spec fn FlatTable.has_row(self, number: Int, row: [u64]) -> Bool {
+spec fn FlatTable.has_row(self, number: Int, row: [u64]) -> Bool {
   0 <= number < @size
     and row.size == @width
     and every at in 0..@width { @word(number, at) == row[at] }

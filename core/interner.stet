@@ -1,4 +1,8 @@
 // The calls that a driver makes as it changes settings and draws.
+//
+// The claims on Interner and its public methods are promises to the driver, except for those under
+// a comment that begins "For proofs". Those, and the claims of private methods, are steps towards
+// them.
 
 part proofs/interner
 
@@ -66,42 +70,35 @@ pub type Interner {
   last_hash: u64 = 0,
   pub readonly hits: Hits = Hits {},
 } where configurations.width == state.effective.words.size
-  claim identical(@state.layout.device, @device) and @state.is_sound()
-  claim fingerprint.is_of(@fingerprint, @device)
-
-  // The effective values differ from the last configuration only in the words that were noted.
-  claim @state.changes is :many or @last < @configurations.size
-  claim every at, word in @state.effective.words {
-    @state.changes.covers(at) or word == @configurations.word(@last, at)
-  }
-
-  // Every configuration is indexed by the hash that the running one will be when it comes again.
-  claim @configurations.is_hashed_by(hashed_words.hash_of)
-
-  // Every configuration is one that the device can be in.
-  claim every row in @configurations.known {
-    row_check.is_configuration(@device, @state.layout.fields, row)
-  }
-
   // A number keeps its meaning for good.
   claim every pub method {
     identical(@device, old @device) and (old self).meanings().is_prefix_of(@meanings())
   }
 
-  claim every pub method { @has_grown_from(old self) }
-
+  // For proofs: the same of the packed rows, which saving goes by, and the limit on them stays put.
   claim every pub method {
-    @configurations.size >= old @configurations.size
-      and @configurations.max_size == old @configurations.max_size
-      and @configurations.width == old @configurations.width
-      and every number in 0..old @configurations.size {
-        every at in 0..@configurations.width {
-          @configurations.word(number, at) == (old @configurations).word(number, at)
-        }
-      }
+    @has_grown_from(old self) and @configurations.max_size == old @configurations.max_size
   }
 
-  // Every remembered transition is true.
+  // For proofs: the parts are all for one device, and the state is settled.
+  claim identical(@state.layout.device, @device) and @state.is_sound()
+  claim fingerprint.is_of(@fingerprint, @device)
+
+  // For proofs: the effective values differ from the last configuration only in the noted words.
+  claim @state.changes is :many or @last < @configurations.size
+  claim every at, word in @state.effective.words {
+    @state.changes.covers(at) or word == @configurations.known[@last][at]
+  }
+
+  // For proofs: each row is indexed by the hash that the running one will be when it comes again.
+  claim @configurations.is_hashed_by(hashed_words.hash_of)
+
+  // For proofs: each row is a configuration that the device can be in.
+  claim every row in @configurations.known {
+    row_check.is_configuration(@device, @state.layout.fields, row)
+  }
+
+  // For proofs: every remembered transition is true.
   claim every entry in @transitions.entries {
     entry.transition.from == u32.max_value()
       or leads_to(@configurations, entry.transition, entry.to)
@@ -114,8 +111,8 @@ pub fn Interner.new(
   take device: Device,
   transition_slots: Size = default_transition_slots,
 ) -> Interner {
-  claim identical(result.device, old device) and result.size() == 0 and result.hits.total() == 0
-  claim result.configurations.max_size == (1 << 32) - 1 and result.hits == Hits {}
+  claim identical(result.device, old device) and result.size() == 0 and result.hits == Hits {}
+  claim result.configurations.max_size == (1 << 32) - 1
   claim every index, setting in result.device.settings { result.values()[index] == setting.initial }
 
   state = State.new(device)
@@ -211,12 +208,9 @@ pub fn Interner.go_back_to(edit self, number: Int) fails NotInterned {
 pub inline fn Interner.intern(edit self) -> Interned fails Full {
   claim identical(@state.effective, old @state.effective) and @values() == (old self).values()
 
-  // However the number was found, it stands for exactly the current effective values.
-  claim if succeeds {
-    @configurations.has_row(result.number, @state.effective.words)
-  }
-
-  // Two configurations have the same number exactly when their effective settings agree.
+  // Two configurations have the same number exactly when their effective settings agree, however
+  // that number was found.
+  claim if succeeds { result.number < @size() }
   claim if succeeds {
     every number, meaning in @meanings() {
       (number == result.number) == (meaning == @effective_values())
@@ -335,6 +329,7 @@ pub fn Interner.save(self, from: Int = 0) -> List<u8> fails NoSuchNumber {
     result.size <= (@size() - from) * @configurations.width * 8 + 64
   }
 
+  // For proofs: the result is one whole piece, which proved.stet goes on to damage.
   claim if succeeds {
     piece.parse(result) is some(contents) and contents.size == result.size
   }
@@ -448,11 +443,6 @@ pub spec fn Interner.is_saved_in(self, file: [u8], count: Int) -> Bool {
   0 <= count <= @rows().size and @reader().finds(file, @rows()[..count])
 }
 
-// It loads bytes as it did before, and still has the same rows under the same numbers.
-pub spec fn Interner.has_grown_from(self, before: Interner) -> Bool {
-  identical(@reader(), before.reader()) and before.rows().is_prefix_of(@rows())
-}
-
 pub spec fn Interner.is_for(self, other: Device) -> Bool { identical(@device, other) }
 
 // This is what the rule for loading gives for these bytes.
@@ -461,48 +451,4 @@ pub spec fn Loaded.is_read_from(self, bytes: [u8]) -> Bool {
   @interner.rows() == outcome.rows
     and @reason == outcome.reason
     and @used == bytes.size - outcome.unused
-}
-
-// The answer is the row that has the current words, which was added if there was none.
-spec fn Interner.has_answered(self, answer: Interned, before: Interner) -> Bool {
-  words = before.state.effective.words
-  known = before.configurations.known
-  @has_same_settings(before)
-    and answer.is_new == not known.has(words)
-    and @hits.total() == before.hits.total() + Int(not answer.is_new)
-    and (not answer.is_new or known.size < before.configurations.max_size)
-    and @configurations.known == (if answer.is_new { known + [words] } else { known })
-    and answer.number < @configurations.known.size
-    and @configurations.known[answer.number] == words
-}
-
-spec fn Interner.has_refused(self, before: Interner) -> Bool {
-  @has_same_settings(before)
-    and @configurations.known == before.configurations.known
-    and not @configurations.known.has(@state.effective.words)
-    and @size() == @configurations.max_size
-    and @hits == before.hits
-}
-
-spec fn Interner.has_same_settings(self, before: Interner) -> Bool {
-  identical(@device, before.device)
-    and @fingerprint == before.fingerprint
-    and identical(@state.layout, before.state.layout)
-    and identical(@state.effective, before.state.effective)
-    and @configurations.max_size == before.configurations.max_size
-}
-
-spec fn leads_to(configurations: FlatTable, transition: Transition, to: u32) -> Bool {
-  transition.from < configurations.size
-    and to < configurations.size
-    and every at in 0..configurations.width {
-      configurations.word(to, at)
-        == if at == transition.positions[0] {
-          transition.words[0]
-        } else if at == transition.positions[1] {
-          transition.words[1]
-        } else {
-          configurations.word(transition.from, at)
-        }
-    }
 }

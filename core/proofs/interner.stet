@@ -1,6 +1,55 @@
-// Carries what's known of packed words over to settings.
+// What's known of an interner's packed words, and why that carries over to its settings.
 
 part of interner
+
+// It loads bytes as it did before, and still has the same rows under the same numbers.
+pub spec fn Interner.has_grown_from(self, before: Interner) -> Bool {
+  identical(@reader(), before.reader()) and before.rows().is_prefix_of(@rows())
+}
+
+// The answer is the row that has the current words, which was added if there was none.
+spec fn Interner.has_answered(self, answer: Interned, before: Interner) -> Bool {
+  words = before.state.effective.words
+  known = before.configurations.known
+  @has_same_settings(before)
+    and answer.is_new == not known.has(words)
+    and @hits.total() == before.hits.total() + Int(not answer.is_new)
+    and (not answer.is_new or known.size < before.configurations.max_size)
+    and @configurations.known == (if answer.is_new { known + [words] } else { known })
+    and answer.number < @configurations.known.size
+    and @configurations.known[answer.number] == words
+}
+
+spec fn Interner.has_refused(self, before: Interner) -> Bool {
+  @has_same_settings(before)
+    and @configurations.known == before.configurations.known
+    and not @configurations.known.has(@state.effective.words)
+    and @size() == @configurations.max_size
+    and @hits == before.hits
+}
+
+spec fn Interner.has_same_settings(self, before: Interner) -> Bool {
+  identical(@device, before.device)
+    and @fingerprint == before.fingerprint
+    and identical(@state.layout, before.state.layout)
+    and identical(@state.effective, before.state.effective)
+    and @configurations.max_size == before.configurations.max_size
+}
+
+spec fn leads_to(configurations: FlatTable, transition: Transition, to: u32) -> Bool {
+  transition.from < configurations.size
+    and to < configurations.size
+    and every at in 0..configurations.width {
+      configurations.known[to][at]
+        == if at == transition.positions[0] {
+          transition.words[0]
+        } else if at == transition.positions[1] {
+          transition.words[1]
+        } else {
+          configurations.known[transition.from][at]
+        }
+    }
+}
 
 proof fn words_decide_meaning(interner: Interner) {
   spec rows = interner.configurations.known
