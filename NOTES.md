@@ -21,7 +21,7 @@
    limits.
 9. A program that uses the package as README.md shows can be released, with no step, option or proof
    of its own.
-10. The saving example never changes a file in which it meets another device's piece, even after
+10. demo/saving.stet never changes a file in which it meets another device's piece, even after
     pieces of its own.
 
 ## Other rules

@@ -8,10 +8,8 @@ package=$(cd "$(dirname "$0")/.." && pwd)
 work=$(mktemp -d)
 trap 'rm -rf "$work"' EXIT
 
-# Prints README.md's nth example.
-example() {
-  awk -v wanted="$1" '/^```/ { if (is_inside) exit; is_inside = /stet/ && ++seen == wanted; next }
-    is_inside' "$package/README.md"
+readme_example() {
+  awk '/^```/ { if (is_inside) exit; is_inside = 1; next } is_inside' "$package/README.md"
 }
 
 # Releases the program on standard input, runs it, and compares what it prints with the given lines.
@@ -29,8 +27,9 @@ release() {
   printf '%s\n' "$@" | diff - printed
 }
 
-example 1 | release first "prepare 0" "reuse 0" "prepare 1"
-example 3 | release saving "prepare 0" "prepare 1" "reuse 1" "prepare 2"
+readme_example | release first "prepare 0" "reuse 0" "prepare 1" "reuse 0"
+sed 's|^import gfxstate|import local/gfxstate|' "$package/demo/saving.stet" |
+  release saving "prepare 0" "prepare 1" "reuse 1" "prepare 2"
 
 # Which claims a release proves depends on the calls that it makes, so this one makes them all.
 release every_call "3 1" "true 6 6 1" "complete true 1" <<'END'
